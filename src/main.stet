@@ -1,0 +1,29 @@
+// A TFTP meeting point, which joins boards that ask for a file to a laptop that uploads it.
+import cli
+import io
+import net
+import serving
+import tasks
+import ./server
+
+// Passes TFTP uploads on to the boards that ask for them.
+data Options is cli.Cli {
+  host: net.Host,       // the address to listen on, or 0.0.0.0 for all of them
+  port: net.Port = 69,  // the UDP port that requests are sent to
+}
+
+// The exit code is 2 for a bad option, and 1 for any other failure.
+fn main() -> u8 {
+  Options { host, port } = cli.read<Options>("bootstraight") catch e { return cli.report(e) }
+  _serving = serving.begin()
+  socket = net.listen_udp(host, port) catch e { return io.report(1, "bootstraight: {e}") }
+  Console.line("listening on {host}, port {LocalPort.of_socket(socket) else port.number()}")
+  was_told_to_stop = tasks.cancel_when(
+    () => {
+      server.serve(socket)
+      tasks.is_canceled()
+    },
+    () => { _ = Signal.wait_for_term() },
+  )
+  if was_told_to_stop { 0 } else { io.report(1, "bootstraight: the socket failed") }
+}

@@ -1,0 +1,10 @@
+// The reasons for refusing a request or ending a transfer early.
+import ./packet { Packet }
+
+// The codes are TFTP's, where 0 means that the message explains it.
+pub table Problem | code: u16 | message: Str {
+  not_binary      | 4         | "only binary (octet) mode is supported"
+  not_found       | 1         | "there's no such upload"
+}
+
+pub fn Problem.packet(self) -> Packet { :error(@code, @message) }
