@@ -1,0 +1,5 @@
+// The time that's this long after a test's start.
+pub fn at(elapsed: Duration) -> MonotonicTime { MonotonicTime.distant_past() + 1h + elapsed }
+
+// A file in which a block that's out of place doesn't look like the right one.
+pub fn sample_file(size: Size) -> List<u8> { List.filled_by(size, i => u8.wrap(i + i / 251)) }

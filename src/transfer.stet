@@ -1,0 +1,42 @@
+// What a board's transfer and a laptop's have in common. Each is a state machine that's told about
+// the packets that arrive, and is asked for its next step. Only a step can send anything.
+import ./packet { Packet }
+import ./problem { Problem }
+
+pub const resend_after = 1s
+pub const max_attempts = 10
+
+pub type Step =
+  | send(Packet)
+  | wait(until: MonotonicTime)  // Ask again at that time, or sooner if anything has changed.
+  | end(Outcome)
+
+pub type Outcome =
+  | finished
+  | went_silent
+  | gave_up(message: Text)  // The client sent an error.
+  | failed(Problem)         // The client has to be told.
+
+pub fn wait_for_change() -> Step { :wait(MonotonicTime.distant_future()) }
+
+// The timer for one packet, which is sent again until it's answered.
+pub type Retry { pub readonly sent_at: MonotonicTime? = none, attempts: Size = 0 }
+
+pub fn Retry.new() -> Retry { Retry {} }
+
+// Returns when to look again, or none if it's time to act.
+pub fn Retry.next_due(self, now: MonotonicTime) -> MonotonicTime? {
+  due = (try @sent_at) + resend_after
+  if now < due { due } else { none }
+}
+
+// Counts an attempt, or returns false if there have been too many.
+pub fn Retry.attempt(edit self, now: MonotonicTime) -> Bool {
+  if @attempts >= max_attempts { return false }
+  @attempts += 1
+  @sent_at = now
+  true
+}
+
+// Block numbers have 16 bits. In a long file they go on from 65,535 to 0, as common clients expect.
+pub fn block_number(count: Size) -> u16 { u16.wrap(count) }
