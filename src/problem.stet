@@ -5,6 +5,7 @@ import ./packet { Packet }
 pub table Problem | code: u16 | message: Str {
   not_binary      | 4         | "only binary (octet) mode is supported"
   not_found       | 1         | "there's no such upload"
+  block_too_large | 4         | "a block was larger than agreed"
 }
 
 pub fn Problem.packet(self) -> Packet { :error(@code, @message) }

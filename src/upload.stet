@@ -1,0 +1,98 @@
+// The laptop's transfer, which fills a window. A TFTP client sends a block only when its last one
+// has been acknowledged, so holding back that acknowledgment makes it wait for the boards.
+import ./packet { BlockSize, Options }
+import ./transfer { Outcome, Retry, Step, block_number }
+import ./window { Window }
+
+pub type Phase =
+  | inviting  // The next block has been asked for, and the window has room for it.
+  | paused    // The latest block hasn't been acknowledged yet.
+  | complete(owes_ack: Bool)
+  | ended(Outcome)
+
+pub type Upload {
+  pub readonly block_size: BlockSize,
+  pub readonly phase: Phase = :inviting,
+  pub readonly blocks_done: Size = 0,
+  pub readonly retry: Retry = Retry(),
+  agreed: Options,
+}
+
+pub fn Upload.new(agreed: Options) -> Upload {
+  Upload { block_size: agreed.block_size else packet.default_block_size, agreed }
+}
+
+pub spec fn Upload.fills(self, window: Window) -> Bool {
+  match @phase {
+    :inviting => not window.is_complete and window.room() >= @block_size
+    :paused | :ended(_) => not window.is_complete
+    :complete(_) => window.is_complete
+  }
+}
+
+pub fn Upload.receive_block(edit self, edit window: Window, number: u16, bytes: [u8]) {
+  proved require @fills(window)
+  claim @fills(window)
+
+  // Each block is added once and in order, and the first short one ends the file.
+  claim if old @phase is :inviting
+      and number == (old @blocks_done + 1) % 65_536
+      and bytes.size <= @block_size {
+    window.uploaded == (old window).uploaded + bytes
+      and window.is_complete == (bytes.size < @block_size)
+      and @blocks_done == old @blocks_done + 1
+  } else {
+    identical(window, old window) and @blocks_done == old @blocks_done
+  }
+
+  match @phase {
+    :inviting if number == block_number(@blocks_done + 1) => {
+      if bytes.size > @block_size { return @stop(:failed(:block_too_large)) }
+      is_last = bytes.size < @block_size
+      window.add(bytes, is_last)
+      @blocks_done += 1
+      @phase = if is_last { :complete(true) } else { :paused }
+    }
+
+    // No timer repeats the last acknowledgment, since nothing answers it. Other duplicates are left
+    // to the timer, because some clients send a block again for each duplicate acknowledgment.
+    :complete(_) if number == block_number(@blocks_done) => @phase = :complete(true)
+    else => {}
+  }
+}
+
+// Asks for the next block, if the upload is paused and there's room for one.
+pub fn Upload.resume(edit self, window: Window) {
+  if @phase is :paused and window.room() >= @block_size {
+    @phase = :inviting
+    @retry = Retry()
+  }
+}
+
+pub fn Upload.next_step(edit self, now: MonotonicTime) -> Step {
+  latest = block_number(@blocks_done)
+  match @phase {
+    :inviting => {
+      if @retry.next_due(now) is some(due) { return :wait(due) }
+      if not @retry.attempt(now) {
+        @stop(:went_silent)
+        return :end(:went_silent)
+      }
+
+      :send(
+        if @blocks_done == 0 and @agreed != Options {} { :agreed(@agreed) } else { :ack(latest) }
+      )
+    }
+    :complete(true) => {
+      @phase = :complete(false)
+      :send(:ack(latest))
+    }
+    :paused | :complete(false) => transfer.wait_for_change()
+    :ended(outcome) => :end(outcome)
+  }
+}
+
+// Ends the transfer early, unless it's over already.
+pub fn Upload.stop(edit self, take outcome: Outcome) {
+  if @phase is :inviting | :paused { @phase = :ended(outcome) }
+}

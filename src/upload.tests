@@ -1,0 +1,66 @@
+import ./helpers { at }
+
+// Returns an upload with blocks of 8 bytes, which has stored its first one.
+fn started(edit window: Window) -> Upload {
+  var upload = Upload(Options { block_size: 8 })
+  expect upload.next_step(at(0s)) == :send(:agreed(Options { block_size: 8 }))
+  upload.receive_block(edit window, 1, "12345678")
+  upload
+}
+
+test "an upload with no options begins with an acknowledgment of block 0" {
+  var upload = Upload(Options {})
+  expect upload.next_step(at(0s)) == :send(:ack(0))
+}
+
+test "a block isn't acknowledged until there's room for the next" {
+  var window = Window(1024)
+  window.add("a".repeat(1009), is_last: false)
+  var upload = started(edit window)
+  upload.resume(window)
+  expect upload.next_step(at(1h)) == transfer.wait_for_change()
+
+  window.discard_before(1)
+  upload.resume(window)
+  expect upload.next_step(at(1h)) == :send(:ack(1))
+}
+
+test "a duplicate or stray block isn't stored or answered" {
+  var window = Window(1024)
+  var upload = started(edit window)
+  upload.resume(window)
+  expect upload.next_step(at(0s)) == :send(:ack(1))
+
+  upload.receive_block(edit window, each(0, 1, 3), "abc")
+  expect window.end() == 8 and not window.is_complete
+  expect upload.next_step(at(0s)) == :wait(at(1s))
+}
+
+test "a silent laptop is tried once a second, ten times" {
+  var window = Window(1024)
+  var upload = started(edit window)
+  upload.resume(window)
+  for second in 0..10 { expect upload.next_step(at(1s * second)) == :send(:ack(1)) }
+
+  expect upload.next_step(at(10s)) == :end(:went_silent)
+}
+
+test "a short block ends the file, and is acknowledged each time that it comes" {
+  var window = Window(1024)
+  var upload = started(edit window)
+  upload.resume(window)
+  last = each("", "abc")
+  for _ in 0..2 {
+    upload.receive_block(edit window, 2, last)
+    expect window.is_complete and window.end() == 8 + last.size
+    expect upload.next_step(at(0s)) == :send(:ack(2))
+    expect upload.next_step(at(1h)) == transfer.wait_for_change()
+  }
+}
+
+test "a block that's larger than agreed ends the upload" {
+  var window = Window(1024), upload = Upload(Options { block_size: 8 })
+  upload.receive_block(edit window, 1, "123456789")
+  expect upload.next_step(at(0s)) == :end(:failed(:block_too_large))
+  expect window.end() == 0 and not window.is_complete
+}
