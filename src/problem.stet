@@ -6,6 +6,9 @@ pub table Problem | code: u16 | message: Str {
   not_binary      | 4         | "only binary (octet) mode is supported"
   not_found       | 1         | "there's no such upload"
   block_too_large | 4         | "a block was larger than agreed"
+  unexpected      | 4         | "that packet doesn't belong in this transfer"
+  unwanted        | 0         | "no board asked for this file in time"
+  boards_gone     | 0         | "every board has stopped reading"
 }
 
 pub fn Problem.packet(self) -> Packet { :error(@code, @message) }

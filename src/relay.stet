@@ -1,0 +1,123 @@
+// One upload on its way to the boards that share it. The boards set the pace, and the window moves
+// on only when one of them is about to need more.
+import ./download { Download }
+import ./packet { BlockSize, Options, Packet }
+import ./transfer { Outcome, Step }
+import ./upload { Upload }
+import ./window { Capacity, Window }
+
+// How long a complete upload stays, at least, in case its last acknowledgment was lost.
+pub const linger = 10s
+
+pub data Settings {
+  buffer: Capacity,  // how many bytes of an upload are held
+  keep: Duration,    // how long an upload waits for a board
+}
+
+pub type BoardId = distinct Int
+
+pub type Relay {
+  pub readonly window: Window,
+  pub readonly upload: Upload,
+  pub readonly downloads: Map<BoardId, Download> = Map(),
+  settings: Settings,
+  advanced_at: MonotonicTime,  // when the latest block arrived, or else the request
+}
+  claim @upload.fills(@window)
+  claim every _, download in @downloads { download.follows(@window) }
+
+  // A block from each side always fits in the window, so neither can wait for the other forever.
+  claim 2 * @upload.block_size <= @window.capacity
+  claim every _, download in @downloads { 2 * download.block_size <= @window.capacity }
+
+pub fn Relay.new(settings: Settings, asked: Options, now: MonotonicTime) -> Relay {
+  window = Window(settings.buffer)
+  upload = Upload(Options { block_size: agreed_block_size(asked, window) })
+  Relay { window, upload, settings, advanced_at: now }
+}
+
+fn agreed_block_size(asked: Options, window: Window) -> BlockSize? {
+  min(try asked.block_size, window.capacity / 2)
+}
+
+// Until its first block, an upload may be only a late copy of a request.
+pub fn Relay.has_begun(self) -> Bool { @upload.blocks_done > 0 }
+
+pub fn Relay.takes_boards(self) -> Bool {
+  @has_begun() and @window.holds_beginning() and @upload.phase is not :ended(_)
+}
+
+pub fn Relay.join(edit self, id: BoardId, asked: Options) {
+  // A board may join only while the file's beginning is still held.
+  proved require @window.start == 0
+
+  @downloads[id] = Download(Options { block_size: agreed_block_size(asked, @window) })
+}
+
+pub fn Relay.leave(edit self, id: BoardId) { @downloads.swap_remove(id) }
+
+pub fn Relay.hear_board(edit self, id: BoardId, received: Packet) {
+  proved require @downloads.has(id)
+
+  edit download = @downloads[id]
+  match received {
+    :ack(number) => download.acknowledge(number)
+    else => download.stop(outcome_of(received))
+  }
+}
+
+pub fn Relay.board_step(edit self, id: BoardId, now: MonotonicTime) -> Step {
+  proved require @downloads.has(id)
+
+  @downloads[id].next_step(@window, now)
+}
+
+pub fn Relay.hear_laptop(edit self, received: Packet, now: MonotonicTime) {
+  :block(number, bytes) = received else return @upload.stop(outcome_of(received))
+  blocks_before = @upload.blocks_done
+  @upload.receive_block(edit @window, number, bytes)
+  if @upload.blocks_done > blocks_before { @advanced_at = now }
+}
+
+// Any packet but the kind that a transfer expects ends it.
+fn outcome_of(received: Packet) -> Outcome {
+  if received is :error(_, message) { :gave_up(message) } else { :failed(:unexpected) }
+}
+
+// This also moves the window, so ask again whenever a board has been heard from, or has left. The
+// relay is over when this step is the end.
+pub fn Relay.laptop_step(edit self, now: MonotonicTime) -> Step {
+  @make_room()
+  @upload.resume(@window)
+  step = @upload.next_step(now)
+  :wait(until) = step else return step
+  if not @downloads.is_empty() { return step }
+
+  (deadline, outcome) = @end_without_boards()
+  if now >= deadline { :end(outcome) } else { :wait(min(until, deadline)) }
+}
+
+// When and how the relay ends if no board joins it first.
+fn Relay.end_without_boards(self) -> (MonotonicTime, Outcome) {
+  match (@window.holds_beginning(), @window.is_complete) {
+    (true, true) => (@advanced_at + @settings.keep, :finished)
+    (true, false) => (@advanced_at + @settings.keep, :failed(:unwanted))
+    (false, true) => (@advanced_at + linger, :finished)
+    (false, false) => (@advanced_at, :failed(:boards_gone))
+  }
+}
+
+// Where the window would have to start, to have room for the laptop's next block.
+fn Relay.next_start(self) -> Int { @window.end() + @upload.block_size - @window.capacity }
+
+// Reading half a window ahead lets both sides work at once. Discarding no sooner than that keeps
+// the beginning for other boards, and for one that asks, gives up and asks again, as PXE does.
+fn Relay.make_room(edit self) {
+  start = @next_start()
+  if @upload.phase is not :paused or start <= @window.start { return }
+
+  middle = @window.end() - @window.capacity / 2
+  is_wanted = @downloads.any((_, download) => download.is_active() and download.position > middle)
+  is_held = @downloads.any((_, download) => download.is_active() and download.position < start)
+  if is_wanted and not is_held { @window.discard_before(start) }
+}

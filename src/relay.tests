@@ -1,0 +1,111 @@
+import ./helpers { at, sample_file }
+
+const settings = Settings { buffer: 1024, keep: 5m }
+const first = BoardId(1)
+const second = BoardId(2)
+
+// A relay with a laptop that answers at once, in blocks of 100 bytes.
+type Bench { relay: Relay, file: List<u8>, now: MonotonicTime = at(0s) }
+
+fn Bench.new(file_size: Size) -> Bench {
+  relay = Relay(settings, Options { block_size: 100 }, at(0s))
+  var bench = Bench { relay, file: sample_file(file_size) }
+  _ = bench.run_laptop()
+  bench
+}
+
+// Uploads as much as the relay will take, and returns the step that follows.
+fn Bench.run_laptop(edit self) -> Step {
+  loop {
+    step = @relay.laptop_step(@now)
+    :send(sent) = step else return step
+    done = if sent is :ack(number) { Int(number) } else { 0 }
+    if done * 100 <= @file.size {
+      @relay.hear_laptop(:block(u16(done + 1), copy @file[done * 100..].first_items(100)), @now)
+    }
+  }
+}
+
+// Has a board read until it has to wait, or for at most this many packets.
+fn Bench.read(edit self, id: BoardId, max_packets: Int = 1000) -> List<u8> {
+  var received = List<u8>()
+  for _ in 0..max_packets {
+    :send(sent) = @relay.board_step(id, @now) else break
+    if sent is :block(_, bytes) { received.extend(bytes) }
+    @relay.hear_board(id, :ack(if sent is :block(number, _) { number } else { 0 }))
+    _ = @run_laptop()
+  }
+
+  received
+}
+
+test "a file is recut for the board, whatever its length" {
+  var bench = Bench(each(0, 1, 99, 100, 511, 512, 513, 1024, 12_800, 12_801))
+  bench.relay.join(first, Options { block_size: each<BlockSize?>(none, 16, 100, 333) })
+  expect bench.read(first) == bench.file
+  expect bench.relay.board_step(first, bench.now) == :end(:finished)
+}
+
+test "neither side's blocks may be over half of the buffer" {
+  var relay = Relay(settings, Options { block_size: 1428 }, at(0s))
+  expect relay.laptop_step(at(0s)) == :send(:agreed(Options { block_size: 512 }))
+  relay.join(first, Options { block_size: 513 })
+  expect relay.board_step(first, at(0s)) == :send(:agreed(Options { block_size: 512 }))
+}
+
+test "the beginning is held until a board is halfway through the window" {
+  var bench = Bench(5000)
+  expect bench.relay.window.end() == 1000
+  bench.relay.join(first, Options { block_size: 100 })
+  _ = bench.read(first, max_packets: 5)
+  expect bench.relay.takes_boards()
+
+  _ = bench.read(first, max_packets: 1)
+  expect not bench.relay.takes_boards()
+}
+
+test "a fast board waits for a slow one" {
+  var bench = Bench(5000)
+  bench.relay.join(first, Options { block_size: 100 })
+  bench.relay.join(second, Options {})
+  expect bench.read(first) == bench.file[..1000]
+  expect bench.read(second, max_packets: 1) == bench.file[..512]
+  expect bench.read(first) == bench.file[1000..1500]
+}
+
+test "an upload outlasts a board that gives up at the start" {
+  var bench = Bench(5000)
+  bench.relay.join(first, Options {})
+  bench.relay.hear_board(first, :error(8, "later"))
+  expect bench.relay.board_step(first, bench.now) == :end(:gave_up("later"))
+  bench.relay.leave(first)
+  expect bench.run_laptop() == :wait(at(5m))
+
+  bench.relay.join(second, Options {})
+  expect bench.read(second) == bench.file
+}
+
+test "an upload fails when its beginning and its boards are gone" {
+  var bench = Bench(5000)
+  bench.relay.join(first, Options {})
+  _ = bench.read(first, max_packets: 3)
+  bench.relay.leave(first)
+  expect bench.run_laptop() == :end(:failed(:boards_gone))
+}
+
+test "an upload that no board wants ends in time" {
+  var large = Bench(5000), small = Bench(50)
+  expect large.relay.laptop_step(at(5m)) == :end(:failed(:unwanted))
+  expect small.relay.laptop_step(at(299s)) == :wait(at(5m))
+  expect small.relay.laptop_step(at(5m)) == :end(:finished)
+}
+
+test "a packet of the wrong kind ends a transfer" {
+  var bench = Bench(5000)
+  bench.relay.join(first, Options {})
+  bench.relay.hear_board(first, :block(1, []))
+  expect bench.relay.board_step(first, bench.now) == :end(:failed(:unexpected))
+  bench.relay.hear_laptop(:ack(1), bench.now)
+  expect bench.run_laptop() == :end(:failed(:unexpected))
+  expect not bench.relay.takes_boards()
+}
