@@ -9,6 +9,7 @@ pub table Problem | code: u16 | message: Str {
   unexpected      | 4         | "that packet doesn't belong in this transfer"
   unwanted        | 0         | "no board asked for this file in time"
   boards_gone     | 0         | "every board has stopped reading"
+  upload_failed   | 0         | "the upload stopped before the file's end"
 }
 
 pub fn Problem.packet(self) -> Packet { :error(@code, @message) }

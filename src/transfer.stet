@@ -14,8 +14,9 @@ pub type Step =
 pub type Outcome =
   | finished
   | went_silent
+  | moved_on  // The client began another transfer from its port, which an error could disturb.
   | gave_up(message: Text)  // The client sent an error.
-  | failed(Problem)         // The client has to be told.
+  | failed(Problem)  // The client has to be told.
 
 pub fn wait_for_change() -> Step { :wait(MonotonicTime.distant_future()) }
 

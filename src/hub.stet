@@ -1,0 +1,156 @@
+// The meeting point, which holds boards' requests and joins each one to an upload. Every transfer
+// has a task, which tells the hub what it hears and asks what to do next.
+import net { Peer }
+import tasks
+import ./packet { Packet, Request }
+import ./problem { Problem }
+import ./relay { BoardId, Relay, Settings }
+import ./transfer { Step }
+
+pub const transfer_added = tasks.Notify.new()
+const laptop_news = tasks.Notify.new()
+const board_news = tasks.Notify.new()
+
+pub type UploadId = distinct Int
+
+// A board's transfer, or the laptop's if there's no board.
+pub data Transfer { peer: Peer, name: Text, upload: UploadId, board: BoardId? = none }
+
+// This is woken when the transfer's next step may have changed.
+pub fn Transfer.news(self) -> tasks.Notify {
+  (if @board is none { laptop_news } else { board_news }).derive(Int(@upload))
+}
+
+fn wake_laptop(upload: UploadId) { laptop_news.derive(Int(upload)).wake_all() }
+
+fn wake_boards(upload: UploadId) { board_news.derive(Int(upload)).wake_all() }
+
+type Offer { laptop: Peer, name: Text, relay: Relay }
+type Reader { request: Request, upload: UploadId, board: BoardId }
+
+pub type Hub {
+  settings: Settings,
+  offers: Map<UploadId, Offer> = Map(),
+  waiting: Map<Peer, Request> = Map(),
+  reading: Map<Peer, Reader> = Map(),
+  unstarted: Deque<Transfer> = Deque(),
+  last_id: Size = 0,
+}
+
+pub fn Hub.new(settings: Settings) -> Hub { Hub { settings } }
+
+fn Hub.new_id(edit self) -> Int {
+  @last_id += 1
+  @last_id
+}
+
+// Handles a packet that was sent to the server's own port, and returns the reason if it's refused.
+// Only a request is ever refused, since two servers that answered each other's errors wouldn't
+// stop.
+pub fn Hub.request(edit self, peer: Peer, received: Packet, now: MonotonicTime) -> Problem? {
+  match received {
+    :read_request(request) | :write_request(request) if not request.is_binary => :not_binary
+    :read_request(request) => @add_board(peer, request)
+    :write_request(request) => @add_upload(peer, request, now)
+    :block(_, _) | :ack(_) | :error(_, _) | :agreed(_) => none
+  }
+}
+
+fn Hub.add_board(edit self, peer: Peer, request: Request) -> Problem? {
+  if @reading.get(peer) is some(reader) {
+    // A board repeats its request until it hears back, and the transfer's timer sees to that.
+    if reader.request == request { return none }
+    @remove_reader(peer)
+  }
+
+  @waiting[peer] = request
+  @try_to_join(peer, request)
+  none
+}
+
+fn Hub.add_upload(edit self, peer: Peer, request: Request, now: MonotonicTime) -> Problem? {
+  is_repeat = @offers.any((_, offer) => {
+    offer.laptop == peer and offer.name == request.name and not offer.relay.has_begun()
+  })
+
+  if is_repeat { return none }
+
+  upload = UploadId(@new_id())
+  relay = Relay(@settings, request.options, now)
+  @offers[upload] = Offer { laptop: peer, name: request.name, relay }
+  @start(Transfer { peer, name: request.name, upload })
+  none
+}
+
+fn Hub.choose(self, name: Str) -> UploadId? {
+  for upload, offer in @offers {
+    if offer.name == name and offer.relay.takes_boards() { return upload }
+  }
+
+  none
+}
+
+fn Hub.try_to_join(edit self, peer: Peer, request: Request) {
+  upload = @choose(request.name) else return
+  board = BoardId(@new_id())
+  @offers[upload].relay.join(board, request.options)
+  @waiting.swap_remove(peer)
+  @reading[peer] = Reader { request, upload, board }
+  @start(Transfer { peer, name: request.name, upload, board })
+}
+
+fn Hub.remove_reader(edit self, peer: Peer) {
+  reader = @reading.swap_remove(peer) else return
+  if edit @offers.get(reader.upload) is some(offer) { offer.relay.leave(reader.board) }
+  wake_laptop(reader.upload)
+  wake_boards(reader.upload)
+}
+
+fn Hub.start(edit self, take transfer: Transfer) {
+  @unstarted.push_back(transfer)
+  transfer_added.wake_all()
+}
+
+// Returns a transfer that needs a task. That task has to call `close` when it ends.
+pub fn Hub.next_transfer(edit self) -> Transfer? { @unstarted.pop_front() }
+
+fn Hub.has_moved_on(self, transfer: Transfer) -> Bool {
+  transfer.board is not none and @reading.get(transfer.peer)?.board != transfer.board
+}
+
+pub fn Hub.hear(edit self, transfer: Transfer, received: Packet, now: MonotonicTime) {
+  edit offer = @offers.get(transfer.upload) else return
+  if transfer.board is some(board) {
+    if offer.relay.downloads.has(board) { offer.relay.hear_board(board, received) }
+    return wake_laptop(transfer.upload)
+  }
+
+  had_begun = offer.relay.has_begun()
+  offer.relay.hear_laptop(received, now)
+  wake_boards(transfer.upload)
+  if not had_begun and offer.relay.has_begun() {
+    for peer, request in copy @waiting { @try_to_join(peer, request) }
+  }
+}
+
+pub fn Hub.next_step(edit self, transfer: Transfer, now: MonotonicTime) -> Step {
+  edit offer = @offers.get(transfer.upload)
+    else return :end(if @has_moved_on(transfer) { :moved_on } else { :failed(:upload_failed) })
+
+  board = transfer.board else return offer.relay.laptop_step(now)
+  if offer.relay.downloads.has(board) {
+    offer.relay.board_step(board, now)
+  } else {
+    :end(:moved_on)
+  }
+}
+
+// It's safe to call this twice.
+pub fn Hub.close(edit self, transfer: Transfer) {
+  if transfer.board is none {
+    @offers.swap_remove(transfer.upload)
+    wake_boards(transfer.upload)
+  } else if not @has_moved_on(transfer) {
+    @remove_reader(transfer.peer)
+  }
+}

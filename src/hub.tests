@@ -1,0 +1,96 @@
+import ./helpers { at }
+
+fn new_hub() -> Hub { Hub(Settings { buffer: 1024, keep: 5m }) }
+
+fn client(host: u8, port: u16 = 2000) -> Peer { net.fake_sender([10, 0, 0, host], port) }
+
+// Sends a board's request, and returns its transfer if one starts.
+fn Hub.ask(edit self, board: Peer, name: Str) -> Transfer? {
+  expect @request(board, :read_request(Request { name }), at(0s)) is none
+  @next_transfer()
+}
+
+fn Hub.announce(edit self, laptop: Peer, name: Str) -> Transfer? {
+  expect @request(laptop, :write_request(Request { name }), at(0s)) is none
+  @next_transfer()
+}
+
+// Starts an upload and sends its first block, which is also its last if it's short.
+fn Hub.upload(edit self, name: Str, contents: Str, laptop: Peer = client(100)) -> Transfer {
+  transfer = @announce(laptop, name) else panic("the upload didn't start")
+  expect @next_step(transfer, at(0s)) == :send(:ack(0))
+  @hear(transfer, :block(1, copy contents.bytes), at(0s))
+  transfer
+}
+
+// Reads a file of one block to its end.
+fn Hub.read(edit self, started: Transfer?) -> Text {
+  transfer = started else panic("the board is still waiting")
+  :send(:block(1, bytes)) = @next_step(transfer, at(0s)) else panic("no block was sent")
+  @hear(transfer, :ack(1), at(0s))
+  expect @next_step(transfer, at(0s)) == :end(:finished)
+  @close(transfer)
+  bytes.utf8_lossy()
+}
+
+test "requests are held until an upload with their name arrives" {
+  var hub = new_hub()
+  for host in 1..=2 { expect hub.ask(client(u8(host)), "kernel") is none }
+
+  _ = hub.upload("config", "c")
+  expect hub.next_transfer() is none
+
+  _ = hub.upload("kernel", "k")
+  for _ in 1..=2 { expect hub.read(hub.next_transfer()) == "k" }
+
+  expect hub.next_transfer() is none
+}
+
+test "an upload waits for a board" {
+  var hub = new_hub()
+  _ = hub.upload("kernel", "k")
+  expect hub.read(hub.ask(client(1), "kernel")) == "k"
+}
+
+test "a repeated request starts only one transfer" {
+  var hub = new_hub()
+  for _ in 0..3 { expect hub.ask(client(1), "kernel") is none }
+
+  laptop = hub.announce(client(100), "kernel") else panic("the upload didn't start")
+  expect hub.announce(client(100), "kernel") is none
+  hub.hear(laptop, :block(1, ['k']), at(0s))
+  board = hub.next_transfer()
+  expect hub.ask(client(1), "kernel") is none
+  expect hub.read(board) == "k"
+}
+
+test "a board isn't joined to an upload that hasn't sent a block" {
+  var hub = new_hub()
+  _ = hub.announce(client(100), "kernel")
+  expect hub.ask(client(1), "kernel") is none
+}
+
+test "a request for another file takes the place of the last one from that port" {
+  var hub = new_hub()
+  expect hub.ask(client(1), "kernel") is none
+  expect hub.ask(client(1), "config") is none
+  _ = hub.upload("kernel", "k")
+  expect hub.next_transfer() is none
+
+  _ = hub.upload("config", "c")
+  abandoned = hub.next_transfer() else panic("the board is still waiting")
+  current = hub.ask(client(1), "kernel")
+  expect hub.next_step(abandoned, at(0s)) == :end(:moved_on)
+  hub.close(abandoned)
+  expect hub.read(current) == "k"
+}
+
+test "a board is told when its upload fails" {
+  var hub = new_hub()
+  laptop = hub.upload("kernel", "k".repeat(512))
+  board = hub.ask(client(1), "kernel") else panic("the board is still waiting")
+  hub.hear(laptop, :error(0, "oops"), at(0s))
+  expect hub.next_step(laptop, at(0s)) == :end(:gave_up("oops"))
+  hub.close(laptop)
+  expect hub.next_step(board, at(0s)) == :end(:failed(:upload_failed))
+}
