@@ -1,5 +1,6 @@
 // These tests run the real main on a simulated network and clock.
-import server/scenarios { checkpoint, send_sigterm, udp_connect_to, write_bytes }
+import server/scenarios { checkpoint, send_sigterm, udp_connect_to, wait, write_bytes }
+import ./helpers { sample_file }
 import ./packet { Packet, Request }
 import ./problem { Problem }
 
@@ -8,13 +9,139 @@ with scenarios
 const server_port: net.Port = 8090
 
 fn with_server(scene: fn()) {
-  scenarios.run(main, settings: ["--host", "127.0.0.1", "--port", "8090"], scene)
+  scenarios.run(
+    main,
+    settings: ["--host", "127.0.0.1", "--port", "8090", "--buffer", "1024"],
+    scene,
+  )
 }
 
-// Sends a packet to the server's own port, and returns the next one that the client receives.
-fn ask(client: Str, request: Packet) -> Packet? {
+fn read_request(name: Str, block_size: packet.BlockSize? = none) -> Packet {
+  :read_request(Request { name, options: packet.Options { block_size } })
+}
+
+fn write_request(name: Str, block_size: packet.BlockSize? = none) -> Packet {
+  :write_request(Request { name, options: packet.Options { block_size } })
+}
+
+fn port_of(reply: scenarios.Reply) -> net.Port? {
+  net.Port.of(try (try reply.header("from").cut_last(':').1).to_int())
+}
+
+// Sends a datagram unless it's empty, and returns the next packet that arrives in time. As a TFTP
+// client does, it then talks to the port that the packet came from.
+fn exchange(client: Str, datagram: [u8], limit: Duration) -> Packet? {
+  reply = write_bytes(client, datagram, limit)
+  received = try packet.parse(reply.bytes())
+  udp_connect_to(client, port_of(reply) else panic("an address ends with its port"))
+  received
+}
+
+fn send(client: Str, sent: Packet, limit: Duration = 100ms) -> Packet? {
+  exchange(client, sent.encode(), limit)
+}
+
+fn receive(client: Str, limit: Duration = 100ms) -> Packet? { exchange(client, [], limit) }
+
+// Sends a packet to the server's own port.
+fn ask(client: Str, request: Packet, limit: Duration = 100ms) -> Packet? {
   udp_connect_to(client, server_port)
-  packet.parse(write_bytes(client, request.encode(), 100ms).bytes())
+  send(client, request, limit)
+}
+
+// These two clients never resend, and fail the test if the server does.
+fn upload(client: Str, name: Str, file: [u8], block_size: packet.BlockSize) {
+  expect ask(client, write_request(name, block_size)) == :agreed(packet.Options { block_size })
+  for index in 0..=file.size / block_size {
+    number = u16(index + 1)
+    bytes = file[index * block_size..].first_items(block_size)
+    expect send(client, :block(number, copy bytes), limit: 1m) == :ack(number)
+  }
+}
+
+fn download(client: Str, name: Str, block_size: packet.BlockSize) -> List<u8> {
+  agreed = ask(client, read_request(name, block_size), limit: 1m)
+  expect agreed == :agreed(packet.Options { block_size })
+  var file = List<u8>(), done = u16(0)
+  loop {
+    :block(number, bytes) = send(client, :ack(done), limit: 1m) else panic("no block came")
+    done += 1
+    expect number == done
+    file.extend(bytes)
+    if bytes.size < block_size {
+      expect send(client, :ack(done)) is none
+      return file
+    }
+  }
+}
+
+test "a request is held for as long as it takes, and answered when the upload comes" {
+  with_server(() => {
+    expect ask("board", read_request("config")) is none
+    wait(1h, jumps: 5)
+    upload("laptop", "config", "hello", block_size: 8)
+    expect receive("board") == :block(1, copy "hello".bytes)
+  })
+}
+
+test "boards with different block sizes share an upload that's larger than the buffer" {
+  with_server(() => {
+    file = sample_file(2400)
+    sizes: List<packet.BlockSize> = [300, 400, 512]
+    (copies, _) = simulate(
+      only: [],
+      () => tasks.all(
+        () => tasks.map(sizes, size => download("board-{size}", "kernel", size)),
+        () => {
+          wait(1s)
+          upload("laptop", "kernel", file, block_size: 480)
+        },
+      ),
+    )
+    expect copies == [file, file, file]
+  })
+}
+
+test "a board's block is resent by the timer, and never for a duplicate acknowledgment" {
+  with_server(() => {
+    file = sample_file(600)
+    upload("laptop", "kernel", file, block_size: 400)
+    expect ask("board", read_request("kernel")) == :block(1, copy file[..512])
+    expect send("board", :ack(1)) == :block(2, copy file[512..])
+    expect send("board", :ack(1), limit: 500ms) is none
+    expect receive("board", limit: 1s) == :block(2, copy file[512..])
+    expect send("board", :ack(2), limit: 3s) is none
+    expect receive("laptop") is none
+  })
+}
+
+test "a laptop that goes silent is retried, and then its board is told" {
+  with_server(() => {
+    file = sample_file(512)
+    expect ask("laptop", write_request("kernel")) == :ack(0)
+    expect send("laptop", :block(1, file)) == :ack(1)
+    expect ask("board", read_request("kernel")) == :block(1, file)
+    expect send("board", :ack(1)) is none
+    for _ in 0..9 { expect receive("laptop", limit: 2s) == :ack(1) }
+
+    expect receive("board", limit: 2s) == Problem.upload_failed.packet()
+    expect receive("laptop") is none
+  })
+}
+
+test "a stranger can't take part in a transfer" {
+  with_server(() => {
+    udp_connect_to("laptop", server_port)
+    reply = write_bytes("laptop", write_request("kernel").encode(), 100ms)
+    for client in ["laptop", "stranger"] {
+      udp_connect_to(client, port_of(reply) else panic("an address ends with its port"))
+    }
+
+    expect send("stranger", :block(1, copy "forged".bytes)) is none
+    expect send("stranger", :error(0, "stop")) is none
+    expect send("laptop", :block(1, copy "real".bytes)) == :ack(1)
+    expect download("board", "kernel", block_size: 8) == "real".bytes
+  })
 }
 
 test "text mode is refused, since it would change the bytes" {
@@ -34,8 +161,9 @@ test "a datagram that isn't a request gets no reply" {
   })
 }
 
-test "a shutdown is quick and clean" {
+test "a shutdown doesn't wait for a transfer" {
   with_server(() => {
+    expect ask("laptop", write_request("kernel")) == :ack(0)
     since = checkpoint()
     send_sigterm()
     expect since.exit_codes() == [0] and checkpoint().at - since.at < 1000

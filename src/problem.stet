@@ -4,7 +4,6 @@ import ./packet { Packet }
 // The codes are TFTP's, where 0 means that the message explains it.
 pub table Problem | code: u16 | message: Str {
   not_binary      | 4         | "only binary (octet) mode is supported"
-  not_found       | 1         | "there's no such upload"
   block_too_large | 4         | "a block was larger than agreed"
   unexpected      | 4         | "that packet doesn't belong in this transfer"
   unwanted        | 0         | "no board asked for this file in time"

@@ -1,23 +1,106 @@
-// Moves packets between the network and the rules.
-import net
+// Moves packets between the network and the hub. As TFTP asks, each transfer has a port of its own,
+// so a late packet from one transfer can't be taken for part of another.
+import net { Peer }
+import tasks
+import ./hub { Hub, Transfer }
 import ./packet { Packet }
-import ./problem { Problem }
+import ./relay { Settings }
+import ./transfer { Outcome }
 
-// Returns once it's canceled or the socket fails.
-pub fn serve(socket: net.Socket) {
+// This holds any UDP datagram, so that a block that's too large is refused and not just lost.
+const max_datagram_size = 65_536
+
+shared port SharedHub = Hub { request, next_transfer, hear, next_step, close }
+
+// Takes a transfer out of the hub, however its task ends.
+unique type Running { transfer: Transfer } cleanup SharedHub.close(transfer)
+
+// Returns true if it was canceled, and false if the socket failed.
+pub fn serve(socket: net.Socket, host: Host, settings: Settings) -> Bool {
+  with SharedHub = Hub(settings) {
+    tasks.cancel_when(
+      () => take_requests(socket),
+      () => tasks.workers(
+        max_tasks: tasks.unlimited,
+        limits: tasks.request_limits,
+        () => hub.transfer_added.wait_for_item(() => SharedHub.next_transfer()),
+        transfer => run(Running { transfer }, host),
+      ),
+    )
+  }
+
+  tasks.is_canceled()
+}
+
+fn take_requests(socket: net.Socket) {
   loop {
     var datagram = List<u8>()
     match Udp.receive(socket, edit datagram, packet.max_request_size) {
-      :ok(_, sender) => answer(socket, sender, packet.parse(datagram) else continue)
+      :ok(_, sender) => {
+        received = packet.parse(datagram) else continue
+        problem = SharedHub.request(sender, received, Clock.monotonic()) else continue
+        send(socket, sender, problem.packet())
+      }
       :refused | :timed_out => {}
       :closed | :canceled | :malformed => return
     }
   }
 }
 
-// Only a request gets a reply. Two servers that replied to each other's errors would never stop.
-fn answer(socket: net.Socket, sender: net.Peer, received: Packet) {
-  (:read_request(request) | :write_request(request)) = received else return
-  problem: Problem = if request.is_binary { :not_found } else { :not_binary }
-  _ = Udp.reply(socket, sender, problem.packet().encode())
+// A send that fails is no different from a datagram that's lost, and is retried in the same way.
+fn send(socket: net.Socket, peer: Peer, sent: Packet) { _ = Udp.reply(socket, peer, sent.encode()) }
+
+fn run(take running: Running, host: Host) {
+  transfer = running.transfer
+
+  // If there's no socket to spare, the client will send its request again.
+  socket = net.listen_udp(host, 0) catch e { return log(transfer, "couldn't start: {e}") }
+  log(transfer, "started")
+  var buffer = List<u8>()
+  while not tasks.is_canceled() {
+    now = Clock.monotonic()
+    match SharedHub.next_step(transfer, now) {
+      :send(sent) => send(socket, transfer.peer, sent)
+      :wait(until) => {
+        if not listen(socket, transfer, until - now, edit buffer) {
+          return log(transfer, "lost its socket")
+        }
+      }
+      :end(outcome) => {
+        if outcome is :failed(problem) { send(socket, transfer.peer, problem.packet()) }
+        return log(transfer, describe(outcome))
+      }
+    }
+  }
+}
+
+// Waits for one datagram or for news from the hub. Returns false if the socket has failed.
+fn listen(socket: net.Socket, transfer: Transfer, limit: Duration, edit buffer: List<u8>) -> Bool {
+  buffer.clear()
+  arrival = tasks.cancel_on_wake(
+    transfer.news(),
+    () => tasks.limit_waits(limit, () => Udp.receive(socket, edit buffer, max_datagram_size)),
+  )
+  :ok(_, sender) = arrival else return arrival is not :closed | :malformed
+  if sender == transfer.peer and packet.parse(buffer) is some(received) {
+    SharedHub.hear(transfer, received, Clock.monotonic())
+  }
+
+  true
+}
+
+fn describe(outcome: Outcome) -> LogLine {
+  match outcome {
+    :finished => "finished"
+    :went_silent => "stopped answering"
+    :moved_on => "began another transfer"
+    :gave_up(message) => "gave up: {message}"
+    :failed(problem) => "failed: {problem.message}"
+  }
+}
+
+fn log(transfer: Transfer, event: LogLine) {
+  endpoint = transfer.peer.endpoint() else panic("a UDP sender has an address")
+  kind = if transfer.board is none { "upload" } else { "download" }
+  Log.line("{endpoint}: {kind} of {transfer.name} {event}")
 }
