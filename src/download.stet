@@ -1,5 +1,6 @@
 // One board's transfer, which reads an upload's window in blocks of the board's own size.
 import ./packet { BlockSize, Options }
+import ./stopwatch { Stopwatch }
 import ./transfer { Outcome, Retry, Step, block_number }
 import ./window { Window }
 
@@ -15,6 +16,7 @@ pub type Download {
   pub readonly blocks_done: Size = 0,  // how many full blocks the board has acknowledged
   pub readonly position: Size = 0,     // where the next block starts
   pub readonly retry: Retry = Retry(),
+  pub delay: Stopwatch = Stopwatch(),  // how long it has kept other boards waiting
 }
   claim @position == @blocks_done * @block_size
 
@@ -26,6 +28,14 @@ pub fn Download.new(agreed: Options) -> Download {
 }
 
 pub fn Download.is_active(self) -> Bool { @phase is not :ended(_) }
+
+// Whether the board can't go on until more is uploaded.
+pub fn Download.is_starved(self, window: Window) -> Bool {
+  @is_active() and not window.is_complete and window.end() - @position < @block_size
+}
+
+// Whether the board still needs any of the bytes before this position.
+pub fn Download.needs_before(self, position: Int) -> Bool { @is_active() and @position < position }
 
 // Block `index` of a file, counting from 0, as TFTP defines it.
 pub spec fn block_of(file: [u8], size: Int, index: Int) -> [u8] {

@@ -137,7 +137,13 @@ pub fn Hub.next_step(edit self, transfer: Transfer, now: MonotonicTime) -> Step 
   edit offer = @offers.get(transfer.upload)
     else return :end(if @has_moved_on(transfer) { :moved_on } else { :failed(:upload_failed) })
 
-  board = transfer.board else return offer.relay.laptop_step(now)
+  board = transfer.board else {
+    boards_before = offer.relay.active_boards()
+    step = offer.relay.laptop_step(now)
+    if offer.relay.active_boards() < boards_before { wake_boards(transfer.upload) }
+    return step
+  }
+
   if offer.relay.downloads.has(board) {
     offer.relay.board_step(board, now)
   } else {

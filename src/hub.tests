@@ -1,6 +1,6 @@
 import ./helpers { at }
 
-fn new_hub() -> Hub { Hub(Settings { buffer: 1024, keep: 5m }) }
+fn new_hub() -> Hub { Hub(Settings { buffer: 1024, keep: 5m, patience: 3s }) }
 
 fn client(host: u8, port: u16 = 2000) -> Peer { net.fake_sender([10, 0, 0, host], port) }
 

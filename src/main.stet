@@ -14,11 +14,12 @@ data Options is cli.Cli {
   port: net.Port = 69,         // the UDP port that requests are sent to
   buffer: Capacity = 262_144,  // how many bytes of each upload to hold
   keep: Duration = 5m,         // how long an upload waits for boards
+  patience: Duration = 3s,     // how long a slow board may keep others waiting before it's dropped
 } where keep >= relay.linger, "--keep has to be at least 10s"
 
 // The exit code is 2 for a bad option, and 1 for any other failure.
 fn main() -> u8 {
-  Options { host, port, buffer, keep } = cli.read<Options>("bootstraight") catch e {
+  Options { host, port, buffer, keep, patience } = cli.read<Options>("bootstraight") catch e {
     return cli.report(e)
   }
 
@@ -26,7 +27,7 @@ fn main() -> u8 {
   socket = net.listen_udp(host, port) catch e { return io.report(1, "bootstraight: {e}") }
   Console.line("listening on {host}, port {LocalPort.of_socket(socket) else port.number()}")
   was_told_to_stop = tasks.cancel_when(
-    () => server.serve(socket, host, Settings { buffer, keep }),
+    () => server.serve(socket, host, Settings { buffer, keep, patience }),
     () => { _ = Signal.wait_for_term() },
   )
   if was_told_to_stop { 0 } else { io.report(1, "bootstraight: the socket failed") }

@@ -102,6 +102,27 @@ test "boards with different block sizes share an upload that's larger than the b
   })
 }
 
+test "a board that falls too far behind is told so, and the other one finishes" {
+  with_server(() => {
+    file = sample_file(2000)
+    expect ask("slow", read_request("kernel")) is none
+    (received, _) = tasks.all(
+      () => download("fast", "kernel", block_size: 400),
+      () => {
+        wait(1s)
+        upload("laptop", "kernel", file, block_size: 480)
+      },
+    )
+    expect received == file
+
+    var heard = List<Packet>()
+    while receive("slow", limit: 2s) is some(next) { heard.push(next) }
+
+    heard.dedup()
+    expect heard == [:block(1, copy file[..512]), Problem.fell_behind.packet()]
+  })
+}
+
 test "a board's block is resent by the timer, and never for a duplicate acknowledgment" {
   with_server(() => {
     file = sample_file(600)

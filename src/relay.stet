@@ -10,8 +10,9 @@ import ./window { Capacity, Window }
 pub const linger = 10s
 
 pub data Settings {
-  buffer: Capacity,  // how many bytes of an upload are held
-  keep: Duration,    // how long an upload waits for a board
+  buffer: Capacity,    // how many bytes of an upload are held
+  keep: Duration,      // how long an upload waits for a board
+  patience: Duration,  // how long one board may keep others waiting, in all
 }
 
 pub type BoardId = distinct Int
@@ -87,11 +88,12 @@ fn outcome_of(received: Packet) -> Outcome {
 // This also moves the window, so ask again whenever a board has been heard from, or has left. The
 // relay is over when this step is the end.
 pub fn Relay.laptop_step(edit self, now: MonotonicTime) -> Step {
+  @drop_laggards(now)
   @make_room()
   @upload.resume(@window)
   step = @upload.next_step(now)
   :wait(until) = step else return step
-  if not @downloads.is_empty() { return step }
+  if not @downloads.is_empty() { return :wait(min(until, @next_drop(now))) }
 
   (deadline, outcome) = @end_without_boards()
   if now >= deadline { :end(outcome) } else { :wait(min(until, deadline)) }
@@ -110,6 +112,35 @@ fn Relay.end_without_boards(self) -> (MonotonicTime, Outcome) {
 // Where the window would have to start, to have room for the laptop's next block.
 fn Relay.next_start(self) -> Int { @window.end() + @upload.block_size - @window.capacity }
 
+// A board is in the way while another is starved, and the window can't move without losing bytes
+// that this one needs.
+fn Relay.drop_laggards(edit self, now: MonotonicTime) {
+  start = @next_start()
+  is_stalled =
+    @upload.phase is :paused and @downloads.any((_, download) => download.is_starved(@window))
+  for _, edit download in @downloads {
+    is_in_the_way = is_stalled and download.needs_before(start)
+    download.delay.set_running(is_in_the_way, now)
+    if is_in_the_way and download.delay.total(now) >= @settings.patience {
+      download.stop(:failed(:fell_behind))
+    }
+  }
+}
+
+// When the next board would be dropped, if nothing changed.
+fn Relay.next_drop(self, now: MonotonicTime) -> MonotonicTime {
+  var soonest = MonotonicTime.distant_future()
+  for _, download in @downloads {
+    if download.is_active() and download.delay.is_running() {
+      soonest = min(soonest, now + (@settings.patience - download.delay.total(now)))
+    }
+  }
+
+  soonest
+}
+
+pub fn Relay.active_boards(self) -> Int { @downloads.count((_, download) => download.is_active()) }
+
 // Reading half a window ahead lets both sides work at once. Discarding no sooner than that keeps
 // the beginning for other boards, and for one that asks, gives up and asks again, as PXE does.
 fn Relay.make_room(edit self) {
@@ -118,6 +149,6 @@ fn Relay.make_room(edit self) {
 
   middle = @window.end() - @window.capacity / 2
   is_wanted = @downloads.any((_, download) => download.is_active() and download.position > middle)
-  is_held = @downloads.any((_, download) => download.is_active() and download.position < start)
+  is_held = @downloads.any((_, download) => download.needs_before(start))
   if is_wanted and not is_held { @window.discard_before(start) }
 }

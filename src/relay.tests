@@ -1,6 +1,6 @@
 import ./helpers { at, sample_file }
 
-const settings = Settings { buffer: 1024, keep: 5m }
+const settings = Settings { buffer: 1024, keep: 5m, patience: 3s }
 const first = BoardId(1)
 const second = BoardId(2)
 
@@ -71,6 +71,36 @@ test "a fast board waits for a slow one" {
   expect bench.read(first) == bench.file[..1000]
   expect bench.read(second, max_packets: 1) == bench.file[..512]
   expect bench.read(first) == bench.file[1000..1500]
+}
+
+test "a board that's a window behind is dropped once it has kept another waiting for 3 s in all" {
+  var bench = Bench(5000)
+  bench.relay.join(first, Options { block_size: 100 })
+  bench.relay.join(second, Options {})
+  expect bench.read(first).size == 1000 and bench.run_laptop() == :wait(at(3s))
+
+  // It moves after 2 s, and then the first board takes a minute to catch up with the upload.
+  bench.now = at(2s)
+  expect bench.read(second, max_packets: 1).size == 512
+  bench.now = at(62s)
+  expect bench.read(first).size == 500 and bench.run_laptop() == :wait(at(63s))
+
+  bench.now = at(63s)
+  _ = bench.run_laptop()
+  expect bench.relay.board_step(second, bench.now) == :end(:failed(:fell_behind))
+  expect bench.read(first) == bench.file[1500..]
+}
+
+test "a board that holds nobody up may be as slow as it likes" {
+  var bench = Bench(2048)
+  bench.relay.join(first, Options {})
+  for _ in 0..5 {
+    bench.now += 1h
+    _ = bench.run_laptop()
+    _ = bench.read(first, max_packets: 1)
+  }
+
+  expect bench.relay.board_step(first, bench.now) == :end(:finished)
 }
 
 test "an upload outlasts a board that gives up at the start" {
