@@ -1,10 +1,12 @@
 // The meeting point, which holds boards' requests and joins each one to an upload. Every transfer
 // has a task, which tells the hub what it hears and asks what to do next.
+import addr { Addr }
 import net { Peer }
 import tasks
 import ./packet { Packet, Request }
 import ./problem { Problem }
 import ./relay { BoardId, Relay, Settings }
+import ./target { Target, address_of }
 import ./transfer { Step }
 
 pub const transfer_added = tasks.Notify.new()
@@ -25,7 +27,12 @@ fn wake_laptop(upload: UploadId) { laptop_news.derive(Int(upload)).wake_all() }
 
 fn wake_boards(upload: UploadId) { board_news.derive(Int(upload)).wake_all() }
 
-type Offer { laptop: Peer, name: Text, relay: Relay }
+type Offer { laptop: Peer, target: Target, relay: Relay }
+
+fn Offer.suits(self, name: Str, board: Addr) -> Bool {
+  @target.name == name and (@target.board else board) == board and @relay.takes_boards()
+}
+
 type Reader { request: Request, upload: UploadId, board: BoardId }
 
 pub type Hub {
@@ -36,6 +43,15 @@ pub type Hub {
   unstarted: Deque<Transfer> = Deque(),
   last_id: Size = 0,
 }
+  // No board is reading a file with another name, or one that's addressed to another board.
+  claim every peer, reader in @reading {
+    if @offers.get(reader.upload) is some(offer) {
+      offer.target.name == reader.request.name
+        and (offer.target.board is none or offer.target.board == address_of(peer))
+    }
+  }
+  claim every _, reader in @reading { Int(reader.upload) <= @last_id }
+  claim every upload, _ in @offers { Int(upload) <= @last_id }
 
 pub fn Hub.new(settings: Settings) -> Hub { Hub { settings } }
 
@@ -50,7 +66,8 @@ fn Hub.new_id(edit self) -> Int {
 pub fn Hub.request(edit self, peer: Peer, received: Packet, now: MonotonicTime) -> Problem? {
   match received {
     :read_request(request) | :write_request(request) if not request.is_binary => :not_binary
-    :read_request(request) => @add_board(peer, request)
+    :read_request(request) =>
+      @add_board(peer, Request { ..request, name: target.file_name(request.name) })
     :write_request(request) => @add_upload(peer, request, now)
     :block(_, _) | :ack(_) | :error(_, _) | :agreed(_) => none
   }
@@ -69,29 +86,43 @@ fn Hub.add_board(edit self, peer: Peer, request: Request) -> Problem? {
 }
 
 fn Hub.add_upload(edit self, peer: Peer, request: Request, now: MonotonicTime) -> Problem? {
+  wanted = target.parse(request.name)
   is_repeat = @offers.any((_, offer) => {
-    offer.laptop == peer and offer.name == request.name and not offer.relay.has_begun()
+    offer.laptop == peer and offer.target == wanted and not offer.relay.has_begun()
   })
 
   if is_repeat { return none }
 
   upload = UploadId(@new_id())
   relay = Relay(@settings, request.options, now)
-  @offers[upload] = Offer { laptop: peer, name: request.name, relay }
+  @offers[upload] = Offer { laptop: peer, target: wanted, relay }
   @start(Transfer { peer, name: request.name, upload })
   none
 }
 
-fn Hub.choose(self, name: Str) -> UploadId? {
-  for upload, offer in @offers {
-    if offer.name == name and offer.relay.takes_boards() { return upload }
+fn Hub.choose(self, name: Str, board: Addr) -> UploadId? {
+  claim if result is some(upload) { @offers.has(upload) and @offers[upload].suits(name, board) }
+
+  // A board doesn't wait while an upload suits it, and one that's addressed to it comes first.
+  claim every _, offer in @offers {
+    if offer.suits(name, board) {
+      result is some(upload)
+        and (offer.target.board is none or @offers[upload].target.board == board)
+    }
   }
 
-  none
+  var for_anyone: UploadId? = none
+  for upload, offer in @offers {
+    if not offer.suits(name, board) { continue }
+    if offer.target.board is not none { return upload }
+    for_anyone = upload
+  }
+
+  for_anyone
 }
 
 fn Hub.try_to_join(edit self, peer: Peer, request: Request) {
-  upload = @choose(request.name) else return
+  upload = @choose(request.name, address_of(peer)) else return
   board = BoardId(@new_id())
   @offers[upload].relay.join(board, request.options)
   @waiting.swap_remove(peer)

@@ -52,6 +52,26 @@ test "an upload waits for a board" {
   expect hub.read(hub.ask(client(1), "kernel")) == "k"
 }
 
+test "an upload that's addressed to a board comes first, and no other board gets it" {
+  var hub = new_hub()
+  for name in each(["kernel", "kernel@10.0.0.1"], ["kernel@10.0.0.1", "kernel"]) {
+    _ = hub.upload(name, name)
+  }
+
+  expect hub.read(hub.ask(client(1), "kernel")) == "kernel@10.0.0.1"
+  expect hub.read(hub.ask(client(2), "/kernel")) == "kernel"
+  expect hub.ask(client(3), "kernel@10.0.0.1") is none
+}
+
+test "an addressed upload leaves other boards waiting" {
+  var hub = new_hub()
+  for host in 1..=3 { expect hub.ask(client(u8(host)), "kernel") is none }
+
+  _ = hub.upload("kernel@10.0.0.2", "k")
+  expect hub.next_transfer()?.peer == client(2)
+  expect hub.next_transfer() is none
+}
+
 test "a repeated request starts only one transfer" {
   var hub = new_hub()
   for _ in 0..3 { expect hub.ask(client(1), "kernel") is none }

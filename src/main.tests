@@ -84,6 +84,15 @@ test "a request is held for as long as it takes, and answered when the upload co
   })
 }
 
+test "a board is known by the address that it sends from" {
+  with_server(() => {
+    upload("first", "config@127.0.0.1", "mine", block_size: 8)
+    upload("second", "config@127.0.0.2", "theirs", block_size: 8)
+    upload("third", "config", "anyone's", block_size: 8)
+    expect download("board", "config", block_size: 8) == "mine".bytes
+  })
+}
+
 test "boards with different block sizes share an upload that's larger than the buffer" {
   with_server(() => {
     file = sample_file(2400)
