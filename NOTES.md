@@ -4,9 +4,11 @@
 
 - **How is an upload addressed to a board?** The spec doesn't say. Here the board's IP address goes
   after the name, as in `kernel.img@192.168.1.50`, and no other board gets that upload.
-- **How long does an upload last?** Here it waits for a board, and is forgotten once a board has all
-  of it and no other is still reading. So a board that's reset waits for the next build, and doesn't
-  boot the last one again. The price is that boards only share an upload if they overlap in time.
+- **How long does an upload last?** Here it stays for five minutes, if its beginning is still held,
+  or until a newer one replaces it.
+- **May a board have the same upload twice?** Not here, so a board that's reset waits for the next
+  build and doesn't boot the last one again. Boards are told apart by IP address. The price is that
+  a loader that reads one file twice in a boot needs two uploads.
 - **How far behind is too far?** Here it's a whole buffer, once that has kept faster boards waiting
   for a few seconds in all. Without those seconds, one lost packet would drop a healthy board.
 

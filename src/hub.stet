@@ -27,10 +27,20 @@ fn wake_laptop(upload: UploadId) { laptop_news.derive(Int(upload)).wake_all() }
 
 fn wake_boards(upload: UploadId) { board_news.derive(Int(upload)).wake_all() }
 
-type Offer { laptop: Peer, target: Target, relay: Relay }
+type Offer {
+  laptop: Peer,
+  target: Target,
+  relay: Relay,
+
+  // The boards that have had all of it. If one asks again, it has been reset for the next build.
+  served: Set<Addr> = Set(),
+}
 
 fn Offer.suits(self, name: Str, board: Addr) -> Bool {
-  @target.name == name and (@target.board else board) == board and @relay.takes_boards()
+  @target.name == name
+    and (@target.board else board) == board
+    and @relay.takes_boards()
+    and not @served.has(board)
 }
 
 type Reader { request: Request, upload: UploadId, board: BoardId }
@@ -152,7 +162,12 @@ fn Hub.has_moved_on(self, transfer: Transfer) -> Bool {
 pub fn Hub.hear(edit self, transfer: Transfer, received: Packet, now: MonotonicTime) {
   edit offer = @offers.get(transfer.upload) else return
   if transfer.board is some(board) {
-    if offer.relay.downloads.has(board) { offer.relay.hear_board(board, received) }
+    if not offer.relay.downloads.has(board) { return }
+    offer.relay.hear_board(board, received)
+    if offer.relay.downloads[board].phase is :ended(:finished) {
+      offer.served.add(address_of(transfer.peer))
+    }
+
     return wake_laptop(transfer.upload)
   }
 
@@ -160,7 +175,19 @@ pub fn Hub.hear(edit self, transfer: Transfer, received: Packet, now: MonotonicT
   offer.relay.hear_laptop(received, now)
   wake_boards(transfer.upload)
   if not had_begun and offer.relay.has_begun() {
+    @retire_older_uploads(transfer.upload, offer.laptop, offer.target)
     for peer, request in copy @waiting { @try_to_join(peer, request) }
+  }
+}
+
+// A new upload replaces any with its name and address. One that was coming from its port is over,
+// since a port has only one transfer at a time.
+fn Hub.retire_older_uploads(edit self, newest: UploadId, laptop: Peer, wanted: Target) {
+  for upload, edit offer in @offers {
+    if upload == newest { continue }
+    if offer.target == wanted and offer.relay.has_begun() { offer.relay.mark_replaced() }
+    if offer.laptop == laptop { offer.relay.abandon() }
+    wake_laptop(upload)
   }
 }
 

@@ -114,3 +114,71 @@ test "a board is told when its upload fails" {
   hub.close(laptop)
   expect hub.next_step(board, at(0s)) == :end(:failed(:upload_failed))
 }
+
+test "a board that has had an upload waits for the next, while other boards may still have it" {
+  var hub = new_hub()
+  _ = hub.upload("kernel", "old")
+  expect hub.read(hub.ask(client(1), "kernel")) == "old"
+  expect hub.ask(client(1, port: 2001), "kernel") is none
+  expect hub.read(hub.ask(client(2), "kernel")) == "old"
+
+  _ = hub.upload("kernel", "new")
+  expect hub.read(hub.next_transfer()) == "new"
+}
+
+test "a board that gave up may ask again" {
+  var hub = new_hub()
+  _ = hub.upload("kernel", "k")
+  probe = hub.ask(client(1), "kernel") else panic("the board is still waiting")
+  _ = hub.next_step(probe, at(0s))
+  hub.hear(probe, :error(0, "I only wanted the size"), at(0s))
+  hub.close(probe)
+  expect hub.read(hub.ask(client(1), "kernel")) == "k"
+}
+
+test "a newer upload replaces an older one, except for a board that has started on it" {
+  var hub = new_hub()
+  _ = hub.upload("kernel", "old")
+  early = hub.ask(client(1), "kernel")
+  newer = hub.upload("kernel", "new", laptop: client(101))
+  expect hub.read(hub.ask(client(2), "kernel")) == "new"
+  expect hub.read(early) == "old"
+
+  hub.close(newer)
+  expect hub.ask(client(3), "kernel") is none
+}
+
+test "a laptop whose upload is replaced is told, unless it's using that port for the new one" {
+  var hub = new_hub()
+  older = hub.upload("kernel", "k".repeat(512), laptop: client(100))
+  expect hub.next_step(older, at(0s)) == :send(:ack(1))
+  laptop = client(100, port: each(2000, 2001))
+  _ = hub.upload("kernel", "new", laptop)
+  expect hub.next_step(older, at(0s))
+    == :end(if laptop == client(100) { :moved_on } else { :failed(:replaced) })
+}
+
+test "a late copy of the laptop's request doesn't replace its upload" {
+  var hub = new_hub()
+  _ = hub.upload("kernel", "k")
+  _ = hub.announce(client(100), "kernel")
+  expect hub.read(hub.ask(client(1), "kernel")) == "k"
+}
+
+test "a board that comes after the beginning is gone waits for the next upload" {
+  var hub = new_hub()
+  laptop = hub.upload("kernel", "k".repeat(512))
+  expect hub.next_step(laptop, at(0s)) == :send(:ack(1))
+  hub.hear(laptop, :block(2, copy "k".repeat(512).bytes), at(0s))
+  early = hub.ask(client(1), "kernel") else panic("the board is still waiting")
+  for number in 1..=2 {
+    _ = hub.next_step(early, at(0s))
+    hub.hear(early, :ack(u16(number)), at(0s))
+  }
+
+  expect hub.next_step(laptop, at(0s)) == :send(:ack(2))
+  expect hub.ask(client(2), "kernel") is none
+
+  _ = hub.upload("kernel", "new", laptop: client(101))
+  expect hub.read(hub.next_transfer()) == "new"
+}

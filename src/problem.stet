@@ -7,6 +7,7 @@ pub table Problem | code: u16 | message: Str {
   block_too_large | 4         | "a block was larger than agreed"
   unexpected      | 4         | "that packet doesn't belong in this transfer"
   unwanted        | 0         | "no board asked for this file in time"
+  replaced        | 0         | "a newer upload has the same name"
   boards_gone     | 0         | "every board has stopped reading"
   fell_behind     | 0         | "this board fell too far behind the others"
   upload_failed   | 0         | "the upload stopped before the file's end"

@@ -22,6 +22,7 @@ pub type Relay {
   pub readonly upload: Upload,
   pub readonly downloads: Map<BoardId, Download> = Map(),
   settings: Settings,
+  is_replaced: Bool = false,
   advanced_at: MonotonicTime,  // when the latest block arrived, or else the request
 }
   claim @upload.fills(@window)
@@ -45,8 +46,14 @@ fn agreed_block_size(asked: Options, window: Window) -> BlockSize? {
 pub fn Relay.has_begun(self) -> Bool { @upload.blocks_done > 0 }
 
 pub fn Relay.takes_boards(self) -> Bool {
-  @has_begun() and @window.holds_beginning() and @upload.phase is not :ended(_)
+  @has_begun() and @window.holds_beginning() and not @is_replaced and @upload.phase is not :ended(_)
 }
+
+// Takes no more boards. Those that have joined go on to the end.
+pub fn Relay.mark_replaced(edit self) { @is_replaced = true }
+
+// Ends an unfinished upload without a word to the laptop.
+pub fn Relay.abandon(edit self) { @upload.stop(:moved_on) }
 
 pub fn Relay.join(edit self, id: BoardId, asked: Options) {
   // A board may join only while the file's beginning is still held.
@@ -101,11 +108,12 @@ pub fn Relay.laptop_step(edit self, now: MonotonicTime) -> Step {
 
 // When and how the relay ends if no board joins it first.
 fn Relay.end_without_boards(self) -> (MonotonicTime, Outcome) {
-  match (@window.holds_beginning(), @window.is_complete) {
+  may_get_boards = @window.holds_beginning() and not @is_replaced
+  match (may_get_boards, @window.is_complete) {
     (true, true) => (@advanced_at + @settings.keep, :finished)
     (true, false) => (@advanced_at + @settings.keep, :failed(:unwanted))
     (false, true) => (@advanced_at + linger, :finished)
-    (false, false) => (@advanced_at, :failed(:boards_gone))
+    (false, false) => (@advanced_at, :failed(if @is_replaced { :replaced } else { :boards_gone }))
   }
 }
 
