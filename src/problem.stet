@@ -5,6 +5,7 @@ import ./packet { Packet }
 pub table Problem | code: u16 | message: Str {
   not_binary      | 4         | "only binary (octet) mode is supported"
   block_too_large | 4         | "a block was larger than agreed"
+  wrong_size      | 4         | "the file isn't the size that was announced"
   unexpected      | 4         | "that packet doesn't belong in this transfer"
   unwanted        | 0         | "no board asked for this file in time"
   replaced        | 0         | "a newer upload has the same name"

@@ -34,7 +34,7 @@ pub type Relay {
 
 pub fn Relay.new(settings: Settings, asked: Options, now: MonotonicTime) -> Relay {
   window = Window(settings.buffer)
-  upload = Upload(Options { block_size: agreed_block_size(asked, window) })
+  upload = Upload(Options { ..asked, block_size: agreed_block_size(asked, window) })
   Relay { window, upload, settings, advanced_at: now }
 }
 
@@ -59,7 +59,15 @@ pub fn Relay.join(edit self, id: BoardId, asked: Options) {
   // A board may join only while the file's beginning is still held.
   proved require @window.start == 0
 
-  @downloads[id] = Download(Options { block_size: agreed_block_size(asked, @window) })
+  @downloads[id] = Download(Options {
+    block_size: agreed_block_size(asked, @window),
+    file_size: if asked.file_size is none { none } else { @size_to_report() },
+  })
+}
+
+// An empty file's size is left out, since curl takes a 0 for an error.
+fn Relay.size_to_report(self) -> Size? {
+  if @window.is_complete and @window.end() > 0 { @window.end() } else { @upload.announced_size() }
 }
 
 pub fn Relay.leave(edit self, id: BoardId) { @downloads.swap_remove(id) }

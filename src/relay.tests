@@ -53,6 +53,27 @@ test "neither side's blocks may be over half of the buffer" {
   expect relay.board_step(first, at(0s)) == :send(:agreed(Options { block_size: 512 }))
 }
 
+test "a board that asks is told the size that the laptop announced" {
+  announced = Options { file_size: 5000 }
+  var relay = Relay(settings, announced, at(0s))
+  expect relay.laptop_step(at(0s)) == :send(:agreed(announced))
+  relay.hear_laptop(:block(1, sample_file(512)), at(0s))
+  relay.join(first, Options { file_size: 0 })
+  relay.join(second, Options {})
+  expect relay.board_step(first, at(0s)) == :send(:agreed(announced))
+  expect relay.board_step(second, at(0s)) == :send(:block(1, sample_file(512)))
+}
+
+test "a size that wasn't announced is only reported once the whole file has come" {
+  var small = Bench(50), large = Bench(5000), empty = Bench(0)
+  small.relay.join(first, Options { file_size: 0 })
+  large.relay.join(first, Options { file_size: 0 })
+  empty.relay.join(first, Options { file_size: 0 })
+  expect small.relay.board_step(first, at(0s)) == :send(:agreed(Options { file_size: 50 }))
+  expect large.relay.board_step(first, at(0s)) == :send(:block(1, sample_file(512)))
+  expect empty.relay.board_step(first, at(0s)) == :send(:block(1, []))
+}
+
 test "the beginning is held until a board is halfway through the window" {
   var bench = Bench(5000)
   expect bench.relay.window.end() == 1000

@@ -22,6 +22,12 @@ pub fn Upload.new(agreed: Options) -> Upload {
   Upload { block_size: agreed.block_size else packet.default_block_size, agreed }
 }
 
+// A client that's reading from a pipe announces a size of 0, so that means that it's unknown.
+pub fn Upload.announced_size(self) -> Size? {
+  size = try @agreed.file_size
+  if size > 0 { size } else { none }
+}
+
 pub spec fn Upload.fills(self, window: Window) -> Bool {
   match @phase {
     :inviting => not window.is_complete and window.room() >= @block_size
@@ -30,14 +36,26 @@ pub spec fn Upload.fills(self, window: Window) -> Bool {
   }
 }
 
+// Whether this is the block that was asked for, and keeps to the sizes that were agreed.
+pub spec fn Upload.accepts(self, window: Window, number: u16, size: Int) -> Bool {
+  total = window.uploaded.size + size
+  is_as_announced = match @announced_size() {
+    some(announced) => if size < @block_size { total == announced } else { total <= announced }
+    none => true
+  }
+
+  @phase is :inviting
+    and number == (@blocks_done + 1) % 65_536
+    and size <= @block_size
+    and is_as_announced
+}
+
 pub fn Upload.receive_block(edit self, edit window: Window, number: u16, bytes: [u8]) {
   proved require @fills(window)
   claim @fills(window)
 
   // Each block is added once and in order, and the first short one ends the file.
-  claim if old @phase is :inviting
-      and number == (old @blocks_done + 1) % 65_536
-      and bytes.size <= @block_size {
+  claim if (old self).accepts(old window, number, bytes.size) {
     window.uploaded == (old window).uploaded + bytes
       and window.is_complete == (bytes.size < @block_size)
       and @blocks_done == old @blocks_done + 1
@@ -49,6 +67,13 @@ pub fn Upload.receive_block(edit self, edit window: Window, number: u16, bytes: 
     :inviting if number == block_number(@blocks_done + 1) => {
       if bytes.size > @block_size { return @stop(:failed(:block_too_large)) }
       is_last = bytes.size < @block_size
+      if @announced_size() is some(size) {
+        left = size - window.end()
+        if bytes.size > left or (is_last and bytes.size < left) {
+          return @stop(:failed(:wrong_size))
+        }
+      }
+
       window.add(bytes, is_last)
       @blocks_done += 1
       @phase = if is_last { :complete(true) } else { :paused }

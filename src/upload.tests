@@ -64,3 +64,21 @@ test "a block that's larger than agreed ends the upload" {
   expect upload.next_step(at(0s)) == :end(:failed(:block_too_large))
   expect window.end() == 0 and not window.is_complete
 }
+
+test "an upload has to be the size that it announced, unless that was 0" {
+  (file_size, last, is_accepted) = each(
+    (11, "abc", true),
+    (8, "", true),
+    (0, "abc", true),
+    (10, "abc", false),
+    (12, "abc", false),
+    (15, "abcdefgh", false),
+  )
+  var window = Window(1024), upload = Upload(Options { block_size: 8, file_size })
+  upload.receive_block(edit window, 1, "12345678")
+  upload.resume(window)
+  upload.receive_block(edit window, 2, last)
+  expect window.is_complete == is_accepted
+  expect upload.next_step(at(0s))
+    == if is_accepted { :send(:ack(2)) } else { :end(:failed(:wrong_size)) }
+}
