@@ -9,6 +9,10 @@ import ./relay { BoardId, Relay, Settings }
 import ./target { Target, address_of }
 import ./transfer { Step }
 
+// Each transfer has a socket, and together these stay under the usual limit of 1,024 open files.
+const max_boards = 512
+const max_uploads = 256
+
 pub const transfer_added = tasks.Notify.new()
 const laptop_news = tasks.Notify.new()
 const board_news = tasks.Notify.new()
@@ -43,16 +47,27 @@ fn Offer.suits(self, name: Str, board: Addr) -> Bool {
     and not @served.has(board)
 }
 
+// Whether the laptop has finished, and the upload has done its job or can't do it any longer.
+fn Offer.is_spent(self) -> Bool {
+  @relay.window.is_complete
+    and @relay.downloads.is_empty()
+    and (not @served.is_empty() or not @relay.takes_boards())
+}
+
+type Waiter { request: Request, heard_at: MonotonicTime }
 type Reader { request: Request, upload: UploadId, board: BoardId }
 
 pub type Hub {
   settings: Settings,
   offers: Map<UploadId, Offer> = Map(),
-  waiting: Map<Peer, Request> = Map(),
+  waiting: Map<Peer, Waiter> = Map(),
   reading: Map<Peer, Reader> = Map(),
   unstarted: Deque<Transfer> = Deque(),
   last_id: Size = 0,
 }
+  claim @waiting.size + @reading.size <= max_boards
+  claim @offers.size <= max_uploads
+
   // No board is reading a file with another name, or one that's addressed to another board.
   claim every peer, reader in @reading {
     if @offers.get(reader.upload) is some(offer) {
@@ -77,22 +92,36 @@ pub fn Hub.request(edit self, peer: Peer, received: Packet, now: MonotonicTime) 
   match received {
     :read_request(request) | :write_request(request) if not request.is_binary => :not_binary
     :read_request(request) =>
-      @add_board(peer, Request { ..request, name: target.file_name(request.name) })
+      @add_board(peer, Request { ..request, name: target.file_name(request.name) }, now)
     :write_request(request) => @add_upload(peer, request, now)
     :block(_, _) | :ack(_) | :error(_, _) | :agreed(_) => none
   }
 }
 
-fn Hub.add_board(edit self, peer: Peer, request: Request) -> Problem? {
+fn Hub.add_board(edit self, peer: Peer, request: Request, now: MonotonicTime) -> Problem? {
   if @reading.get(peer) is some(reader) {
     // A board repeats its request until it hears back, and the transfer's timer sees to that.
     if reader.request == request { return none }
     @remove_reader(peer)
   }
 
-  @waiting[peer] = request
-  @try_to_join(peer, request)
+  if not @waiting.has(peer) and @waiting.size + @reading.size >= max_boards {
+    @waiting.swap_remove(@stalest_waiter() else return :busy)
+  }
+
+  @waiting[peer] = Waiter { request, heard_at: now }
+  @try_to_join(peer)
   none
+}
+
+// A board never says that it has stopped waiting, and many ask from a new port each time. So the
+// request to give up is the one that's been silent longest, from the address that has the most.
+fn Hub.stalest_waiter(self) -> Peer? {
+  peers = @waiting.keys()
+  var counts = Map<Addr, Int>()
+  for peer in peers { counts.increment(address_of(peer)) }
+
+  peers.min_by(peer => (-counts[address_of(peer)], @waiting[peer].heard_at))
 }
 
 fn Hub.add_upload(edit self, peer: Peer, request: Request, now: MonotonicTime) -> Problem? {
@@ -102,12 +131,21 @@ fn Hub.add_upload(edit self, peer: Peer, request: Request, now: MonotonicTime) -
   })
 
   if is_repeat { return none }
+  if @offers.size >= max_uploads {
+    spent = @oldest_spent_upload() else return :busy
+    @offers.swap_remove(spent)
+    wake_laptop(spent)
+  }
 
   upload = UploadId(@new_id())
   relay = Relay(@settings, request.options, now)
   @offers[upload] = Offer { laptop: peer, target: wanted, relay }
   @start(Transfer { peer, name: request.name, upload })
   none
+}
+
+fn Hub.oldest_spent_upload(self) -> UploadId? {
+  @offers.keys().filter(upload => @offers[upload].is_spent()).min_by(upload => Int(upload))
 }
 
 fn Hub.choose(self, name: Str, board: Addr) -> UploadId? {
@@ -131,7 +169,8 @@ fn Hub.choose(self, name: Str, board: Addr) -> UploadId? {
   for_anyone
 }
 
-fn Hub.try_to_join(edit self, peer: Peer, request: Request) {
+fn Hub.try_to_join(edit self, peer: Peer) {
+  request = @waiting[peer].request
   upload = @choose(request.name, address_of(peer)) else return
   board = BoardId(@new_id())
   @offers[upload].relay.join(board, request.options)
@@ -176,7 +215,7 @@ pub fn Hub.hear(edit self, transfer: Transfer, received: Packet, now: MonotonicT
   wake_boards(transfer.upload)
   if not had_begun and offer.relay.has_begun() {
     @retire_older_uploads(transfer.upload, offer.laptop, offer.target)
-    for peer, request in copy @waiting { @try_to_join(peer, request) }
+    for peer in @waiting.keys() { @try_to_join(peer) }
   }
 }
 
@@ -192,8 +231,10 @@ fn Hub.retire_older_uploads(edit self, newest: UploadId, laptop: Peer, wanted: T
 }
 
 pub fn Hub.next_step(edit self, transfer: Transfer, now: MonotonicTime) -> Step {
-  edit offer = @offers.get(transfer.upload)
-    else return :end(if @has_moved_on(transfer) { :moved_on } else { :failed(:upload_failed) })
+  edit offer = @offers.get(transfer.upload) else {
+    if transfer.board is none { return :end(:finished) }  // It was spent, and made way for another.
+    return :end(if @has_moved_on(transfer) { :moved_on } else { :failed(:upload_failed) })
+  }
 
   board = transfer.board else {
     boards_before = offer.relay.active_boards()

@@ -182,3 +182,37 @@ test "a board that comes after the beginning is gone waits for the next upload" 
   _ = hub.upload("kernel", "new", laptop: client(101))
   expect hub.read(hub.next_transfer()) == "new"
 }
+
+test "a board that keeps asking from new ports pushes out only its own oldest requests" {
+  var hub = new_hub()
+  expect hub.ask(client(1), "kernel") is none
+  for port in 1..=600 {
+    request = Request { name: "kernel" }
+    expect hub.request(client(2, u16(port)), :read_request(request), at(1s * port)) is none
+  }
+
+  expect hub.waiting.size == max_boards and hub.waiting.has(client(1))
+  expect not hub.waiting.has(client(2, 89)) and hub.waiting.has(client(2, 90))
+}
+
+test "a board is refused only when every place is taken by one that's reading" {
+  var hub = new_hub()
+  _ = hub.upload("kernel", "k")
+  readers = List.filled_by(max_boards, port => hub.ask(client(1, u16(port)), "kernel"))
+  expect hub.request(client(2), :read_request(Request { name: "kernel" }), at(0s)) == :busy
+
+  expect hub.read(readers[0]) == "k"
+  expect hub.read(hub.ask(client(2), "kernel")) == "k"
+}
+
+test "when uploads are at their limit, only one that has been delivered makes way" {
+  var hub = new_hub()
+  uploads = List.filled_by(max_uploads, i => hub.upload("file-{i}", "x"))
+  expect hub.request(client(100), :write_request(Request { name: "more" }), at(0s)) == :busy
+
+  expect hub.read(hub.ask(client(1), "file-7")) == "x"
+  _ = hub.upload("more", "y")
+  expect hub.next_step(uploads[7], at(0s)) == :end(:finished)
+  expect hub.read(hub.ask(client(1), "file-0")) == "x"
+  expect hub.read(hub.ask(client(1), "more")) == "y"
+}

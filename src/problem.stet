@@ -4,6 +4,7 @@ import ./packet { Packet }
 // The codes are TFTP's, where 0 means that the message explains it.
 pub table Problem | code: u16 | message: Str {
   not_binary      | 4         | "only binary (octet) mode is supported"
+  busy            | 0         | "the server has too many transfers"
   block_too_large | 4         | "a block was larger than agreed"
   wrong_size      | 4         | "the file isn't the size that was announced"
   unexpected      | 4         | "that packet doesn't belong in this transfer"
