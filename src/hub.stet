@@ -33,6 +33,7 @@ fn wake_boards(upload: UploadId) { board_news.derive(Int(upload)).wake_all() }
 
 type Offer {
   laptop: Peer,
+  request: Request,
   target: Target,
   relay: Relay,
 
@@ -125,12 +126,15 @@ fn Hub.stalest_waiter(self) -> Peer? {
 }
 
 fn Hub.add_upload(edit self, peer: Peer, request: Request, now: MonotonicTime) -> Problem? {
-  wanted = target.parse(request.name)
-  is_repeat = @offers.any((_, offer) => {
-    offer.laptop == peer and offer.target == wanted and not offer.relay.has_begun()
-  })
+  for upload, edit offer in @offers {
+    if offer.laptop != peer or not offer.relay.awaits_first_block() { continue }
+    if offer.request == request { return none }
 
-  if is_repeat { return none }
+    // The laptop would take this transfer's next retry for the answer to its new request.
+    offer.relay.abandon()
+    wake_laptop(upload)
+  }
+
   if @offers.size >= max_uploads {
     spent = @oldest_spent_upload() else return :busy
     @offers.swap_remove(spent)
@@ -139,7 +143,7 @@ fn Hub.add_upload(edit self, peer: Peer, request: Request, now: MonotonicTime) -
 
   upload = UploadId(@new_id())
   relay = Relay(@settings, request.options, now)
-  @offers[upload] = Offer { laptop: peer, target: wanted, relay }
+  @offers[upload] = Offer { laptop: peer, request, target: target.parse(request.name), relay }
   @start(Transfer { peer, name: request.name, upload })
   none
 }

@@ -165,6 +165,14 @@ test "a late copy of the laptop's request doesn't replace its upload" {
   expect hub.read(hub.ask(client(1), "kernel")) == "k"
 }
 
+test "a late copy of the laptop's request can't capture its next upload under the wrong name" {
+  var hub = new_hub()
+  _ = hub.upload("kernel", "k")
+  stale = hub.announce(client(100), "kernel") else panic("the upload didn't start")
+  _ = hub.announce(client(100), "config")
+  expect hub.next_step(stale, at(0s)) == :end(:moved_on)
+}
+
 test "a board that comes after the beginning is gone waits for the next upload" {
   var hub = new_hub()
   laptop = hub.upload("kernel", "k".repeat(512))

@@ -45,6 +45,8 @@ fn agreed_block_size(asked: Options, window: Window) -> BlockSize? {
 // Until its first block, an upload may be only a late copy of a request.
 pub fn Relay.has_begun(self) -> Bool { @upload.blocks_done > 0 }
 
+pub fn Relay.awaits_first_block(self) -> Bool { not @has_begun() and @upload.phase is :inviting }
+
 pub fn Relay.takes_boards(self) -> Bool {
   @has_begun() and @window.holds_beginning() and not @is_replaced and @upload.phase is not :ended(_)
 }
