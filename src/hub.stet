@@ -110,8 +110,12 @@ fn Hub.add_board(edit self, peer: Peer, request: Request, now: MonotonicTime) ->
     @waiting.swap_remove(@stalest_waiter() else return :busy)
   }
 
-  @waiting[peer] = Waiter { request, heard_at: now }
+  earlier = @waiting.put(peer, Waiter { request, heard_at: now })
   @try_to_join(peer)
+  if @waiting.has(peer) and earlier?.request != request {
+    Log.line("board {address_of(peer)} is waiting for {request.name}")
+  }
+
   none
 }
 

@@ -191,6 +191,25 @@ test "a datagram that isn't a request gets no reply" {
   })
 }
 
+test "the log says who is waiting for what, and how each transfer went" {
+  with_server(() => {
+    since = checkpoint()
+    for _ in 0..2 { expect ask("board", read_request("config")) is none }
+
+    upload("laptop", "config", "hi", block_size: 8)
+    expect receive("board") == :block(1, ['h', 'i'])
+    expect send("board", :ack(1)) is none
+    wait(6m)
+    expect since.log_lines() == [
+      "board 127.0.0.1 is waiting for config",
+      "the upload of config by 127.0.0.1 started",
+      "the download of config by 127.0.0.1 started",
+      "the download of config by 127.0.0.1 finished",
+      "the upload of config by 127.0.0.1 is no longer held",
+    ]
+  })
+}
+
 test "a shutdown doesn't wait for a transfer" {
   with_server(() => {
     expect ask("laptop", write_request("kernel")) == :ack(0)

@@ -5,6 +5,7 @@ import tasks
 import ./hub { Hub, Transfer }
 import ./packet { Packet }
 import ./relay { Settings }
+import ./target { address_of }
 import ./transfer { Outcome }
 
 // This holds any UDP datagram, so that a block that's too large is refused and not just lost.
@@ -39,6 +40,7 @@ fn take_requests(socket: net.Socket) {
       :ok(_, sender) => {
         received = packet.parse(datagram) else continue
         problem = SharedHub.request(sender, received, Clock.monotonic()) else continue
+        Log.line("a request by {address_of(sender)} was refused: {problem.message}")
         send(socket, sender, problem.packet())
       }
       :refused | :timed_out => {}
@@ -68,7 +70,7 @@ fn run(take running: Running, host: Host) {
       }
       :end(outcome) => {
         if outcome is :failed(problem) { send(socket, transfer.peer, problem.packet()) }
-        return log(transfer, describe(outcome))
+        return log(transfer, describe(transfer, outcome))
       }
     }
   }
@@ -89,18 +91,17 @@ fn listen(socket: net.Socket, transfer: Transfer, limit: Duration, edit buffer: 
   true
 }
 
-fn describe(outcome: Outcome) -> LogLine {
+fn describe(transfer: Transfer, outcome: Outcome) -> LogLine {
   match outcome {
-    :finished => "finished"
-    :went_silent => "stopped answering"
-    :moved_on => "began another transfer"
-    :gave_up(message) => "gave up: {message}"
+    :finished => if transfer.board is none { "is no longer held" } else { "finished" }
+    :went_silent => "timed out"
+    :moved_on => "was dropped for a new request"
+    :gave_up(message) => "was canceled: {message}"
     :failed(problem) => "failed: {problem.message}"
   }
 }
 
 fn log(transfer: Transfer, event: LogLine) {
-  endpoint = transfer.peer.endpoint() else panic("a UDP sender has an address")
   kind = if transfer.board is none { "upload" } else { "download" }
-  Log.line("{endpoint}: {kind} of {transfer.name} {event}")
+  Log.line("the {kind} of {transfer.name} by {address_of(transfer.peer)} {event}")
 }
