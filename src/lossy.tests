@@ -1,0 +1,196 @@
+// Runs the hub against clients that are written from RFC 1350, on a network that loses, repeats and
+// reorders datagrams.
+import net { Peer }
+import random
+import ./helpers { at, sample_file }
+import ./hub { Hub, Transfer }
+import ./packet { BlockSize, Options, Packet, Request }
+import ./relay { Settings }
+
+const tick = 50ms
+const laptop = 0  // The other clients are boards.
+
+type Client {
+  block_size: BlockSize,
+  latest: Packet,  // what it sends again if it hears nothing
+  sent_at: Duration? = none,
+  server_port: Int? = none,
+  blocks_done: Size = 0,
+  received: List<u8> = [],
+  state: State = :running,
+}
+
+type State = running | finished | refused
+
+// A transfer's port is its position in the world's list, and none is the server's own port.
+data Datagram { client: Size, port: Int?, is_to_server: Bool, bytes: List<u8>, due: Duration }
+
+type World {
+  hub: Hub,
+  file: List<u8>,
+  clients: List<Client>,
+  rng: random.Rng,
+  is_harsh: Bool,  // Otherwise no link loses two datagrams in a row.
+  now: Duration = 0s,
+  transfers: List<Transfer?> = [],
+  in_flight: List<Datagram> = [],
+  just_lost: Set<(Int, Int?, Bool)> = Set(),
+  blocks_sent_at: Map<(Int, u16), Duration> = Map(),
+}
+
+fn peer_of(client: Int) -> Peer { net.fake_sender([10, 0, 0, u8(client)], 2000) }
+
+fn new_client(index: Int, block_size: BlockSize) -> Client {
+  options = Options { block_size: if block_size == 512 { none } else { block_size } }
+  request = Request { name: "kernel", options }
+  Client {
+    block_size,
+    latest: if index == laptop { :write_request(request) } else { :read_request(request) },
+  }
+}
+
+fn World.post(edit self, client: Size, port: Int?, is_to_server: Bool, sent: Packet) {
+  link = (client, port, is_to_server)
+  may_lose = @just_lost.swap_remove(link) == false or @is_harsh
+  if may_lose and @rng.below(100) < if @is_harsh { 40 } else { 10 } {
+    @just_lost.add(link)
+    return
+  }
+
+  for _ in 0..if @rng.below(5) == 0 { 2 } else { 1 } {
+    delay = tick * @rng.below(if @rng.below(10) == 0 { 30 } else { 2 })
+    @in_flight.push(Datagram {
+      client,
+      port,
+      is_to_server,
+      bytes: sent.encode(),
+      due: @now + delay,
+    })
+  }
+}
+
+fn World.client_sends(edit self, index: Size) {
+  @clients[index].sent_at = @now
+  @post(index, @clients[index].server_port, is_to_server: true, @clients[index].latest)
+}
+
+// A board acknowledges duplicates too, which is what a server mustn't answer.
+fn World.client_hears(edit self, index: Size, port: Int, received: Packet) {
+  edit client = @clients[index]
+  if (client.server_port else port) != port or client.state is :refused { return }
+  client.server_port = port
+  size = client.block_size
+  match received {
+    :error(_, _) => {
+      if client.state is :running { client.state = :refused }
+      return
+    }
+    :agreed(_) | :ack(_) if index == laptop => {
+      number = if received is :ack(acknowledged) { Int(acknowledged) } else { 0 }
+      if number != client.blocks_done { return }
+      if number * size > @file.size {
+        client.state = :finished
+        return
+      }
+
+      client.blocks_done += 1
+      client.latest = :block(u16(number + 1), copy @file[number * size..].first_items(size))
+    }
+    :agreed(_) => if client.blocks_done == 0 { client.latest = :ack(0) }
+    :block(number, bytes) => {
+      if number == client.blocks_done + 1 {
+        expect client.state is :running and bytes.size <= size
+        client.blocks_done += 1
+        client.received.extend(bytes)
+        client.latest = :ack(number)
+        if bytes.size < size { client.state = :finished }
+      }
+    }
+    else => panic("a server never sends that")
+  }
+
+  @client_sends(index)
+}
+
+fn World.deliver(edit self, datagram: Datagram) {
+  received = packet.parse(datagram.bytes) else panic("it isn't a packet")
+  port = datagram.port else {
+    expect @hub.request(peer_of(datagram.client), received, at(@now)) is none
+    return
+  }
+
+  if not datagram.is_to_server { return @client_hears(datagram.client, port, received) }
+  if @transfers[port] is some(transfer) { @hub.hear(transfer, received, at(@now)) }
+}
+
+fn World.run_transfer(edit self, port: Size) {
+  transfer = @transfers[port] else return
+  client = List.filled_by(@clients.size, peer_of).find(transfer.peer) else panic("no such client")
+  match @hub.next_step(transfer, at(@now)) {
+    :send(sent) => {
+      if sent is :block(number, _) and @blocks_sent_at.put((port, number), @now) is some(earlier) {
+        expect @now - earlier >= 1s
+      }
+
+      @post(client, port, is_to_server: false, sent)
+    }
+    :wait(_) => {}
+    :end(outcome) => {
+      if outcome is :failed(problem) { @post(client, port, is_to_server: false, problem.packet()) }
+      @hub.close(transfer)
+      @transfers[port] = none
+    }
+  }
+}
+
+fn World.advance(edit self) {
+  for index in 0..@clients.size {
+    // The laptop starts once the boards have had time to ask.
+    due = if @clients[index].sent_at is some(sent_at) {
+      sent_at + 1500ms
+    } else {
+      if index == laptop { 5s } else { 0s }
+    }
+
+    if @clients[index].state is :running and @now >= due { @client_sends(index) }
+  }
+
+  for datagram in replace(edit @in_flight, []) {
+    if datagram.due <= @now { @deliver(datagram) } else { @in_flight.push(datagram) }
+  }
+
+  while @hub.next_transfer() is some(transfer) { @transfers.push(transfer) }
+
+  for port in 0..@transfers.size { @run_transfer(port) }
+
+  @now += tick
+}
+
+// Half of the files are an exact number of some client's blocks.
+fn new_world(seed: u32, is_harsh: Bool) -> World {
+  var rng = random.new(u64(seed))
+  sizes: List<BlockSize> = [96, 128, 200, 511, 512]
+  clients = List.filled_by(2 + rng.below(3), index => new_client(index, sizes[rng.below(5)]))
+  whole_blocks = clients[rng.below(clients.size)].block_size * rng.below(16)
+  file = sample_file(if rng.below(2) == 0 { whole_blocks } else { rng.below(4000) })
+  settings = Settings { buffer: 1024, keep: 5m, patience: if is_harsh { 3s } else { 1h } }
+  World { hub: Hub(settings), file, clients, rng, is_harsh }
+}
+
+test "on a poor network, the laptop and every board finish with the same file" (seed: u32) {
+  var world = new_world(seed, is_harsh: false)
+  while world.now < 5m and world.clients.any(client => client.state is :running) { world.advance() }
+
+  expect world.clients.all(client => client.state is :finished)
+  for board in world.clients[1..] { expect board.received == world.file }
+}
+
+test "on a terrible network, a board has the whole file or knows that it doesn't" (seed: u32) {
+  var world = new_world(seed, is_harsh: true)
+  while world.now < 3m and world.clients.any(client => client.state is :running) { world.advance() }
+
+  for board in world.clients[1..] {
+    expect world.file.starts_with(board.received)
+    if board.state is :finished { expect board.received == world.file }
+  }
+}
