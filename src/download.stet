@@ -19,6 +19,7 @@ pub type Download {
   pub delay: Stopwatch = Stopwatch(),  // how long it has kept other boards waiting
 }
   claim @position == @blocks_done * @block_size
+  claim if @phase is :sent(false) { @position + @block_size <= Size.largest() }
 
 pub fn Download.new(agreed: Options) -> Download {
   Download {
@@ -75,6 +76,14 @@ pub fn Download.next_step(edit self, window: Window, now: MonotonicTime) -> Step
     now >= earlier + transfer.resend_after
   }
 
+  claim if result is not :send(_) { @retry == old @retry }
+  claim @blocks_done == old @blocks_done
+
+  // A block that has arrived isn't held back.
+  claim if old @phase is :ready and old @retry == Retry() and not (old self).is_starved(window) {
+    result is :send(:block(_, _))
+  }
+
   if @phase is :ended(outcome) { return :end(outcome) }
   if @retry.next_due(now) is some(due) { return :wait(due) }
   if @phase is :offering(options) {
@@ -99,6 +108,13 @@ pub fn Download.acknowledge(edit self, number: u16) {
     :offering(_) => number == 0
     :sent(_) => number == (old @blocks_done + 1) % 65_536
     :ready | :ended(_) => false
+  }
+
+  // The timer starts afresh only for a new packet.
+  claim identical(self, old self) or match old @phase {
+    :sent(false) => @phase is :ready and @blocks_done == old @blocks_done + 1
+    :sent(true) => @phase is :ended(:finished) and @blocks_done == old @blocks_done
+    else => @phase is :ready and @blocks_done == old @blocks_done
   }
 
   match @phase {

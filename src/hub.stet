@@ -126,7 +126,8 @@ fn Hub.stalest_waiter(self) -> Peer? {
   var counts = Map<Addr, Int>()
   for peer in peers { counts.increment(address_of(peer)) }
 
-  peers.min_by(peer => (-counts[address_of(peer)], @waiting[peer].heard_at))
+  most = counts.values().max()
+  peers.filter(peer => counts.get(address_of(peer)) == most).min_by(peer => @waiting[peer].heard_at)
 }
 
 fn Hub.add_upload(edit self, peer: Peer, request: Request, now: MonotonicTime) -> Problem? {
@@ -178,7 +179,7 @@ fn Hub.choose(self, name: Str, board: Addr) -> UploadId? {
 }
 
 fn Hub.try_to_join(edit self, peer: Peer) {
-  request = @waiting[peer].request
+  request = @waiting.get(peer)?.request else panic("only a waiting board is joined")
   upload = @choose(request.name, address_of(peer)) else return
   board = BoardId(@new_id())
   @offers[upload].relay.join(board, request.options)

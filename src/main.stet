@@ -1,4 +1,6 @@
 // A TFTP meeting point, which joins boards that ask for a file to a laptop that uploads it.
+must only panic explicitly
+
 import cli
 import io
 import net

@@ -21,6 +21,11 @@ pub type Packet =
   | agreed(Options)
 
 pub fn parse(datagram: [u8]) -> Packet? {
+  claim (result is some(:block(_, _))) == (datagram.size >= 4 and datagram.be16(0) == 3)
+  claim if result is some(:block(number, bytes)) {
+    datagram.be16(2) == number and datagram[4..] == bytes
+  }
+
   match try datagram.be16(0) {
     1 => :read_request(try parse_request(datagram[2..]))
     2 => :write_request(try parse_request(datagram[2..]))
@@ -66,6 +71,10 @@ fn parse_options(fields: [[u8]]) -> Options {
 }
 
 pub fn Packet.encode(self) -> List<u8> {
+  claim if self is :block(number, bytes) {
+    result.be16(0) == 3 and result.be16(2) == number and result[4..] == bytes
+  }
+
   match self {
     :read_request(request) => with_opcode(1, request.fields())
     :write_request(request) => with_opcode(2, request.fields())

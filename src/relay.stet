@@ -60,6 +60,7 @@ pub fn Relay.abandon(edit self) { @upload.stop(:moved_on) }
 pub fn Relay.join(edit self, id: BoardId, asked: Options) {
   // A board may join only while the file's beginning is still held.
   proved require @window.start == 0
+  claim @downloads.has(id) and @downloads[id].blocks_done == 0
 
   @downloads[id] = Download(Options {
     block_size: agreed_block_size(asked, @window),
@@ -105,6 +106,27 @@ fn outcome_of(received: Packet) -> Outcome {
 // This also moves the window, so ask again whenever a board has been heard from, or has left. The
 // relay is over when this step is the end.
 pub fn Relay.laptop_step(edit self, now: MonotonicTime) -> Step {
+  claim @window.uploaded == (old @window).uploaded
+
+  // A board is only dropped if it's nearly a buffer behind, and has used up the others' patience.
+  claim every id, before in old @downloads {
+    @downloads.get(id) is some(after)
+      and after.position == before.position
+      and (after.phase == before.phase
+        or (@window.end() - before.position > @window.capacity - @upload.block_size
+          and after.delay.total(now) >= @settings.patience))
+  }
+
+  // So a board that keeps up is never dropped.
+  claim every id, before in old @downloads {
+    if before.is_starved(old @window) { @downloads[id].is_active() }
+  }
+
+  // A starved board is only kept waiting for a slower one whose time is running out.
+  claim if @is_stalled() {
+    any _, download in @downloads { download.is_active() and @is_counting_down(download, now) }
+  }
+
   @drop_laggards(now)
   @make_room()
   @upload.resume(@window)
@@ -130,13 +152,34 @@ fn Relay.end_without_boards(self) -> (MonotonicTime, Outcome) {
 // Where the window would have to start, to have room for the laptop's next block.
 fn Relay.next_start(self) -> Int { @window.end() + @upload.block_size - @window.capacity }
 
+spec fn Relay.is_stalled(self) -> Bool {
+  @upload.phase is :paused and any _, download in @downloads { download.is_starved(@window) }
+}
+
+spec fn Relay.is_counting_down(self, download: Download, now: MonotonicTime) -> Bool {
+  download.delay.is_running() and download.delay.total(now) < @settings.patience
+}
+
 // A board is in the way while another is starved, and the window can't move without losing bytes
 // that this one needs.
 fn Relay.drop_laggards(edit self, now: MonotonicTime) {
+  claim if (old self).is_stalled() {
+    every _, download in @downloads {
+      if download.needs_before(@next_start()) { @is_counting_down(download, now) }
+    }
+  }
+
   start = @next_start()
   is_stalled =
     @upload.phase is :paused and @downloads.any((_, download) => download.is_starved(@window))
+  prove is_stalled == @is_stalled()
   for _, edit download in @downloads {
+    invariant every id, seen in @downloads {
+      if is_stalled and not _rest.has(id) and seen.needs_before(start) {
+        seen.delay.is_running() and seen.delay.total(now) < @settings.patience
+      }
+    }
+
     is_in_the_way = is_stalled and download.needs_before(start)
     download.delay.set_running(is_in_the_way, now)
     if is_in_the_way and download.delay.total(now) >= @settings.patience {

@@ -40,4 +40,4 @@ pub fn Retry.attempt(edit self, now: MonotonicTime) -> Bool {
 }
 
 // Block numbers have 16 bits. In a long file they go on from 65,535 to 0, as common clients expect.
-pub fn block_number(count: Size) -> u16 { u16.wrap(count) }
+pub fn block_number(count: Int) -> u16 { u16.wrap(count) }

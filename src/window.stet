@@ -15,6 +15,7 @@ pub type Window {
   pub readonly uploaded: ProofOnly<List<u8>> = proof_only([]),
 }
   claim @held.size <= @capacity
+  claim @uploaded.size <= Size.largest()
   claim @start + @held.size == @uploaded.size
   claim every i in 0..@held.size { @held[i] == @uploaded[@start + i] }
 
@@ -35,6 +36,7 @@ pub fn Window.add(edit self, bytes: [u8], is_last: Bool) {
   claim @uploaded == old @uploaded + bytes
   claim @is_complete == is_last
 
+  if Size.of(@end() + bytes.size) is none { panic("no upload lasts for 2^56 bytes") }
   for byte in bytes { @held.push_back(byte) }
   @uploaded = proof_only(@uploaded + bytes)
   @is_complete = is_last
