@@ -1,0 +1,85 @@
+#!/usr/bin/env python3
+"""Fills every place for a board on the built server, and sends them all one upload."""
+import os
+import random
+import selectors
+import socket
+import struct
+import subprocess
+import time
+
+BOARDS = 512
+FILE = random.Random(1).randbytes(300_000)  # This is more than the server's buffer.
+READ, WRITE, BLOCK, ACK, AGREED = 1, 2, 3, 4, 6
+SERVER = ("127.0.0.1", int(os.environ["PORT"]))
+
+
+class Client:
+    def __init__(self, opcode, block_size):
+        self.socket = socket.socket(socket.AF_INET, socket.SOCK_DGRAM)
+        self.block_size = block_size
+        self.blocks_done = 0
+        self.is_finished = False
+        request = struct.pack("!H", opcode) + b"kernel\0octet\0blksize\0%d\0" % block_size
+        self.socket.sendto(request, SERVER)
+        selector.register(self.socket, selectors.EVENT_READ, self)
+
+    def next_block(self):
+        start = self.blocks_done * self.block_size
+        return FILE[start : start + self.block_size]
+
+
+class Board(Client):
+    def hear(self, opcode, number, body):
+        assert opcode in (AGREED, BLOCK), body
+        if opcode == BLOCK and number == self.blocks_done + 1:
+            assert body == self.next_block()
+            self.blocks_done += 1
+            self.is_finished = len(body) < self.block_size
+        return struct.pack("!HH", ACK, self.blocks_done)
+
+
+class Laptop(Client):
+    def hear(self, opcode, number, body):
+        assert opcode in (AGREED, ACK), body
+        self.blocks_done = number if opcode == ACK else 0
+        self.is_finished = self.blocks_done * self.block_size > len(FILE)
+        if not self.is_finished:
+            return struct.pack("!HH", BLOCK, self.blocks_done + 1) + self.next_block()
+
+
+def wait_for_log(text, count):
+    deadline = time.monotonic() + 30
+    while open("log").read().count(text) < count:
+        assert time.monotonic() < deadline, f"the log never had {count} of {text!r}"
+        time.sleep(0.01)
+
+
+selector = selectors.DefaultSelector()
+flags = ["--host", SERVER[0], "--port", str(SERVER[1]), "--patience", "10m"]
+server = subprocess.Popen(
+    [os.environ["PROGRAM"], *flags], stdout=open("log", "w"), stderr=subprocess.STDOUT
+)
+try:
+    wait_for_log("listening", 1)
+    clients = []
+    for count in range(1, BOARDS + 1):
+        clients.append(Board(READ, block_size=1000 + count))
+        if count % 64 == 0:  # A larger burst could overflow the server's socket.
+            wait_for_log("is waiting", count)
+
+    clients.append(Laptop(WRITE, block_size=1428))
+    while not all(client.is_finished for client in clients):
+        ready = selector.select(30)
+        assert ready, "the server went quiet"
+        for key, _ in ready:
+            datagram, sender = key.fileobj.recvfrom(65536)
+            reply = key.data.hear(*struct.unpack("!HH", datagram[:4]), datagram[4:])
+            if reply:
+                key.fileobj.sendto(reply, sender)
+
+    wait_for_log("finished", BOARDS)
+    server.terminate()
+    assert server.wait(10) == 0
+finally:
+    server.kill()
