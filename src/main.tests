@@ -159,6 +159,35 @@ test "a laptop that goes silent is retried, and then its board is told" {
   })
 }
 
+// Fills the buffer, so that the laptop has to wait.
+fn stall_upload(client: Str, name: Str) {
+  expect ask(client, write_request(name)) == :ack(0)
+  expect send(client, :block(1, sample_file(512))) == :ack(1)
+  expect send(client, :block(2, sample_file(512))) is none
+}
+
+test "a waiting laptop is told when its last board goes silent" {
+  with_server(() => {
+    stall_upload("laptop", "kernel")
+    expect ask("board", read_request("kernel")) is some(:block(1, _))
+    expect send("board", :ack(1)) is some(:block(2, _))
+    expect send("board", :ack(2)) is none
+    expect receive("laptop") == :ack(2)
+    expect send("laptop", :block(3, sample_file(512))) is none  // The buffer is full again.
+    expect receive("laptop", limit: 11s) == Problem.boards_gone.packet()
+  })
+}
+
+test "a waiting laptop is told when its upload is replaced, or when no board comes" {
+  with_server(() => {
+    stall_upload("older", "kernel")
+    stall_upload("newer", "kernel")
+    expect receive("older") == Problem.replaced.packet()
+    expect receive("newer", limit: 299s) is none
+    expect receive("newer", limit: 2s) == Problem.unwanted.packet()
+  })
+}
+
 test "a stranger can't take part in a transfer" {
   with_server(() => {
     udp_connect_to("laptop", server_port)
