@@ -22,3 +22,33 @@
    board. If there's one addressed to it, it gets that one.
 5. However large the file is, the server holds no more of it than one buffer.
 6. One slow or dead board doesn't stop the others, and a board that keeps up is never dropped.
+
+## Other rules
+
+- Names match exactly, including case, except that slashes at the start are ignored. A request is
+  ignored if it's malformed, is over 512 bytes, or has a name that isn't UTF-8.
+- An `@` that isn't followed by a valid IP address is just a part of the name.
+- A board is never told that a file doesn't exist, so a loader that probes for optional files has to
+  time out on each one.
+- A request is held with no time limit, even if its board has stopped asking. If that board is gone,
+  it can hold up the others for `--patience` when the upload comes.
+- An upload counts from its first block. It then replaces any with the same name and address, except
+  for the boards that have started on that one.
+- A board that has finished an upload addressed to it, and asks again, may get one that's for anyone.
+- The laptop's success means that the server has had the whole file, and not that a board has. A file
+  that's larger than the buffer makes it wait, and it gets an error if no board comes within
+  `--keep`, if it's replaced, or if every board stops once the beginning has gone.
+- If an upload fails, its boards get an error, and have to ask again.
+- Each side is tried once a second, ten times, and is then given up without a message. A repeated
+  block isn't answered at once, except for the last, which is for at least 10 s.
+- A new request from a client's port ends its unfinished transfer of the same direction, with no
+  error. A board's repeat of its request is ignored, and so is a laptop's before its first block.
+- Neither side's blocks may be over half of the buffer. A client that asks for more is offered that.
+- An upload that announces a size other than 0 fails unless it has exactly that size. A board that
+  asks for the size is told it if it's known and isn't 0.
+- Block numbers go on from 65,535 to 0, so a file may be of any length.
+- Packets that a stranger sends to a transfer's port are ignored.
+- With 512 boards, a new request pushes out the longest-silent waiting one of the address that has
+  the most, and is refused only if all 512 are reading. With 256 uploads, a new one pushes out the
+  oldest complete one that has no readers and has been delivered or can't be, or else is refused.
+- SIGTERM stops the server at once, with exit code 0. Transfers that are under way are lost.
