@@ -34,9 +34,9 @@
   it can hold up the others for `--patience` when the upload comes.
 - An upload counts from its first block. It then replaces any with the same name and address, except
   for the boards that have started on that one.
-- A board that has finished an upload addressed to it, and asks again, may get one that's for anyone.
-- The laptop's success means that the server has had the whole file, and not that a board has. A file
-  that's larger than the buffer makes it wait, and it gets an error if no board comes within
+- A board that has finished an upload addressed to it, and asks again, may get one for anyone.
+- The laptop's success means that the server has had the whole file, and not that a board has. A
+  file that's larger than the buffer makes it wait, and it gets an error if no board comes within
   `--keep`, if it's replaced, or if every board stops once the beginning has gone.
 - If an upload fails, its boards get an error, and have to ask again.
 - Each side is tried once a second, ten times, and is then given up without a message. A repeated

@@ -25,6 +25,7 @@ pub type Relay {
   is_replaced: Bool = false,
   advanced_at: MonotonicTime,  // when the latest block arrived, or else the request
 }
+  claim @window.capacity == @settings.buffer
   claim @upload.fills(@window)
   claim every _, download in @downloads { download.follows(@window) }
 
