@@ -8,13 +8,12 @@ with scenarios
 
 const server_port: net.Port = 8090
 
-fn with_server(scene: fn()) {
-  scenarios.run(
-    main,
-    settings: ["--host", "127.0.0.1", "--port", "8090", "--buffer", "1024"],
-    scene,
-  )
+fn with_flags(flags: List<Text>, scene: fn()) {
+  address: List<Text> = ["--host", "127.0.0.1", "--port", "8090"]
+  scenarios.run(main, settings: address + flags, scene)
 }
+
+fn with_server(scene: fn()) { with_flags(["--buffer", "1024"], scene) }
 
 fn read_request(name: Str, block_size: packet.BlockSize? = none) -> Packet {
   :read_request(Request { name, options: packet.Options { block_size } })
@@ -156,6 +155,104 @@ test "a laptop that goes silent is retried, and then its board is told" {
 
     expect receive("board", limit: 2s) == Problem.upload_failed.packet()
     expect receive("laptop") is none
+  })
+}
+
+// An upload of `k`, with the numbers of the packets that the network loses. A number is listed once
+// for each time that it's lost.
+type LossyUpload {
+  file_size: Size = 5000,
+  block_size: packet.BlockSize? = none,
+  lost_blocks: List<u16> = [],
+  lost_acks: List<u16> = [],
+}
+
+fn now() -> Duration { Duration.from_ms(checkpoint().at) }
+
+fn is_lost(edit losses: List<u16>, number: u16) -> Bool {
+  _ = losses.remove(losses.find(number) else return false)
+  true
+}
+
+// This laptop ignores a repeated acknowledgment, as RFC 1123 asks. It sends its block again once it
+// has heard nothing for 5 s.
+fn LossyUpload.send_block(edit self, number: u16, bytes: [u8]) {
+  for _ in 0..5 {
+    var datagram = Packet.block(number, copy bytes).encode(), due = now() + 5s
+    if is_lost(edit @lost_blocks, number) { datagram.clear() }
+    while exchange("laptop", replace(edit datagram, []), limit: due - now()) is some(heard) {
+      if heard is :ack(acknowledged) and is_lost(edit @lost_acks, acknowledged) { continue }
+      if heard == :ack(number) { return }
+      due = now() + 5s
+    }
+  }
+
+  panic("the laptop never got an answer")
+}
+
+fn LossyUpload.run(take self) {
+  options = packet.Options { block_size: @block_size }
+  expect ask("laptop", write_request("k", @block_size))
+    == if @block_size is none { :ack(0) } else { :agreed(options) }
+  file = sample_file(@file_size)
+  size = @block_size else packet.default_block_size
+  for index in 0..=file.size / size {
+    @send_block(u16(index + 1), file[index * size..].first_items(size))
+  }
+
+  expect @lost_blocks.is_empty() and @lost_acks.is_empty()
+}
+
+// Expects boards that are already waiting to get the file, and returns how long all sides took.
+fn time_to_relay(lossy: LossyUpload, board_sizes: List<packet.BlockSize> = [512]) -> Duration {
+  start = now() + 1s
+  (copies, _) = tasks.all(
+    () => tasks.map(board_sizes, size => download("board-{size}", "k", size)),
+    () => {
+      wait(1s)
+      lossy.run()
+    },
+  )
+  for received in copies { expect received == sample_file(lossy.file_size) }
+
+  now() - start
+}
+
+test "an upload goes on within 8 s of a lost block, even the first or an empty last one" {
+  lossy = each(
+    LossyUpload { lost_blocks: [3] },
+    LossyUpload { block_size: 1024, lost_blocks: [1] },
+    LossyUpload { file_size: 1024, lost_blocks: [3] },
+  )
+  with_flags([], () => { expect time_to_relay(lossy) < 8s })
+}
+
+test "an upload finishes though a block is lost twice running" {
+  with_flags([], () => { _ = time_to_relay(LossyUpload { lost_blocks: [3, 3] }) })
+}
+
+test "no board is dropped while the laptop gets over one lost block after another" {
+  with_flags([], () => {
+    expect time_to_relay(LossyUpload { lost_blocks: [2, 5, 7, 10] }, [512, 1468]) < 32s
+  })
+}
+
+test "a lost acknowledgment costs about a second" {
+  with_flags([], () => { expect time_to_relay(LossyUpload { lost_acks: [3] }) < 2s })
+}
+
+test "a board is told in 10 to 20 s that the laptop was switched off, and gets no short block" {
+  with_flags([], () => {
+    file = sample_file(1024)
+    expect ask("board", read_request("k")) is none
+    expect ask("laptop", write_request("k")) == :ack(0)
+    expect send("laptop", :block(1, copy file[..512])) == :ack(1)
+    expect send("laptop", :block(2, copy file[512..])) == :ack(2)
+    switched_off = now()
+    expect receive("board") == :block(1, copy file[..512])
+    expect send("board", :ack(1)) == :block(2, copy file[512..])
+    expect send("board", :ack(2), limit: 1m) == Problem.upload_failed.packet()
+    expect 10s <= now() - switched_off <= 20s
   })
 }
 
