@@ -10,10 +10,16 @@ import ./relay { Settings }
 const tick = 50ms
 const laptop = 0  // The other clients are boards.
 
+type Wait = Duration where tick <= it <= 5s
+
+// When a client sends its latest packet again.
+type Timer { wait: Wait, restarts_at_any_packet: Bool }
+
 type Client {
   block_size: BlockSize,
   latest: Packet,  // what it sends again if it hears nothing
-  sent_at: Duration? = none,
+  timer: Timer = Timer { wait: 1500ms, restarts_at_any_packet: false },
+  timer_started_at: Duration? = none,
   server_port: Int? = none,
   blocks_done: Size = 0,
   received: List<u8> = [],
@@ -25,16 +31,24 @@ type State = running | finished | refused
 // A transfer's port is its position in the world's list, and none is the server's own port.
 data Datagram { client: Size, port: Int?, is_to_server: Bool, bytes: List<u8>, due: Duration }
 
+type Network =
+  | occasional  // It may lose each block twice running, and the laptop's acknowledgment of it once.
+  | poor        // No link loses two datagrams in a row.
+  | terrible
+
 type World {
   hub: Hub,
   file: List<u8>,
   clients: List<Client>,
   rng: random.Rng,
-  is_harsh: Bool,  // Otherwise no link loses two datagrams in a row.
+  network: Network,
   now: Duration = 0s,
   transfers: List<Transfer?> = [],
   in_flight: List<Datagram> = [],
   just_lost: Set<(Int, Int?, Bool)> = Set(),
+  lost_blocks: List<u16> = [],
+  sent_acks: Set<u16> = Set(),
+  resend_due: Duration? = none,  // when the laptop has to have made up for a lost block
   blocks_sent_at: Map<(Int, u16), Duration> = Map(),
 }
 
@@ -49,10 +63,31 @@ fn new_client(index: Int, block_size: BlockSize) -> Client {
   }
 }
 
+// Decides whether the occasional network loses a packet to or from the laptop.
+fn World.loses(edit self, sent: Packet) -> Bool {
+  is_unlucky = @rng.below(2) == 0
+  :block(number, _) = sent
+    else return sent is :ack(_) | :agreed(_)
+      and @sent_acks.add(if sent is :ack(acknowledged) { acknowledged } else { 0 })
+      and is_unlucky
+
+  @resend_due = none
+  if not is_unlucky or @sent_acks.has(number) { return false }
+  if @lost_blocks.count(lost => lost == number) == 2 { return false }
+  @lost_blocks.push(number)
+  @resend_due = @now + 8s - tick
+  true
+}
+
 fn World.post(edit self, client: Size, port: Int?, is_to_server: Bool, sent: Packet) {
+  if @network is :occasional {
+    if client == laptop and @loses(sent) { return }
+    return @in_flight.push(Datagram { client, port, is_to_server, bytes: sent.encode(), due: @now })
+  }
+
   link = (client, port, is_to_server)
-  may_lose = @just_lost.swap_remove(link) == false or @is_harsh
-  if may_lose and @rng.below(100) < if @is_harsh { 40 } else { 10 } {
+  may_lose = @just_lost.swap_remove(link) == false or @network is :terrible
+  if may_lose and @rng.below(100) < if @network is :terrible { 40 } else { 10 } {
     @just_lost.add(link)
     return
   }
@@ -70,7 +105,7 @@ fn World.post(edit self, client: Size, port: Int?, is_to_server: Bool, sent: Pac
 }
 
 fn World.client_sends(edit self, index: Size) {
-  @clients[index].sent_at = @now
+  @clients[index].timer_started_at = @now
   @post(index, @clients[index].server_port, is_to_server: true, @clients[index].latest)
 }
 
@@ -79,6 +114,7 @@ fn World.client_hears(edit self, index: Size, port: Int, received: Packet) {
   edit client = @clients[index]
   if (client.server_port else port) != port or client.state is :refused { return }
   client.server_port = port
+  if client.timer.restarts_at_any_packet { client.timer_started_at = @now }
   size = client.block_size
   match received {
     :error(_, _) => {
@@ -146,8 +182,8 @@ fn World.run_transfer(edit self, port: Size) {
 fn World.advance(edit self) {
   for index in 0..@clients.size {
     // The laptop starts once the boards have had time to ask.
-    due = if @clients[index].sent_at is some(sent_at) {
-      sent_at + 1500ms
+    due = if @clients[index].timer_started_at is some(started_at) {
+      started_at + @clients[index].timer.wait
     } else {
       if index == laptop { 5s } else { 0s }
     }
@@ -167,18 +203,38 @@ fn World.advance(edit self) {
 }
 
 // Half of the files are an exact number of some client's blocks.
-fn new_world(seed: u32, is_harsh: Bool) -> World {
+fn new_world(seed: u32, network: Network) -> World {
   var rng = random.new(u64(seed))
   sizes: List<BlockSize> = [96, 128, 200, 511, 512]
   clients = List.filled_by(2 + rng.below(3), index => new_client(index, sizes[rng.below(5)]))
   whole_blocks = clients[rng.below(clients.size)].block_size * rng.below(16)
   file = sample_file(if rng.below(2) == 0 { whole_blocks } else { rng.below(4000) })
-  settings = Settings { buffer: 1024, keep: 5m, patience: if is_harsh { 3s } else { 1h } }
-  World { hub: Hub(settings), file, clients, rng, is_harsh }
+  settings = Settings {
+    buffer: 1024,
+    keep: 5m,
+    patience: if network is :terrible { 3s } else { 1h },
+  }
+
+  World { hub: Hub(settings), file, clients, rng, network }
+}
+
+test "occasional losses never end the upload of a laptop that's still there" (
+  seed: u32,
+  timer: Timer,
+) {
+  var world = new_world(seed, :occasional)
+  world.clients[laptop].timer = timer
+  while world.now < 30m and world.clients.any(client => client.state is :running) {
+    world.advance()
+    if world.resend_due is some(due) { expect world.now <= due }
+  }
+
+  expect world.clients.all(client => client.state is :finished)
+  for board in world.clients[1..] { expect board.received == world.file }
 }
 
 test "on a poor network, the laptop and every board finish with the same file" (seed: u32) {
-  var world = new_world(seed, is_harsh: false)
+  var world = new_world(seed, :poor)
   while world.now < 5m and world.clients.any(client => client.state is :running) { world.advance() }
 
   expect world.clients.all(client => client.state is :finished)
@@ -186,7 +242,7 @@ test "on a poor network, the laptop and every board finish with the same file" (
 }
 
 test "on a terrible network, a board has the whole file or knows that it doesn't" (seed: u32) {
-  var world = new_world(seed, is_harsh: true)
+  var world = new_world(seed, :terrible)
   while world.now < 3m and world.clients.any(client => client.state is :running) { world.advance() }
 
   for board in world.clients[1..] {
