@@ -22,6 +22,8 @@
    board. If there's one addressed to it, it gets that one.
 5. However large the file is, the server holds no more of it than one buffer.
 6. One slow or dead board doesn't stop the others, and a board that keeps up is never dropped.
+7. An occasional lost packet, in either direction, never ends the upload of a laptop that's still
+   there.
 
 ## Other rules
 
@@ -39,8 +41,13 @@
   file that's larger than the buffer makes it wait, and it gets an error if no board comes within
   `--keep`, if it's replaced, or if every board stops once the beginning has gone.
 - If an upload fails, its boards get an error, and have to ask again.
-- Each side is tried once a second, ten times, and is then given up without a message. A repeated
-  block isn't answered at once, except for the last, which is for at least 10 s.
+- A board is tried once a second, ten times, and is then given up without a message.
+- The laptop is asked for a block ten times, at 0, 1, 2, 8, 14, 15, 16, 17, 18 and 19 s, and is given
+  up without a message at 19.5 s. The two silences are for a client that sends a lost block again
+  only once it has heard nothing for a while, which may be up to 5 s.
+- If the laptop repeats its request or its previous block during a silence, that silence ends, though
+  the answer comes no sooner than a second after the one before. Only a repeat of the file's last
+  block is always answered at once, which is for at least 10 s.
 - A new request from a client's port ends its unfinished transfer of the same direction, with no
   error. A board's repeat of its request is ignored, and so is a laptop's before its first block.
 - Neither side's blocks may be over half of the buffer. A client that asks for more is offered that.

@@ -133,11 +133,14 @@ fn Hub.stalest_waiter(self) -> Peer? {
 fn Hub.add_upload(edit self, peer: Peer, request: Request, now: MonotonicTime) -> Problem? {
   for upload, edit offer in @offers {
     if offer.laptop != peer or not offer.relay.awaits_first_block() { continue }
-    if offer.request == request { return none }
+    wake_laptop(upload)
+    if offer.request == request {
+      offer.relay.hear_request_again()
+      return none
+    }
 
     // The laptop would take this transfer's next retry for the answer to its new request.
     offer.relay.abandon()
-    wake_laptop(upload)
   }
 
   if @offers.size >= max_uploads {

@@ -99,6 +99,8 @@ pub fn Relay.hear_laptop(edit self, received: Packet, now: MonotonicTime) {
   if @upload.blocks_done > blocks_before { @advanced_at = now }
 }
 
+pub fn Relay.hear_request_again(edit self) { @upload.receive_request_again() }
+
 // Any packet but the kind that a transfer expects ends it.
 fn outcome_of(received: Packet) -> Outcome {
   if received is :error(_, message) { :gave_up(message) } else { :failed(:unexpected) }

@@ -1,7 +1,8 @@
 // The laptop's transfer, which fills a window. A TFTP client sends a block only when its last one
 // has been acknowledged, so holding back that acknowledgment makes it wait for the boards.
+import ./invitation { Invitation }
 import ./packet { BlockSize, Options }
-import ./transfer { Outcome, Retry, Step, block_number }
+import ./transfer { Outcome, Step, block_number }
 import ./window { Window }
 
 pub type Phase =
@@ -14,7 +15,7 @@ pub type Upload {
   pub readonly block_size: BlockSize,
   pub readonly phase: Phase = :inviting,
   pub readonly blocks_done: Size = 0,
-  pub readonly retry: Retry = Retry(),
+  pub readonly invitation: Invitation = Invitation(),
   agreed: Options,
 }
 
@@ -82,24 +83,38 @@ pub fn Upload.receive_block(edit self, edit window: Window, number: u16, bytes: 
     // No timer repeats the last acknowledgment, since nothing answers it. Other duplicates are left
     // to the timer, because some clients send a block again for each duplicate acknowledgment.
     :complete(_) if number == block_number(@blocks_done) => @phase = :complete(true)
+    :inviting if number == block_number(@blocks_done) => @invitation.mark_missed()
     else => {}
   }
 }
+
+// The laptop has sent its request again, so it hasn't heard the answer.
+pub fn Upload.receive_request_again(edit self) { @invitation.mark_missed() }
 
 // Asks for the next block, if the upload is paused and there's room for one.
 pub fn Upload.resume(edit self, window: Window) {
   if @phase is :paused and window.room() >= @block_size {
     @phase = :inviting
-    @retry = Retry()
+    @invitation = Invitation()
   }
 }
 
 pub fn Upload.next_step(edit self, now: MonotonicTime) -> Step {
+  // A laptop that has been asked for a block is given up no sooner than 10 s later, and by 20 s.
+  claim if old @phase is :inviting {
+    asked_at = (old @invitation).first_sent_at else now
+    match result {
+      :send(_) => now < asked_at + 20s and @invitation.first_sent_at == asked_at
+      :wait(until) => now < until < asked_at + 20s and @invitation == old @invitation
+      :end(_) => now >= asked_at + 10s
+    }
+  }
+
   latest = block_number(@blocks_done)
   match @phase {
     :inviting => {
-      if @retry.next_due(now) is some(due) { return :wait(due) }
-      if not @retry.attempt(now) {
+      if @invitation.next_due(now) is some(due) { return :wait(due) }
+      if not @invitation.attempt(now) {
         @stop(:went_silent)
         return :end(:went_silent)
       }

@@ -36,13 +36,38 @@ test "a duplicate or stray block isn't stored or answered" {
   expect upload.next_step(at(0s)) == :wait(at(1s))
 }
 
-test "a silent laptop is tried once a second, ten times" {
-  var window = Window(1024)
+// Returns the seconds at which a laptop is asked for block 2 before it's given up, if all that it
+// sends is block 1 again, just before each of the given seconds.
+fn seconds_asked(repeats: [Int]) -> List<Int> {
+  var window = Window(1024), asked = List<Int>()
   var upload = started(edit window)
   upload.resume(window)
-  for second in 0..10 { expect upload.next_step(at(1s * second)) == :send(:ack(1)) }
+  for second in 0..20 {
+    if repeats.has(second) { upload.receive_block(edit window, 1, "12345678") }
+    if upload.next_step(at(1s * second)) == :send(:ack(1)) { asked.push(second) }
+  }
 
-  expect upload.next_step(at(10s)) == :end(:went_silent)
+  expect upload.next_step(at(19s)) == :wait(at(19.5s))
+  expect upload.next_step(at(19.5s)) == :end(:went_silent)
+  asked
+}
+
+test "a silent laptop is tried ten times, with two silences in which it can send its block again" {
+  expect seconds_asked([]) == [0, 1, 2, 8, 14, 15, 16, 17, 18, 19]
+}
+
+test "a laptop that repeats its previous block in a silence doesn't have to wait for its end" {
+  expect seconds_asked([5]) == [0, 1, 2, 5, 11, 12, 13, 14, 15, 16]
+  expect seconds_asked([3, 4]) == [0, 1, 2, 3, 4, 5, 6, 7, 8, 9]
+}
+
+test "a repeat that has been answered doesn't cut a silence short" {
+  expect seconds_asked([each(0, 1, 2)]) == seconds_asked([])
+}
+
+test "a laptop is always tried ten times, whatever it repeats" (repeats: [Bool; 20]) {
+  seconds = List.filled_by(20, second => second).filter(second => repeats[second])
+  expect seconds_asked(seconds).size == 10
 }
 
 test "a short block ends the file, and is acknowledged each time that it comes" {
