@@ -252,6 +252,15 @@ test "a lost acknowledgment costs about a second" {
   with_flags([], () => { expect time_to_relay(LossyUpload { lost_acks: [3] }) < 2s })
 }
 
+test "a laptop hears that its upload is complete, though that was lost twice" {
+  lossy = LossyUpload { lost_acks: [10, 10] }
+  with_flags(each(["--buffer", "1024"], ["--keep", "10s"]), () => { _ = time_to_relay(lossy) })
+}
+
+test "a short --keep doesn't end an upload whose first block was lost twice" {
+  with_flags(["--keep", "10s"], () => { _ = time_to_relay(LossyUpload { lost_blocks: [1, 1] }) })
+}
+
 test "a board is told in 10 to 20 s that the laptop was switched off, and gets no short block" {
   with_flags([], () => {
     file = sample_file(1024)
