@@ -32,7 +32,7 @@ type State = running | finished | refused
 data Datagram { client: Size, port: Int?, is_to_server: Bool, bytes: List<u8>, due: Duration }
 
 type Network =
-  | occasional  // It may lose each block twice running, and the laptop's acknowledgment of it once.
+  | occasional  // It may lose each block twice, and the laptop's acknowledgment of it once.
   | poor        // No link loses two datagrams in a row.
   | terrible
 
@@ -72,8 +72,7 @@ fn World.loses(edit self, sent: Packet) -> Bool {
       and is_unlucky
 
   @resend_due = none
-  if not is_unlucky or @sent_acks.has(number) { return false }
-  if @lost_blocks.count(lost => lost == number) == 2 { return false }
+  if not is_unlucky or @lost_blocks.count(lost => lost == number) == 2 { return false }
   @lost_blocks.push(number)
   @resend_due = @now + 8s - tick
   true
@@ -203,17 +202,13 @@ fn World.advance(edit self) {
 }
 
 // Half of the files are an exact number of some client's blocks.
-fn new_world(seed: u32, network: Network) -> World {
+fn new_world(seed: u32, network: Network, keep: Duration = 5m) -> World {
   var rng = random.new(u64(seed))
   sizes: List<BlockSize> = [96, 128, 200, 511, 512]
   clients = List.filled_by(2 + rng.below(3), index => new_client(index, sizes[rng.below(5)]))
   whole_blocks = clients[rng.below(clients.size)].block_size * rng.below(16)
   file = sample_file(if rng.below(2) == 0 { whole_blocks } else { rng.below(4000) })
-  settings = Settings {
-    buffer: 1024,
-    keep: 5m,
-    patience: if network is :terrible { 3s } else { 1h },
-  }
+  settings = Settings { buffer: 1024, keep, patience: if network is :terrible { 3s } else { 1h } }
 
   World { hub: Hub(settings), file, clients, rng, network }
 }
@@ -221,8 +216,9 @@ fn new_world(seed: u32, network: Network) -> World {
 test "occasional losses never end the upload of a laptop that's still there" (
   seed: u32,
   timer: Timer,
+  is_keep_short: Bool,
 ) {
-  var world = new_world(seed, :occasional)
+  var world = new_world(seed, :occasional, keep: if is_keep_short { 10s } else { 5m })
   world.clients[laptop].timer = timer
   while world.now < 30m and world.clients.any(client => client.state is :running) {
     world.advance()

@@ -130,6 +130,14 @@ pub fn Relay.laptop_step(edit self, now: MonotonicTime) -> Step {
     any _, download in @downloads { download.is_active() and @is_counting_down(download, now) }
   }
 
+  // A laptop that's being asked for a block keeps all of its time, while any board could use it.
+  claim if result is :end(_) and @upload.phase is :inviting {
+    @downloads.is_empty() and (@is_replaced or not @window.holds_beginning())
+  }
+
+  // One that missed its last acknowledgment has time to ask again three times, 5 s apart.
+  claim if result is :end(_) and @window.is_complete { now > @advanced_at + 15s }
+
   @drop_laggards(now)
   @make_room()
   @upload.resume(@window)
