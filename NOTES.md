@@ -47,7 +47,7 @@
   only once it has heard nothing for a while, which may be up to 5 s.
 - If the laptop repeats its request or its previous block during a silence, that silence ends, though
   the answer comes no sooner than a second after the one before. Only a repeat of the file's last
-  block is always answered at once, which is for at least 10 s.
+  block is always answered at once, which is for at least 20 s.
 - A new request from a client's port ends its unfinished transfer of the same direction, with no
   error. A board's repeat of its request is ignored, and so is a laptop's before its first block.
 - Neither side's blocks may be over half of the buffer. A client that asks for more is offered that.

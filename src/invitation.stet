@@ -11,10 +11,11 @@ const give_up_after = 19.5s
 
 pub type Invitation {
   pub readonly first_sent_at: MonotonicTime? = none,
-  pub readonly sent_at: MonotonicTime? = none,
-  pub readonly attempts: Size = 0,
-  pub readonly was_missed: Bool = false,
+  sent_at: MonotonicTime? = none,
+  attempts: Size = 0,
+  was_missed: Bool = false,
 }
+  claim (@first_sent_at is none) == (@sent_at is none) and (@sent_at is none) == (@attempts == 0)
 
 pub fn Invitation.new() -> Invitation { Invitation {} }
 
@@ -29,7 +30,7 @@ pub fn Invitation.next_due(self, now: MonotonicTime) -> MonotonicTime? {
 // Counts an attempt, or returns false if the laptop's time is up.
 pub fn Invitation.attempt(edit self, now: MonotonicTime) -> Bool {
   first_sent_at = @first_sent_at else now
-  if now >= first_sent_at + give_up_after { return false }
+  if @attempts >= max_attempts or now >= first_sent_at + give_up_after { return false }
   self = Invitation { first_sent_at, sent_at: now, attempts: @attempts + 1 }
   true
 }

@@ -17,7 +17,7 @@ data Options is cli.Cli {
   buffer: Capacity = 262_144,  // how many bytes of each upload to hold
   keep: Duration = 5m,         // how long an upload waits for boards
   patience: Duration = 3s,     // how long a slow board may keep others waiting before it's dropped
-} where keep >= relay.linger, "--keep has to be at least 10s"
+} where keep >= 10s, "--keep has to be at least 10s"
 
 // The exit code is 2 for a bad option, and 1 for any other failure.
 fn main() -> u8 {

@@ -7,7 +7,7 @@ import ./upload { Upload }
 import ./window { Capacity, Window }
 
 // How long a complete upload stays, at least, in case its last acknowledgment was lost.
-pub const linger = 10s
+const linger = 20s
 
 pub data Settings {
   buffer: Capacity,    // how many bytes of an upload are held
@@ -23,10 +23,12 @@ pub type Relay {
   pub readonly downloads: Map<BoardId, Download> = Map(),
   settings: Settings,
   is_replaced: Bool = false,
+  is_expired: Bool = false,    // whether it's complete, and has waited for boards for long enough
   advanced_at: MonotonicTime,  // when the latest block arrived, or else the request
 }
   claim @window.capacity == @settings.buffer
   claim @upload.fills(@window)
+  claim if @is_expired { @window.is_complete }
   claim every _, download in @downloads { download.follows(@window) }
 
   // A block from each side always fits in the window, so neither can wait for the other forever.
@@ -48,8 +50,12 @@ pub fn Relay.has_begun(self) -> Bool { @upload.blocks_done > 0 }
 
 pub fn Relay.awaits_first_block(self) -> Bool { not @has_begun() and @upload.phase is :inviting }
 
+fn Relay.may_get_boards(self) -> Bool {
+  @window.holds_beginning() and not @is_replaced and not @is_expired
+}
+
 pub fn Relay.takes_boards(self) -> Bool {
-  @has_begun() and @window.holds_beginning() and not @is_replaced and @upload.phase is not :ended(_)
+  @has_begun() and @may_get_boards() and @upload.phase is not :ended(_)
 }
 
 // Takes no more boards. Those that have joined go on to the end.
@@ -135,8 +141,9 @@ pub fn Relay.laptop_step(edit self, now: MonotonicTime) -> Step {
     @downloads.is_empty() and (@is_replaced or not @window.holds_beginning())
   }
 
-  // One that missed its last acknowledgment has time to ask again three times, 5 s apart.
-  claim if result is :end(_) and @window.is_complete { now > @advanced_at + 15s }
+  // One that missed its last acknowledgment has time to ask again three times, 5 s apart, and
+  // a second to spare.
+  claim if result is :end(_) and @window.is_complete { now >= @advanced_at + 16s }
 
   @drop_laggards(now)
   @make_room()
@@ -145,14 +152,17 @@ pub fn Relay.laptop_step(edit self, now: MonotonicTime) -> Step {
   :wait(until) = step else return step
   if not @downloads.is_empty() { return :wait(min(until, @next_drop(now))) }
 
+  // The laptop's own timer sees to a block that doesn't come.
+  if @upload.phase is :inviting and @may_get_boards() { return step }
+
+  if @window.is_complete and now >= @advanced_at + @settings.keep { @is_expired = true }
   (deadline, outcome) = @end_without_boards()
   if now >= deadline { :end(outcome) } else { :wait(min(until, deadline)) }
 }
 
 // When and how the relay ends if no board joins it first.
 fn Relay.end_without_boards(self) -> (MonotonicTime, Outcome) {
-  may_get_boards = @window.holds_beginning() and not @is_replaced
-  match (may_get_boards, @window.is_complete) {
+  match (@may_get_boards(), @window.is_complete) {
     (true, true) => (@advanced_at + @settings.keep, :finished)
     (true, false) => (@advanced_at + @settings.keep, :failed(:unwanted))
     (false, true) => (@advanced_at + linger, :finished)

@@ -151,6 +151,18 @@ test "an upload that no board wants ends in time" {
   expect small.relay.laptop_step(at(5m)) == :end(:finished)
 }
 
+test "a complete upload takes no boards after a short --keep, but still answers the laptop" {
+  var relay = Relay(Settings { ..settings, keep: 10s }, Options {}, at(0s))
+  relay.hear_laptop(:block(1, ['k']), at(0s))
+  expect relay.laptop_step(at(0s)) == :send(:ack(1))
+  expect relay.laptop_step(at(9s)) == :wait(at(10s)) and relay.takes_boards()
+  expect relay.laptop_step(at(10s)) == :wait(at(20s)) and not relay.takes_boards()
+
+  relay.hear_laptop(:block(1, ['k']), at(19s))
+  expect relay.laptop_step(at(19s)) == :send(:ack(1))
+  expect relay.laptop_step(at(20s)) == :end(:finished)
+}
+
 test "a packet of the wrong kind ends a transfer" {
   var bench = Bench(5000)
   bench.relay.join(first, Options {})

@@ -104,8 +104,8 @@ pub fn Upload.next_step(edit self, now: MonotonicTime) -> Step {
   claim if old @phase is :inviting {
     asked_at = (old @invitation).first_sent_at else now
     match result {
-      :send(_) => now < asked_at + 20s and @invitation.first_sent_at == asked_at
-      :wait(until) => now < until < asked_at + 20s and @invitation == old @invitation
+      :send(_) => now <= asked_at + 20s and @invitation.first_sent_at == asked_at
+      :wait(until) => now < until <= asked_at + 20s and @invitation == old @invitation
       :end(_) => now >= asked_at + 10s
     }
   }
