@@ -42,12 +42,13 @@
   `--keep`, if it's replaced, or if every board stops once the beginning has gone.
 - If an upload fails, its boards get an error, and have to ask again.
 - A board is tried once a second, ten times, and is then given up without a message.
-- The laptop is asked for a block ten times, at 0, 1, 2, 8, 14, 15, 16, 17, 18 and 19 s, and is given
-  up without a message at 19.5 s. The two silences are for a client that sends a lost block again
-  only once it has heard nothing for a while, which may be up to 5 s.
-- If the laptop repeats its request or its previous block during a silence, that silence ends, though
-  the answer comes no sooner than a second after the one before. Only a repeat of the file's last
-  block is always answered at once, which is for at least 20 s.
+- The laptop is asked for a block ten times, at 0, 1 and 2 s and then each second from 13 s, and is
+  given up without a message at 19.5 s. The silence is for a client that sends a lost block again
+  only once it has heard nothing for a while, which may be up to 5 s. For such a client, a block
+  that's lost once costs up to 7 s, and one that's lost twice running up to 12 s.
+- If the laptop repeats its request or its previous block during that silence, the next of those ten
+  is brought forward, to no sooner than a second after the one before. Only a repeat of the file's
+  last block is always answered at once, which is for at least 20 s.
 - A new request from a client's port ends its unfinished transfer of the same direction, with no
   error. A board's repeat of its request is ignored, and so is a laptop's before its first block.
 - Neither side's blocks may be over half of the buffer. A client that asks for more is offered that.

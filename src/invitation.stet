@@ -1,12 +1,14 @@
 // The timer for asking the laptop for one block. When none comes, there's no telling which packet
 // was lost. If it was the acknowledgment, that has to be repeated. If it was the block, many
 // clients send it again only after a few seconds in which they hear nothing, so each repeat puts
-// them off. The repeats therefore leave two silences, and come at 0, 1, 2, 8, 14, 15, 16, 17, 18
-// and 19 s.
+// them off. So the laptop is asked three times, left in silence, and then asked seven times more.
 import ./transfer { max_attempts, resend_after }
 
-// This outlasts a client's wait of 5 s, with a second to spare for the network.
-const silence = 6s
+// The last of these is at 2 s, so a client that waits for 5 s sends its block again at 7 s.
+const attempts_before_silence = 3
+
+// Both count from the first attempt. The silence outlasts two such waits, with a second to spare.
+const silence_ends_after = 13s
 const give_up_after = 19.5s
 
 pub type Invitation {
@@ -21,9 +23,14 @@ pub fn Invitation.new() -> Invitation { Invitation {} }
 
 // Returns when to look again, or none if it's time to act.
 pub fn Invitation.next_due(self, now: MonotonicTime) -> MonotonicTime? {
-  deadline = (try @first_sent_at) + give_up_after
-  gap = if @attempts is 3 | 4 and not @was_missed { silence } else { resend_after }
-  due = if @attempts < max_attempts { min((try @sent_at) + gap, deadline) } else { deadline }
+  start = try @first_sent_at
+  var due = (try @sent_at) + resend_after
+  if @attempts >= attempts_before_silence and not @was_missed {
+    due = max(due, start + silence_ends_after)
+  }
+
+  deadline = start + give_up_after
+  if @attempts >= max_attempts or due > deadline { due = deadline }
   if now < due { due } else { none }
 }
 
@@ -35,5 +42,5 @@ pub fn Invitation.attempt(edit self, now: MonotonicTime) -> Bool {
   true
 }
 
-// The laptop has shown that it hasn't heard, so there's no block to keep silent for.
+// The laptop has shown that it hasn't heard, so it's asked once more even during the silence.
 pub fn Invitation.mark_missed(edit self) { @was_missed = true }

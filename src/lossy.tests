@@ -15,10 +15,12 @@ type Wait = Duration where tick <= it <= 5s
 // When a client sends its latest packet again.
 type Timer { wait: Wait, restarts_at_any_packet: Bool }
 
+const steady_timer = Timer { wait: 1500ms, restarts_at_any_packet: false }
+
 type Client {
   block_size: BlockSize,
   latest: Packet,  // what it sends again if it hears nothing
-  timer: Timer = Timer { wait: 1500ms, restarts_at_any_packet: false },
+  timer: Timer = steady_timer,
   timer_started_at: Duration? = none,
   server_port: Int? = none,
   blocks_done: Size = 0,
@@ -229,12 +231,24 @@ test "occasional losses never end the upload of a laptop that's still there" (
   for board in world.clients[1..] { expect board.received == world.file }
 }
 
-test "on a poor network, the laptop and every board finish with the same file" (seed: u32) {
+fn finish_on_poor_network(seed: u32, laptop_timer: Timer) {
   var world = new_world(seed, :poor)
+  world.clients[laptop].timer = laptop_timer
   while world.now < 5m and world.clients.any(client => client.state is :running) { world.advance() }
 
   expect world.clients.all(client => client.state is :finished)
   for board in world.clients[1..] { expect board.received == world.file }
+}
+
+test "on a poor network, the laptop and every board finish with the same file" (
+  seed: u32,
+  timer: Timer,
+) {
+  finish_on_poor_network(seed, each(steady_timer, timer))
+}
+
+test "acknowledgments that come over a second late still leave time to send a lost block again" {
+  finish_on_poor_network(523, Timer { wait: 5s, restarts_at_any_packet: true })
 }
 
 test "on a terrible network, a board has the whole file or knows that it doesn't" (seed: u32) {

@@ -151,14 +151,16 @@ test "a laptop that goes silent is retried, and then its board is told" {
     expect send("laptop", :block(1, file)) == :ack(1)
     expect ask("board", read_request("kernel")) == :block(1, file)
     expect send("board", :ack(1)) is none
-    for _ in 0..9 { expect receive("laptop", limit: 7s) == :ack(1) }
+    for limit in [2s, 2s, 12s, 2s, 2s, 2s, 2s, 2s, 2s] {
+      expect receive("laptop", limit) == :ack(1)
+    }
 
     expect receive("board", limit: 2s) == Problem.upload_failed.packet()
     expect receive("laptop") is none
   })
 }
 
-test "a laptop that repeats its request in a silence is answered" {
+test "a laptop that repeats its request in the silence is answered" {
   with_server(() => {
     expect ask("laptop", write_request("kernel")) == :ack(0)
     for _ in 0..2 { expect receive("laptop", limit: 2s) == :ack(0) }

@@ -52,16 +52,16 @@ fn seconds_asked(repeats: [Int]) -> List<Int> {
   asked
 }
 
-test "a silent laptop is tried ten times, with two silences in which it can send its block again" {
-  expect seconds_asked([]) == [0, 1, 2, 8, 14, 15, 16, 17, 18, 19]
+test "a silent laptop is tried ten times, with a silence in which it can send its block again" {
+  expect seconds_asked([]) == [0, 1, 2, 13, 14, 15, 16, 17, 18, 19]
 }
 
-test "a laptop that repeats its previous block in a silence doesn't have to wait for its end" {
-  expect seconds_asked([5]) == [0, 1, 2, 5, 11, 12, 13, 14, 15, 16]
-  expect seconds_asked([3, 4]) == [0, 1, 2, 3, 4, 5, 6, 7, 8, 9]
+test "a laptop that repeats its previous block in the silence doesn't have to wait for its end" {
+  expect seconds_asked([5]) == [0, 1, 2, 5, 13, 14, 15, 16, 17, 18]
+  expect seconds_asked([3, 4, 5, 6, 7, 8, 9]) == [0, 1, 2, 3, 4, 5, 6, 7, 8, 9]
 }
 
-test "a repeat that has been answered doesn't cut a silence short" {
+test "a repeat that has been answered doesn't break the silence" {
   expect seconds_asked([each(0, 1, 2)]) == seconds_asked([])
 }
 
