@@ -2,15 +2,9 @@
 
 ## Open questions about the spec
 
-- **How is an upload addressed to a board?** The spec doesn't say. Here the board's IP address goes
-  after the name, as in `kernel.img@192.168.1.50`, and no other board gets that upload.
-- **How long does an upload last?** Here it stays for five minutes, if its beginning is still held,
-  or until a newer one replaces it.
-- **May a board have the same upload twice?** Not here, so a board that's reset waits for the next
-  build and doesn't boot the last one again. Boards are told apart by IP address. The price is that
-  a loader that reads one file twice in a boot needs two uploads.
-- **How far behind is too far?** Here it's a whole buffer, once that has kept faster boards waiting
-  for a few seconds in all. Without those seconds, one lost packet would drop a healthy board.
+- **Should the file's last acknowledgment be repeated unasked?** Here it isn't, because nothing
+  answers it, so the server can't tell that it was lost. Losing that one costs the laptop its own
+  wait, of up to 5 s, where any other costs about a second. The boards don't wait for it.
 
 ## Rules that must always hold
 
@@ -27,6 +21,14 @@
 
 ## Other rules
 
+- An upload is addressed to a board by putting its IP address after the name, as in
+  `kernel.img@192.168.1.50`.
+- An upload stays for five minutes (`--keep`), if its beginning is still held, or until a newer one
+  replaces it. A shorter `--keep` doesn't cut short the laptop's time to send a block again.
+- A board gets each upload only once, so one that's reset waits for the next build. Boards are told
+  apart by IP address. A loader that reads one file twice in a boot needs two uploads.
+- A board is too far behind when it's a whole buffer behind, and has kept faster boards waiting for
+  `--patience` in all.
 - Names match exactly, including case, except that slashes at the start are ignored. A request is
   ignored if it's malformed, is over 512 bytes, or has a name that isn't UTF-8.
 - An `@` that isn't followed by a valid IP address is just a part of the name.
