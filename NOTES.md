@@ -52,7 +52,8 @@
   is brought forward, to no sooner than a second after the one before. Only a repeat of the file's
   last block is always answered at once, which is for at least 20 s.
 - A new request from a client's port ends its unfinished transfer of the same direction, with no
-  error. A board's repeat of its request is ignored, and so is a laptop's before its first block.
+  error. A board's repeat of its request is ignored, and a laptop's before its first block starts
+  no second upload.
 - Neither side's blocks may be over half of the buffer. A client that asks for more is offered that.
 - An upload that announces a size other than 0 fails unless it has exactly that size. A board that
   asks for the size is told it if it's known and isn't 0.
