@@ -4,7 +4,8 @@
 
 - **Should the file's last acknowledgment be repeated unasked?** Here it isn't, because nothing
   answers it, so the server can't tell that it was lost. Losing that one costs the laptop its own
-  wait, of up to 5 s, where any other costs about a second. The boards don't wait for it.
+  wait, which is 73 s for curl 7.88, where any other costs about a second. The boards don't wait
+  for it. A repeat could be taken for the answer to the laptop's next request from that port.
 
 ## Rules that must always hold
 
@@ -50,7 +51,8 @@
   that's lost once costs up to 7 s, and one that's lost twice running up to 12 s.
 - If the laptop repeats its request or its previous block during that silence, the next of those ten
   is brought forward, to no sooner than a second after the one before. Only a repeat of the file's
-  last block is always answered at once, which is for at least 20 s.
+  last block is always answered at once, which is for at least four minutes, even if the upload has
+  been replaced. Its buffer is held for that long.
 - A new request from a client's port ends its unfinished transfer of the same direction, with no
   error. A board's repeat of its request is ignored, and a laptop's before its first block starts
   no second upload.

@@ -178,6 +178,7 @@ type LossyUpload {
   block_size: packet.BlockSize? = none,
   lost_blocks: List<u16> = [],
   lost_acks: List<u16> = [],
+  wait: Duration = 5s,
 }
 
 fn now() -> Duration { Duration.from_ms(checkpoint().at) }
@@ -188,15 +189,15 @@ fn is_lost(edit losses: List<u16>, number: u16) -> Bool {
 }
 
 // This laptop ignores a repeated acknowledgment, as RFC 1123 asks. It sends its block again once it
-// has heard nothing for 5 s.
+// has heard nothing for its `wait`.
 fn LossyUpload.send_block(edit self, number: u16, bytes: [u8]) {
   for _ in 0..5 {
-    var datagram = Packet.block(number, copy bytes).encode(), due = now() + 5s
+    var datagram = Packet.block(number, copy bytes).encode(), due = now() + @wait
     if is_lost(edit @lost_blocks, number) { datagram.clear() }
     while exchange("laptop", replace(edit datagram, []), limit: due - now()) is some(heard) {
       if heard is :ack(acknowledged) and is_lost(edit @lost_acks, acknowledged) { continue }
       if heard == :ack(number) { return }
-      due = now() + 5s
+      due = now() + @wait
     }
   }
 
@@ -256,6 +257,11 @@ test "a lost acknowledgment costs about a second" {
 
 test "a laptop hears that its upload is complete, though that was lost twice" {
   lossy = LossyUpload { lost_acks: [10, 10] }
+  with_flags(each(["--buffer", "1024"], ["--keep", "10s"]), () => { _ = time_to_relay(lossy) })
+}
+
+test "a laptop that waits for 73 s, as curl does, hears that its upload is complete" {
+  lossy = LossyUpload { lost_acks: each([10], [10, 10, 10]), wait: 73s }
   with_flags(each(["--buffer", "1024"], ["--keep", "10s"]), () => { _ = time_to_relay(lossy) })
 }
 

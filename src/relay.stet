@@ -6,8 +6,9 @@ import ./transfer { Outcome, Step }
 import ./upload { Upload }
 import ./window { Capacity, Window }
 
-// How long a complete upload stays, at least, in case its last acknowledgment was lost.
-const linger = 20s
+// How long a complete upload stays, at least, in case its last acknowledgment was lost. curl sends
+// its last block again only every 73 s.
+const linger = 4m
 
 pub data Settings {
   buffer: Capacity,    // how many bytes of an upload are held
@@ -141,9 +142,9 @@ pub fn Relay.laptop_step(edit self, now: MonotonicTime) -> Step {
     @downloads.is_empty() and (@is_replaced or not @window.holds_beginning())
   }
 
-  // One that missed its last acknowledgment has time to ask again three times, 5 s apart, and
+  // One that missed its last acknowledgment has time to ask again three times, 73 s apart, and
   // a second to spare.
-  claim if result is :end(_) and @window.is_complete { now >= @advanced_at + 16s }
+  claim if result is :end(_) and @window.is_complete { now >= @advanced_at + 220s }
 
   @drop_laggards(now)
   @make_room()

@@ -156,11 +156,11 @@ test "a complete upload takes no boards after a short --keep, but still answers 
   relay.hear_laptop(:block(1, ['k']), at(0s))
   expect relay.laptop_step(at(0s)) == :send(:ack(1))
   expect relay.laptop_step(at(9s)) == :wait(at(10s)) and relay.takes_boards()
-  expect relay.laptop_step(at(10s)) == :wait(at(20s)) and not relay.takes_boards()
+  expect relay.laptop_step(at(10s)) == :wait(at(4m)) and not relay.takes_boards()
 
-  relay.hear_laptop(:block(1, ['k']), at(19s))
-  expect relay.laptop_step(at(19s)) == :send(:ack(1))
-  expect relay.laptop_step(at(20s)) == :end(:finished)
+  relay.hear_laptop(:block(1, ['k']), at(239s))
+  expect relay.laptop_step(at(239s)) == :send(:ack(1))
+  expect relay.laptop_step(at(4m)) == :end(:finished)
 }
 
 test "a packet of the wrong kind ends a transfer" {

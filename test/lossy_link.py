@@ -1,0 +1,103 @@
+"""Runs curl against the built server, through a link that loses chosen packets."""
+import concurrent.futures
+import contextlib
+import os
+import random
+import select
+import socket
+import struct
+import subprocess
+import time
+
+READ, WRITE, BLOCK, ACK, ERROR, AGREED = range(1, 7)
+SERVER = ("127.0.0.1", int(os.environ["PORT"]))
+
+
+def wait_for_log(text):
+    deadline = time.monotonic() + 30
+    while text not in open("log").read():
+        assert time.monotonic() < deadline, f"the log never had {text!r}"
+        time.sleep(0.01)
+
+
+@contextlib.contextmanager
+def running_server():
+    flags = ["--host", SERVER[0], "--port", str(SERVER[1])]
+    server = subprocess.Popen(
+        [os.environ["PROGRAM"], *flags], stdout=open("log", "w"), stderr=subprocess.STDOUT
+    )
+    try:
+        wait_for_log("listening")
+        yield
+    finally:
+        server.kill()
+
+
+def kind_of(datagram):
+    """Returns an opcode, with its number if the packet has one."""
+    opcode, number = struct.unpack("!HH", datagram[:4])
+    return (opcode, number) if opcode in (BLOCK, ACK) else opcode
+
+
+def curl(name, flags, losses, limit, stdin=None):
+    """Runs curl to its end. A kind of packet is listed in `losses` once for each time it's lost."""
+    losses = list(losses)
+    near, far = (socket.socket(socket.AF_INET, socket.SOCK_DGRAM) for _ in range(2))
+    for end in (near, far):
+        end.bind(("127.0.0.1", 0))
+
+    url = f"tftp://127.0.0.1:{near.getsockname()[1]}/{name}"
+    process = subprocess.Popen(["curl", "-sS", *flags, url], stdin=stdin)
+    deadline = time.monotonic() + limit
+    try:
+        while True:
+            has_ended = process.poll() is not None
+            ready = select.select([near, far], [], [], 0.05)[0]
+            if has_ended and not ready:
+                break
+            assert time.monotonic() < deadline, f"{name}: curl is still waiting"
+            for end in ready:
+                datagram, sender = end.recvfrom(65536)
+                kind = kind_of(datagram)
+                if kind in losses:
+                    losses.remove(kind)
+                elif end is near:
+                    client = sender
+                    far.sendto(datagram, SERVER if kind in (READ, WRITE) else transfer)
+                else:
+                    transfer = sender
+                    near.sendto(datagram, client)
+    finally:
+        process.kill()
+
+    assert process.returncode == 0, f"{name}: curl exited with {process.returncode}"
+    assert not losses, f"{name}: {losses} never came"
+
+
+def relay(name, size=5000, laptop=(), board=(), flags=(), is_piped=False, limit=40):
+    """Uploads a file to a waiting board, with the given losses on each one's link."""
+    file = random.Random(name).randbytes(size)
+    with open(name, "wb") as out:
+        out.write(file)
+
+    with concurrent.futures.ThreadPoolExecutor() as pool, open(name, "rb") as stdin:
+        download = pool.submit(curl, name, ["-o", f"{name}.copy"], board, limit)
+        wait_for_log(f"waiting for {name}\n")
+        curl(name, [*flags, "-T", "-" if is_piped else name], laptop, limit, stdin)
+        download.result()
+
+    assert open(f"{name}.copy", "rb").read() == file, f"{name}: the board got other bytes"
+
+
+def relay_all(cases):
+    """Runs the cases side by side, on one server."""
+    if "tftp" not in subprocess.getoutput("curl --version"):
+        with open(os.environ["SKIP_FILE"], "w") as reason:
+            reason.write("there's no curl that speaks TFTP")
+        return
+
+    with running_server(), concurrent.futures.ThreadPoolExecutor(len(cases)) as pool:
+        runs = [pool.submit(relay, name, **case) for name, case in cases.items()]
+        failures = [repr(run.exception()) for run in runs if run.exception()]
+
+    assert not failures, "\n".join(failures)
