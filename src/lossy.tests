@@ -21,9 +21,11 @@ type Client {
   block_size: BlockSize,
   latest: Packet,  // what it sends again if it hears nothing
   timer: Timer = steady_timer,
+  is_curl: Bool = false,  // whether it uploads as curl 7.88 does, and not as the RFCs ask
   timer_started_at: Duration? = none,
   server_port: Int? = none,
   blocks_done: Size = 0,
+  bytes_sent: Size = 0,
   received: List<u8> = [],
   state: State = :running,
 }
@@ -116,6 +118,11 @@ fn World.client_hears(edit self, index: Size, port: Int, received: Packet) {
   if (client.server_port else port) != port or client.state is :refused { return }
   client.server_port = port
   if client.timer.restarts_at_any_packet { client.timer_started_at = @now }
+  if client.blocks_done == 0 {
+    if received is :agreed(options) { client.block_size = options.block_size else 512 }
+    if received is :ack(0) { client.block_size = 512 }
+  }
+
   size = client.block_size
   match received {
     :error(_, _) => {
@@ -124,14 +131,23 @@ fn World.client_hears(edit self, index: Size, port: Int, received: Packet) {
     }
     :agreed(_) | :ack(_) if index == laptop => {
       number = if received is :ack(acknowledged) { Int(acknowledged) } else { 0 }
-      if number != client.blocks_done { return }
-      if number * size > @file.size {
+
+      // curl starts its numbers again whenever it hears the options, but reads on in its file.
+      if client.is_curl and received is :agreed(_) { client.blocks_done = 0 }
+      if number != client.blocks_done {
+        if client.is_curl and client.state is :running { @client_sends(index) }
+        return
+      }
+
+      if number > 0 and client.latest is :block(_, bytes) and bytes.size < size {
         client.state = :finished
         return
       }
 
+      bytes = @file[client.bytes_sent..].first_items(size)
       client.blocks_done += 1
-      client.latest = :block(u16(number + 1), copy @file[number * size..].first_items(size))
+      client.bytes_sent += bytes.size
+      client.latest = :block(u16(number + 1), copy bytes)
     }
     :agreed(_) => if client.blocks_done == 0 { client.latest = :ack(0) }
     :block(number, bytes) => {
@@ -184,7 +200,7 @@ fn World.advance(edit self) {
   for index in 0..@clients.size {
     // The laptop starts once the boards have had time to ask.
     due = if @clients[index].timer_started_at is some(started_at) {
-      started_at + @clients[index].timer.wait
+      started_at + if @clients[index].is_curl { 73s } else { @clients[index].timer.wait }
     } else {
       if index == laptop { 5s } else { 0s }
     }
@@ -225,6 +241,26 @@ test "occasional losses never end the upload of a laptop that's still there" (
   while world.now < 30m and world.clients.any(client => client.state is :running) {
     world.advance()
     if world.resend_due is some(due) { expect world.now <= due }
+  }
+
+  expect world.clients.all(client => client.state is :finished)
+  for board in world.clients[1..] { expect board.received == world.file }
+}
+
+test "occasional losses never end curl's upload, or make it skip a block" (
+  seed: u32,
+  is_piped: Bool,
+) {
+  var world = new_world(seed, :occasional)
+  options = Options {
+    block_size: world.clients[laptop].block_size,
+    file_size: if is_piped { 0 } else { world.file.size },
+  }
+
+  world.clients[laptop].is_curl = true
+  world.clients[laptop].latest = :write_request(Request { name: "kernel", options })
+  while world.now < 30m and world.clients.any(client => client.state is :running) {
+    world.advance()
   }
 
   expect world.clients.all(client => client.state is :finished)

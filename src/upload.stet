@@ -17,7 +17,12 @@ pub type Upload {
   pub readonly blocks_done: Size = 0,
   pub readonly invitation: Invitation = Invitation(),
   agreed: Options,
+
+  // Whether the request has been answered both with the options and without them. The laptop
+  // follows whichever answer it hears first, so its blocks may be of the default size.
+  is_size_in_doubt: Bool = false,
 }
+  claim if @is_size_in_doubt { @blocks_done == 0 }
 
 pub fn Upload.new(agreed: Options) -> Upload {
   Upload { block_size: agreed.block_size else packet.default_block_size, agreed }
@@ -30,24 +35,30 @@ pub fn Upload.announced_size(self) -> Size? {
 }
 
 pub spec fn Upload.fills(self, window: Window) -> Bool {
-  match @phase {
+  (@blocks_done > 0 or window.uploaded.size == 0) and match @phase {
     :inviting => not window.is_complete and window.room() >= @block_size
     :paused | :ended(_) => not window.is_complete
     :complete(_) => window.is_complete
   }
 }
 
+// How large the laptop's full blocks are, if its next block has this size. While that's in doubt,
+// a block that would be full at either size is never taken for the file's end.
+pub spec fn Upload.full_size(self, size: Int) -> Int {
+  if @is_size_in_doubt and (size == 512 or @block_size < size < 512) { 512 } else { @block_size }
+}
+
 // Whether this is the block that was asked for, and keeps to the sizes that were agreed.
 pub spec fn Upload.accepts(self, window: Window, number: u16, size: Int) -> Bool {
   total = window.uploaded.size + size
   is_as_announced = match @announced_size() {
-    some(announced) => if size < @block_size { total == announced } else { total <= announced }
+    some(announced) => if size < @full_size(size) { total == announced } else { total <= announced }
     none => true
   }
 
   @phase is :inviting
     and number == (@blocks_done + 1) % 65_536
-    and size <= @block_size
+    and size <= @full_size(size)
     and is_as_announced
 }
 
@@ -58,6 +69,7 @@ pub fn Upload.receive_block(edit self, edit window: Window, number: u16, bytes: 
   // Each block is added once and in order, and the first short one ends the file.
   claim if (old self).accepts(old window, number, bytes.size) {
     window.uploaded == (old window).uploaded + bytes
+      and @block_size == (old self).full_size(bytes.size)
       and window.is_complete == (bytes.size < @block_size)
       and @blocks_done == old @blocks_done + 1
   } else {
@@ -66,6 +78,7 @@ pub fn Upload.receive_block(edit self, edit window: Window, number: u16, bytes: 
 
   match @phase {
     :inviting if number == block_number(@blocks_done + 1) => {
+      if @is_size_in_doubt { @settle_block_size(bytes.size) }
       if bytes.size > @block_size { return @stop(:failed(:block_too_large)) }
       is_last = bytes.size < @block_size
       if @announced_size() is some(size) {
@@ -86,6 +99,12 @@ pub fn Upload.receive_block(edit self, edit window: Window, number: u16, bytes: 
     :inviting if number == block_number(@blocks_done) => @invitation.mark_missed()
     else => {}
   }
+}
+
+fn Upload.settle_block_size(edit self, first_size: Size) {
+  usual = packet.default_block_size
+  if min(@block_size + 1, usual) <= first_size <= usual { @block_size = usual }
+  @is_size_in_doubt = false
 }
 
 // The laptop has sent its request again, so it hasn't heard the answer.
@@ -110,18 +129,28 @@ pub fn Upload.next_step(edit self, now: MonotonicTime) -> Step {
     }
   }
 
+  // A laptop that announces a size is told the options only once.
+  claim if result is :send(:agreed(options)) and options.file_size is not none {
+    @blocks_done == 0 and (old @invitation).first_sent_at is none
+  }
+
   latest = block_number(@blocks_done)
   match @phase {
     :inviting => {
       if @invitation.next_due(now) is some(due) { return :wait(due) }
+      is_repeat = @invitation.first_sent_at is not none
       if not @invitation.attempt(now) {
         @stop(:went_silent)
         return :end(:went_silent)
       }
 
-      :send(
-        if @blocks_done == 0 and @agreed != Options {} { :agreed(@agreed) } else { :ack(latest) }
-      )
+      if @blocks_done > 0 or @agreed == Options {} { return :send(:ack(latest)) }
+      if not is_repeat or @agreed.file_size is none { return :send(:agreed(@agreed)) }
+
+      // curl, which always announces a size, skips a block of its file if it hears the options
+      // twice. A plain acknowledgment makes it send its first block again.
+      @is_size_in_doubt = true
+      :send(:ack(0))
     }
     :complete(true) => {
       @phase = :complete(false)

@@ -107,3 +107,45 @@ test "an upload has to be the size that it announced, unless that was 0" {
   expect upload.next_step(at(0s))
     == if is_accepted { :send(:ack(2)) } else { :end(:failed(:wrong_size)) }
 }
+
+// Returns an upload that has had to answer its request twice.
+fn answered_twice(block_size: BlockSize) -> Upload {
+  options = Options { block_size, file_size: 0 }
+  var upload = Upload(options)
+  expect upload.next_step(at(0s)) == :send(:agreed(options))
+  expect upload.next_step(at(1s)) == :send(:ack(0))
+  upload
+}
+
+test "after both answers to a request, the first block shows which one the laptop heard" {
+  (asked, first_size, block_size, is_last) = each(
+    (1428, 1428, 1428, false),
+    (1428, 513, 1428, true),
+    (1428, 512, 512, false),
+    (1428, 511, 1428, true),
+    (100, 512, 512, false),
+    (100, 101, 512, true),
+    (100, 100, 100, false),
+    (100, 99, 100, true),
+  )
+  var window = Window(4096), upload = answered_twice(asked)
+  upload.receive_block(edit window, 1, "a".repeat(first_size))
+  expect upload.block_size == block_size
+  expect window.end() == first_size and window.is_complete == is_last
+}
+
+test "a later block of 512 bytes is just a short one" {
+  var window = Window(4096), upload = answered_twice(1428)
+  upload.receive_block(edit window, 1, "a".repeat(1428))
+  upload.resume(window)
+  upload.receive_block(edit window, 2, "a".repeat(512))
+  expect window.is_complete
+}
+
+test "the options are repeated to a laptop that announces no size" {
+  options = Options { block_size: 1428 }
+  var upload = Upload(options)
+  for second in 0..3 {
+    expect upload.next_step(at(1s * second)) == :send(:agreed(options))
+  }
+}

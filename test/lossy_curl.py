@@ -5,10 +5,22 @@ import sys
 sys.dont_write_bytecode = True
 from lossy_link import ACK, AGREED, BLOCK, WRITE, relay_all
 
+LARGE = ["--tftp-blksize", "1428"]
+SMALL = ["--tftp-blksize", "100"]
+
 relay_all(
     {
         "request": dict(laptop=[WRITE]),
         "options": dict(laptop=[AGREED]),
+        "options-large": dict(laptop=[AGREED], flags=LARGE),
+        "options-small": dict(laptop=[AGREED], flags=SMALL),
+        "options-piped": dict(laptop=[AGREED], flags=LARGE, is_piped=True),
+        "options-sector": dict(size=512, laptop=[AGREED], flags=LARGE),
+        "first-block": dict(laptop=[(BLOCK, 1)]),
+        "first-block-large": dict(laptop=[(BLOCK, 1)], flags=LARGE),
+        "first-block-piped": dict(laptop=[(BLOCK, 1)], is_piped=True),
+        "first-block-piped-large": dict(laptop=[(BLOCK, 1)], flags=LARGE, is_piped=True),
+        "first-block-sector": dict(size=512, laptop=[(BLOCK, 1)], flags=LARGE),
         "block-twice": dict(laptop=[(BLOCK, 3), (BLOCK, 3)]),
         "ack": dict(laptop=[(ACK, 3)]),
         "last-block": dict(laptop=[(BLOCK, 10)]),
