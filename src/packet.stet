@@ -26,6 +26,12 @@ pub fn parse(datagram: [u8]) -> Packet? {
     datagram.be16(2) == number and datagram[4..] == bytes
   }
 
+  claim (result is some(:ack(_))) == (datagram.size >= 4 and datagram.be16(0) == 4)
+  claim if result is some(:ack(number)) { datagram.be16(2) == number }
+  claim (result is some(:error(_, _))) == (datagram.size >= 4 and datagram.be16(0) == 5)
+  claim if result is some(:read_request(_)) { datagram.be16(0) == 1 }
+  claim if result is some(:write_request(_)) { datagram.be16(0) == 2 }
+
   match try datagram.be16(0) {
     1 => :read_request(try parse_request(datagram[2..]))
     2 => :write_request(try parse_request(datagram[2..]))
@@ -74,6 +80,14 @@ pub fn Packet.encode(self) -> List<u8> {
   claim if self is :block(number, bytes) {
     result.be16(0) == 3 and result.be16(2) == number and result[4..] == bytes
   }
+
+  claim if self is :ack(number) {
+    result.size == 4 and result.be16(0) == 4 and result.be16(2) == number
+  }
+
+  // No other packet can be taken for a block or an acknowledgment.
+  claim if result.be16(0) == 3 { self is :block(_, _) }
+  claim if result.be16(0) == 4 { self is :ack(_) }
 
   match self {
     :read_request(request) => with_opcode(1, request.fields())

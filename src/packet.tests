@@ -43,3 +43,9 @@ test "whatever is parsed reads back the same" (opcode: u8, body: List<u8>) {
     expect parse(packet.encode()) == packet
   }
 }
+
+test "any options read back as they were written" (options: Options) {
+  request = Request { name: "kernel", options }
+  sent = each<Packet>(:agreed(options), :read_request(request), :write_request(request))
+  expect parse(sent.encode()) == sent
+}
