@@ -2,6 +2,7 @@
 // on only when one of them is about to need more.
 import ./download { Download }
 import ./packet { BlockSize, Options, Packet }
+import ./stopwatch { Stopwatch }
 import ./transfer { Outcome, Step }
 import ./upload { Upload }
 import ./window { Capacity, Window }
@@ -84,6 +85,7 @@ pub fn Relay.join(edit self, id: BoardId, asked: Options) {
   // A board may join only while the file's beginning is still held.
   proved require @window.start == 0
   claim @downloads.has(id) and @downloads[id].blocks_done == 0
+  claim @downloads[id].delay == Stopwatch()
 
   @downloads[id] = Download(Options {
     block_size: agreed_block_size(asked, @window),
@@ -133,23 +135,40 @@ fn outcome_of(received: Packet) -> Outcome {
 pub fn Relay.laptop_step(edit self, now: MonotonicTime) -> Step {
   claim @window.uploaded == (old @window).uploaded
 
-  // A board is only dropped if it's nearly a buffer behind, and has used up the others' patience.
+  // A board is only dropped if it's holding up another, and has used up the others' patience.
   claim every id, before in old @downloads {
     @downloads.get(id) is some(after)
       and after.position == before.position
       and (after.phase == before.phase
-        or (@window.end() - before.position > @window.capacity - @upload.block_size
-          and after.delay.total(now) >= @settings.patience))
+        or ((old self).is_held_up_by(before) and after.delay.total(now) >= @settings.patience))
   }
 
   // So a board that keeps up is never dropped.
   claim every id, before in old @downloads {
-    if before.is_starved(old @window) { @downloads[id].is_active() }
+    if (old self).has_nothing_for(before) { @downloads[id].phase == before.phase }
+  }
+
+  // A board's patience runs down only while it's holding up another, and is never given back.
+  claim every id, before in old @downloads {
+    after = @downloads[id]
+    after.delay.total(now) == before.delay.total(now)
+      and (after.phase is :ended(_) or after.delay.is_running() == @is_held_up_by(after))
+  }
+
+  // The relay asks to be woken by the time that it runs out.
+  claim if result is :wait(until) {
+    every _, download in @downloads {
+      if @is_held_up_by(download) {
+        until <= now + (@settings.patience - download.delay.total(now))
+      }
+    }
   }
 
   // A starved board is only kept waiting for a slower one whose time is running out.
   claim if @is_stalled() {
-    any _, download in @downloads { download.is_active() and @is_counting_down(download, now) }
+    any _, download in @downloads {
+      @is_held_up_by(download) and @is_counting_down(download, now)
+    }
   }
 
   // A laptop that's being asked for a block keeps all of its time, while any board could use it.
@@ -162,8 +181,18 @@ pub fn Relay.laptop_step(edit self, now: MonotonicTime) -> Step {
   claim if result is :end(_) and @window.is_complete { now >= @advanced_at + 220s }
 
   @drop_laggards(now)
+  prove @is_stalled() == (old self).is_stalled()
+  prove every _, download in @downloads {
+    download.phase is :ended(_) or download.delay.is_running() == @is_held_up_by(download)
+  }
+
+  spec judged = self
   @make_room()
   @upload.resume(@window)
+  prove every _, download in @downloads {
+    @is_held_up_by(download) == judged.is_held_up_by(download)
+  }
+
   step = @upload.next_step(now)
   :wait(until) = step else return step
   if not @downloads.is_empty() { return :wait(min(until, @next_drop(now))) }
@@ -189,32 +218,56 @@ fn Relay.end_without_boards(self) -> (MonotonicTime, Outcome) {
 // Where the window would have to start, to have room for the laptop's next block.
 fn Relay.next_start(self) -> Int { @window.end() + @upload.block_size - @window.capacity }
 
+// These three define the drop rule's terms without the code's helpers, so that a slip in one of
+// those is caught.
+spec fn Relay.has_nothing_for(self, download: Download) -> Bool {
+  download.phase is not :ended(_)
+    and not @window.is_complete
+    and @window.uploaded.size < download.position + download.block_size
+}
+
 spec fn Relay.is_stalled(self) -> Bool {
-  @upload.phase is :paused and any _, download in @downloads { download.is_starved(@window) }
+  @upload.phase is :paused and any _, download in @downloads { @has_nothing_for(download) }
+}
+
+// Whether a board is waiting for data, and one more block would leave this one over a buffer
+// behind.
+spec fn Relay.is_held_up_by(self, download: Download) -> Bool {
+  @is_stalled()
+    and download.phase is not :ended(_)
+    and @window.uploaded.size + @upload.block_size - download.position > @settings.buffer
 }
 
 spec fn Relay.is_counting_down(self, download: Download, now: MonotonicTime) -> Bool {
   download.delay.is_running() and download.delay.total(now) < @settings.patience
 }
 
+// What the drop rule does to one board.
+spec fn Relay.is_judged(self, before: Download, after: Download, now: MonotonicTime) -> Bool {
+  is_dropped = @is_held_up_by(before) and before.delay.total(now) >= @settings.patience
+  after.phase == (if is_dropped { :ended(:failed(:fell_behind)) } else { before.phase })
+    and after.delay.is_running() == @is_held_up_by(before)
+    and after.delay.total(now) == before.delay.total(now)
+    and after.block_size == before.block_size
+    and after.position == before.position
+    and after.retry == before.retry
+}
+
 // A board is in the way while another is starved, and the window can't move without losing bytes
 // that this one needs.
 fn Relay.drop_laggards(edit self, now: MonotonicTime) {
-  claim if (old self).is_stalled() {
-    every _, download in @downloads {
-      if download.needs_before(@next_start()) { @is_counting_down(download, now) }
-    }
-  }
+  claim every id: BoardId { @downloads.has(id) == (old @downloads).has(id) }
+  claim every id, before in old @downloads { (old self).is_judged(before, @downloads[id], now) }
 
+  spec entry = self
   start = @next_start()
   is_stalled =
     @upload.phase is :paused and @downloads.any((_, download) => download.is_starved(@window))
   prove is_stalled == @is_stalled()
   for _, edit download in @downloads {
-    invariant every id, seen in @downloads {
-      if is_stalled and not _rest.has(id) and seen.needs_before(start) {
-        seen.delay.is_running() and seen.delay.total(now) < @settings.patience
-      }
+    invariant every id, before in entry.downloads {
+      @downloads.get(id) is some(seen)
+        and if _rest.has(id) { seen == before } else { entry.is_judged(before, seen, now) }
     }
 
     is_in_the_way = is_stalled and download.needs_before(start)
@@ -227,6 +280,12 @@ fn Relay.drop_laggards(edit self, now: MonotonicTime) {
 
 // When the next board would be dropped, if nothing changed.
 fn Relay.next_drop(self, now: MonotonicTime) -> MonotonicTime {
+  claim every _, download in @downloads {
+    if download.phase is not :ended(_) and download.delay.is_running() {
+      result <= now + (@settings.patience - download.delay.total(now))
+    }
+  }
+
   var soonest = MonotonicTime.distant_future()
   for _, download in @downloads {
     if download.is_active() and download.delay.is_running() {

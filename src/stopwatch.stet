@@ -1,7 +1,12 @@
 // Adds up the time for which something was so, over any number of spells.
 pub type Stopwatch { earlier: Duration = 0s, running_since: MonotonicTime? = none }
 
-pub fn Stopwatch.new() -> Stopwatch { Stopwatch {} }
+pub fn Stopwatch.new() -> Stopwatch {
+  claim not result.is_running()
+  claim every time: MonotonicTime { result.total(time) == 0s }
+
+  Stopwatch {}
+}
 
 pub fn Stopwatch.is_running(self) -> Bool { @running_since is not none }
 
@@ -10,6 +15,13 @@ pub fn Stopwatch.total(self, now: MonotonicTime) -> Duration {
 }
 
 pub fn Stopwatch.set_running(edit self, is_running: Bool, now: MonotonicTime) {
+  claim @is_running() == is_running
+
+  // It keeps what it has counted, and from now on it either follows the clock or stands still.
+  claim every later: MonotonicTime {
+    @total(later) == (old self).total(now) + if is_running { later - now } else { 0s }
+  }
+
   @earlier = @total(now)
   @running_since = if is_running { now } else { none }
 }
