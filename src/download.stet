@@ -1,5 +1,5 @@
 // One board's transfer, which reads an upload's window in blocks of the board's own size.
-import ./packet { BlockSize, Options }
+import ./packet { BlockSize, Options, Packet }
 import ./stopwatch { Stopwatch }
 import ./transfer { Outcome, Retry, Step, block_number }
 import ./window { Window }
@@ -21,7 +21,12 @@ pub type Download {
   claim @position == @blocks_done * @block_size
   claim if @phase is :sent(false) { @position + @block_size <= Size.largest() }
 
+  // The board is told the size that its blocks are cut to, or it would misjudge the file's end.
+  claim if @phase is :offering(options) { (options.block_size else 512) == @block_size }
+
 pub fn Download.new(agreed: Options) -> Download {
+  claim result.phase is :offering(_) or (result.phase is :ready and result.block_size == 512)
+
   Download {
     block_size: agreed.block_size else packet.default_block_size,
     phase: if agreed == Options {} { :ready } else { :offering(agreed) },
@@ -58,31 +63,91 @@ pub spec fn Download.follows(self, window: Window) -> Bool {
   }
 }
 
+// The rules for a step, which takes a transfer from `self` to `after`. The relay and the hub claim
+// these too, of the step that they pass on.
+pub spec fn Download.steps_to(
+  self,
+  after: Download,
+  step: Step,
+  window: Window,
+  now: MonotonicTime,
+) -> Bool {
+  has_block = window.is_complete or @position + @block_size <= window.uploaded.size
+
+  // Only the timer causes a resend.
+  is_due = if @retry.sent_at is some(earlier) { now >= earlier + 1s } else { true }
+  is_counted = after.retry.sent_at == now and after.retry.attempts == @retry.attempts + 1
+  is_allowed = match step {
+    // Each block has the right number and the right bytes, and only the file's last one is short.
+    :send(:block(number, bytes)) => @phase is :ready | :sent(_)
+      and number == (@blocks_done + 1) % 65_536
+      and bytes == block_of(window.uploaded, @block_size, @blocks_done)
+      and (bytes.size == @block_size or window.is_complete)
+      and after.phase == :sent(bytes.size < @block_size)
+    :send(:agreed(options)) => @phase == :offering(options) and after.phase == @phase
+    :send(_) => false
+
+    // A block that has arrived isn't held back, and a resend isn't put off.
+    :wait(until) => after.phase == @phase
+      and if is_due {
+        @phase is :ready | :sent(_) and not has_block
+      } else {
+        @retry.sent_at is some(earlier) and until == earlier + 1s
+      }
+
+    // A board is given up only when ten tries have gone unanswered.
+    :end(outcome) => after.phase == :ended(outcome)
+      and (after.phase == @phase or (outcome is :went_silent and is_due and @retry.attempts >= 10))
+  }
+
+  is_allowed
+    and (if step is :send(_) {
+      is_due and is_counted and @retry.attempts < 10
+    } else {
+      after.retry == @retry
+    })
+    and (@phase is not :ended(_) or after.phase == @phase)
+    and after.blocks_done == @blocks_done
+    and after.block_size == @block_size
+    and after.delay == @delay
+}
+
+// The rules for a packet from the board, which takes its transfer from `self` to `after`.
+pub spec fn Download.hears_to(self, after: Download, received: Packet) -> Bool {
+  :ack(number) = received else {
+    return if @phase is :ended(_) {
+      after == self
+    } else {
+      after.phase is :ended(:gave_up(_) | :failed(:unexpected))
+    }
+  }
+
+  is_in_flight = match @phase {
+    :offering(_) => number == 0
+    :sent(_) => number == (@blocks_done + 1) % 65_536
+    :ready | :ended(_) => false
+  }
+
+  // An acknowledgment of anything but the packet that's in flight changes nothing, not even the
+  // timer. Answering each duplicate would double the traffic for the rest of the file.
+  if not is_in_flight { return after == self }
+
+  // The timer starts afresh only for a new packet.
+  after.retry.sent_at is none
+    and after.retry.attempts == 0
+    and after.block_size == @block_size
+    and after.delay == @delay
+    and match @phase {
+      :sent(false) => after.phase is :ready and after.blocks_done == @blocks_done + 1
+      :sent(true) => after.phase is :ended(:finished) and after.blocks_done == @blocks_done
+      else => after.phase is :ready and after.blocks_done == @blocks_done
+    }
+}
+
 pub fn Download.next_step(edit self, window: Window, now: MonotonicTime) -> Step {
   proved require @follows(window)
   claim @follows(window)
-
-  // Each block has the right number and the right bytes, and only the file's last one is short.
-  claim if result is :send(:block(number, bytes)) {
-    number == (@blocks_done + 1) % 65_536
-      and bytes == block_of(window.uploaded, @block_size, @blocks_done)
-      and (bytes.size == @block_size or window.is_complete)
-      and @phase == :sent(bytes.size < @block_size)
-  }
-
-  // Only the timer causes a resend.
-  claim if result is :send(_) { @retry.sent_at == now }
-  claim if result is :send(_) and (old @retry).sent_at is some(earlier) {
-    now >= earlier + transfer.resend_after
-  }
-
-  claim if result is not :send(_) { @retry == old @retry }
-  claim @blocks_done == old @blocks_done
-
-  // A block that has arrived isn't held back.
-  claim if old @phase is :ready and old @retry == Retry() and not (old self).is_starved(window) {
-    result is :send(:block(_, _))
-  }
+  claim (old self).steps_to(self, result, window, now)
 
   if @phase is :ended(outcome) { return :end(outcome) }
   if @retry.next_due(now) is some(due) { return :wait(due) }
@@ -102,20 +167,7 @@ fn Download.time_out(edit self) -> Step {
 }
 
 pub fn Download.acknowledge(edit self, number: u16) {
-  // An acknowledgment of anything but the packet that's in flight changes nothing, not even the
-  // timer. Answering each duplicate would double the traffic for the rest of the file.
-  claim identical(self, old self) == not match old @phase {
-    :offering(_) => number == 0
-    :sent(_) => number == (old @blocks_done + 1) % 65_536
-    :ready | :ended(_) => false
-  }
-
-  // The timer starts afresh only for a new packet.
-  claim identical(self, old self) or match old @phase {
-    :sent(false) => @phase is :ready and @blocks_done == old @blocks_done + 1
-    :sent(true) => @phase is :ended(:finished) and @blocks_done == old @blocks_done
-    else => @phase is :ready and @blocks_done == old @blocks_done
-  }
+  claim (old self).hears_to(self, :ack(number))
 
   match @phase {
     :offering(_) if number == 0 => @phase = :ready

@@ -62,6 +62,17 @@ test "a silent board is tried once a second, ten times" {
   expect download.next_step(window, at(10s)) == :end(:went_silent)
 }
 
+test "a board that never acknowledges its options is given up in the same way" {
+  window = window_with("abc")
+  options = Options { block_size: 8 }
+  var download = Download(options)
+  for second in 0..10 {
+    expect download.next_step(window, at(1s * second)) == :send(:agreed(options))
+  }
+
+  expect download.next_step(window, at(10s)) == :end(:went_silent)
+}
+
 test "block numbers go on from 65,535 to 0" {
   file = sample_file(8 * 65_537)
   window = window_with(file)

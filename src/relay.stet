@@ -81,11 +81,19 @@ pub fn Relay.mark_replaced(edit self) { @is_replaced = true }
 // Ends an unfinished upload without a word to the laptop.
 pub fn Relay.abandon(edit self) { @upload.stop(:moved_on) }
 
+// Whether nothing has changed but one board's transfer.
+pub spec fn Relay.differs_only_in(self, before: Relay, id: BoardId) -> Bool {
+  identical(self, Relay { ..before, downloads: @downloads }) and every other: BoardId {
+    other == id or @downloads.get(other) == before.downloads.get(other)
+  }
+}
+
 pub fn Relay.join(edit self, id: BoardId, asked: Options) {
   // A board may join only while the file's beginning is still held.
   proved require @window.start == 0
   claim @downloads.has(id) and @downloads[id].blocks_done == 0
   claim @downloads[id].delay == Stopwatch()
+  claim @differs_only_in(old self, id)
 
   @downloads[id] = Download(Options {
     block_size: agreed_block_size(asked, @window),
@@ -98,10 +106,16 @@ fn Relay.size_to_report(self) -> Size? {
   if @window.is_complete and @window.end() > 0 { @window.end() } else { @upload.announced_size() }
 }
 
-pub fn Relay.leave(edit self, id: BoardId) { @downloads.swap_remove(id) }
+pub fn Relay.leave(edit self, id: BoardId) {
+  claim not @downloads.has(id) and @differs_only_in(old self, id)
+
+  @downloads.swap_remove(id)
+}
 
 pub fn Relay.hear_board(edit self, id: BoardId, received: Packet) {
   proved require @downloads.has(id)
+  claim @downloads.has(id) and (old @downloads)[id].hears_to(@downloads[id], received)
+  claim @differs_only_in(old self, id)
 
   edit download = @downloads[id]
   match received {
@@ -112,6 +126,8 @@ pub fn Relay.hear_board(edit self, id: BoardId, received: Packet) {
 
 pub fn Relay.board_step(edit self, id: BoardId, now: MonotonicTime) -> Step {
   proved require @downloads.has(id)
+  claim @downloads.has(id) and (old @downloads)[id].steps_to(@downloads[id], result, @window, now)
+  claim @differs_only_in(old self, id)
 
   @downloads[id].next_step(@window, now)
 }
@@ -139,6 +155,8 @@ pub fn Relay.laptop_step(edit self, now: MonotonicTime) -> Step {
   claim every id, before in old @downloads {
     @downloads.get(id) is some(after)
       and after.position == before.position
+      and after.block_size == before.block_size
+      and after.retry == before.retry
       and (after.phase == before.phase
         or ((old self).is_held_up_by(before) and after.delay.total(now) >= @settings.patience))
   }

@@ -21,7 +21,7 @@ pub type Outcome =
 pub fn wait_for_change() -> Step { :wait(MonotonicTime.distant_future()) }
 
 // The timer for one packet, which is sent again until it's answered.
-pub type Retry { pub readonly sent_at: MonotonicTime? = none, attempts: Size = 0 }
+pub type Retry { pub readonly sent_at: MonotonicTime? = none, pub readonly attempts: Size = 0 }
 
 pub fn Retry.new() -> Retry { Retry {} }
 
