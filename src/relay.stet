@@ -133,6 +133,11 @@ pub fn Relay.board_step(edit self, id: BoardId, now: MonotonicTime) -> Step {
 }
 
 pub fn Relay.hear_laptop(edit self, received: Packet, now: MonotonicTime) {
+  claim (old @upload).hears_to(@upload, received, old @window, @window)
+  claim identical(@downloads, old @downloads)
+  claim @advanced_at
+    == if @upload.blocks_done > (old @upload).blocks_done { now } else { old @advanced_at }
+
   :block(number, bytes) = received else return @upload.stop(outcome_of(received))
   blocks_before = @upload.blocks_done
   @upload.receive_block(edit @window, number, bytes)
@@ -150,6 +155,28 @@ fn outcome_of(received: Packet) -> Outcome {
 // relay is over when this step is the end.
 pub fn Relay.laptop_step(edit self, now: MonotonicTime) -> Step {
   claim @window.uploaded == (old @window).uploaded
+  claim if result is :send(sent) { @upload.may_send(sent) }
+  claim if (old @upload).phase is :complete(true) { result is :send(:ack(_)) }
+
+  // Each block is asked for as soon as there's room for it, with a timer that starts afresh. No
+  // timer can start once the clock has stopped at its largest value.
+  claim if (old @upload).phase is :paused and now < MonotonicTime.distant_future() {
+    if @window.room() >= @upload.block_size {
+      result is :send(_) and @upload.invitation.first_sent_at == now
+    } else {
+      @upload.phase is :paused
+    }
+  }
+
+  claim if (old @upload).phase is :inviting and @upload.phase is not :inviting {
+    now >= ((old @upload).invitation.first_sent_at else now) + 10s
+  }
+
+  // An upload stops waiting for boards only when its time is up.
+  claim if @is_expired != old @is_expired
+      or (result is :end(:failed(:unwanted)) and @upload.phase is :paused) {
+    now >= @advanced_at + @settings.keep
+  }
 
   // A board is only dropped if it's holding up another, and has used up the others' patience.
   claim every id, before in old @downloads {

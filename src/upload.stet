@@ -1,7 +1,7 @@
 // The laptop's transfer, which fills a window. A TFTP client sends a block only when its last one
 // has been acknowledged, so holding back that acknowledgment makes it wait for the boards.
 import ./invitation { Invitation }
-import ./packet { BlockSize, Options }
+import ./packet { BlockSize, Options, Packet }
 import ./transfer { Outcome, Step, block_number }
 import ./window { Window }
 
@@ -23,6 +23,10 @@ pub type Upload {
   is_size_in_doubt: Bool = false,
 }
   claim if @is_size_in_doubt { @blocks_done == 0 }
+  claim if @phase is :paused { @blocks_done > 0 }
+  claim if @blocks_done == 0 and @phase is :inviting {
+    @block_size == (@agreed.block_size else 512)
+  }
 
 pub fn Upload.new(agreed: Options) -> Upload {
   Upload { block_size: agreed.block_size else packet.default_block_size, agreed }
@@ -62,25 +66,60 @@ pub spec fn Upload.accepts(self, window: Window, number: u16, size: Int) -> Bool
     and is_as_announced
 }
 
+// The rules for a packet from the laptop, which takes its transfer from `self` to `after`, and the
+// window from `held` to `now_held`. The relay and the hub claim these too.
+pub spec fn Upload.hears_to(
+  self,
+  after: Upload,
+  received: Packet,
+  held: Window,
+  now_held: Window,
+) -> Bool {
+  // Each block is added once and in order, and the first short one ends the file.
+  if received is :block(number, bytes) and @accepts(held, number, bytes.size) {
+    return now_held.uploaded == held.uploaded + bytes
+      and now_held.start == held.start
+      and now_held.is_complete == (bytes.size < after.block_size)
+      and after.block_size == @full_size(bytes.size)
+      and after.blocks_done == @blocks_done + 1
+      and after.phase == if now_held.is_complete { :complete(true) } else { :paused }
+  }
+
+  // A repeat of the last block is owed an answer, and no stray block ends the upload.
+  identical(now_held, held) and after.blocks_done == @blocks_done and match (@phase, received) {
+    (:complete(_), :block(number, _)) if number == @blocks_done % 65_536 =>
+      after.phase is :complete(true)
+    (:inviting, :block(number, _)) if number == (@blocks_done + 1) % 65_536 =>
+      after.phase is :ended(:failed(_))
+    (:complete(_) | :ended(_), _) | (_, :block(_, _)) => after.phase == @phase
+    else => after.phase is :ended(_)
+  }
+}
+
+// Only the latest block that was stored is acknowledged, and the options give the size in use.
+pub spec fn Upload.may_send(self, sent: Packet) -> Bool {
+  match sent {
+    :ack(number) => number == @blocks_done % 65_536 and @phase is :inviting | :complete(_)
+    :agreed(options) => @blocks_done == 0 and (options.block_size else 512) == @block_size
+    else => false
+  }
+}
+
 pub fn Upload.receive_block(edit self, edit window: Window, number: u16, bytes: [u8]) {
   proved require @fills(window)
   claim @fills(window)
-
-  // Each block is added once and in order, and the first short one ends the file.
-  claim if (old self).accepts(old window, number, bytes.size) {
-    window.uploaded == (old window).uploaded + bytes
-      and @block_size == (old self).full_size(bytes.size)
-      and window.is_complete == (bytes.size < @block_size)
-      and @blocks_done == old @blocks_done + 1
-  } else {
-    identical(window, old window) and @blocks_done == old @blocks_done
-  }
+  claim (old self).hears_to(self, :block(number, bytes), old window, window)
 
   match @phase {
     :inviting if number == block_number(@blocks_done + 1) => {
-      if @is_size_in_doubt { @settle_block_size(bytes.size) }
-      if bytes.size > @block_size { return @stop(:failed(:block_too_large)) }
-      is_last = bytes.size < @block_size
+      block_size = if @is_size_in_doubt {
+        settled_size(@block_size, bytes.size)
+      } else {
+        @block_size
+      }
+
+      if bytes.size > block_size { return @stop(:failed(:block_too_large)) }
+      is_last = bytes.size < block_size
       if @announced_size() is some(size) {
         left = size - window.end()
         if bytes.size > left or (is_last and bytes.size < left) {
@@ -89,6 +128,8 @@ pub fn Upload.receive_block(edit self, edit window: Window, number: u16, bytes: 
       }
 
       window.add(bytes, is_last)
+      @block_size = block_size
+      @is_size_in_doubt = false
       @blocks_done += 1
       @phase = if is_last { :complete(true) } else { :paused }
     }
@@ -101,10 +142,9 @@ pub fn Upload.receive_block(edit self, edit window: Window, number: u16, bytes: 
   }
 }
 
-fn Upload.settle_block_size(edit self, first_size: Size) {
+fn settled_size(granted: BlockSize, first_size: Size) -> BlockSize {
   usual = packet.default_block_size
-  if min(@block_size + 1, usual) <= first_size <= usual { @block_size = usual }
-  @is_size_in_doubt = false
+  if min(granted + 1, usual) <= first_size <= usual { usual } else { granted }
 }
 
 // The laptop has sent its request again, so it hasn't heard the answer.
@@ -128,6 +168,8 @@ pub fn Upload.next_step(edit self, now: MonotonicTime) -> Step {
       :end(_) => now >= asked_at + 10s
     }
   }
+
+  claim if result is :send(sent) { @may_send(sent) }
 
   // A laptop that announces a size is told the options only once.
   claim if result is :send(:agreed(options)) and options.file_size is not none {
