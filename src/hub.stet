@@ -3,6 +3,7 @@
 import addr { Addr }
 import net { Peer }
 import tasks
+import ./download { Download }
 import ./packet { Packet, Request }
 import ./problem { Problem }
 import ./relay { BoardId, Relay, Settings }
@@ -78,6 +79,31 @@ pub type Hub {
   }
   claim every _, reader in @reading { Int(reader.upload) <= @last_id }
   claim every upload, _ in @offers { Int(upload) <= @last_id }
+  claim every _, offer in @offers {
+    every board, _ in offer.relay.downloads { Int(board) <= @last_id }
+  }
+
+spec fn Hub.download(self, upload: UploadId, board: BoardId?) -> Download? {
+  (try @offers.get(upload)).relay.downloads.get(try board)
+}
+
+// Whether every board's transfer is just as it was, except perhaps for one.
+spec fn Hub.keeps_boards(self, before: Hub, changed: BoardId?) -> Bool {
+  every upload, offer in before.offers {
+    every board, download in offer.relay.downloads {
+      board == changed or @download(upload, board) == download
+    }
+  }
+}
+
+// Whether every upload that's still there has just the bytes that it had, except perhaps for one.
+spec fn Hub.keeps_files(self, before: Hub, changed: UploadId?) -> Bool {
+  every upload, offer in before.offers {
+    if upload != changed and @offers.get(upload) is some(after) {
+      identical(after.relay.window, offer.relay.window)
+    }
+  }
+}
 
 pub fn Hub.new(settings: Settings) -> Hub { Hub { settings } }
 
@@ -90,6 +116,10 @@ fn Hub.new_id(edit self) -> Int {
 // Only a request is ever refused, since two servers that answered each other's errors wouldn't
 // stop.
 pub fn Hub.request(edit self, peer: Peer, received: Packet, now: MonotonicTime) -> Problem? {
+  // A request changes no file, and ends no board's transfer but one from its own port.
+  claim @keeps_files(old self, changed: none)
+  claim @keeps_boards(old self, changed: (old @reading).get(peer)?.board)
+
   match received {
     :read_request(request) | :write_request(request) if not request.is_binary => :not_binary
     :read_request(request) =>
@@ -131,7 +161,16 @@ fn Hub.stalest_waiter(self) -> Peer? {
 }
 
 fn Hub.add_upload(edit self, peer: Peer, request: Request, now: MonotonicTime) -> Problem? {
+  claim @keeps_boards(old self, changed: none) and @keeps_files(old self, changed: none)
+
   for upload, edit offer in @offers {
+    invariant every id: UploadId { @offers.has(id) == (old @offers).has(id) }
+    invariant every id, before in old @offers {
+      @offers.get(id) is some(after)
+        and identical(after.relay.downloads, before.relay.downloads)
+        and identical(after.relay.window, before.relay.window)
+    }
+
     if offer.laptop != peer or not offer.relay.awaits_first_block() { continue }
     wake_laptop(upload)
     if offer.request == request {
@@ -157,6 +196,10 @@ fn Hub.add_upload(edit self, peer: Peer, request: Request, now: MonotonicTime) -
 }
 
 fn Hub.oldest_spent_upload(self) -> UploadId? {
+  claim if result is some(upload) {
+    @offers.has(upload) and @offers[upload].relay.downloads.is_empty()
+  }
+
   @offers.keys().filter(upload => @offers[upload].is_spent()).min_by(upload => Int(upload))
 }
 
@@ -182,6 +225,11 @@ fn Hub.choose(self, name: Str, board: Addr) -> UploadId? {
 }
 
 fn Hub.try_to_join(edit self, peer: Peer) {
+  claim @keeps_boards(old self, changed: none) and @keeps_files(old self, changed: none)
+  claim every upload, before in old @offers {
+    @offers.get(upload) is some(after) and after.relay.upload == before.relay.upload
+  }
+
   request = @waiting.get(peer)?.request else panic("only a waiting board is joined")
   upload = @choose(request.name, address_of(peer)) else return
   board = BoardId(@new_id())
@@ -211,6 +259,21 @@ fn Hub.has_moved_on(self, transfer: Transfer) -> Bool {
 }
 
 pub fn Hub.hear(edit self, transfer: Transfer, received: Packet, now: MonotonicTime) {
+  // A packet reaches the transfer that it's for, and no other board or file.
+  claim if (old self).download(transfer.upload, transfer.board) is some(before) {
+    @download(transfer.upload, transfer.board) is some(after) and before.hears_to(after, received)
+  }
+
+  claim if transfer.board is none and (old @offers).get(transfer.upload) is some(before) {
+    @offers.get(transfer.upload) is some(after)
+      and before.relay.upload.hears_to(
+        after.relay.upload, received, before.relay.window, after.relay.window,
+      )
+  }
+
+  claim @keeps_boards(old self, changed: transfer.board)
+  claim @keeps_files(old self, changed: if transfer.board is none { transfer.upload } else { none })
+
   edit offer = @offers.get(transfer.upload) else return
   if transfer.board is some(board) {
     if not offer.relay.downloads.has(board) { return }
@@ -227,13 +290,23 @@ pub fn Hub.hear(edit self, transfer: Transfer, received: Packet, now: MonotonicT
   wake_boards(transfer.upload)
   if not had_begun and offer.relay.has_begun() {
     @retire_older_uploads(transfer.upload, offer.laptop, offer.target)
-    for peer in @waiting.keys() { @try_to_join(peer) }
+    spec begun = self
+    for peer in @waiting.keys() {
+      invariant @keeps_boards(begun, changed: none) and @keeps_files(begun, changed: none)
+      invariant @offers.get(transfer.upload) is some(after)
+        and after.relay.upload == begun.offers[transfer.upload].relay.upload
+
+      @try_to_join(peer)
+    }
   }
 }
 
 // A new upload replaces any with its name and address. One that was coming from its port is over,
 // since a port has only one transfer at a time.
 fn Hub.retire_older_uploads(edit self, newest: UploadId, laptop: Peer, wanted: Target) {
+  claim @keeps_boards(old self, changed: none) and @keeps_files(old self, changed: none)
+  claim identical(@offers.get(newest), (old @offers).get(newest))
+
   for upload, edit offer in @offers {
     if upload == newest { continue }
     if offer.target == wanted and offer.relay.has_begun() { offer.relay.mark_replaced() }
@@ -242,7 +315,37 @@ fn Hub.retire_older_uploads(edit self, newest: UploadId, laptop: Peer, wanted: T
   }
 }
 
+// For claims, which can't make a call that edits.
+fn after_laptop_step(relay: Relay, now: MonotonicTime) -> (Relay, Step) {
+  var after = copy relay
+  step = after.laptop_step(now)
+  (after, step)
+}
+
 pub fn Hub.next_step(edit self, transfer: Transfer, now: MonotonicTime) -> Step {
+  // A board gets the step of its own transfer, with the bytes of its own upload. If that's gone, it
+  // isn't sent a block or told that it has finished.
+  claim if transfer.board is not none {
+    @keeps_boards(old self, changed: transfer.board) and @keeps_files(old self, changed: none)
+  }
+
+  claim if (old self).download(transfer.upload, transfer.board) is some(before) {
+    @download(transfer.upload, transfer.board) is some(after)
+      and before.steps_to(after, result, @offers[transfer.upload].relay.window, now)
+  } else if transfer.board is not none {
+    result is :end(:moved_on | :failed(:upload_failed))
+  }
+
+  // The laptop gets the step of its own relay, and other uploads are left alone.
+  claim if transfer.board is none and (old @offers).get(transfer.upload) is some(before) {
+    @offers.get(transfer.upload) is some(after)
+      and identical((after.relay, result), after_laptop_step(before.relay, now))
+  }
+
+  claim every other: UploadId {
+    other == transfer.upload or identical(@offers.get(other), (old @offers).get(other))
+  }
+
   edit offer = @offers.get(transfer.upload) else {
     if transfer.board is none { return :end(:finished) }  // It was spent, and made way for another.
     return :end(if @has_moved_on(transfer) { :moved_on } else { :failed(:upload_failed) })
@@ -264,6 +367,14 @@ pub fn Hub.next_step(edit self, transfer: Transfer, now: MonotonicTime) -> Step 
 
 // It's safe to call this twice.
 pub fn Hub.close(edit self, transfer: Transfer) {
+  claim @keeps_files(old self, changed: none)
+  claim if transfer.board is not none { @keeps_boards(old self, changed: transfer.board) }
+  claim if transfer.board is none {
+    not @offers.has(transfer.upload) and every other: UploadId {
+      other == transfer.upload or identical(@offers.get(other), (old @offers).get(other))
+    }
+  }
+
   if transfer.board is none {
     @offers.swap_remove(transfer.upload)
     wake_boards(transfer.upload)
