@@ -42,7 +42,20 @@ type Offer {
   served: Set<Addr> = Set(),
 }
 
+// The rule for which boards may have an upload. Claims use this and not `suits`, so that a slip in
+// one of the two is caught.
+spec fn Offer.is_open_to(self, name: Str, board: Addr) -> Bool {
+  is_for_board = match @target.board {
+    some(addressee) => addressee == board
+    none => true
+  }
+
+  name == @target.name and is_for_board and @relay.is_open() and not @served.has(board)
+}
+
 fn Offer.suits(self, name: Str, board: Addr) -> Bool {
+  claim result == @is_open_to(name, board)
+
   @target.name == name
     and (@target.board else board) == board
     and @relay.takes_boards()
@@ -83,6 +96,31 @@ pub type Hub {
     every board, _ in offer.relay.downloads { Int(board) <= @last_id }
   }
 
+  // No board is left waiting while there's an upload that it may have.
+  claim every method {
+    if (old self).has_joined_all() { @has_joined_all() }
+  }
+
+spec fn Hub.has_nothing_for(self, name: Str, board: Addr) -> Bool {
+  every _, offer in @offers { not offer.is_open_to(name, board) }
+}
+
+spec fn Hub.has_joined_all(self) -> Bool {
+  every peer, waiter in @waiting { @has_nothing_for(waiter.request.name, address_of(peer)) }
+}
+
+// Whether no upload is open to a board that it wasn't open to before.
+spec fn Hub.opens_nothing(self, before: Hub) -> Bool {
+  every upload, offer in @offers {
+    if offer.relay.is_open() {
+      before.offers.get(upload) is some(earlier)
+        and earlier.relay.is_open()
+        and earlier.target == offer.target
+        and every board in earlier.served { offer.served.has(board) }
+    }
+  }
+}
+
 spec fn Hub.download(self, upload: UploadId, board: BoardId?) -> Download? {
   (try @offers.get(upload)).relay.downloads.get(try board)
 }
@@ -105,7 +143,20 @@ spec fn Hub.keeps_files(self, before: Hub, changed: UploadId?) -> Bool {
   }
 }
 
-pub fn Hub.new(settings: Settings) -> Hub { Hub { settings } }
+// Whether the uploads are just as they were, apart from who is reading them.
+spec fn Hub.keeps_uploads(self, before: Hub) -> Bool {
+  every upload, offer in before.offers {
+    @offers.get(upload) is some(after)
+      and after.relay.upload == offer.relay.upload
+      and identical(after.relay.window, offer.relay.window)
+  }
+}
+
+pub fn Hub.new(settings: Settings) -> Hub {
+  claim result.has_joined_all()
+
+  Hub { settings }
+}
 
 fn Hub.new_id(edit self) -> Int {
   @last_id += 1
@@ -141,6 +192,12 @@ fn Hub.add_board(edit self, peer: Peer, request: Request, now: MonotonicTime) ->
   }
 
   earlier = @waiting.put(peer, Waiter { request, heard_at: now })
+  prove if (old self).has_joined_all() {
+    every other, waiter in @waiting {
+      other == peer or @has_nothing_for(waiter.request.name, address_of(other))
+    }
+  }
+
   @try_to_join(peer)
   if @waiting.has(peer) and earlier?.request != request {
     Log.line("board {address_of(peer)} is waiting for {request.name}")
@@ -162,8 +219,10 @@ fn Hub.stalest_waiter(self) -> Peer? {
 
 fn Hub.add_upload(edit self, peer: Peer, request: Request, now: MonotonicTime) -> Problem? {
   claim @keeps_boards(old self, changed: none) and @keeps_files(old self, changed: none)
+  claim @opens_nothing(old self)
 
   for upload, edit offer in @offers {
+    invariant @opens_nothing(old self)
     invariant every id: UploadId { @offers.has(id) == (old @offers).has(id) }
     invariant every id, before in old @offers {
       @offers.get(id) is some(after)
@@ -204,11 +263,13 @@ fn Hub.oldest_spent_upload(self) -> UploadId? {
 }
 
 fn Hub.choose(self, name: Str, board: Addr) -> UploadId? {
-  claim if result is some(upload) { @offers.has(upload) and @offers[upload].suits(name, board) }
+  claim if result is some(upload) {
+    @offers.has(upload) and @offers[upload].is_open_to(name, board)
+  }
 
   // A board doesn't wait while an upload suits it, and one that's addressed to it comes first.
   claim every _, offer in @offers {
-    if offer.suits(name, board) {
+    if offer.is_open_to(name, board) {
       result is some(upload)
         and (offer.target.board is none or @offers[upload].target.board == board)
     }
@@ -225,9 +286,20 @@ fn Hub.choose(self, name: Str, board: Addr) -> UploadId? {
 }
 
 fn Hub.try_to_join(edit self, peer: Peer) {
-  claim @keeps_boards(old self, changed: none) and @keeps_files(old self, changed: none)
-  claim every upload, before in old @offers {
-    @offers.get(upload) is some(after) and after.relay.upload == before.relay.upload
+  claim @keeps_boards(old self, changed: none) and @keeps_uploads(old self)
+  claim every other: Peer {
+    other == peer or @waiting.get(other) == (old @waiting).get(other)
+  }
+
+  claim if @waiting.get(peer) is some(waiter) {
+    (old @waiting).get(peer) == waiter and @has_nothing_for(waiter.request.name, address_of(peer))
+  }
+
+  claim every other, waiter in @waiting {
+    name = waiter.request.name
+    if (old self).has_nothing_for(name, address_of(other)) {
+      @has_nothing_for(name, address_of(other))
+    }
   }
 
   request = @waiting.get(peer)?.request else panic("only a waiting board is joined")
@@ -240,6 +312,9 @@ fn Hub.try_to_join(edit self, peer: Peer) {
 }
 
 fn Hub.remove_reader(edit self, peer: Peer) {
+  claim @keeps_boards(old self, changed: (old @reading).get(peer)?.board)
+    and @keeps_files(old self, changed: none)
+
   reader = @reading.swap_remove(peer) else return
   if edit @offers.get(reader.upload) is some(offer) { offer.relay.leave(reader.board) }
   wake_laptop(reader.upload)
@@ -290,14 +365,22 @@ pub fn Hub.hear(edit self, transfer: Transfer, received: Packet, now: MonotonicT
   wake_boards(transfer.upload)
   if not had_begun and offer.relay.has_begun() {
     @retire_older_uploads(transfer.upload, offer.laptop, offer.target)
-    spec begun = self
-    for peer in @waiting.keys() {
-      invariant @keeps_boards(begun, changed: none) and @keeps_files(begun, changed: none)
-      invariant @offers.get(transfer.upload) is some(after)
-        and after.relay.upload == begun.offers[transfer.upload].relay.upload
+    @join_waiting_boards()
+  }
+}
 
-      @try_to_join(peer)
+fn Hub.join_waiting_boards(edit self) {
+  claim @has_joined_all()
+  claim @keeps_boards(old self, changed: none) and @keeps_uploads(old self)
+
+  peers = @waiting.keys()
+  for done, peer in peers {
+    invariant @keeps_boards(old self, changed: none) and @keeps_uploads(old self)
+    invariant every left, waiter in @waiting {
+      peers[done..].has(left) or @has_nothing_for(waiter.request.name, address_of(left))
     }
+
+    @try_to_join(peer)
   }
 }
 
@@ -305,6 +388,7 @@ pub fn Hub.hear(edit self, transfer: Transfer, received: Packet, now: MonotonicT
 // since a port has only one transfer at a time.
 fn Hub.retire_older_uploads(edit self, newest: UploadId, laptop: Peer, wanted: Target) {
   claim @keeps_boards(old self, changed: none) and @keeps_files(old self, changed: none)
+  claim @opens_nothing(old self)
   claim identical(@offers.get(newest), (old @offers).get(newest))
 
   for upload, edit offer in @offers {

@@ -71,7 +71,17 @@ fn Relay.may_get_boards(self) -> Bool {
   @window.holds_beginning() and not @is_replaced and not @is_expired
 }
 
+// The rule for when a board may join, in terms that the code doesn't share.
+pub spec fn Relay.is_open(self) -> Bool {
+  @upload.blocks_done >= 1
+    and @upload.phase is :inviting | :paused | :complete(_)
+    and @window.start == 0
+    and not (@is_replaced or @is_expired)
+}
+
 pub fn Relay.takes_boards(self) -> Bool {
+  claim result == @is_open()
+
   @has_begun() and @may_get_boards() and @upload.phase is not :ended(_)
 }
 
@@ -155,6 +165,7 @@ fn outcome_of(received: Packet) -> Outcome {
 // relay is over when this step is the end.
 pub fn Relay.laptop_step(edit self, now: MonotonicTime) -> Step {
   claim @window.uploaded == (old @window).uploaded
+  claim if @is_open() { (old self).is_open() }
   claim if result is :send(sent) { @upload.may_send(sent) }
   claim if (old @upload).phase is :complete(true) { result is :send(:ack(_)) }
 
