@@ -82,6 +82,7 @@ pub type Hub {
 }
   claim @waiting.size + @reading.size <= max_boards
   claim @offers.size <= max_uploads
+  claim every _, offer in @offers { offer.target == target.parse(offer.request.name) }
 
   // No board is reading a file with another name, or one that's addressed to another board.
   claim every peer, reader in @reading {
@@ -152,6 +153,39 @@ spec fn Hub.keeps_uploads(self, before: Hub) -> Bool {
   }
 }
 
+// Whether a board's request is being held, or has been joined to an upload.
+spec fn Hub.has_request(self, peer: Peer, request: Request) -> Bool {
+  @waiting.get(peer)?.request == request or @reading.get(peer)?.request == request
+}
+
+spec fn Hub.has_upload(self, laptop: Peer, request: Request) -> Bool {
+  any _, offer in @offers {
+    offer.laptop == laptop
+      and offer.request == request
+      and offer.relay.upload.phase is :inviting
+      and offer.relay.upload.blocks_done == 0
+  }
+}
+
+// Whether a board that's reading was given a transfer just now, from the start of the upload that
+// it should have.
+spec fn Hub.has_just_joined(self, before: Hub, peer: Peer) -> Bool {
+  opaque
+
+  reader = @reading.get(peer) else return false
+  chosen = before.offers.get(reader.upload) else return false
+  name = reader.request.name
+  chosen.is_open_to(name, address_of(peer))
+    and (chosen.target.board is not none or every _, offer in before.offers {
+      offer.target.board is none or not offer.is_open_to(name, address_of(peer))
+    })
+    and @download(reader.upload, reader.board) is some(download)
+    and download.blocks_done == 0
+    and download.phase is :offering(_) | :ready
+    and @unstarted.size == before.unstarted.size + 1
+    and @unstarted.last() == Transfer { peer, name, upload: reader.upload, board: reader.board }
+}
+
 pub fn Hub.new(settings: Settings) -> Hub {
   claim result.has_joined_all()
 
@@ -167,6 +201,25 @@ fn Hub.new_id(edit self) -> Int {
 // Only a request is ever refused, since two servers that answered each other's errors wouldn't
 // stop.
 pub fn Hub.request(edit self, peer: Peer, received: Packet, now: MonotonicTime) -> Problem? {
+  // A board's request is taken unless the server is full, and only in binary mode.
+  claim if received is :read_request(asked) {
+    match result {
+      none => asked.is_binary
+        and @has_request(peer, Request { ..asked, name: target.file_name(asked.name) })
+      some(:not_binary) => not asked.is_binary
+      some(_) => (old @waiting).size + (old @reading).size == 512
+    }
+  }
+
+  // So is a laptop's, whose upload is for what its name says.
+  claim if received is :write_request(asked) {
+    match result {
+      none => asked.is_binary and @has_upload(peer, asked)
+      some(:not_binary) => not asked.is_binary
+      some(_) => (old @offers).size == 256
+    }
+  }
+
   // A request changes no file, and ends no board's transfer but one from its own port.
   claim @keeps_files(old self, changed: none)
   claim @keeps_boards(old self, changed: (old @reading).get(peer)?.board)
@@ -220,6 +273,11 @@ fn Hub.stalest_waiter(self) -> Peer? {
 fn Hub.add_upload(edit self, peer: Peer, request: Request, now: MonotonicTime) -> Problem? {
   claim @keeps_boards(old self, changed: none) and @keeps_files(old self, changed: none)
   claim @opens_nothing(old self)
+  claim if result is none {
+    @has_upload(peer, request)
+  } else {
+    result == :busy and (old @offers).size == 256
+  }
 
   for upload, edit offer in @offers {
     invariant @opens_nothing(old self)
@@ -287,6 +345,12 @@ fn Hub.choose(self, name: Str, board: Addr) -> UploadId? {
 
 fn Hub.try_to_join(edit self, peer: Peer) {
   claim @keeps_boards(old self, changed: none) and @keeps_uploads(old self)
+  claim @waiting.has(peer) or @has_just_joined(old self, peer)
+  claim if (old @waiting).get(peer) is some(waiter) { @has_request(peer, waiter.request) }
+  claim every other: Peer {
+    other == peer or @reading.get(other) == (old @reading).get(other)
+  }
+
   claim every other: Peer {
     other == peer or @waiting.get(other) == (old @waiting).get(other)
   }
@@ -349,6 +413,17 @@ pub fn Hub.hear(edit self, transfer: Transfer, received: Packet, now: MonotonicT
   claim @keeps_boards(old self, changed: transfer.board)
   claim @keeps_files(old self, changed: if transfer.board is none { transfer.upload } else { none })
 
+  // No request is forgotten, and a board counts as served exactly when it has finished.
+  claim every peer, waiter in old @waiting { @has_request(peer, waiter.request) }
+  claim if @download(transfer.upload, transfer.board) is some(after) {
+    served = (old @offers)[transfer.upload].served
+    every board: Addr {
+      @offers[transfer.upload].served.has(board)
+        == (served.has(board)
+          or (board == address_of(transfer.peer) and after.phase is :ended(:finished)))
+    }
+  }
+
   edit offer = @offers.get(transfer.upload) else return
   if transfer.board is some(board) {
     if not offer.relay.downloads.has(board) { return }
@@ -371,16 +446,29 @@ pub fn Hub.hear(edit self, transfer: Transfer, received: Packet, now: MonotonicT
 
 fn Hub.join_waiting_boards(edit self) {
   claim @has_joined_all()
+  claim every peer, waiter in old @waiting { @has_request(peer, waiter.request) }
   claim @keeps_boards(old self, changed: none) and @keeps_uploads(old self)
 
   peers = @waiting.keys()
   for done, peer in peers {
     invariant @keeps_boards(old self, changed: none) and @keeps_uploads(old self)
+    invariant every left, waiter in @waiting { (old @waiting).get(left) == waiter }
+    invariant every held, waiter in old @waiting { @has_request(held, waiter.request) }
+    invariant every left in peers[done..] { @waiting.has(left) }
     invariant every left, waiter in @waiting {
       peers[done..].has(left) or @has_nothing_for(waiter.request.name, address_of(left))
     }
 
+    spec before = self
     @try_to_join(peer)
+    prove every left, waiter in @waiting { left == peer or before.waiting.get(left) == waiter }
+
+    prove every left in peers[done..] { left == peer or peers[done + 1..].has(left) }
+    prove every left, waiter in @waiting {
+      left == peer
+        or peers[done + 1..].has(left)
+        or before.has_nothing_for(waiter.request.name, address_of(left))
+    }
   }
 }
 

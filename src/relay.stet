@@ -102,7 +102,7 @@ pub fn Relay.join(edit self, id: BoardId, asked: Options) {
   // A board may join only while the file's beginning is still held.
   proved require @window.start == 0
   claim @downloads.has(id) and @downloads[id].blocks_done == 0
-  claim @downloads[id].delay == Stopwatch()
+  claim @downloads[id].phase is :offering(_) | :ready and @downloads[id].delay == Stopwatch()
   claim @differs_only_in(old self, id)
 
   @downloads[id] = Download(Options {
