@@ -1,5 +1,7 @@
 // The meeting point, which holds boards' requests and joins each one to an upload. Every transfer
 // has a task, which tells the hub what it hears and asks what to do next.
+part hub_terms
+
 import addr { Addr }
 import net { Peer }
 import tasks
@@ -40,17 +42,6 @@ type Offer {
 
   // The boards that have had all of it. If one asks again, it has been reset for the next build.
   served: Set<Addr> = Set(),
-}
-
-// The rule for which boards may have an upload. Claims use this and not `suits`, so that a slip in
-// one of the two is caught.
-spec fn Offer.is_open_to(self, name: Str, board: Addr) -> Bool {
-  is_for_board = match @target.board {
-    some(addressee) => addressee == board
-    none => true
-  }
-
-  name == @target.name and is_for_board and @relay.is_open() and not @served.has(board)
 }
 
 fn Offer.suits(self, name: Str, board: Addr) -> Bool {
@@ -101,90 +92,6 @@ pub type Hub {
   claim every method {
     if (old self).has_joined_all() { @has_joined_all() }
   }
-
-spec fn Hub.has_nothing_for(self, name: Str, board: Addr) -> Bool {
-  every _, offer in @offers { not offer.is_open_to(name, board) }
-}
-
-spec fn Hub.has_joined_all(self) -> Bool {
-  every peer, waiter in @waiting { @has_nothing_for(waiter.request.name, address_of(peer)) }
-}
-
-// Whether no upload is open to a board that it wasn't open to before.
-spec fn Hub.opens_nothing(self, before: Hub) -> Bool {
-  every upload, offer in @offers {
-    if offer.relay.is_open() {
-      before.offers.get(upload) is some(earlier)
-        and earlier.relay.is_open()
-        and earlier.target == offer.target
-        and every board in earlier.served { offer.served.has(board) }
-    }
-  }
-}
-
-spec fn Hub.download(self, upload: UploadId, board: BoardId?) -> Download? {
-  (try @offers.get(upload)).relay.downloads.get(try board)
-}
-
-// Whether every board's transfer is just as it was, except perhaps for one.
-spec fn Hub.keeps_boards(self, before: Hub, changed: BoardId?) -> Bool {
-  every upload, offer in before.offers {
-    every board, download in offer.relay.downloads {
-      board == changed or @download(upload, board) == download
-    }
-  }
-}
-
-// Whether every upload that's still there has just the bytes that it had, except perhaps for one.
-spec fn Hub.keeps_files(self, before: Hub, changed: UploadId?) -> Bool {
-  every upload, offer in before.offers {
-    if upload != changed and @offers.get(upload) is some(after) {
-      identical(after.relay.window, offer.relay.window)
-    }
-  }
-}
-
-// Whether the uploads are just as they were, apart from who is reading them.
-spec fn Hub.keeps_uploads(self, before: Hub) -> Bool {
-  every upload, offer in before.offers {
-    @offers.get(upload) is some(after)
-      and after.relay.upload == offer.relay.upload
-      and identical(after.relay.window, offer.relay.window)
-  }
-}
-
-// Whether a board's request is being held, or has been joined to an upload.
-spec fn Hub.has_request(self, peer: Peer, request: Request) -> Bool {
-  @waiting.get(peer)?.request == request or @reading.get(peer)?.request == request
-}
-
-spec fn Hub.has_upload(self, laptop: Peer, request: Request) -> Bool {
-  any _, offer in @offers {
-    offer.laptop == laptop
-      and offer.request == request
-      and offer.relay.upload.phase is :inviting
-      and offer.relay.upload.blocks_done == 0
-  }
-}
-
-// Whether a board that's reading was given a transfer just now, from the start of the upload that
-// it should have.
-spec fn Hub.has_just_joined(self, before: Hub, peer: Peer) -> Bool {
-  opaque
-
-  reader = @reading.get(peer) else return false
-  chosen = before.offers.get(reader.upload) else return false
-  name = reader.request.name
-  chosen.is_open_to(name, address_of(peer))
-    and (chosen.target.board is not none or every _, offer in before.offers {
-      offer.target.board is none or not offer.is_open_to(name, address_of(peer))
-    })
-    and @download(reader.upload, reader.board) is some(download)
-    and download.blocks_done == 0
-    and download.phase is :offering(_) | :ready
-    and @unstarted.size == before.unstarted.size + 1
-    and @unstarted.last() == Transfer { peer, name, upload: reader.upload, board: reader.board }
-}
 
 pub fn Hub.new(settings: Settings) -> Hub {
   claim result.has_joined_all()
@@ -485,13 +392,6 @@ fn Hub.retire_older_uploads(edit self, newest: UploadId, laptop: Peer, wanted: T
     if offer.laptop == laptop { offer.relay.abandon() }
     wake_laptop(upload)
   }
-}
-
-// For claims, which can't make a call that edits.
-fn after_laptop_step(relay: Relay, now: MonotonicTime) -> (Relay, Step) {
-  var after = copy relay
-  step = after.laptop_step(now)
-  (after, step)
 }
 
 pub fn Hub.next_step(edit self, transfer: Transfer, now: MonotonicTime) -> Step {
