@@ -50,9 +50,25 @@ fn take_requests(socket: net.Socket) {
 }
 
 // A send that fails is no different from a datagram that's lost, and is retried in the same way.
-fn send(socket: net.Socket, peer: Peer, sent: Packet) { _ = Udp.reply(socket, peer, sent.encode()) }
+fn send(socket: net.Socket, peer: Peer, sent: Packet) {
+  claim before Udp.reply(_, to, bytes) { to == peer and bytes == sent.encode() }
+  claim Udp.reply.calls.size == 1
+
+  _ = Udp.reply(socket, peer, sent.encode())
+}
 
 fn run(take running: Running, host: Host) {
+  // A task acts only for its own transfer, and sends only what the hub has just said, or an error.
+  claim before SharedHub.next_step(asked, _) { asked == running.transfer }
+  claim before listen(_, listened, _, _) { listened == running.transfer }
+  claim before send(_, peer, sent) {
+    peer == running.transfer.peer
+      and (sent is :error(_, _) or (last SharedHub.next_step returned :send(step) and step == sent))
+  }
+
+  // So nothing is sent twice for one step.
+  claim before send(_, _, _) { send.calls.size < SharedHub.next_step.calls.size }
+
   transfer = running.transfer
 
   // If there's no socket to spare, the client will send its request again.
@@ -78,6 +94,15 @@ fn run(take running: Running, host: Host) {
 
 // Waits for one datagram or for news from the hub. Returns false if the socket has failed.
 fn listen(socket: net.Socket, transfer: Transfer, limit: Duration, edit buffer: List<u8>) -> Bool {
+  // Only a datagram from the transfer's own client reaches it, and hearing one sends nothing.
+  claim before SharedHub.hear(heard, received, _) {
+    heard == transfer
+      and (last packet.parse returned some(parsed) and parsed == received)
+      and (last Udp.receive returned :ok(_, sender) and sender == transfer.peer)
+  }
+
+  claim Udp.reply never called
+
   buffer.clear()
   arrival = tasks.cancel_on_wake(
     transfer.news(),
