@@ -8,7 +8,8 @@ import ./packet { BlockSize, Options, Packet, Request }
 import ./relay { Settings }
 
 const tick = 50ms
-const laptop = 0  // The other clients are boards.
+const block_sizes: List<BlockSize> = [96, 128, 200, 511, 512]
+const laptop = 0  // In a world with one upload, the other clients are boards.
 
 type Wait = Duration where tick <= it <= 5s
 
@@ -18,6 +19,10 @@ type Timer { wait: Wait, restarts_at_any_packet: Bool }
 const steady_timer = Timer { wait: 1500ms, restarts_at_any_packet: false }
 
 type Client {
+  peer: Peer,
+  name: Text,
+  file: List<u8>?,  // what it uploads, or none if it's a board
+  starts_at: Duration,
   block_size: BlockSize,
   latest: Packet,  // what it sends again if it hears nothing
   timer: Timer = steady_timer,
@@ -42,8 +47,7 @@ type Network =
 
 type World {
   hub: Hub,
-  file: List<u8>,
-  clients: List<Client>,
+  clients: List<Client> = [],
   rng: random.Rng,
   network: Network,
   now: Duration = 0s,
@@ -56,16 +60,31 @@ type World {
   blocks_sent_at: Map<(Int, u16), Duration> = Map(),
 }
 
-fn peer_of(client: Int) -> Peer { net.fake_sender([10, 0, 0, u8(client)], 2000) }
-
-fn new_client(index: Int, block_size: BlockSize) -> Client {
+// Each client has a port of its own. Returns its position.
+fn World.add_client(
+  edit self,
+  host: Int,
+  name: Str,
+  starts_at: Duration,
+  block_size: BlockSize,
+  file: List<u8>? = none,
+) -> Size {
   options = Options { block_size: if block_size == 512 { none } else { block_size } }
-  request = Request { name: "kernel", options }
-  Client {
+  request = Request { name, options }
+  index = @clients.size
+  @clients.push(Client {
+    peer: net.fake_sender([10, 0, 0, u8(host)], u16(2000 + index)),
+    name,
+    file,
+    starts_at,
     block_size,
-    latest: if index == laptop { :write_request(request) } else { :read_request(request) },
-  }
+    latest: if file is none { :read_request(request) } else { :write_request(request) },
+  })
+
+  index
 }
+
+fn draw_block_size(edit rng: random.Rng) -> BlockSize { block_sizes[rng.below(block_sizes.size)] }
 
 // Decides whether the occasional network loses a packet to or from the laptop.
 fn World.loses(edit self, sent: Packet) -> Bool {
@@ -129,7 +148,7 @@ fn World.client_hears(edit self, index: Size, port: Int, received: Packet) {
       if client.state is :running { client.state = :refused }
       return
     }
-    :agreed(_) | :ack(_) if index == laptop => {
+    :agreed(_) | :ack(_) if client.file is some(file) => {
       number = if received is :ack(acknowledged) { Int(acknowledged) } else { 0 }
 
       // curl starts its numbers again whenever it hears the options, but reads on in its file.
@@ -144,7 +163,7 @@ fn World.client_hears(edit self, index: Size, port: Int, received: Packet) {
         return
       }
 
-      bytes = @file[client.bytes_sent..].first_items(size)
+      bytes = file[client.bytes_sent..].first_items(size)
       client.blocks_done += 1
       client.bytes_sent += bytes.size
       client.latest = :block(u16(number + 1), copy bytes)
@@ -168,7 +187,7 @@ fn World.client_hears(edit self, index: Size, port: Int, received: Packet) {
 fn World.deliver(edit self, datagram: Datagram) {
   received = packet.parse(datagram.bytes) else panic("it isn't a packet")
   port = datagram.port else {
-    expect @hub.request(peer_of(datagram.client), received, at(@now)) is none
+    expect @hub.request(@clients[datagram.client].peer, received, at(@now)) is none
     return
   }
 
@@ -178,7 +197,7 @@ fn World.deliver(edit self, datagram: Datagram) {
 
 fn World.run_transfer(edit self, port: Size) {
   transfer = @transfers[port] else return
-  client = List.filled_by(@clients.size, peer_of).find(transfer.peer) else panic("no such client")
+  client = @clients.find_where(other => other.peer == transfer.peer) else panic("no such client")
   match @hub.next_step(transfer, at(@now)) {
     :send(sent) => {
       if sent is :block(number, _) and @blocks_sent_at.put((port, number), @now) is some(earlier) {
@@ -198,11 +217,10 @@ fn World.run_transfer(edit self, port: Size) {
 
 fn World.advance(edit self) {
   for index in 0..@clients.size {
-    // The laptop starts once the boards have had time to ask.
     due = if @clients[index].timer_started_at is some(started_at) {
       started_at + if @clients[index].is_curl { 73s } else { @clients[index].timer.wait }
     } else {
-      if index == laptop { 5s } else { 0s }
+      @clients[index].starts_at
     }
 
     if @clients[index].state is :running and @now >= due { @client_sends(index) }
@@ -219,16 +237,33 @@ fn World.advance(edit self) {
   @now += tick
 }
 
-// Half of the files are an exact number of some client's blocks.
+fn World.is_busy(self) -> Bool { @clients.any(client => client.state is :running) }
+
+fn World.run_until(edit self, limit: Duration) {
+  while @now < limit and @is_busy() { @advance() }
+}
+
+fn World.file(self, index: Size = laptop) -> List<u8> {
+  @clients[index].file else panic("it's a board")
+}
+
+fn empty_world(take rng: random.Rng, network: Network, keep: Duration = 5m) -> World {
+  settings = Settings { buffer: 1024, keep, patience: if network is :terrible { 3s } else { 1h } }
+  World { hub: Hub(settings), rng, network }
+}
+
+// Has one upload, which starts once the boards have had time to ask. Half of the files are an exact
+// number of some client's blocks.
 fn new_world(seed: u32, network: Network, keep: Duration = 5m) -> World {
   var rng = random.new(u64(seed))
-  sizes: List<BlockSize> = [96, 128, 200, 511, 512]
-  clients = List.filled_by(2 + rng.below(3), index => new_client(index, sizes[rng.below(5)]))
-  whole_blocks = clients[rng.below(clients.size)].block_size * rng.below(16)
+  sizes = List.filled_by(2 + rng.below(3), _ => draw_block_size(edit rng))
+  whole_blocks = sizes[rng.below(sizes.size)] * rng.below(16)
   file = sample_file(if rng.below(2) == 0 { whole_blocks } else { rng.below(4000) })
-  settings = Settings { buffer: 1024, keep, patience: if network is :terrible { 3s } else { 1h } }
+  var world = empty_world(rng, network, keep)
+  _ = world.add_client(0, "kernel", 5s, sizes[laptop], file)
+  for host in 1..sizes.size { _ = world.add_client(host, "kernel", 0s, sizes[host]) }
 
-  World { hub: Hub(settings), file, clients, rng, network }
+  world
 }
 
 test "occasional losses never end the upload of a laptop that's still there" (
@@ -238,13 +273,13 @@ test "occasional losses never end the upload of a laptop that's still there" (
 ) {
   var world = new_world(seed, :occasional, keep: if is_keep_short { 10s } else { 5m })
   world.clients[laptop].timer = timer
-  while world.now < 30m and world.clients.any(client => client.state is :running) {
+  while world.now < 30m and world.is_busy() {
     world.advance()
     if world.resend_due is some(due) { expect world.now <= due }
   }
 
   expect world.clients.all(client => client.state is :finished)
-  for board in world.clients[1..] { expect board.received == world.file }
+  for board in world.clients[1..] { expect board.received == world.file() }
 }
 
 test "occasional losses never end curl's upload, or make it skip a block" (
@@ -254,26 +289,24 @@ test "occasional losses never end curl's upload, or make it skip a block" (
   var world = new_world(seed, :occasional)
   options = Options {
     block_size: world.clients[laptop].block_size,
-    file_size: if is_piped { 0 } else { world.file.size },
+    file_size: if is_piped { 0 } else { world.file().size },
   }
 
   world.clients[laptop].is_curl = true
   world.clients[laptop].latest = :write_request(Request { name: "kernel", options })
-  while world.now < 30m and world.clients.any(client => client.state is :running) {
-    world.advance()
-  }
+  world.run_until(30m)
 
   expect world.clients.all(client => client.state is :finished)
-  for board in world.clients[1..] { expect board.received == world.file }
+  for board in world.clients[1..] { expect board.received == world.file() }
 }
 
 fn finish_on_poor_network(seed: u32, laptop_timer: Timer) {
   var world = new_world(seed, :poor)
   world.clients[laptop].timer = laptop_timer
-  while world.now < 5m and world.clients.any(client => client.state is :running) { world.advance() }
+  world.run_until(5m)
 
   expect world.clients.all(client => client.state is :finished)
-  for board in world.clients[1..] { expect board.received == world.file }
+  for board in world.clients[1..] { expect board.received == world.file() }
 }
 
 test "on a poor network, the laptop and every board finish with the same file" (
@@ -289,10 +322,60 @@ test "acknowledgments that come over a second late still leave time to send a lo
 
 test "on a terrible network, a board has the whole file or knows that it doesn't" (seed: u32) {
   var world = new_world(seed, :terrible)
-  while world.now < 3m and world.clients.any(client => client.state is :running) { world.advance() }
+  world.run_until(3m)
 
   for board in world.clients[1..] {
-    expect world.file.starts_with(board.received)
-    if board.state is :finished { expect board.received == world.file }
+    expect world.file().starts_with(board.received)
+    if board.state is :finished { expect board.received == world.file() }
   }
+}
+
+// Adds an upload whose first byte is the laptop's position, so that no two files are alike. Half of
+// the files are an exact number of some block size.
+fn World.add_upload(edit self, name: Str, starts_at: Duration, max_size: Size) -> Size {
+  block_size = draw_block_size(edit @rng)
+  unit = if @rng.below(2) == 0 { 1 } else { draw_block_size(edit @rng) }
+  var file = sample_file(unit * (1 + @rng.below(max_size / unit)))
+  file[0] = u8(@clients.size)
+  @add_client(0, name, starts_at, block_size, file)
+}
+
+fn World.add_board(edit self, host: Int, name: Str, starts_at: Duration) -> Size {
+  block_size = draw_block_size(edit @rng)
+  @add_client(host, name, starts_at, block_size)
+}
+
+fn World.draw_time(edit self, from: Duration, to: Duration) -> Duration {
+  from + tick * @rng.below((to - from) / tick)
+}
+
+test "with several uploads at once, each board gets the one that's meant for it" (
+  seed: u32,
+  are_boards_late: Bool,
+) {
+  var world = empty_world(random.new(u64(seed)), :poor), meant = Map<Size, Size>()
+  for name in ["kernel", "config"] {
+    // A waiting board takes the first upload that comes, and late ones can only share a small one.
+    addressee = 1 + world.rng.below(3)
+    start = world.draw_time(10s, 15s)
+    addressed = world.add_upload("{name}@10.0.0.{addressee}", start, max_size: 3000)
+    for_anyone = if are_boards_late {
+      world.add_upload(name, 12s, max_size: 512)
+    } else {
+      world.add_upload(name, 30s, max_size: 3000)
+    }
+
+    for host in 1..=3 {
+      asks_at = if are_boards_late { world.draw_time(30s, 40s) } else { 0s }
+      meant[world.add_board(host, name, asks_at)] = if host == addressee {
+        addressed
+      } else {
+        for_anyone
+      }
+    }
+  }
+
+  world.run_until(5m)
+  expect world.clients.all(client => client.state is :finished)
+  for board, upload in meant { expect world.clients[board].received == world.file(upload) }
 }
