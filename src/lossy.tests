@@ -1,11 +1,13 @@
 // Runs the hub against clients that are written from RFC 1350, on a network that loses, repeats and
 // reorders datagrams.
+import addr { Addr }
 import net { Peer }
 import random
 import ./helpers { at, sample_file }
-import ./hub { Hub, Transfer }
+import ./hub { Hub, Transfer, UploadId }
 import ./packet { BlockSize, Options, Packet, Request }
 import ./relay { Settings }
+import ./target { address_of }
 
 const tick = 50ms
 const block_sizes: List<BlockSize> = [96, 128, 200, 511, 512]
@@ -29,13 +31,14 @@ type Client {
   is_curl: Bool = false,  // whether it uploads as curl 7.88 does, and not as the RFCs ask
   timer_started_at: Duration? = none,
   server_port: Int? = none,
+  heard_at: Duration? = none,
   blocks_done: Size = 0,
   bytes_sent: Size = 0,
   received: List<u8> = [],
   state: State = :running,
 }
 
-type State = running | finished | refused
+type State = running | finished | refused | switched_off
 
 // A transfer's port is its position in the world's list, and none is the server's own port.
 data Datagram { client: Size, port: Int?, is_to_server: Bool, bytes: List<u8>, due: Duration }
@@ -58,6 +61,7 @@ type World {
   sent_acks: Set<u16> = Set(),
   resend_due: Duration? = none,  // when the laptop has to have made up for a lost block
   blocks_sent_at: Map<(Int, u16), Duration> = Map(),
+  served: Set<(Addr, UploadId)> = Set(),  // the downloads that the server saw finish
 }
 
 // Each client has a port of its own. Returns its position.
@@ -134,12 +138,15 @@ fn World.client_sends(edit self, index: Size) {
 // A board acknowledges duplicates too, which is what a server mustn't answer.
 fn World.client_hears(edit self, index: Size, port: Int, received: Packet) {
   edit client = @clients[index]
-  if (client.server_port else port) != port or client.state is :refused { return }
+  if (client.server_port else port) != port or client.state is :refused | :switched_off { return }
   client.server_port = port
+  client.heard_at = @now
   if client.timer.restarts_at_any_packet { client.timer_started_at = @now }
   if client.blocks_done == 0 {
     if received is :agreed(options) { client.block_size = options.block_size else 512 }
-    if received is :ack(0) { client.block_size = 512 }
+    if received is :ack(0) or (received is :block(1, _) and client.latest is :read_request(_)) {
+      client.block_size = 512
+    }
   }
 
   size = client.block_size
@@ -197,7 +204,8 @@ fn World.deliver(edit self, datagram: Datagram) {
 
 fn World.run_transfer(edit self, port: Size) {
   transfer = @transfers[port] else return
-  client = @clients.find_where(other => other.peer == transfer.peer) else panic("no such client")
+  client =
+    @clients.find_last_where(other => other.peer == transfer.peer) else panic("no such client")
   match @hub.next_step(transfer, at(@now)) {
     :send(sent) => {
       if sent is :block(number, _) and @blocks_sent_at.put((port, number), @now) is some(earlier) {
@@ -208,6 +216,15 @@ fn World.run_transfer(edit self, port: Size) {
     }
     :wait(_) => {}
     :end(outcome) => {
+      if outcome is :finished and transfer.board is not none {
+        @served.add((address_of(transfer.peer), transfer.upload))
+      }
+
+      // Only a terrible network makes the server give up on a laptop that's still there.
+      if outcome is :went_silent and transfer.board is none and @network is not :terrible {
+        expect @clients[client].state is not :running or @clients[client].server_port != port
+      }
+
       if outcome is :failed(problem) { @post(client, port, is_to_server: false, problem.packet()) }
       @hub.close(transfer)
       @transfers[port] = none
@@ -230,7 +247,10 @@ fn World.advance(edit self) {
     if datagram.due <= @now { @deliver(datagram) } else { @in_flight.push(datagram) }
   }
 
-  while @hub.next_transfer() is some(transfer) { @transfers.push(transfer) }
+  while @hub.next_transfer() is some(transfer) {
+    expect not @served.has((address_of(transfer.peer), transfer.upload))
+    @transfers.push(transfer)
+  }
 
   for port in 0..@transfers.size { @run_transfer(port) }
 
@@ -247,9 +267,13 @@ fn World.file(self, index: Size = laptop) -> List<u8> {
   @clients[index].file else panic("it's a board")
 }
 
-fn empty_world(take rng: random.Rng, network: Network, keep: Duration = 5m) -> World {
-  settings = Settings { buffer: 1024, keep, patience: if network is :terrible { 3s } else { 1h } }
-  World { hub: Hub(settings), rng, network }
+fn empty_world(
+  take rng: random.Rng,
+  network: Network,
+  keep: Duration = 5m,
+  patience: Duration = 1h,
+) -> World {
+  World { hub: Hub(Settings { buffer: 1024, keep, patience }), rng, network }
 }
 
 // Has one upload, which starts once the boards have had time to ask. Half of the files are an exact
@@ -259,7 +283,7 @@ fn new_world(seed: u32, network: Network, keep: Duration = 5m) -> World {
   sizes = List.filled_by(2 + rng.below(3), _ => draw_block_size(edit rng))
   whole_blocks = sizes[rng.below(sizes.size)] * rng.below(16)
   file = sample_file(if rng.below(2) == 0 { whole_blocks } else { rng.below(4000) })
-  var world = empty_world(rng, network, keep)
+  var world = empty_world(rng, network, keep, patience: if network is :terrible { 3s } else { 1h })
   _ = world.add_client(0, "kernel", 5s, sizes[laptop], file)
   for host in 1..sizes.size { _ = world.add_client(host, "kernel", 0s, sizes[host]) }
 
@@ -378,4 +402,94 @@ test "with several uploads at once, each board gets the one that's meant for it"
   world.run_until(5m)
   expect world.clients.all(client => client.state is :finished)
   for board, upload in meant { expect world.clients[board].received == world.file(upload) }
+}
+
+// A board that needs a file, with the client that's fetching it now.
+data Boot { host: Int, name: Text, client: Size, reset_after: Int? }
+
+// A reset takes 2 s. A board that had got past its first block may keep its port. One that hadn't
+// could take a resend of that block for the answer to its new request, as NOTES.md says.
+fn World.restart(edit self, edit boot: Boot) {
+  before = copy @clients[boot.client]
+  if before.state is :running { @clients[boot.client].state = :switched_off }
+  boot.client = @add_client(boot.host, boot.name, @now + 2s, before.block_size)
+  if before.blocks_done >= 2 and @rng.below(2) == 0 { @clients[boot.client].peer = before.peer }
+}
+
+// An error is sent only once, so a client that misses it has to give up by itself.
+fn World.has_failed(self, index: Size) -> Bool {
+  client = @clients[index]
+  client.state is :refused
+    or (client.state is :running and client.heard_at is some(heard_at) and @now > heard_at + 40s)
+}
+
+fn World.keep_booting(edit self, edit boot: Boot) {
+  client = @clients[boot.client]
+  if boot.reset_after is some(blocks)
+      and (client.blocks_done >= blocks or client.state is :finished) {
+    boot.reset_after = none
+    @restart(edit boot)
+  } else if @has_failed(boot.client) {
+    @restart(edit boot)
+  }
+}
+
+// Whether a client has the start of an upload that it may have, or all of one if it has finished.
+fn World.has_fair_bytes(self, board: Client) -> Bool {
+  names = [board.name, "{board.name}@{address_of(board.peer)}"]
+  board.received.is_empty() and board.state is not :finished
+    or @clients.any(
+      uploader => uploader.file is some(file)
+        and names.has(uploader.name)
+        and if board.state is :finished {
+          board.received == file
+        } else {
+          file.starts_with(board.received)
+        }
+    )
+}
+
+// Uploads overlap and replace each other, and boards ask at any time. About half of the boards are
+// reset, either partway or once they've finished. A new build of each file comes every minute.
+fn boot_everything(seed: u32, network: Network, limit: Duration) -> Bool {
+  var world = empty_world(random.new(u64(seed)), network, keep: 30s, patience: 3s)
+  var boots = List<Boot>()
+  for name in ["kernel", "config"] {
+    for suffix in ["", "", "@10.0.0.1", "@10.0.0.2"] {
+      start = world.draw_time(0s, 20s)
+      _ = world.add_upload("{name}{suffix}", start, max_size: 3000)
+    }
+
+    for host in 1..=3 {
+      asks_at = world.draw_time(0s, 30s)
+      reset_after = if world.rng.below(2) == 0 { world.rng.below(12) } else { none }
+      boots.push(Boot { host, name, client: world.add_board(host, name, asks_at), reset_after })
+    }
+  }
+
+  var next_build = 1m, has_booted = false
+  while world.now < limit and not has_booted {
+    world.advance()
+    for edit boot in boots { world.keep_booting(edit boot) }
+
+    if world.now >= next_build {
+      for name in ["kernel", "config"] { _ = world.add_upload(name, world.now, max_size: 3000) }
+      next_build += 1m
+    }
+
+    has_booted = boots.all(boot => world.clients[boot.client].state is :finished)
+  }
+
+  expect world.clients.all(client => client.file is not none or world.has_fair_bytes(client))
+  has_booted
+}
+
+test "on a poor network, boards that are late, slow or reset all boot from a whole upload" (
+  seed: u32,
+) {
+  expect boot_everything(seed, :poor, limit: 10m)
+}
+
+test "on a terrible network, no board gets bytes that weren't meant for it" (seed: u32) {
+  _ = boot_everything(seed, :terrible, limit: 3m)
 }
