@@ -313,6 +313,42 @@ test "a waiting laptop is told when its upload is replaced, or when no board com
   })
 }
 
+test "a board is told that it's dropped when its patience runs out, and not at its next resend" {
+  with_flags(["--buffer", "1024", "--patience", "300ms"], () => {
+    stall_upload("laptop", "kernel")
+    expect ask("fast", read_request("kernel")) is some(:block(1, _))
+    expect send("fast", :ack(1)) is some(:block(2, _))
+    expect ask("slow", read_request("kernel")) is some(:block(1, _))
+    expect send("fast", :ack(2)) is none
+    expect receive("slow", limit: 400ms) == Problem.fell_behind.packet()
+    expect receive("laptop") == :ack(2)
+  })
+}
+
+test "a waiting board that asks for another file gives up its transfer at once" {
+  with_server(() => {
+    expect ask("laptop", write_request("kernel")) == :ack(0)
+    expect send("laptop", :block(1, sample_file(512))) == :ack(1)
+    expect ask("board", read_request("kernel")) is some(:block(1, _))
+    expect send("board", :ack(1)) is none
+    since = checkpoint()
+    expect ask("board", read_request("config")) is none
+    expect since.log_lines()
+      .has("the download of kernel by 127.0.0.1 was dropped for a new request")
+  })
+}
+
+test "an upload that makes way for another gives up its socket at once" {
+  with_server(() => {
+    for index in 0..256 { upload("laptop", "file-{index}", "x", block_size: 8) }
+
+    expect download("board", "file-7", block_size: 8) == "x".bytes
+    since = checkpoint()
+    expect ask("laptop", write_request("more")) == :ack(0)
+    expect since.log_lines().has("the upload of file-7 by 127.0.0.1 is no longer held")
+  })
+}
+
 test "a stranger can't take part in a transfer" {
   with_server(() => {
     udp_connect_to("laptop", server_port)
