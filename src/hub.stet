@@ -73,6 +73,7 @@ pub type Hub {
 }
   claim @waiting.size + @reading.size <= max_boards
   claim @offers.size <= max_uploads
+  claim every _, offer in @offers { offer.relay.settings == @settings }
   claim every _, offer in @offers { offer.target == target.parse(offer.request.name) }
 
   // No board is reading a file with another name, or one that's addressed to another board.
@@ -94,7 +95,7 @@ pub type Hub {
   }
 
 pub fn Hub.new(settings: Settings) -> Hub {
-  claim result.has_joined_all()
+  claim result.settings == settings and result.has_joined_all()
 
   Hub { settings }
 }

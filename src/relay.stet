@@ -23,7 +23,7 @@ pub type Relay {
   pub readonly window: Window,
   pub readonly upload: Upload,
   pub readonly downloads: Map<BoardId, Download> = Map(),
-  settings: Settings,
+  pub readonly settings: Settings,
   is_replaced: Bool = false,
   is_expired: Bool = false,    // whether it's complete, and has waited for boards for long enough
   advanced_at: MonotonicTime,  // when the latest block arrived, or else the request
