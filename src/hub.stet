@@ -142,6 +142,14 @@ pub fn Hub.request(edit self, peer: Peer, received: Packet, now: MonotonicTime) 
 }
 
 fn Hub.add_board(edit self, peer: Peer, request: Request, now: MonotonicTime) -> Problem? {
+  claim @keeps_files(old self, changed: none)
+  claim @keeps_boards(old self, changed: (old @reading).get(peer)?.board)
+  claim if result is none {
+    @has_request(peer, request)
+  } else {
+    result == :busy and (old @waiting).size + (old @reading).size == 512
+  }
+
   if @reading.get(peer) is some(reader) {
     // A board repeats its request until it hears back, and the transfer's timer sees to that.
     if reader.request == request { return none }
@@ -188,8 +196,6 @@ fn Hub.add_upload(edit self, peer: Peer, request: Request, now: MonotonicTime) -
   }
 
   for upload, edit offer in @offers {
-    invariant @opens_nothing(old self)
-    invariant every id: UploadId { @offers.has(id) == (old @offers).has(id) }
     invariant every id, before in old @offers {
       @offers.get(id) is some(after)
         and identical(after.relay.downloads, before.relay.downloads)
