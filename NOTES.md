@@ -14,6 +14,11 @@
   acknowledgment of block 65,535 for one of the next block too, so losing just that block ends the
   upload, and the boards get an error. And it skips a block if the network itself delivers the
   options twice. The announced size catches that, but a pipe has none, so rule 1 then fails.
+- **Should a board's repeated request restart its transfer?** Here it doesn't, since it may be only
+  a late copy. So a board that's reset, and asks again from the same port, may hear its old
+  transfer's resends for up to 10 s. It could take one that's numbered 1 for the start of its file,
+  in blocks of 512 bytes. That breaks rule 1 if it had agreed on smaller blocks, or if the numbers
+  had wrapped around. A board that picks a new port, as TFTP asks, is safe.
 
 ## Rules that must always hold
 
@@ -35,7 +40,8 @@
 - An upload stays for five minutes (`--keep`), if its beginning is still held, or until a newer one
   replaces it. A shorter `--keep` doesn't cut short the laptop's time to send a block again.
 - A board gets each upload only once, so one that's reset waits for the next build. Boards are told
-  apart by IP address. A loader that reads one file twice in a boot needs two uploads.
+  apart by IP address. A loader that reads one file twice in a boot needs two uploads. If the
+  server never hears a board's last acknowledgment, that board may get the same upload again.
 - A board is too far behind when it's a whole buffer behind, and has kept faster boards waiting for
   `--patience` in all.
 - Names match exactly, including case, except that slashes at the start are ignored. A request is
