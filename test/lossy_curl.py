@@ -1,5 +1,5 @@
 #!/usr/bin/env python3
-"""Loses packets between curl and the built server. The file has ten blocks, unless it says so."""
+"""Loses and repeats packets between curl and the built server. Most files have ten blocks."""
 import sys
 
 sys.dont_write_bytecode = True
@@ -21,6 +21,10 @@ relay_all(
         "first-block-piped": dict(laptop=[(BLOCK, 1)], is_piped=True),
         "first-block-piped-large": dict(laptop=[(BLOCK, 1)], flags=LARGE, is_piped=True),
         "first-block-sector": dict(size=512, laptop=[(BLOCK, 1)], flags=LARGE),
+        "first-block-sector-piped": dict(size=512, laptop=[(BLOCK, 1)], flags=LARGE, is_piped=True),
+        "answer-repeated": dict(copies={1: 1}),
+        "answer-repeated-piped": dict(copies={1: 1}, is_piped=True),
+        "answer-repeated-piped-large": dict(copies={1: 1}, flags=LARGE, is_piped=True),
         "block-twice": dict(laptop=[(BLOCK, 3), (BLOCK, 3)]),
         "ack": dict(laptop=[(ACK, 3)]),
         "last-block": dict(laptop=[(BLOCK, 10)]),

@@ -1,4 +1,4 @@
-"""Runs curl against the built server, through a link that loses chosen packets."""
+"""Runs curl against the built server, through a link that loses or repeats chosen packets."""
 import concurrent.futures
 import contextlib
 import os
@@ -39,9 +39,13 @@ def kind_of(datagram):
     return (opcode, number) if opcode in (BLOCK, ACK) else opcode
 
 
-def curl(name, flags, losses, limit, stdin=None):
-    """Runs curl to its end. A kind of packet is listed in `losses` once for each time it's lost."""
-    losses = list(losses)
+def curl(name, flags, losses, limit, stdin=None, copies=None):
+    """Runs curl to its end. A kind of packet is listed in `losses` once for each time it's lost.
+
+    Packets that get through are counted from 0, which is the request. If `copies` maps 3 to 1,
+    packet 3 is followed by a copy of packet 1.
+    """
+    losses, copies, passed, transfer = list(losses), dict(copies or {}), [], None
     near, far = (socket.socket(socket.AF_INET, socket.SOCK_DGRAM) for _ in range(2))
     for end in (near, far):
         end.bind(("127.0.0.1", 0))
@@ -61,20 +65,27 @@ def curl(name, flags, losses, limit, stdin=None):
                 kind = kind_of(datagram)
                 if kind in losses:
                     losses.remove(kind)
-                elif end is near:
+                    continue
+
+                if end is near:
                     client = sender
-                    far.sendto(datagram, SERVER if kind in (READ, WRITE) else transfer)
+                    passed.append((far, datagram, SERVER if kind in (READ, WRITE) else transfer))
                 else:
-                    transfer = sender
-                    near.sendto(datagram, client)
+                    transfer = transfer or sender  # curl keeps to the port that it heard first.
+                    passed.append((near, datagram, client))
+
+                latest = len(passed) - 1
+                for index in [latest, copies.pop(latest)] if latest in copies else [latest]:
+                    out, datagram, receiver = passed[index]
+                    out.sendto(datagram, receiver)
     finally:
         process.kill()
 
     assert process.returncode == 0, f"{name}: curl exited with {process.returncode}"
-    assert not losses, f"{name}: {losses} never came"
+    assert not losses and not copies, f"{name}: {losses or copies} never came"
 
 
-def relay(name, size=5000, laptop=(), board=(), flags=(), is_piped=False, limit=40):
+def relay(name, size=5000, laptop=(), board=(), flags=(), is_piped=False, limit=40, copies=None):
     """Uploads a file to a waiting board, with the given losses on each one's link."""
     file = random.Random(name).randbytes(size)
     with open(name, "wb") as out:
@@ -83,7 +94,7 @@ def relay(name, size=5000, laptop=(), board=(), flags=(), is_piped=False, limit=
     with concurrent.futures.ThreadPoolExecutor() as pool, open(name, "rb") as stdin:
         download = pool.submit(curl, name, ["-o", f"{name}.copy"], board, limit)
         wait_for_log(f"waiting for {name}\n")
-        curl(name, [*flags, "-T", "-" if is_piped else name], laptop, limit, stdin)
+        curl(name, [*flags, "-T", "-" if is_piped else name], laptop, limit, stdin, copies)
         download.result()
 
     assert open(f"{name}.copy", "rb").read() == file, f"{name}: the board got other bytes"
