@@ -8,6 +8,7 @@ import ./hub { Hub, Transfer, UploadId }
 import ./packet { BlockSize, Options, Packet, Request }
 import ./relay { Settings }
 import ./target { address_of }
+import ./window { Capacity }
 
 const tick = 50ms
 const block_sizes: List<BlockSize> = [96, 128, 200, 511, 512]
@@ -272,8 +273,9 @@ fn empty_world(
   network: Network,
   keep: Duration = 5m,
   patience: Duration = 1h,
+  buffer: Capacity = 1024,
 ) -> World {
-  World { hub: Hub(Settings { buffer: 1024, keep, patience }), rng, network }
+  World { hub: Hub(Settings { buffer, keep, patience }), rng, network }
 }
 
 // Has one upload, which starts once the boards have had time to ask. Half of the files are an exact
@@ -322,6 +324,48 @@ test "occasional losses never end curl's upload, or make it skip a block" (
 
   expect world.clients.all(client => client.state is :finished)
   for board in world.clients[1..] { expect board.received == world.file() }
+}
+
+type Source = file | pipe
+type CurlBlocks = small | usual | large
+
+table CurlBlocks.size(self) -> BlockSize {
+  :small => 100
+  :usual => 512
+  :large => 1428
+}
+
+// curl uploads to one waiting board. Most files end at or next to the end of a block.
+fn curl_world(seed: u32, network: Network, source: Source, blocks: CurlBlocks) -> World {
+  var world = empty_world(random.new(u64(seed)), network, buffer: 4096)
+  unit = if world.rng.below(2) == 0 { 512 } else { blocks.size() }
+  file = sample_file(max(0, unit * world.rng.below(6) + world.rng.below(3) - 1))
+  options = Options {
+    block_size: blocks.size(),
+    file_size: if source is :pipe { 0 } else { file.size },
+  }
+
+  _ = world.add_client(0, "kernel", 5s, blocks.size(), file)
+  _ = world.add_board(1, "kernel", 0s)
+  world.clients[laptop].is_curl = true
+  world.clients[laptop].latest = :write_request(Request { name: "kernel", options })
+  world
+}
+
+test "whatever the network does to curl's packets, a board that finishes has its file" (seed: u32) {
+  var world = curl_world(seed, each(:poor, :terrible), each(Source.all), each(CurlBlocks.all))
+  world.run_until(1m)
+
+  board = world.clients[1]
+  if board.state is :finished { expect board.received == world.file() }
+}
+
+test "occasional losses never keep curl's file from its board, at any block size" (seed: u32) {
+  var world = curl_world(seed, :occasional, each(Source.all), each(CurlBlocks.all))
+  world.run_until(10m)
+
+  expect world.clients.all(client => client.state is :finished)
+  expect world.clients[1].received == world.file()
 }
 
 fn finish_on_poor_network(seed: u32, laptop_timer: Timer) {

@@ -96,11 +96,15 @@ pub spec fn Upload.hears_to(
   }
 }
 
-// Only the latest block that was stored is acknowledged, and the options give the size in use.
+// Only the latest block that was stored is acknowledged, and the options give the size in use. Any
+// packet may arrive twice, and curl skips a block if the options do. So they never go to a pipe,
+// whose size can't show that a block is missing.
 pub spec fn Upload.may_send(self, sent: Packet) -> Bool {
   match sent {
     :ack(number) => number == @blocks_done % 65_536 and @phase is :inviting | :complete(_)
-    :agreed(options) => @blocks_done == 0 and (options.block_size else 512) == @block_size
+    :agreed(options) => @blocks_done == 0
+      and (options.block_size else 512) == @block_size
+      and @agreed.file_size != 0
     else => false
   }
 }
