@@ -6,14 +6,12 @@
   answers it, so the server can't tell that it was lost. Losing that one costs the laptop its own
   wait, which is 73 s for curl 7.88, where any other costs about a second. The boards don't wait
   for it. A repeat could be taken for the answer to the laptop's next request from that port.
-- **Should a piped upload be kept to blocks of 512 bytes?** Here it isn't, for speed. That leaves
-  one gap in rule 7. If it asks for larger blocks, is exactly 512 bytes long, and loses its first
-  block, the server can't tell that the file is over. The laptop is told that all went well, and the
-  boards get an error.
-- **Should the server work around two more faults of curl 7.88?** Here it doesn't. curl takes an
+- **Should curl ever be granted a block size?** Here it is for a file, for speed. curl 7.88 skips a
+  block if the network delivers the options twice, so that upload then fails for its size, and the
+  laptop and the boards get an error. Keeping every upload of curl's to 512 bytes would avoid that.
+- **Should the server work around another fault of curl 7.88?** Here it doesn't. curl takes an
   acknowledgment of block 65,535 for one of the next block too, so losing just that block ends the
-  upload, and the boards get an error. And it skips a block if the network itself delivers the
-  options twice. The announced size catches that, but a pipe has none, so rule 1 then fails.
+  upload, and the boards get an error.
 - **Should a board's repeated request restart its transfer?** Here it doesn't, since it may be only
   a late copy. So a board that's reset, and asks again from the same port, may hear its old
   transfer's resends for up to 10 s. It could take one that's numbered 1 for the start of its file,
@@ -73,11 +71,12 @@
 - Neither side's blocks may be over half of the buffer. A client that asks for more is offered that.
 - An upload that announces a size other than 0 fails unless it has exactly that size. A board that
   asks for the size is told it if it's known and isn't 0.
-- A laptop that announces a size, as curl does, is told the options once, since curl 7.88 skips a
-  block if it hears them twice. It's then asked with a plain acknowledgment, so if it missed the
-  options, it sends blocks of 512 bytes. Its first block shows which size it's using.
-- Such a laptop isn't granted a block size if its file is exactly 512 bytes or one smaller block, or
-  if it announces 0 and asks for less than 512.
+- A laptop that announces a size, as curl does, is told the options only if they change its block
+  size, and only once, since curl 7.88 skips a block if it hears them twice. Otherwise it's asked
+  with a plain acknowledgment, so if it missed the options, it sends blocks of 512 bytes. Its first
+  block shows which size it's using.
+- Such a laptop isn't granted a block size if it announces 0, as curl does for a pipe, or if its
+  file is exactly 512 bytes or one smaller block.
 - Block numbers go on from 65,535 to 0, so a file may be of any length.
 - Packets that a stranger sends to a transfer's port are ignored.
 - With 512 boards, a new request pushes out the longest-silent waiting one of the address that has

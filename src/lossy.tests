@@ -30,6 +30,7 @@ type Client {
   latest: Packet,  // what it sends again if it hears nothing
   timer: Timer = steady_timer,
   is_curl: Bool = false,  // whether it uploads as curl 7.88 does, and not as the RFCs ask
+  has_skipped_a_block: Bool = false,
   timer_started_at: Duration? = none,
   server_port: Int? = none,
   heard_at: Duration? = none,
@@ -160,7 +161,11 @@ fn World.client_hears(edit self, index: Size, port: Int, received: Packet) {
       number = if received is :ack(acknowledged) { Int(acknowledged) } else { 0 }
 
       // curl starts its numbers again whenever it hears the options, but reads on in its file.
-      if client.is_curl and received is :agreed(_) { client.blocks_done = 0 }
+      if client.is_curl and received is :agreed(_) and client.blocks_done > 0 {
+        client.blocks_done = 0
+        client.has_skipped_a_block = true
+      }
+
       if number != client.blocks_done {
         if client.is_curl and client.state is :running { @client_sends(index) }
         return
@@ -221,9 +226,13 @@ fn World.run_transfer(edit self, port: Size) {
         @served.add((address_of(transfer.peer), transfer.upload))
       }
 
-      // Only a terrible network makes the server give up on a laptop that's still there.
+      // Only a terrible network makes the server give up on a laptop that's still there, and
+      // hasn't lost its place in its file.
       if outcome is :went_silent and transfer.board is none and @network is not :terrible {
-        expect @clients[client].state is not :running or @clients[client].server_port != port
+        silent = @clients[client]
+        expect silent.state is not :running
+          or silent.server_port != port
+          or silent.has_skipped_a_block
       }
 
       if outcome is :failed(problem) { @post(client, port, is_to_server: false, problem.packet()) }
@@ -353,8 +362,13 @@ fn curl_world(seed: u32, network: Network, source: Source, blocks: CurlBlocks) -
 }
 
 test "whatever the network does to curl's packets, a board that finishes has its file" (seed: u32) {
-  var world = curl_world(seed, each(:poor, :terrible), each(Source.all), each(CurlBlocks.all))
+  source = each(Source.all)
+  blocks = each(CurlBlocks.all)
+  var world = curl_world(seed, each(:poor, :terrible), source, blocks)
   world.run_until(1m)
+
+  // Only a file with a block size of its own is told any options, and its size shows the gap.
+  if world.clients[laptop].has_skipped_a_block { expect source is :file and blocks is not :usual }
 
   board = world.clients[1]
   if board.state is :finished { expect board.received == world.file() }

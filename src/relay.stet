@@ -39,27 +39,12 @@ pub type Relay {
 
 pub fn Relay.new(settings: Settings, asked: Options, now: MonotonicTime) -> Relay {
   window = Window(settings.buffer)
-  var agreed = Options { ..asked, block_size: agreed_block_size(asked, window) }
-  if could_hide_the_end(agreed) { agreed.block_size = none }
-  upload = Upload(agreed)
+  upload = Upload(Options { ..asked, block_size: agreed_block_size(asked, window) })
   Relay { window, upload, settings, advanced_at: now }
 }
 
 fn agreed_block_size(asked: Options, window: Window) -> BlockSize? {
   min(try asked.block_size, window.capacity / 2)
-}
-
-// If an upload's block size comes into doubt, a file of exactly the smaller size would look like
-// the start of a longer one. Keeping to the default rules that out. A pipe's size is unknown, but
-// it keeps any larger blocks that it asks for, since the default would slow every such upload.
-fn could_hide_the_end(agreed: Options) -> Bool {
-  usual = packet.default_block_size
-  size = agreed.block_size else usual
-  match agreed.file_size {
-    some(0) => size < usual
-    some(file_size) => size != usual and file_size == min(size, usual)
-    none => false
-  }
 }
 
 // Until its first block, an upload may be only a late copy of a request.

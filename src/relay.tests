@@ -53,24 +53,26 @@ test "neither side's blocks may be over half of the buffer" {
   expect relay.board_step(first, at(0s)) == :send(:agreed(Options { block_size: 512 }))
 }
 
-test "a laptop keeps to the default block size if another could hide its file's end" {
+test "a laptop keeps to the default block size if another could hide its file's end or a gap" {
   (file_size, asked, block_size) = each<(Size, BlockSize, BlockSize?)>(
     (512, 1428, none),
     (100, 100, none),
     (0, 100, none),
     (513, 1428, 1428),
     (101, 100, 100),
-    (0, 1428, 1428),
+    (0, 1428, none),
+    (5000, 512, none),
   )
   options = Options { block_size: asked, file_size }
   var relay = Relay(Settings { ..settings, buffer: 4096 }, options, at(0s))
-  expect relay.laptop_step(at(0s)) == :send(:agreed(Options { block_size, file_size }))
+  expect relay.laptop_step(at(0s))
+    == :send(if block_size is none { :ack(0) } else { :agreed(Options { block_size, file_size }) })
 }
 
 test "a board that asks is told the size that the laptop announced" {
   announced = Options { file_size: 5000 }
   var relay = Relay(settings, announced, at(0s))
-  expect relay.laptop_step(at(0s)) == :send(:agreed(announced))
+  expect relay.laptop_step(at(0s)) == :send(:ack(0))
   relay.hear_laptop(:block(1, sample_file(512)), at(0s))
   relay.join(first, Options { file_size: 0 })
   relay.join(second, Options {})

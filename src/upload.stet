@@ -24,12 +24,26 @@ pub type Upload {
 }
   claim if @is_size_in_doubt { @blocks_done == 0 }
   claim if @phase is :paused { @blocks_done > 0 }
+  claim if @agreed.file_size == 0 { @block_size == 512 }
   claim if @blocks_done == 0 and @phase is :inviting {
     @block_size == (@agreed.block_size else 512)
   }
 
-pub fn Upload.new(agreed: Options) -> Upload {
+pub fn Upload.new(asked: Options) -> Upload {
+  agreed = if needs_default_blocks(asked) { Options { ..asked, block_size: none } } else { asked }
   Upload { block_size: agreed.block_size else packet.default_block_size, agreed }
+}
+
+fn needs_default_blocks(asked: Options) -> Bool {
+  usual = packet.default_block_size
+  size = asked.block_size else usual
+  match asked.file_size {
+    some(0) => true  // Nothing would show that a pipe had skipped a block.
+
+    // If the block size came into doubt, this file would look like the start of a longer one.
+    some(file_size) => size != usual and file_size == min(size, usual)
+    none => false
+  }
 }
 
 // A client that's reading from a pipe announces a size of 0, so that means that it's unknown.
@@ -102,9 +116,8 @@ pub spec fn Upload.hears_to(
 pub spec fn Upload.may_send(self, sent: Packet) -> Bool {
   match sent {
     :ack(number) => number == @blocks_done % 65_536 and @phase is :inviting | :complete(_)
-    :agreed(options) => @blocks_done == 0
-      and (options.block_size else 512) == @block_size
-      and @agreed.file_size != 0
+    :agreed(options) =>
+      @blocks_done == 0 and (options.block_size else 512) == @block_size and @agreed.file_size != 0
     else => false
   }
 }
@@ -190,11 +203,10 @@ pub fn Upload.next_step(edit self, now: MonotonicTime) -> Step {
         return :end(:went_silent)
       }
 
-      if @blocks_done > 0 or @agreed == Options {} { return :send(:ack(latest)) }
+      if @blocks_done > 0 or not @needs_options() { return :send(:ack(latest)) }
       if not is_repeat or @agreed.file_size is none { return :send(:agreed(@agreed)) }
 
-      // curl, which always announces a size, skips a block of its file if it hears the options
-      // twice. A plain acknowledgment makes it send its first block again.
+      // A plain acknowledgment makes curl send its first block again, and doesn't make it skip one.
       @is_size_in_doubt = true
       :send(:ack(0))
     }
@@ -204,6 +216,16 @@ pub fn Upload.next_step(edit self, now: MonotonicTime) -> Step {
     }
     :paused | :complete(false) => transfer.wait_for_change()
     :ended(outcome) => :end(outcome)
+  }
+}
+
+// curl, which always announces a size, skips a block of its file if it hears the options twice. So
+// it's only told them if they change the size of its blocks.
+fn Upload.needs_options(self) -> Bool {
+  if @agreed.file_size is none {
+    @agreed.block_size is not none
+  } else {
+    @block_size != packet.default_block_size
   }
 }
 

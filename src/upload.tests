@@ -91,26 +91,26 @@ test "a block that's larger than agreed ends the upload" {
 }
 
 test "an upload has to be the size that it announced, unless that was 0" {
-  (file_size, last, is_accepted) = each(
-    (11, "abc", true),
-    (8, "", true),
-    (0, "abc", true),
-    (10, "abc", false),
-    (12, "abc", false),
-    (15, "abcdefgh", false),
+  (file_size, last_size, is_accepted) = each(
+    (515, 3, true),
+    (512, 0, true),
+    (0, 3, true),
+    (514, 3, false),
+    (516, 3, false),
+    (1023, 512, false),
   )
-  var window = Window(1024), upload = Upload(Options { block_size: 8, file_size })
-  upload.receive_block(edit window, 1, "12345678")
+  var window = Window(1024), upload = Upload(Options { file_size })
+  upload.receive_block(edit window, 1, "a".repeat(512))
   upload.resume(window)
-  upload.receive_block(edit window, 2, last)
+  upload.receive_block(edit window, 2, "a".repeat(last_size))
   expect window.is_complete == is_accepted
   expect upload.next_step(at(0s))
     == if is_accepted { :send(:ack(2)) } else { :end(:failed(:wrong_size)) }
 }
 
 // Returns an upload that has had to answer its request twice.
-fn answered_twice(block_size: BlockSize) -> Upload {
-  options = Options { block_size, file_size: 0 }
+fn answered_twice(block_size: BlockSize, file_size: Size) -> Upload {
+  options = Options { block_size, file_size }
   var upload = Upload(options)
   expect upload.next_step(at(0s)) == :send(:agreed(options))
   expect upload.next_step(at(1s)) == :send(:ack(0))
@@ -128,14 +128,14 @@ test "after both answers to a request, the first block shows which one the lapto
     (100, 100, 100, false),
     (100, 99, 100, true),
   )
-  var window = Window(4096), upload = answered_twice(asked)
+  var window = Window(4096), upload = answered_twice(asked, if is_last { first_size } else { 5000 })
   upload.receive_block(edit window, 1, "a".repeat(first_size))
   expect upload.block_size == block_size
   expect window.end() == first_size and window.is_complete == is_last
 }
 
 test "a later block of 512 bytes is just a short one" {
-  var window = Window(4096), upload = answered_twice(1428)
+  var window = Window(4096), upload = answered_twice(1428, file_size: 1428 + 512)
   upload.receive_block(edit window, 1, "a".repeat(1428))
   upload.resume(window)
   upload.receive_block(edit window, 2, "a".repeat(512))

@@ -11,11 +11,11 @@ SMALL = ["--tftp-blksize", "100"]
 relay_all(
     {
         "request": dict(laptop=[WRITE]),
-        "options": dict(laptop=[AGREED]),
+        "answer": dict(laptop=[(ACK, 0)]),
         "options-large": dict(laptop=[AGREED], flags=LARGE),
         "options-small": dict(laptop=[AGREED], flags=SMALL),
-        "options-piped": dict(laptop=[AGREED], flags=LARGE, is_piped=True),
-        "options-sector": dict(size=512, laptop=[AGREED], flags=LARGE),
+        "answer-piped": dict(laptop=[(ACK, 0)], flags=LARGE, is_piped=True),
+        "answer-sector": dict(size=512, laptop=[(ACK, 0)], flags=LARGE),
         "first-block": dict(laptop=[(BLOCK, 1)]),
         "first-block-large": dict(laptop=[(BLOCK, 1)], flags=LARGE),
         "first-block-piped": dict(laptop=[(BLOCK, 1)], is_piped=True),
