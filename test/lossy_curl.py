@@ -25,6 +25,7 @@ relay_all(
         "answer-repeated": dict(copies={1: 1}),
         "answer-repeated-piped": dict(copies={1: 1}, is_piped=True),
         "answer-repeated-piped-large": dict(copies={1: 1}, flags=LARGE, is_piped=True),
+        "request-repeated-large": dict(size=200_000, copies={3: 0}, flags=LARGE),
         "block-twice": dict(laptop=[(BLOCK, 3), (BLOCK, 3)]),
         "ack": dict(laptop=[(ACK, 3)]),
         "last-block": dict(laptop=[(BLOCK, 10)]),
