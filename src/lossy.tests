@@ -137,11 +137,17 @@ fn World.client_sends(edit self, index: Size) {
   @post(index, @clients[index].server_port, is_to_server: true, @clients[index].latest)
 }
 
+// curl sends only to the port that it heard first, but it listens to any until it exits.
+fn Client.listens_to(self, port: Int) -> Bool {
+  if @is_curl { return @state is :running }
+  (@server_port else port) == port and @state is :running | :finished
+}
+
 // A board acknowledges duplicates too, which is what a server mustn't answer.
 fn World.client_hears(edit self, index: Size, port: Int, received: Packet) {
   edit client = @clients[index]
-  if (client.server_port else port) != port or client.state is :refused | :switched_off { return }
-  client.server_port = port
+  if not client.listens_to(port) { return }
+  client.server_port = client.server_port else port
   client.heard_at = @now
   if client.timer.restarts_at_any_packet { client.timer_started_at = @now }
   if client.blocks_done == 0 {
@@ -167,7 +173,7 @@ fn World.client_hears(edit self, index: Size, port: Int, received: Packet) {
       }
 
       if number != client.blocks_done {
-        if client.is_curl and client.state is :running { @client_sends(index) }
+        if client.is_curl { @client_sends(index) }
         return
       }
 
@@ -378,6 +384,19 @@ test "occasional losses never keep curl's file from its board, at any block size
   var world = curl_world(seed, :occasional, each(Source.all), each(CurlBlocks.all))
   world.run_until(10m)
 
+  expect world.clients.all(client => client.state is :finished)
+  expect world.clients[1].received == world.file()
+}
+
+test "late copies of curl's request never disturb its upload" (seed: u32) {
+  var world = curl_world(seed, :occasional, each(Source.all), each(CurlBlocks.all))
+  bytes = world.clients[laptop].latest.encode()
+  for _ in 0..=world.rng.below(3) {
+    due = world.draw_time(5s, 10s)
+    world.in_flight.push(Datagram { client: laptop, port: none, is_to_server: true, bytes, due })
+  }
+
+  world.run_until(10m)
   expect world.clients.all(client => client.state is :finished)
   expect world.clients[1].received == world.file()
 }
