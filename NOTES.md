@@ -75,8 +75,9 @@
   size, and only once, since curl 7.88 skips a block if it hears them twice. Otherwise it's asked
   with a plain acknowledgment, so if it missed the options, it sends blocks of 512 bytes. Its first
   block shows which size it's using.
-- Such a laptop isn't granted a block size if it announces 0, as curl does for a pipe, or if its
-  file is exactly 512 bytes or one smaller block.
+- Such a laptop isn't granted a block size if it announces 0, as curl does for a pipe, if its
+  file is exactly 512 bytes or one smaller block, or if an upload that's still held had the same
+  request from the same port.
 - Block numbers go on from 65,535 to 0, so a file may be of any length.
 - Packets that a stranger sends to a transfer's port are ignored.
 - With 512 boards, a new request pushes out the longest-silent waiting one of the address that has

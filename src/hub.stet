@@ -6,7 +6,7 @@ import addr { Addr }
 import net { Peer }
 import tasks
 import ./download { Download }
-import ./packet { Packet, Request }
+import ./packet { Options, Packet, Request }
 import ./problem { Problem }
 import ./relay { BoardId, Relay, Settings }
 import ./target { Target, address_of }
@@ -220,10 +220,21 @@ fn Hub.add_upload(edit self, peer: Peer, request: Request, now: MonotonicTime) -
   }
 
   upload = UploadId(@new_id())
-  relay = Relay(@settings, request.options, now)
+  relay = Relay(@settings, @usable_options(peer, request), now)
   @offers[upload] = Offer { laptop: peer, request, target: target.parse(request.name), relay }
   @start(Transfer { peer, name: request.name, upload })
   none
+}
+
+// A request that's the same as an earlier upload's may be only a late copy. curl, which announces
+// a size, listens to any port, and would skip a block of that upload if it heard the options again.
+fn Hub.usable_options(self, laptop: Peer, request: Request) -> Options {
+  may_be_a_copy = @offers.any((_, offer) => offer.laptop == laptop and offer.request == request)
+  if may_be_a_copy and request.options.file_size is not none {
+    Options { ..request.options, block_size: none }
+  } else {
+    request.options
+  }
 }
 
 fn Hub.oldest_spent_upload(self) -> UploadId? {

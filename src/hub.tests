@@ -165,6 +165,20 @@ test "a late copy of the laptop's request doesn't replace its upload" {
   expect hub.read(hub.ask(client(1), "kernel")) == "k"
 }
 
+test "a laptop that sends the same request again from its port can upload in default blocks" {
+  var hub = new_hub()
+  options = Options { block_size: 100, file_size: 3 }
+  for (contents, answer) in [("old", Packet.agreed(options)), ("new", :ack(0))] {
+    request = Request { name: "kernel", options }
+    expect hub.request(client(100), :write_request(request), at(0s)) is none
+    laptop = hub.next_transfer() else panic("the upload didn't start")
+    expect hub.next_step(laptop, at(0s)) == :send(answer)
+    hub.hear(laptop, :block(1, copy contents.bytes), at(0s))
+  }
+
+  expect hub.read(hub.ask(client(1), "kernel")) == "new"
+}
+
 test "a late copy of the laptop's request can't capture its next upload under the wrong name" {
   var hub = new_hub()
   _ = hub.upload("kernel", "k")
