@@ -338,6 +338,39 @@ test "a waiting board that asks for another file gives up its transfer at once" 
   })
 }
 
+// The board is off for three of its transfer's resends, which are lost.
+fn reset(client: Str) {
+  for _ in 0..3 { expect receive(client, limit: 2s) is some(:block(_, _)) }
+}
+
+test "a board that's reset and asks from the same port doesn't take an old block for its file" {
+  with_server(() => {
+    file = sample_file(250)
+    upload("laptop", "kernel", file, block_size: 400)
+    expect ask("board", read_request("kernel", block_size: 100)) is some(:agreed(_))
+    expect send("board", :ack(0)) == :block(1, copy file[..100])
+    reset("board")
+    expect download("board", "kernel", block_size: 100) == file
+  })
+}
+
+test "a board that's reset after the beginning has gone has its request held for the next upload" {
+  with_server(() => {
+    stall_upload("laptop", "kernel")
+    expect ask("board", read_request("kernel")) is some(:block(1, _))
+    expect send("board", :ack(1)) is some(:block(2, _))
+    expect send("board", :ack(2)) is none
+    expect receive("laptop") == :ack(2)
+    expect send("laptop", :block(3, ['k'])) == :ack(3)
+    expect receive("board") == :block(3, ['k'])
+    reset("board")
+    expect ask("board", read_request("kernel"), limit: 20s) is none
+
+    upload("laptop", "kernel", "new", block_size: 8)
+    expect receive("board") == :block(1, copy "new".bytes)
+  })
+}
+
 test "an upload that makes way for another gives up its socket at once" {
   with_server(() => {
     for index in 0..256 { upload("laptop", "file-{index}", "x", block_size: 8) }
