@@ -105,6 +105,37 @@ test "a request for another file takes the place of the last one from that port"
   expect hub.read(current) == "k"
 }
 
+type ShortBlock = Int where 8 <= it <= 80
+type Answers = Int where 1 <= it <= 7
+type Downtime = Duration where 2s <= it <= 12s
+
+test "a board that's reset partway, and asks again from its port, hears only the file's start" (
+  block_size: ShortBlock,
+  answers: Answers,
+  downtime: Downtime,
+) {
+  var hub = new_hub()
+  _ = hub.upload("kernel", "k".repeat(500))
+  options = Options { block_size }
+  request = Packet.read_request(Request { name: "kernel", options })
+  expect hub.request(client(1), request, at(0s)) is none
+  interrupted = hub.next_transfer() else panic("the board is still waiting")
+  for number in 0..answers {
+    expect hub.next_step(interrupted, at(0s)) is :send(_)
+    hub.hear(interrupted, :ack(u16(number)), at(0s))
+  }
+
+  for second in 0..=downtime / 1s {
+    if hub.next_step(interrupted, at(1s * second)) is :end(_) { hub.close(interrupted) }
+  }
+
+  expect hub.request(client(1), request, at(downtime)) is none
+  expect hub.next_step(interrupted, at(downtime + 1s)) is :end(:moved_on)
+  restarted = hub.next_transfer() else panic("the request was lost")
+  hub.close(interrupted)
+  expect hub.next_step(restarted, at(downtime)) == :send(:agreed(options))
+}
+
 test "a board is told when its upload fails" {
   var hub = new_hub()
   laptop = hub.upload("kernel", "k".repeat(512))
