@@ -12,11 +12,12 @@
 - **Should the server work around another fault of curl 7.88?** Here it doesn't. curl takes an
   acknowledgment of block 65,535 for one of the next block too, so losing just that block ends the
   upload, and the boards get an error.
-- **Should a board's repeated request restart its transfer?** Here it doesn't, since it may be only
-  a late copy. So a board that's reset, and asks again from the same port, may hear its old
-  transfer's resends for up to 10 s. It could take one that's numbered 1 for the start of its file,
-  in blocks of 512 bytes. That breaks rule 1 if it had agreed on smaller blocks, or if the numbers
-  had wrapped around. A board that picks a new port, as TFTP asks, is safe.
+- **Do any of your boards keep their port when they're reset?** One that picks a new port, as TFTP
+  asks, is safe. One that doesn't can still hear its old transfer, if it's back within 2 s, or if
+  its new request is lost or crosses a resend. It could take a block that's numbered 1 for the start
+  of its file. That breaks rule 1 if it had agreed on another block size, or if the numbers had
+  wrapped around. Only never resending such a block would rule it out, and one loss would then end
+  the transfer.
 
 ## Rules that must always hold
 
@@ -66,7 +67,8 @@
   last block is always answered at once, which is for at least four minutes, even if the upload has
   been replaced. Its buffer is held for that long.
 - A new request from a client's port ends its unfinished transfer of the same direction, with no
-  error. A board's repeat of its request is ignored, and a laptop's before its first block starts
+  error. A board's repeat of its request is ignored, unless it has answered its transfer and then
+  been silent for 2 s, which is taken for a reset. A laptop's repeat before its first block starts
   no second upload.
 - Neither side's blocks may be over half of the buffer. A client that asks for more is offered that.
 - An upload that announces a size other than 0 fails unless it has exactly that size. A board that

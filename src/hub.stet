@@ -16,6 +16,9 @@ import ./transfer { Step }
 const max_boards = 512
 const max_uploads = 256
 
+// A late copy of a request comes sooner than this after its board's other packets.
+const reset_after = 2s
+
 pub const transfer_added = tasks.Notify.new()
 const laptop_news = tasks.Notify.new()
 const board_news = tasks.Notify.new()
@@ -61,7 +64,19 @@ fn Offer.is_spent(self) -> Bool {
 }
 
 type Waiter { request: Request, heard_at: MonotonicTime }
-type Reader { request: Request, upload: UploadId, board: BoardId }
+
+type Reader {
+  request: Request,
+  upload: UploadId,
+  board: BoardId,
+  heard_at: MonotonicTime? = none,  // when the board last answered its transfer
+}
+
+// Whether a repeat of the request shows that the board has forgotten its transfer. It would then
+// take a block that's numbered 1 for the start of its file, in blocks of the default size.
+fn Reader.was_reset(self, now: MonotonicTime) -> Bool {
+  @heard_at is some(heard_at) and now >= heard_at + reset_after
+}
 
 pub type Hub {
   settings: Settings,
@@ -152,7 +167,7 @@ fn Hub.add_board(edit self, peer: Peer, request: Request, now: MonotonicTime) ->
 
   if @reading.get(peer) is some(reader) {
     // A board repeats its request until it hears back, and the transfer's timer sees to that.
-    if reader.request == request { return none }
+    if reader.request == request and not reader.was_reset(now) { return none }
     @remove_reader(peer)
   }
 
@@ -353,6 +368,7 @@ pub fn Hub.hear(edit self, transfer: Transfer, received: Packet, now: MonotonicT
   if transfer.board is some(board) {
     if not offer.relay.downloads.has(board) { return }
     offer.relay.hear_board(board, received)
+    if edit @reading.get(transfer.peer) is some(reader) { reader.heard_at = now }
     if offer.relay.downloads[board].phase is :ended(:finished) {
       offer.served.add(address_of(transfer.peer))
     }

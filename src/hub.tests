@@ -136,6 +136,21 @@ test "a board that's reset partway, and asks again from its port, hears only the
   expect hub.next_step(restarted, at(downtime)) == :send(:agreed(options))
 }
 
+test "a repeated request doesn't restart a board that hasn't answered yet, or has just answered" {
+  var hub = new_hub()
+  _ = hub.upload("kernel", "k".repeat(512))
+  board = hub.ask(client(1), "kernel") else panic("the board is still waiting")
+  repeat = Packet.read_request(Request { name: "kernel" })
+  expect hub.next_step(board, at(0s)) is :send(:block(1, _))
+  expect hub.request(client(1), repeat, at(5s)) is none
+  for heard_at in [5s, 7s] {
+    hub.hear(board, :ack(1), at(heard_at))
+    expect hub.request(client(1), repeat, at(heard_at + 1999ms)) is none
+  }
+
+  expect hub.next_transfer() is none and hub.next_step(board, at(9s)) is :wait(_)
+}
+
 test "a board is told when its upload fails" {
   var hub = new_hub()
   laptop = hub.upload("kernel", "k".repeat(512))
