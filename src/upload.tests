@@ -1,4 +1,4 @@
-import ./helpers { at }
+import ./helpers { at, sample_file }
 
 // Returns an upload with blocks of 8 bytes, which has stored its first one.
 fn started(edit window: Window) -> Upload {
@@ -148,4 +148,37 @@ test "the options are repeated to a laptop that announces no size" {
   for second in 0..3 {
     expect upload.next_step(at(1s * second)) == :send(:agreed(options))
   }
+}
+
+// curl 7.88 sends its latest block again for any acknowledgment that it doesn't take.
+fn curl_takes(acknowledged: u16, latest: u16) -> Bool {
+  acknowledged == latest or (latest == 0 and acknowledged == 65_535)
+}
+
+test "curl gets over any one lost packet within 2 s, wherever the block numbers wrap" {
+  skipped = each(65_532, 131_068)  // The test begins after this many blocks.
+  lost = each(0..14)
+  file = sample_file(51)
+  agreed = Options { block_size: 8, file_size: file.size }
+  var upload = Upload { block_size: 8, blocks_done: skipped, agreed }
+  var window = Window(1024), now = at(0s), packets = 0, blocks_sent = 0
+  while not window.is_complete {
+    upload.resume(window)
+    match upload.next_step(now) {
+      :send(:ack(number)) => {
+        packets += 1
+        if packets - 1 == lost { continue }
+        if curl_takes(number, block_number(skipped + blocks_sent)) { blocks_sent += 1 }
+
+        packets += 1
+        if packets - 1 == lost { continue }
+        bytes = file[(blocks_sent - 1) * 8..].first_items(8)
+        upload.receive_block(edit window, block_number(skipped + blocks_sent), bytes)
+      }
+      :wait(until) => now = until
+      else => break
+    }
+  }
+
+  expect window.block_at(0, 100) == file and now <= at(2s)
 }
