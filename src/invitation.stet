@@ -14,7 +14,7 @@ const give_up_after = 19.5s
 pub type Invitation {
   pub readonly first_sent_at: MonotonicTime? = none,
   sent_at: MonotonicTime? = none,
-  attempts: Size = 0,
+  pub readonly attempts: Size = 0,
   was_missed: Bool = false,
 }
   claim (@first_sent_at is none) == (@sent_at is none) and (@sent_at is none) == (@attempts == 0)

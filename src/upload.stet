@@ -110,12 +110,16 @@ pub spec fn Upload.hears_to(
   }
 }
 
-// Only the latest block that was stored is acknowledged, and the options give the size in use. Any
-// packet may arrive twice, and curl skips a block if the options do. So they never go to a pipe,
-// whose size can't show that a block is missing.
+// Only the latest block that was stored is acknowledged, or the one before it where the numbers
+// wrap, and the options give the size in use. Any packet may arrive twice, and curl skips a block
+// if the options do. So they never go to a pipe, whose size can't show that a block is missing.
 pub spec fn Upload.may_send(self, sent: Packet) -> Bool {
   match sent {
-    :ack(number) => number == @blocks_done % 65_536 and @phase is :inviting | :complete(_)
+    :ack(number) => if number == @blocks_done % 65_536 {
+      @phase is :inviting | :complete(_)
+    } else {
+      @phase is :inviting and @blocks_done % 65_536 == 65_535 and number == 65_534
+    }
     :agreed(options) =>
       @blocks_done == 0 and (options.block_size else 512) == @block_size and @agreed.file_size != 0
     else => false
@@ -203,8 +207,14 @@ pub fn Upload.next_step(edit self, now: MonotonicTime) -> Step {
         return :end(:went_silent)
       }
 
+      // curl would take a repeat of 65,535 for an acknowledgment of the next block, which may have
+      // been lost. An older number makes it send whichever of the two it has got to.
+      if latest == 65_535 and @invitation.attempts == 2 and @may_be_curl() {
+        return :send(:ack(latest - 1))
+      }
+
       if @blocks_done > 0 or not @needs_options() { return :send(:ack(latest)) }
-      if not is_repeat or @agreed.file_size is none { return :send(:agreed(@agreed)) }
+      if not is_repeat or not @may_be_curl() { return :send(:agreed(@agreed)) }
 
       // A plain acknowledgment makes curl send its first block again, and doesn't make it skip one.
       @is_size_in_doubt = true
@@ -219,14 +229,13 @@ pub fn Upload.next_step(edit self, now: MonotonicTime) -> Step {
   }
 }
 
-// curl, which always announces a size, skips a block of its file if it hears the options twice. So
-// it's only told them if they change the size of its blocks.
+// curl announces a size unless it's told to use no options.
+fn Upload.may_be_curl(self) -> Bool { @agreed.file_size is not none }
+
+// curl skips a block of its file if it hears the options twice. So it's only told them if they
+// change the size of its blocks.
 fn Upload.needs_options(self) -> Bool {
-  if @agreed.file_size is none {
-    @agreed.block_size is not none
-  } else {
-    @block_size != packet.default_block_size
-  }
+  if @may_be_curl() { @block_size != packet.default_block_size } else { @agreed != Options {} }
 }
 
 // Ends the transfer early, unless it's over already.

@@ -7,7 +7,6 @@ from lossy_link import ACK, AGREED, BLOCK, WRITE, relay_all
 
 LARGE = ["--tftp-blksize", "1428"]
 SMALL = ["--tftp-blksize", "100"]
-TINY = ["--tftp-blksize", "8"]
 
 relay_all(
     {
@@ -29,7 +28,6 @@ relay_all(
         "request-repeated-large": dict(size=200_000, copies={3: 0}, flags=LARGE),
         "block-twice": dict(laptop=[(BLOCK, 3), (BLOCK, 3)]),
         "ack": dict(laptop=[(ACK, 3)]),
-        "block-65536": dict(size=524_300, laptop=[(BLOCK, 0)], flags=TINY, limit=120),
         "last-block": dict(laptop=[(BLOCK, 10)]),
         "empty-last-block": dict(size=1024, laptop=[(BLOCK, 3)]),
         # A time limit shortens curl's wait to 5 s. slow/last_ack.py has its usual one.

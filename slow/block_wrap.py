@@ -1,0 +1,24 @@
+#!/usr/bin/env python3
+"""Loses one of curl's packets where the block numbers wrap around.
+
+It takes 10 s, or over a minute on a busy machine. After `stet build`, run it as:
+PROGRAM=tmp/main PORT=6969 slow/block_wrap.py
+"""
+import os
+import sys
+import tempfile
+
+sys.dont_write_bytecode = True
+sys.path.append(os.path.join(os.path.dirname(os.path.abspath(__file__)), "..", "test"))
+from lossy_link import ACK, BLOCK, relay_all
+
+os.environ["PROGRAM"] = os.path.abspath(os.environ["PROGRAM"])
+with tempfile.TemporaryDirectory() as folder:
+    os.chdir(folder)
+    upload = dict(size=524_300, flags=["--tftp-blksize", "8"], limit=300)
+    relay_all(
+        {
+            "block": dict(upload, laptop=[(BLOCK, 0)]),
+            "ack": dict(upload, laptop=[(ACK, 65_535)]),
+        }
+    )
