@@ -90,6 +90,16 @@ pub fn Relay.join(edit self, id: BoardId, asked: Options) {
   claim @downloads[id].phase is :offering(_) | :ready and @downloads[id].delay == Stopwatch()
   claim @differs_only_in(old self, id)
 
+  // A board is offered only what it asked for, and any size that it's told is the whole file's.
+  claim if @downloads[id].phase is :offering(offered) {
+    (offered.block_size else 0) <= (asked.block_size else 0)
+      and if offered.file_size is some(size) {
+        asked.file_size is not none
+          and (size == @upload.announced_size()
+            or (@window.is_complete and size == @window.uploaded.size))
+      }
+  }
+
   @downloads[id] = Download(Options {
     block_size: agreed_block_size(asked, @window),
     file_size: if asked.file_size is none { none } else { @size_to_report() },
@@ -211,6 +221,9 @@ pub fn Relay.laptop_step(edit self, now: MonotonicTime) -> Step {
       @is_held_up_by(download) and @is_counting_down(download, now)
     }
   }
+
+  // The relay's end is its boards' too, so it never comes while they're reading a healthy upload.
+  claim if result is :end(_) and @upload.phase is not :ended(_) { @downloads.is_empty() }
 
   // A laptop that's being asked for a block keeps all of its time, while any board could use it.
   claim if result is :end(_) and @upload.phase is :inviting {
