@@ -143,7 +143,8 @@ pub fn Hub.request(edit self, peer: Peer, received: Packet, now: MonotonicTime) 
     }
   }
 
-  // A request changes no file, and ends no board's transfer but one from its own port.
+  // A request changes no file, and ends no transfer or request but one from its own port.
+  claim @keeps_laptops(old self, changed: peer) and @keeps_waiters(old self, changed: peer)
   claim @keeps_files(old self, changed: none)
   claim @keeps_boards(old self, changed: (old @reading).get(peer)?.board)
 
@@ -159,6 +160,7 @@ pub fn Hub.request(edit self, peer: Peer, received: Packet, now: MonotonicTime) 
 fn Hub.add_board(edit self, peer: Peer, request: Request, now: MonotonicTime) -> Problem? {
   claim @keeps_files(old self, changed: none)
   claim @keeps_boards(old self, changed: (old @reading).get(peer)?.board)
+  claim @keeps_uploads(old self) and @keeps_waiters(old self, changed: peer)
   claim if result is none {
     @has_request(peer, request)
   } else {
@@ -203,7 +205,7 @@ fn Hub.stalest_waiter(self) -> Peer? {
 
 fn Hub.add_upload(edit self, peer: Peer, request: Request, now: MonotonicTime) -> Problem? {
   claim @keeps_boards(old self, changed: none) and @keeps_files(old self, changed: none)
-  claim @opens_nothing(old self)
+  claim @opens_nothing(old self) and @keeps_laptops(old self, changed: peer)
   claim if result is none {
     @has_upload(peer, request)
   } else {
@@ -215,6 +217,7 @@ fn Hub.add_upload(edit self, peer: Peer, request: Request, now: MonotonicTime) -
       @offers.get(id) is some(after)
         and identical(after.relay.downloads, before.relay.downloads)
         and identical(after.relay.window, before.relay.window)
+        and (before.laptop == peer or after.relay.upload == before.relay.upload)
     }
 
     if offer.laptop != peer or not offer.relay.awaits_first_block() { continue }
@@ -254,7 +257,9 @@ fn Hub.usable_options(self, laptop: Peer, request: Request) -> Options {
 
 fn Hub.oldest_spent_upload(self) -> UploadId? {
   claim if result is some(upload) {
-    @offers.has(upload) and @offers[upload].relay.downloads.is_empty()
+    @offers.get(upload) is some(offer)
+      and offer.relay.downloads.is_empty()
+      and offer.relay.window.is_complete
   }
 
   @offers.keys().filter(upload => @offers[upload].is_spent()).min_by(upload => Int(upload))
@@ -318,6 +323,7 @@ fn Hub.try_to_join(edit self, peer: Peer) {
 fn Hub.remove_reader(edit self, peer: Peer) {
   claim @keeps_boards(old self, changed: (old @reading).get(peer)?.board)
     and @keeps_files(old self, changed: none)
+    and @keeps_uploads(old self)
 
   reader = @reading.swap_remove(peer) else return
   if edit @offers.get(reader.upload) is some(offer) { offer.relay.leave(reader.board) }
@@ -351,6 +357,7 @@ pub fn Hub.hear(edit self, transfer: Transfer, received: Packet, now: MonotonicT
   }
 
   claim @keeps_boards(old self, changed: transfer.board)
+  claim @keeps_laptops(old self, changed: (old @offers).get(transfer.upload)?.laptop)
   claim @keeps_files(old self, changed: if transfer.board is none { transfer.upload } else { none })
 
   // No request is forgotten, and a board counts as served exactly when it has finished.
@@ -417,7 +424,7 @@ fn Hub.join_waiting_boards(edit self) {
 // since a port has only one transfer at a time.
 fn Hub.retire_older_uploads(edit self, newest: UploadId, laptop: Peer, wanted: Target) {
   claim @keeps_boards(old self, changed: none) and @keeps_files(old self, changed: none)
-  claim @opens_nothing(old self)
+  claim @opens_nothing(old self) and @keeps_laptops(old self, changed: laptop)
   claim identical(@offers.get(newest), (old @offers).get(newest))
 
   for upload, edit offer in @offers {
@@ -452,6 +459,8 @@ pub fn Hub.next_step(edit self, transfer: Transfer, now: MonotonicTime) -> Step 
     other == transfer.upload or identical(@offers.get(other), (old @offers).get(other))
   }
 
+  claim identical(@waiting, old @waiting)
+
   edit offer = @offers.get(transfer.upload) else {
     if transfer.board is none { return :end(:finished) }  // It was spent, and made way for another.
     return :end(if @has_moved_on(transfer) { :moved_on } else { :failed(:upload_failed) })
@@ -473,8 +482,11 @@ pub fn Hub.next_step(edit self, transfer: Transfer, now: MonotonicTime) -> Step 
 
 // It's safe to call this twice.
 pub fn Hub.close(edit self, transfer: Transfer) {
-  claim @keeps_files(old self, changed: none)
-  claim if transfer.board is not none { @keeps_boards(old self, changed: transfer.board) }
+  claim @keeps_files(old self, changed: none) and identical(@waiting, old @waiting)
+  claim if transfer.board is not none {
+    @keeps_boards(old self, changed: transfer.board) and @keeps_uploads(old self)
+  }
+
   claim if transfer.board is none {
     not @offers.has(transfer.upload) and every other: UploadId {
       other == transfer.upload or identical(@offers.get(other), (old @offers).get(other))

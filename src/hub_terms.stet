@@ -63,6 +63,21 @@ spec fn Hub.keeps_uploads(self, before: Hub) -> Bool {
   }
 }
 
+// Whether the unfinished uploads from every other port are just where they were.
+spec fn Hub.keeps_laptops(self, before: Hub, changed: Peer?) -> Bool {
+  every upload, offer in before.offers {
+    if offer.laptop != changed and not offer.relay.window.is_complete {
+      @offers.get(upload) is some(after) and after.relay.upload == offer.relay.upload
+    }
+  }
+}
+
+// Whether every other board's request is still held, unless one had to make way.
+spec fn Hub.keeps_waiters(self, before: Hub, changed: Peer) -> Bool {
+  before.waiting.size + before.reading.size == 512
+    or every peer, waiter in before.waiting { peer == changed or @waiting.get(peer) == waiter }
+}
+
 // Whether a board's request is being held, or has been joined to an upload.
 spec fn Hub.has_request(self, peer: Peer, request: Request) -> Bool {
   @waiting.get(peer)?.request == request or @reading.get(peer)?.request == request
