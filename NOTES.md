@@ -7,8 +7,8 @@
   wait, which is 73 s for curl 7.88, where any other costs about a second. The boards don't wait
   for it. A repeat could be taken for the answer to the laptop's next request from that port.
 - **Should curl ever be granted a block size?** Here it is for a file, for speed. curl 7.88 skips a
-  block if the network delivers the options twice, so that upload then fails for its size, and the
-  laptop and the boards get an error. Keeping every upload of curl's to 512 bytes would avoid that.
+  block if the network delivers the options twice, or over a second late. That upload then fails,
+  and its boards get an error. Keeping every upload of curl's to 512 bytes would avoid that.
 - **Should the server do more for curl 7.88 where block numbers wrap?** curl gets over one lost
   packet there. But the upload fails if block 65,536 is lost twice running, or once with
   `--tftp-no-options`. And if a file's last block is numbered 65,535 or 0, as when it's up to 1,024
@@ -20,6 +20,10 @@
   of its file. That breaks rule 1 if it had agreed on another block size, or if the numbers had
   wrapped around. Only never resending such a block would rule it out, and one loss would then end
   the transfer.
+- **Should one address be able to fill all 512 places?** Here it can, since boards may share one. A
+  board that asks from a new port each time leaves a request behind each time. After hours of that,
+  an upload starts them all, and other boards may be refused for the 10 s that they take to time
+  out. The alternative is to hold only the latest few requests for a name from each address.
 
 ## Rules that must always hold
 
@@ -56,8 +60,10 @@
   for the boards that have started on that one.
 - A board that has finished an upload addressed to it, and asks again, may get one for anyone.
 - The laptop's success means that the server has had the whole file, and not that a board has. A
-  file that's larger than the buffer makes it wait, and it gets an error if no board comes within
+  file that doesn't fit in the buffer makes it wait, and it gets an error if no board comes within
   `--keep`, if it's replaced, or if every board stops once the beginning has gone.
+- A file's last block needs the room of a full one, even if it's empty. So a file of exactly the
+  buffer's size doesn't fit, and one that's within a block of that may not.
 - If an upload fails, its boards get an error, and have to ask again.
 - A board is tried once a second, ten times, and is then given up without a message.
 - The laptop is asked for a block ten times, at 0, 1 and 2 s and then each second from 13 s, and is
