@@ -251,6 +251,56 @@ test "a board that comes after the beginning is gone waits for the next upload" 
   expect hub.read(hub.next_transfer()) == "new"
 }
 
+// Returns the boards' transfers that have started since the last call.
+fn Hub.started(edit self) -> List<Transfer> {
+  var transfers = List<Transfer>()
+  while @next_transfer() is some(transfer) { transfers.push(transfer) }
+
+  transfers
+}
+
+fn has_ports(transfers: [Transfer], host: u8, ports: [u16]) -> Bool {
+  Set.of(transfers.map(transfer => transfer.peer)) == Set.of(ports.map(port => client(host, port)))
+}
+
+test "a board that was left asking from new ports doesn't lock out another" {
+  var hub = new_hub()
+  _ = hub.upload("other", "o")
+  for port in 1..=600 { expect hub.ask(client(1, u16(port)), "k") is none }
+
+  _ = hub.upload("k", "k")
+  transfers = hub.started()
+  expect hub.read(hub.ask(client(2), "other")) == "o"
+  expect has_ports(transfers, 1, [593, 594, 595, 596, 597, 598, 599, 600])
+}
+
+test "a ninth request for a name pushes out the one that has been silent longest" {
+  var hub = new_hub()
+  for port in [1, 2, 3, 4, 5, 6, 7, 8, 1] { expect hub.ask(client(1, u16(port)), "k") is none }
+
+  expect hub.ask(client(1, 9), "/k") is none
+  _ = hub.upload("k", "k")
+  transfers = hub.started()
+  expect has_ports(transfers, 1, [1, 3, 4, 5, 6, 7, 8, 9])
+  for transfer in transfers { expect hub.read(transfer) == "k" }
+}
+
+test "each address may wait for each name from eight ports" {
+  var hub = new_hub()
+  for port in 1..=8 {
+    expect hub.ask(client(1, u16(port)), "k") is none
+    expect hub.ask(client(1, u16(8 + port)), "dtb") is none
+    expect hub.ask(client(2, u16(port)), "k") is none
+  }
+
+  for (name, count) in [("k", 16), ("dtb", 8)] {
+    _ = hub.upload(name, name)
+    transfers = hub.started()
+    expect transfers.size == count
+    for transfer in transfers { expect transfer.name == name and hub.read(transfer) == name }
+  }
+}
+
 test "a board that keeps asking from new ports pushes out only its own oldest requests" {
   var hub = new_hub()
   expect hub.ask(client(1), "kernel") is none

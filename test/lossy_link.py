@@ -13,10 +13,10 @@ READ, WRITE, BLOCK, ACK, ERROR, AGREED = range(1, 7)
 SERVER = ("127.0.0.1", int(os.environ["PORT"]))
 
 
-def wait_for_log(text):
+def wait_for_log(text, count=1):
     deadline = time.monotonic() + 30
-    while text not in open("log").read():
-        assert time.monotonic() < deadline, f"the log never had {text!r}"
+    while open("log").read().count(text) < count:
+        assert time.monotonic() < deadline, f"the log never had {count} of {text!r}"
         time.sleep(0.01)
 
 
