@@ -88,6 +88,12 @@ pub type Hub {
 }
   claim @waiting.size + @reading.size <= max_boards
   claim @offers.size <= max_uploads
+
+  // However often a board asks for a file, it takes up only eight of the places.
+  claim every name: Text {
+    every board: Addr { @requests_for(name, board) <= 8 }
+  }
+
   claim every _, offer in @offers { offer.relay.settings == @settings }
   claim every _, offer in @offers { offer.target == target.parse(offer.request.name) }
 

@@ -1,3 +1,4 @@
+import random
 import ./helpers { at }
 
 fn new_hub() -> Hub { Hub(Settings { buffer: 1024, keep: 5m, patience: 3s }) }
@@ -298,6 +299,31 @@ test "each address may wait for each name from eight ports" {
     transfers = hub.started()
     expect transfers.size == count
     for transfer in transfers { expect transfer.name == name and hub.read(transfer) == name }
+  }
+}
+
+data Asker { host: u8, port: u16, name: Text }
+
+// Ports repeat their requests and change their names, and the clock often stands still.
+test "an upload answers just the eight ports of each address that asked for it last" (seed: u32) {
+  var hub = new_hub(), rng = random.new(u64(seed)), held = List<Asker>(), now = at(0s)
+  for _ in 0..rng.below(200) {
+    name = if rng.below(3) == 0 { "dtb" } else { "k" }
+    asker = Asker { host: u8(1 + rng.below(2)), port: u16(rng.below(24)), name }
+    request = Request { name: "/".repeat(rng.below(2)) + name }
+    now += 1s * rng.below(2)
+    expect hub.request(client(asker.host, asker.port), :read_request(request), now) is none
+
+    held.retain(other => (other.host, other.port) != (asker.host, asker.port))
+    held.push(asker)
+    alike = held.filter(other => other.host == asker.host and other.name == name)
+    if alike.size > 8 { held.retain(other => other != alike[0]) }
+  }
+
+  for name in ["k", "dtb"] {
+    _ = hub.upload(name, name)
+    expected = held.filter(asker => asker.name == name).map(asker => client(asker.host, asker.port))
+    expect Set.of(hub.started().map(transfer => transfer.peer)) == Set.of(expected)
   }
 }
 

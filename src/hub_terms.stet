@@ -20,6 +20,16 @@ spec fn Hub.has_joined_all(self) -> Bool {
   every peer, waiter in @waiting { @has_nothing_for(waiter.request.name, address_of(peer)) }
 }
 
+// How many requests for a name are waiting from one address.
+spec fn Hub.requests_for(self, name: Str, board: Addr) -> Int {
+  @waiting.count((peer, waiter) => waiter.request.name == name and is_at(peer, board))
+}
+
+// Unlike `address_of`, this can't panic, so a claim can count with it.
+spec fn is_at(peer: Peer, board: Addr) -> Bool {
+  peer.endpoint() is some(endpoint) and endpoint.address.unmapped() == board
+}
+
 // Whether no upload is open to a board that it wasn't open to before.
 spec fn Hub.opens_nothing(self, before: Hub) -> Bool {
   every upload, offer in @offers {
