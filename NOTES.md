@@ -20,10 +20,6 @@
   of its file. That breaks rule 1 if it had agreed on another block size, or if the numbers had
   wrapped around. Only never resending such a block would rule it out, and one loss would then end
   the transfer.
-- **Should one address be able to fill all 512 places?** Here it can, since boards may share one. A
-  board that asks from a new port each time leaves a request behind each time. After hours of that,
-  an upload starts them all, and other boards may be refused for the 10 s that they take to time
-  out. The alternative is to hold only the latest few requests for a name from each address.
 
 ## Rules that must always hold
 
@@ -37,6 +33,8 @@
 6. One slow or dead board doesn't stop the others, and a board that keeps up is never dropped.
 7. An occasional lost packet, in either direction, never ends the upload of a laptop that's still
    there.
+8. While the server has room, a board's latest request is never lost because of its older ones, or
+   because of another address's.
 
 ## Other rules
 
@@ -56,6 +54,9 @@
   time out on each one.
 - A request is held with no time limit, even if its board has stopped asking. If that board is gone,
   it can hold up the others for `--patience` when the upload comes.
+- A repeat from a waiting port is no new request, and counts as being heard. A port that asks for
+  another name counts as a new request for that one. Transfers that are under way don't count
+  toward the limit of eight, and a ninth request pushes out nothing else, even on a full server.
 - An upload counts from its first block. It then replaces any with the same name and address, except
   for the boards that have started on that one.
 - A board that has finished an upload addressed to it, and asks again, may get one for anyone.

@@ -16,6 +16,9 @@ import ./transfer { Step }
 const max_boards = 512
 const max_uploads = 256
 
+// How many requests for one name may wait from one address. Boards may share an address.
+const max_waiters_alike = 8
+
 // A late copy of a request comes sooner than this after its board's other packets.
 const reset_after = 2s
 
@@ -63,7 +66,8 @@ fn Offer.is_spent(self) -> Bool {
     and (not @served.is_empty() or not @relay.takes_boards())
 }
 
-type Waiter { request: Request, heard_at: MonotonicTime }
+// A request that was heard later has a higher turn, even if the clock hadn't moved.
+type Waiter { request: Request, address: Addr, turn: Size }
 
 type Reader {
   request: Request,
@@ -85,6 +89,7 @@ pub type Hub {
   reading: Map<Peer, Reader> = Map(),
   unstarted: Deque<Transfer> = Deque(),
   last_id: Size = 0,
+  last_turn: Size = 0,
 }
   claim @waiting.size + @reading.size <= max_boards
   claim @offers.size <= max_uploads
@@ -106,6 +111,14 @@ pub type Hub {
   }
   claim every _, reader in @reading { Int(reader.upload) <= @last_id }
   claim every upload, _ in @offers { Int(upload) <= @last_id }
+  claim every peer, waiter in @waiting {
+    waiter.address == address_of(peer) and waiter.turn <= @last_turn
+  }
+
+  // No two requests have the same turn, so only one is ever the longest silent.
+  claim every peer, waiter in @waiting {
+    every other, rival in @waiting { other == peer or rival.turn != waiter.turn }
+  }
   claim every _, offer in @offers {
     every board, _ in offer.relay.downloads { Int(board) <= @last_id }
   }
@@ -149,8 +162,15 @@ pub fn Hub.request(edit self, peer: Peer, received: Packet, now: MonotonicTime) 
     }
   }
 
-  // A request changes no file, and ends no transfer or request but one from its own port.
-  claim @keeps_laptops(old self, changed: peer) and @keeps_waiters(old self, changed: peer)
+  // Only a board's request can push out another.
+  claim if received is :read_request(asked) {
+    @keeps_waiters(old self, peer, target.file_name(asked.name))
+  } else {
+    identical(@waiting, old @waiting)
+  }
+
+  // A request changes no file, and ends no transfer but one from its own port.
+  claim @keeps_laptops(old self, changed: peer)
   claim @keeps_files(old self, changed: none)
   claim @keeps_boards(old self, changed: (old @reading).get(peer)?.board)
 
@@ -166,7 +186,7 @@ pub fn Hub.request(edit self, peer: Peer, received: Packet, now: MonotonicTime) 
 fn Hub.add_board(edit self, peer: Peer, request: Request, now: MonotonicTime) -> Problem? {
   claim @keeps_files(old self, changed: none)
   claim @keeps_boards(old self, changed: (old @reading).get(peer)?.board)
-  claim @keeps_uploads(old self) and @keeps_waiters(old self, changed: peer)
+  claim @keeps_uploads(old self) and @keeps_waiters(old self, peer, request.name)
   claim if result is none {
     @has_request(peer, request)
   } else {
@@ -179,11 +199,26 @@ fn Hub.add_board(edit self, peer: Peer, request: Request, now: MonotonicTime) ->
     @remove_reader(peer)
   }
 
-  if not @waiting.has(peer) and @waiting.size + @reading.size >= max_boards {
-    @waiting.swap_remove(@stalest_waiter() else return :busy)
+  @hold(peer, request)
+}
+
+// Adds a request to those that wait, and joins it to an upload if there's one for it.
+fn Hub.hold(edit self, peer: Peer, request: Request) -> Problem? {
+  claim @keeps_boards(old self, changed: none) and @keeps_uploads(old self)
+  claim @keeps_waiters(old self, peer, request.name)
+  claim if result is none {
+    @has_request(peer, request)
+  } else {
+    result == :busy and (old @waiting).size + (old @reading).size == 512
   }
 
-  earlier = @waiting.put(peer, Waiter { request, heard_at: now })
+  // A request, or its repeat, goes behind all the others in the line to be pushed out.
+  claim if @waiting.get(peer) is some(waiter) { waiter.turn > old @last_turn }
+
+  if not @make_way_for(peer, request.name) { return :busy }
+
+  @last_turn += 1
+  earlier = @waiting.put(peer, Waiter { request, address: address_of(peer), turn: @last_turn })
   prove if (old self).has_joined_all() {
     every other, waiter in @waiting {
       other == peer or @has_nothing_for(waiter.request.name, address_of(other))
@@ -198,15 +233,47 @@ fn Hub.add_board(edit self, peer: Peer, request: Request, now: MonotonicTime) ->
   none
 }
 
-// A board never says that it has stopped waiting, and many ask from a new port each time. So the
-// request to give up is the one that's been silent longest, from the address that has the most.
+// Pushes out a waiting request if a new one needs its place. Returns false if no place can be had.
+fn Hub.make_way_for(edit self, peer: Peer, name: Str) -> Bool {
+  claim identical(self, Hub { ..old self, waiting: @waiting })
+  claim every other, waiter in @waiting { (old @waiting).get(other) == waiter }
+  claim @keeps_waiters(old self, peer, name) and not @is_ninth(peer, name)
+  claim result == (@waiting.has(peer) or @waiting.size + @reading.size < 512)
+  claim result or identical(self, old self)
+
+  if @surplus_waiter(peer, name) is some(surplus) {
+    @waiting.swap_remove(surplus)
+  } else if not @waiting.has(peer) and @waiting.size + @reading.size >= max_boards {
+    @waiting.swap_remove(@stalest_waiter() else return false)
+  }
+
+  true
+}
+
+// A board never says that it has stopped waiting, and many ask from a new port each time. This is
+// the request that a new one pushes out, if its address has all that it may have for that name.
+fn Hub.surplus_waiter(self, peer: Peer, name: Str) -> Peer? {
+  claim (result is not none) == @is_ninth(peer, name)
+  claim if result is some(surplus) { @is_stalest_for(surplus, name, address_of(peer)) }
+
+  if @waiting.get(peer)?.request.name == name { return none }
+  board = address_of(peer)
+  alike = @waiting.filter((_, waiter) => waiter.address == board and waiter.request.name == name)
+  if alike.size < max_waiters_alike { return none }
+  alike.entry_list().min_by(entry => entry.value.turn)?.key
+}
+
+// When the server is full, the request to give up is the one that's been silent longest, from the
+// address that has the most.
 fn Hub.stalest_waiter(self) -> Peer? {
+  claim if result is some(peer) { @waiting.has(peer) }
+
   peers = @waiting.keys()
   var counts = Map<Addr, Int>()
   for peer in peers { counts.increment(address_of(peer)) }
 
   most = counts.values().max()
-  peers.filter(peer => counts.get(address_of(peer)) == most).min_by(peer => @waiting[peer].heard_at)
+  peers.filter(peer => counts.get(address_of(peer)) == most).min_by(peer => @waiting[peer].turn)
 }
 
 fn Hub.add_upload(edit self, peer: Peer, request: Request, now: MonotonicTime) -> Problem? {
@@ -330,6 +397,7 @@ fn Hub.remove_reader(edit self, peer: Peer) {
   claim @keeps_boards(old self, changed: (old @reading).get(peer)?.board)
     and @keeps_files(old self, changed: none)
     and @keeps_uploads(old self)
+  claim identical(@waiting, old @waiting) and @reading.size <= (old @reading).size
 
   reader = @reading.swap_remove(peer) else return
   if edit @offers.get(reader.upload) is some(offer) { offer.relay.leave(reader.board) }

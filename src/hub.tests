@@ -327,16 +327,37 @@ test "an upload answers just the eight ports of each address that asked for it l
   }
 }
 
-test "a board that keeps asking from new ports pushes out only its own oldest requests" {
+test "a board that fills the server with requests pushes out only its own oldest" {
   var hub = new_hub()
   expect hub.ask(client(1), "kernel") is none
   for port in 1..=600 {
-    request = Request { name: "kernel" }
+    request = Request { name: "file-{port}" }
     expect hub.request(client(2, u16(port)), :read_request(request), at(1s * port)) is none
   }
 
   expect hub.waiting.size == max_boards and hub.waiting.has(client(1))
   expect not hub.waiting.has(client(2, 89)) and hub.waiting.has(client(2, 90))
+}
+
+test "on a full server, a ninth request pushes out only one of its own eight" {
+  var hub = new_hub()
+  for port in 1..=504 { expect hub.ask(client(1, u16(port)), "file-{port}") is none }
+
+  for port in 1..=9 { expect hub.ask(client(2, u16(port)), "k") is none }
+
+  expect hub.waiting.size == max_boards and hub.waiting.has(client(1, 1))
+  _ = hub.upload("k", "k")
+  expect has_ports(hub.started(), 2, [2, 3, 4, 5, 6, 7, 8, 9])
+}
+
+test "a ninth request leaves a transfer that's under way alone" {
+  var hub = new_hub()
+  _ = hub.upload("k", "old")
+  readers = List.filled_by(9, port => hub.ask(client(1, u16(port)), "k"))
+  expect hub.read(readers[8]) == "old"
+  for port in 10..=19 { expect hub.ask(client(1, u16(port)), "k") is none }
+
+  for reader in readers[..8] { expect hub.read(reader) == "old" }
 }
 
 test "a board is refused only when every place is taken by one that's reading" {

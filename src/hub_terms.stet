@@ -22,12 +22,7 @@ spec fn Hub.has_joined_all(self) -> Bool {
 
 // How many requests for a name are waiting from one address.
 spec fn Hub.requests_for(self, name: Str, board: Addr) -> Int {
-  @waiting.count((peer, waiter) => waiter.request.name == name and is_at(peer, board))
-}
-
-// Unlike `address_of`, this can't panic, so a claim can count with it.
-spec fn is_at(peer: Peer, board: Addr) -> Bool {
-  peer.endpoint() is some(endpoint) and endpoint.address.unmapped() == board
+  @waiting.count((_, waiter) => waiter.address == board and waiter.request.name == name)
 }
 
 // Whether no upload is open to a board that it wasn't open to before.
@@ -82,10 +77,32 @@ spec fn Hub.keeps_laptops(self, before: Hub, changed: Peer?) -> Bool {
   }
 }
 
-// Whether every other board's request is still held, unless one had to make way.
-spec fn Hub.keeps_waiters(self, before: Hub, changed: Peer) -> Bool {
-  before.waiting.size + before.reading.size == 512
-    or every peer, waiter in before.waiting { peer == changed or @waiting.get(peer) == waiter }
+// Whether a request would be the ninth that's waiting for its name from its address.
+spec fn Hub.is_ninth(self, peer: Peer, name: Str) -> Bool {
+  @requests_for(name, address_of(peer)) == 8 and @waiting.get(peer)?.request.name != name
+}
+
+// Whether a port is the one that's been silent longest, of an address's that wait for a name.
+spec fn Hub.is_stalest_for(self, peer: Peer, name: Str, board: Addr) -> Bool {
+  @waiting.get(peer) is some(stalest)
+    and stalest.request.name == name
+    and stalest.address == board
+    and every _, waiter in @waiting {
+      if waiter.request.name == name and waiter.address == board { stalest.turn <= waiter.turn }
+    }
+}
+
+// Whether every other port's request is still held after one for a name, unless it had to make way.
+spec fn Hub.keeps_waiters(self, before: Hub, asker: Peer, name: Str) -> Bool {
+  every peer, waiter in before.waiting {
+    peer == asker
+      or @waiting.get(peer) == waiter
+      or if before.is_ninth(asker, name) {
+        before.is_stalest_for(peer, name, address_of(asker))
+      } else {
+        before.waiting.size + before.reading.size == 512
+      }
+  }
 }
 
 // Whether a board's request is being held, or has been joined to an upload.

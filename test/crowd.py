@@ -15,8 +15,9 @@ SERVER = ("127.0.0.1", int(os.environ["PORT"]))
 
 
 class Client:
-    def __init__(self, opcode, block_size):
+    def __init__(self, opcode, block_size, address="127.0.0.1"):
         self.socket = socket.socket(socket.AF_INET, socket.SOCK_DGRAM)
+        self.socket.bind((address, 0))
         self.block_size = block_size
         self.blocks_done = 0
         self.is_finished = False
@@ -64,7 +65,8 @@ try:
     wait_for_log("listening", 1)
     clients = []
     for count in range(1, BOARDS + 1):
-        clients.append(Board(READ, block_size=1000 + count))
+        address = f"127.0.0.{1 + count % 64}"  # Only eight boards may wait at one address.
+        clients.append(Board(READ, block_size=1000 + count, address=address))
         if count % 64 == 0:  # A larger burst could overflow the server's socket.
             wait_for_log("is waiting", count)
 
