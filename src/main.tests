@@ -255,6 +255,51 @@ test "a lost acknowledgment costs about a second" {
   with_flags([], () => { expect time_to_relay(LossyUpload { lost_acks: [3] }) < 2s })
 }
 
+test "a lost last acknowledgment costs curl a second each time, and its board nothing" {
+  losses = each(1, 2)
+  with_flags([], () => {
+    start = now() + 1s
+    _ = tasks.all(
+      () => {
+        expect download("board", "k", block_size: 512) == sample_file(5000)
+        expect now() - start < 1s
+      },
+      () => {
+        wait(1s)
+        LossyUpload { lost_acks: List.filled(losses, u16(10)), wait: 73s }.run()
+        expect now() - start < 1s * (losses + 1)
+      },
+    )
+  })
+}
+
+test "the last acknowledgment is sent again after 1 s and 2 s, and then no more" {
+  with_flags([], () => {
+    LossyUpload {}.run()
+    start = now()
+    for elapsed in [1s, 2s] {
+      expect receive("laptop", limit: 2s) == :ack(10)
+      expect elapsed - 50ms <= now() - start <= elapsed + 50ms
+    }
+
+    expect receive("laptop", limit: 10m) is none
+  })
+}
+
+test "a laptop that starts its next upload from the same port hears no more of the last one" {
+  with_flags([], () => {
+    LossyUpload {}.run()
+    expect receive("laptop", limit: 500ms) is none
+    expect ask("laptop", write_request("j")) == :ack(0)
+    expect receive("laptop", limit: 900ms) is none
+    expect send("laptop", :block(1, ['j'])) == :ack(1)
+    for _ in 0..2 { expect receive("laptop", limit: 2s) == :ack(1) }
+
+    expect receive("laptop", limit: 10s) is none
+    expect download("board", "j", block_size: 8) == "j".bytes
+  })
+}
+
 test "a laptop hears that its upload is complete, though that was lost twice" {
   lossy = LossyUpload { lost_acks: [10, 10] }
   with_flags(each(["--buffer", "1024"], ["--keep", "10s"]), () => { _ = time_to_relay(lossy) })

@@ -30,8 +30,10 @@ relay_all(
         "ack": dict(laptop=[(ACK, 3)]),
         "last-block": dict(laptop=[(BLOCK, 10)]),
         "empty-last-block": dict(size=1024, laptop=[(BLOCK, 3)]),
+        "last-ack": dict(laptop=[(ACK, 10)], limit=10),
+        "last-ack-twice": dict(laptop=[(ACK, 10)] * 2, limit=10),
         # A time limit shortens curl's wait to 5 s. slow/last_ack.py has its usual one.
-        "last-ack": dict(laptop=[(ACK, 10)], flags=["--max-time", "100"]),
+        "last-ack-and-repeats": dict(laptop=[(ACK, 10)] * 3, flags=["--max-time", "100"]),
         "board": dict(board=[AGREED, (ACK, 0), (BLOCK, 1), (ACK, 1), (BLOCK, 10), (ACK, 10)]),
     }
 )
