@@ -256,7 +256,14 @@ fn World.advance(edit self) {
       @clients[index].starts_at
     }
 
-    if @clients[index].state is :running and @now >= due { @client_sends(index) }
+    if @clients[index].state is :running and @now >= due {
+      // After an occasional loss, it's the server that gets curl going again.
+      if @clients[index].is_curl and @network is :occasional {
+        expect @clients[index].timer_started_at is none
+      }
+
+      @client_sends(index)
+    }
   }
 
   for datagram in replace(edit @in_flight, []) {

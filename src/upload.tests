@@ -155,23 +155,30 @@ fn curl_takes(acknowledged: u16, latest: u16) -> Bool {
   acknowledged == latest or (latest == 0 and acknowledged == 65_535)
 }
 
-test "curl gets over any one lost packet within 2 s, wherever the block numbers wrap" {
-  skipped = each(65_532, 131_068)  // The test begins after this many blocks.
-  lost = each(0..14)
-  file = sample_file(51)
+// Plays curl until it exits, with blocks of 8 bytes, as if it had sent `skipped` of them already.
+// Packets are counted from 0 in both directions, and those in `lost` don't arrive. Returns how long
+// it took, which is a minute if curl was left to its own timer.
+fn time_curl(skipped: Size, file: [u8], lost: [Int]) -> Duration {
   agreed = Options { block_size: 8, file_size: file.size }
   var upload = Upload { block_size: 8, blocks_done: skipped, agreed }
   var window = Window(1024), now = at(0s), packets = 0, blocks_sent = 0
-  while not window.is_complete {
+  while now < at(1m) {
     upload.resume(window)
     match upload.next_step(now) {
       :send(:ack(number)) => {
         packets += 1
-        if packets - 1 == lost { continue }
-        if curl_takes(number, block_number(skipped + blocks_sent)) { blocks_sent += 1 }
+        if lost.has(packets - 1) { continue }
+        if curl_takes(number, block_number(skipped + blocks_sent)) {
+          if blocks_sent * 8 > file.size {
+            expect window.is_complete and window.block_at(0, 1024) == file
+            return now - at(0s)
+          }
+
+          blocks_sent += 1
+        }
 
         packets += 1
-        if packets - 1 == lost { continue }
+        if lost.has(packets - 1) { continue }
         bytes = file[(blocks_sent - 1) * 8..].first_items(8)
         upload.receive_block(edit window, block_number(skipped + blocks_sent), bytes)
       }
@@ -180,5 +187,15 @@ test "curl gets over any one lost packet within 2 s, wherever the block numbers 
     }
   }
 
-  expect window.block_at(0, 100) == file and now <= at(2s)
+  1m
+}
+
+test "curl gets over any one lost packet within 2 s, wherever the block numbers wrap" {
+  expect time_curl(skipped: each(65_532, 131_068), sample_file(51), lost: [each(0..15)]) <= 2s
+}
+
+test "any two lost packets cost curl at most a second each, from its second block to its exit" {
+  lost = [each(0..14), each(0..14)]
+  file = sample_file(each(0, 7, 8, 35))
+  expect time_curl(skipped: 1, file, lost) <= 1s * Set.of(lost).size
 }
