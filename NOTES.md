@@ -2,10 +2,6 @@
 
 ## Open questions about the spec
 
-- **Should the file's last acknowledgment be repeated unasked?** Here it isn't, because nothing
-  answers it, so the server can't tell that it was lost. Losing that one costs the laptop its own
-  wait, which is 73 s for curl 7.88, where any other costs about a second. The boards don't wait
-  for it. A repeat could be taken for the answer to the laptop's next request from that port.
 - **Should curl ever be granted a block size?** Here it is for a file, for speed. curl 7.88 skips a
   block if the network delivers the options twice, or over a second late. That upload then fails,
   and its boards get an error. Keeping every upload of curl's to 512 bytes would avoid that.
@@ -75,6 +71,10 @@
   is brought forward, to no sooner than a second after the one before. Only a repeat of the file's
   last block is always answered at once, which is for at least four minutes, even if the upload has
   been replaced. Its buffer is held for that long.
+- The file's last acknowledgment is sent twice more unasked, 1 s and 2 s after the first. Any
+  request from that laptop's port stops those repeats, even one that's refused or is sent to the
+  transfer's port, but not one that's ignored as malformed. If all three are lost, curl 7.88 asks
+  again after 73 s. Boards don't wait for any of this.
 - A new request from a client's port ends its unfinished transfer of the same direction, with no
   error. A board's repeat of its request is ignored, unless it has answered its transfer and then
   been silent for 2 s, which is taken for a reset. A laptop's repeat before its first block starts

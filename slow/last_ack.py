@@ -1,5 +1,5 @@
 #!/usr/bin/env python3
-"""Loses an upload's last acknowledgment, which curl 7.88 only asks for again after 73 s.
+"""Loses an upload's last acknowledgment and both repeats, so that curl 7.88 asks after 73 s.
 
 It takes 150 s. After `stet build`, run it as: PROGRAM=tmp/main PORT=6969 slow/last_ack.py
 """
@@ -16,7 +16,7 @@ with tempfile.TemporaryDirectory() as folder:
     os.chdir(folder)
     relay_all(
         {
-            "once": dict(size=1_000_000, laptop=[(ACK, 1954)], limit=100),
-            "twice": dict(size=1_000_000, laptop=[(ACK, 1954)] * 2, limit=200),
+            "asks-once": dict(size=1_000_000, laptop=[(ACK, 1954)] * 3, limit=100),
+            "asks-twice": dict(size=1_000_000, laptop=[(ACK, 1954)] * 4, limit=200),
         }
     )

@@ -174,12 +174,39 @@ pub fn Hub.request(edit self, peer: Peer, received: Packet, now: MonotonicTime) 
   claim @keeps_files(old self, changed: none)
   claim @keeps_boards(old self, changed: (old @reading).get(peer)?.board)
 
-  match received {
+  // After any request, even one that's refused, no complete upload sends its port anything unasked.
+  claim if received is :read_request(_) | :write_request(_) { @has_stopped_repeats(peer) }
+
+  problem: Problem? = match received {
     :read_request(request) | :write_request(request) if not request.is_binary => :not_binary
     :read_request(request) =>
       @add_board(peer, Request { ..request, name: target.file_name(request.name) }, now)
     :write_request(request) => @add_upload(peer, request, now)
-    :block(_, _) | :ack(_) | :error(_, _) | :agreed(_) => none
+    :block(_, _) | :ack(_) | :error(_, _) | :agreed(_) => return none
+  }
+
+  @stop_repeats(peer)
+  problem
+}
+
+fn Hub.stop_repeats(edit self, laptop: Peer) {
+  claim @has_stopped_repeats(laptop)
+  claim identical(self, Hub { ..old self, offers: @offers })
+  claim every upload: UploadId { @offers.has(upload) == (old @offers).has(upload) }
+  claim @keeps_boards(old self, changed: none) and @keeps_files(old self, changed: none)
+  claim @opens_nothing(old self) and @keeps_laptops(old self, changed: laptop)
+  claim every request: Request {
+    if (old self).has_upload(laptop, request) { @has_upload(laptop, request) }
+  }
+
+  for _, edit offer in @offers {
+    invariant every id, seen in @offers {
+      if not _rest.has(id) and seen.laptop == laptop and seen.relay.upload.phase is :complete(_) {
+        seen.relay.upload.repeats.is_stopped
+      }
+    }
+
+    if offer.laptop == laptop { offer.relay.stop_repeats() }
   }
 }
 

@@ -63,16 +63,27 @@ spec fn Hub.keeps_files(self, before: Hub, changed: UploadId?) -> Bool {
 spec fn Hub.keeps_uploads(self, before: Hub) -> Bool {
   every upload, offer in before.offers {
     @offers.get(upload) is some(after)
+      and after.laptop == offer.laptop
       and after.relay.upload == offer.relay.upload
       and identical(after.relay.window, offer.relay.window)
   }
 }
 
-// Whether the unfinished uploads from every other port are just where they were.
+// Whether the uploads from every other port are just where they were. Only a complete one may be
+// gone.
 spec fn Hub.keeps_laptops(self, before: Hub, changed: Peer?) -> Bool {
   every upload, offer in before.offers {
-    if offer.laptop != changed and not offer.relay.window.is_complete {
-      @offers.get(upload) is some(after) and after.relay.upload == offer.relay.upload
+    offer.laptop == changed or match @offers.get(upload) {
+      some(after) => after.laptop == offer.laptop and after.relay.upload == offer.relay.upload
+      none => offer.relay.window.is_complete
+    }
+  }
+}
+
+spec fn Hub.has_stopped_repeats(self, laptop: Peer) -> Bool {
+  every _, offer in @offers {
+    if offer.laptop == laptop and offer.relay.upload.phase is :complete(_) {
+      offer.relay.upload.repeats.is_stopped
     }
   }
 }

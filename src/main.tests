@@ -58,6 +58,11 @@ fn upload(client: Str, name: Str, file: [u8], block_size: packet.BlockSize) {
   }
 }
 
+// Reads the two repeats of an upload's last acknowledgment.
+fn hear_repeats(client: Str, number: u16) {
+  for _ in 0..2 { expect receive(client, limit: 2s) == :ack(number) }
+}
+
 fn download(client: Str, name: Str, block_size: packet.BlockSize) -> List<u8> {
   agreed = ask(client, read_request(name, block_size), limit: 1m)
   expect agreed == :agreed(packet.Options { block_size })
@@ -140,6 +145,7 @@ test "a board's block is resent by the timer, and never for a duplicate acknowle
     expect send("board", :ack(1), limit: 500ms) is none
     expect receive("board", limit: 1s) == :block(2, copy file[512..])
     expect send("board", :ack(2), limit: 3s) is none
+    hear_repeats("laptop", 2)
     expect receive("laptop") is none
   })
 }
@@ -293,20 +299,55 @@ test "a laptop that starts its next upload from the same port hears no more of t
     expect ask("laptop", write_request("j")) == :ack(0)
     expect receive("laptop", limit: 900ms) is none
     expect send("laptop", :block(1, ['j'])) == :ack(1)
-    for _ in 0..2 { expect receive("laptop", limit: 2s) == :ack(1) }
-
+    hear_repeats("laptop", 1)
     expect receive("laptop", limit: 10s) is none
     expect download("board", "j", block_size: 8) == "j".bytes
   })
 }
 
-test "a laptop hears that its upload is complete, though that was lost twice" {
-  lossy = LossyUpload { lost_acks: [10, 10] }
+test "any request from the laptop's port stops the repeats, but its last block is still answered" {
+  text_mode = Request { name: "j", is_binary: false }
+  (request, is_to_transfer, expected) = each<(Packet, Bool, Packet?)>(
+    (read_request("j"), false, none),
+    (:write_request(text_mode), false, Problem.not_binary.packet()),
+    (write_request("j"), true, none),
+  )
+  with_flags([], () => {
+    udp_connect_to("laptop", server_port)
+    reply = write_bytes("laptop", write_request("k").encode(), 100ms)
+    transfer_port = port_of(reply) else panic("an address ends with its port")
+    udp_connect_to("laptop", transfer_port)
+    expect send("laptop", :block(1, ['k'])) == :ack(1)
+    expect receive("laptop", limit: 2s) == :ack(1)
+
+    answer = if is_to_transfer { send("laptop", request) } else { ask("laptop", request) }
+    expect answer == expected
+    udp_connect_to("laptop", transfer_port)
+    expect send("laptop", :block(1, ['k'])) == :ack(1)
+    expect receive("laptop", limit: 10s) is none
+  })
+}
+
+test "the repeats aren't stopped by another port's request, or one from before the last block" {
+  with_flags([], () => {
+    for _ in 0..2 {
+      expect ask("laptop", write_request("k"), limit: 2s) == :ack(0)
+    }
+
+    expect send("laptop", :block(1, ['k'])) == :ack(1)
+    expect ask("other", write_request("j")) == :ack(0)
+    hear_repeats("laptop", 1)
+  })
+}
+
+// The first three losses are of the acknowledgment and the repeats that come unasked.
+test "a laptop hears that its upload is complete, though it has to ask twice" {
+  lossy = LossyUpload { lost_acks: [10, 10, 10, 10] }
   with_flags(each(["--buffer", "1024"], ["--keep", "10s"]), () => { _ = time_to_relay(lossy) })
 }
 
 test "a laptop that waits for 73 s, as curl does, hears that its upload is complete" {
-  lossy = LossyUpload { lost_acks: each([10], [10, 10, 10]), wait: 73s }
+  lossy = LossyUpload { lost_acks: List.filled(each(3, 5), u16(10)), wait: 73s }
   with_flags(each(["--buffer", "1024"], ["--keep", "10s"]), () => { _ = time_to_relay(lossy) })
 }
 
@@ -411,6 +452,7 @@ test "a board that's reset after the beginning has gone has its request held for
     reset("board")
     expect ask("board", read_request("kernel"), limit: 20s) is none
 
+    hear_repeats("laptop", 3)
     upload("laptop", "kernel", "new", block_size: 8)
     expect receive("board") == :block(1, copy "new".bytes)
   })

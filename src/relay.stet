@@ -143,6 +143,7 @@ pub fn Relay.hear_laptop(edit self, received: Packet, now: MonotonicTime) {
   claim @advanced_at
     == if @upload.blocks_done > (old @upload).blocks_done { now } else { old @advanced_at }
 
+  if received is :read_request(_) | :write_request(_) { @stop_repeats() }
   :block(number, bytes) = received else return @upload.stop(outcome_of(received))
   blocks_before = @upload.blocks_done
   @upload.receive_block(edit @window, number, bytes)
@@ -150,6 +151,8 @@ pub fn Relay.hear_laptop(edit self, received: Packet, now: MonotonicTime) {
 }
 
 pub fn Relay.hear_request_again(edit self) { @upload.receive_request_again() }
+
+pub fn Relay.stop_repeats(edit self) { @upload.stop_repeats() }
 
 // Any packet but the kind that a transfer expects ends it.
 fn outcome_of(received: Packet) -> Outcome {
@@ -162,7 +165,7 @@ pub fn Relay.laptop_step(edit self, now: MonotonicTime) -> Step {
   claim @window.uploaded == (old @window).uploaded
   claim if @is_open() { (old self).is_open() }
   claim if result is :send(sent) { @upload.may_send(sent) }
-  claim if (old @upload).phase is :complete(true) { result is :send(:ack(_)) }
+  claim if (old @upload).phase is :complete(_) { (old @upload).closes_to(@upload, result, now) }
 
   // Each block is asked for as soon as there's room for it, with a timer that starts afresh. No
   // timer can start once the clock has stopped at its largest value.

@@ -163,6 +163,8 @@ test "an upload fails when its beginning and its boards are gone" {
 test "an upload that no board wants ends in time" {
   var large = Bench(5000), small = Bench(50)
   expect large.relay.laptop_step(at(5m)) == :end(:failed(:unwanted))
+  for time in [1s, 2s] { expect small.relay.laptop_step(at(time)) == :send(:ack(1)) }
+
   expect small.relay.laptop_step(at(299s)) == :wait(at(5m))
   expect small.relay.laptop_step(at(5m)) == :end(:finished)
 }
@@ -170,7 +172,8 @@ test "an upload that no board wants ends in time" {
 test "a complete upload takes no boards after a short --keep, but still answers the laptop" {
   var relay = Relay(Settings { ..settings, keep: 10s }, Options {}, at(0s))
   relay.hear_laptop(:block(1, ['k']), at(0s))
-  expect relay.laptop_step(at(0s)) == :send(:ack(1))
+  for time in [0s, 1s, 2s] { expect relay.laptop_step(at(time)) == :send(:ack(1)) }
+
   expect relay.laptop_step(at(9s)) == :wait(at(10s)) and relay.takes_boards()
   expect relay.laptop_step(at(10s)) == :wait(at(4m)) and not relay.takes_boards()
 

@@ -2,6 +2,7 @@
 // has been acknowledged, so holding back that acknowledgment makes it wait for the boards.
 import ./invitation { Invitation }
 import ./packet { BlockSize, Options, Packet }
+import ./repeats { Repeats }
 import ./transfer { Outcome, Step, block_number }
 import ./window { Window }
 
@@ -16,6 +17,7 @@ pub type Upload {
   pub readonly phase: Phase = :inviting,
   pub readonly blocks_done: Size = 0,
   pub readonly invitation: Invitation = Invitation(),
+  pub readonly repeats: Repeats = Repeats(),
   agreed: Options,
 
   // Whether the request has been answered both with the options and without them. The laptop
@@ -24,6 +26,8 @@ pub type Upload {
 }
   claim if @is_size_in_doubt { @blocks_done == 0 }
   claim if @phase is :paused { @blocks_done > 0 }
+  claim @phase is :complete(_) or @repeats == Repeats()
+  claim if @phase is :complete(false) { @repeats.first_sent_at is not none }
   claim if @agreed.file_size == 0 { @block_size == 512 }
   claim if @blocks_done == 0 and @phase is :inviting {
     @block_size == (@agreed.block_size else 512)
@@ -89,6 +93,8 @@ pub spec fn Upload.hears_to(
   held: Window,
   now_held: Window,
 ) -> Bool {
+  if received is :block(_, _) and after.repeats != @repeats { return false }
+
   // Each block is added once and in order, and the first short one ends the file.
   if received is :block(number, bytes) and @accepts(held, number, bytes.size) {
     return now_held.uploaded == held.uploaded + bytes
@@ -126,6 +132,28 @@ pub spec fn Upload.may_send(self, sent: Packet) -> Bool {
   }
 }
 
+// The rules for a step of a complete upload, which takes it from `self` to `after`. An answer
+// that's owed goes at once. Two more go unasked, 1 s and 2 s after the first, unless they've been
+// stopped.
+pub spec fn Upload.closes_to(self, after: Upload, step: Step, now: MonotonicTime) -> Bool {
+  first_sent_at = @repeats.first_sent_at else now
+  is_wanted = not @repeats.is_stopped and @repeats.sent < 2
+  due = first_sent_at + if @repeats.sent == 0 { 1s } else { 2s }
+  is_owed = @phase is :complete(true)
+  is_repeat = not is_owed and is_wanted and now >= due
+  is_allowed = match step {
+    :send(sent) => sent is :ack(_) and (is_owed or is_repeat)
+    :wait(until) => not is_owed and not is_repeat and (not is_wanted or until <= due)
+    :end(_) => not is_owed and not is_repeat
+  }
+
+  is_allowed
+    and after.phase is :complete(false)
+    and after.repeats.first_sent_at == first_sent_at
+    and after.repeats.sent == @repeats.sent + Int(is_repeat)
+    and after.repeats.is_stopped == @repeats.is_stopped
+}
+
 pub fn Upload.receive_block(edit self, edit window: Window, number: u16, bytes: [u8]) {
   proved require @fills(window)
   claim @fills(window)
@@ -155,8 +183,8 @@ pub fn Upload.receive_block(edit self, edit window: Window, number: u16, bytes: 
       @phase = if is_last { :complete(true) } else { :paused }
     }
 
-    // No timer repeats the last acknowledgment, since nothing answers it. Other duplicates are left
-    // to the timer, because some clients send a block again for each duplicate acknowledgment.
+    // Only a repeat of the last block is answered at once. Other duplicates are left to the timer,
+    // because some clients send a block again for each duplicate acknowledgment.
     :complete(_) if number == block_number(@blocks_done) => @phase = :complete(true)
     :inviting if number == block_number(@blocks_done) => @invitation.mark_missed()
     else => {}
@@ -170,6 +198,12 @@ fn settled_size(granted: BlockSize, first_size: Size) -> BlockSize {
 
 // The laptop has sent its request again, so it hasn't heard the answer.
 pub fn Upload.receive_request_again(edit self) { @invitation.mark_missed() }
+
+// The laptop has gone on to another request, and could take a repeat of this upload's last
+// acknowledgment for the answer.
+pub fn Upload.stop_repeats(edit self) {
+  if @phase is :complete(_) { @repeats.stop() }
+}
 
 // Asks for the next block, if the upload is paused and there's room for one.
 pub fn Upload.resume(edit self, window: Window) {
@@ -191,6 +225,7 @@ pub fn Upload.next_step(edit self, now: MonotonicTime) -> Step {
   }
 
   claim if result is :send(sent) { @may_send(sent) }
+  claim if old @phase is :complete(_) { (old self).closes_to(self, result, now) }
 
   // A laptop that announces a size is told the options only once.
   claim if result is :send(:agreed(options)) and options.file_size is not none {
@@ -222,9 +257,16 @@ pub fn Upload.next_step(edit self, now: MonotonicTime) -> Step {
     }
     :complete(true) => {
       @phase = :complete(false)
+      @repeats.start(now)
       :send(:ack(latest))
     }
-    :paused | :complete(false) => transfer.wait_for_change()
+    :complete(false) => {
+      due = @repeats.next_due() else return transfer.wait_for_change()
+      if now < due { return :wait(due) }
+      @repeats.count_one()
+      :send(:ack(latest))
+    }
+    :paused => transfer.wait_for_change()
     :ended(outcome) => :end(outcome)
   }
 }

@@ -75,12 +75,16 @@ test "a short block ends the file, and is acknowledged each time that it comes" 
   var upload = started(edit window)
   upload.resume(window)
   last = each("", "abc")
-  for _ in 0..2 {
+  for time in [0s, 500ms] {
     upload.receive_block(edit window, 2, last)
     expect window.is_complete and window.end() == 8 + last.size
-    expect upload.next_step(at(0s)) == :send(:ack(2))
-    expect upload.next_step(at(1h)) == transfer.wait_for_change()
+    expect upload.next_step(at(time)) == :send(:ack(2))
+    expect upload.next_step(at(time)) == :wait(at(1s))
   }
+
+  for time in [1s, 2s] { expect upload.next_step(at(time)) == :send(:ack(2)) }
+
+  expect upload.next_step(at(1h)) == transfer.wait_for_change()
 }
 
 test "a block that's larger than agreed ends the upload" {
