@@ -191,3 +191,53 @@ test "a packet of the wrong kind ends a transfer" {
   expect bench.run_laptop() == :end(:failed(:unexpected))
   expect not bench.relay.takes_boards()
 }
+
+// Uploads a whole file while a board reads it, and returns the relay with what the board has had.
+fn finished_upload(file: [u8], block_size: BlockSize?) -> (Relay, List<u8>) {
+  var relay = Relay(settings, Options { block_size }, at(0s)), received = List<u8>()
+  relay.join(first, Options {})
+  size = block_size else packet.default_block_size
+  for index in 0..=file.size / size {
+    expect relay.laptop_step(at(0s)) is :send(_)
+    bytes = file[index * size..].first_items(size)
+    relay.hear_laptop(:block(u16.wrap(index + 1), copy bytes), at(0s))
+    if not relay.window.is_complete { read_on(edit relay, edit received) }
+  }
+
+  expect relay.laptop_step(at(0s)) == :send(:ack(u16.wrap(file.size / size + 1)))
+  (relay, received)
+}
+
+fn read_on(edit relay: Relay, edit received: List<u8>) {
+  while relay.board_step(first, at(0s)) is :send(:block(number, bytes)) {
+    received.extend(bytes)
+    relay.hear_board(first, :ack(number))
+  }
+}
+
+test "after a last block that's numbered 65,535 or 0, curl's empty blocks are acknowledged" {
+  (file_size, numbers) = each<(Size, List<u16>)>((524_272, [0, 1]), (524_287, [1]))
+  file = sample_file(file_size)
+  var (relay, received) = finished_upload(file, block_size: 8)
+  for number in numbers {
+    relay.hear_laptop(:block(number, []), at(0s))
+    expect relay.laptop_step(at(0s)) == :send(:ack(number))
+  }
+
+  read_on(edit relay, edit received)
+  expect received == file and relay.board_step(first, at(0s)) == :end(:finished)
+}
+
+test "any other block past a file's end isn't acknowledged, and adds nothing" {
+  (file_size, block_size, extra) = each<(Size, BlockSize?, Packet)>(
+    (524_287, 8, :block(1, ['a', 'b', 'c'])),
+    (5000, none, :block(11, [])),
+  )
+  file = sample_file(file_size)
+  var (relay, received) = finished_upload(file, block_size)
+  relay.hear_laptop(extra, at(0s))
+  expect relay.laptop_step(at(0s)) == :wait(at(1s))
+
+  read_on(edit relay, edit received)
+  expect received == file and relay.board_step(first, at(0s)) == :end(:finished)
+}

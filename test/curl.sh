@@ -22,7 +22,7 @@ wait_for_lines() {
   exit 1
 }
 
-# relay FILE_SIZE LAPTOP_BLOCK_SIZE BOARD_BLOCK_SIZE...
+# relay FILE_SIZE LAPTOP_BLOCK_SIZE|pipe BOARD_BLOCK_SIZE...
 relay() {
   file="file-$1"
   url="tftp://127.0.0.1:$PORT/$file"
@@ -37,7 +37,12 @@ relay() {
   done
 
   wait_for_lines $# "waiting for $file\$"
-  curl -sS --max-time 100 --tftp-blksize "$laptop_block_size" -T "$file" "$url"
+  if [ "$laptop_block_size" = pipe ]; then
+    cat "$file" | curl -sS --max-time 100 -T - "$url"
+  else
+    curl -sS --max-time 100 --tftp-blksize "$laptop_block_size" -T "$file" "$url"
+  fi
+
   for board in $boards; do wait "$board"; done
   for size in "$@"; do cmp "$file" "copy-$size"; done
 }
@@ -49,6 +54,11 @@ relay 654640 65464 65464 1428
 
 # The block numbers wrap around on both sides.
 relay 600000 9 8
+
+# The last block is numbered 65,535 or 0, and curl goes on to send empty ones.
+relay 524272 8 1428
+relay 524287 8 1428
+relay 33554000 pipe 32768
 
 # This is far more than the server ever holds.
 relay 100000000 32768 16384 65464
