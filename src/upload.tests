@@ -173,7 +173,8 @@ fn time_curl(skipped: Size, file: [u8], lost: [Int]) -> Duration {
         packets += 1
         if lost.has(packets - 1) { continue }
         if curl_takes(number, block_number(skipped + blocks_sent)) {
-          if blocks_sent * 8 > file.size {
+          // It only looks for its file's end when the next block would be numbered 2 or more.
+          if blocks_sent * 8 > file.size and block_number(skipped + blocks_sent + 1) > 1 {
             expect window.is_complete and window.block_at(0, 1024) == file
             return now - at(0s)
           }
@@ -183,7 +184,7 @@ fn time_curl(skipped: Size, file: [u8], lost: [Int]) -> Duration {
 
         packets += 1
         if lost.has(packets - 1) { continue }
-        bytes = file[(blocks_sent - 1) * 8..].first_items(8)
+        bytes = file[min((blocks_sent - 1) * 8, file.size)..].first_items(8)
         upload.receive_block(edit window, block_number(skipped + blocks_sent), bytes)
       }
       :wait(until) => now = until
@@ -194,8 +195,35 @@ fn time_curl(skipped: Size, file: [u8], lost: [Int]) -> Duration {
   1m
 }
 
+// After either of these, files of up to 51 bytes end at each number from 65,533 to 3.
+fn before_a_wrap() -> Size { each(65_532, 131_068) }
+
+test "with nothing lost, curl exits at once, whatever its last block's number" {
+  expect time_curl(before_a_wrap(), sample_file(each(0..=51)), lost: []) == 0s
+}
+
 test "curl gets over any one lost packet within 2 s, wherever the block numbers wrap" {
-  expect time_curl(skipped: each(65_532, 131_068), sample_file(51), lost: [each(0..15)]) <= 2s
+  file = sample_file(8 * each(0..=6) + each(0, 3))
+  expect time_curl(before_a_wrap(), file, lost: [each(0..15)]) <= 2s
+}
+
+test "past a file's end, only an empty block between 65,535 and 1 is ever acknowledged" {
+  blocks = each(1, 2, 65_534, 65_535, 65_536, 65_537, 131_071, 131_072)
+  last = block_number(blocks)
+  var upload = Upload { block_size: 8, blocks_done: blocks - 1, agreed: Options { block_size: 8 } }
+  var window = Window(1024)
+  upload.receive_block(edit window, last, "end")
+  expect upload.next_step(at(0s)) == :send(:ack(last))
+
+  for _ in 0..2 {
+    number = block_number(blocks + each(-1, 1, 2, 3))
+    bytes = each("", "abc")
+    upload.receive_block(edit window, number, bytes)
+    is_allowed = bytes == "" and (last, number) is (65_535, 0) | (65_535, 1) | (0, 1)
+    expect upload.next_step(at(0s)) == if is_allowed { :send(:ack(number)) } else { :wait(at(1s)) }
+  }
+
+  expect window.block_at(0, 1024) == "end".bytes
 }
 
 test "any two lost packets cost curl at most a second each, from its second block to its exit" {
