@@ -7,9 +7,7 @@
   and its boards get an error. Keeping every upload of curl's to 512 bytes would avoid that.
 - **Should the server do more for curl 7.88 where block numbers wrap?** curl gets over one lost
   packet there. But the upload fails if block 65,536 is lost twice running, or once with
-  `--tftp-no-options`. And if a file's last block is numbered 65,535 or 0, as when it's up to 1,024
-  bytes short of 32 MiB, the boards get it but curl sends one more block and hangs. Curing that
-  would mean acknowledging blocks that are past the file's end.
+  `--tftp-no-options`.
 - **Do any of your boards keep their port when they're reset?** One that picks a new port, as TFTP
   asks, is safe. One that doesn't can still hear its old transfer, if it's back within 2 s, or if
   its new request is lost or crosses a resend. It could take a block that's numbered 1 for the start
@@ -92,6 +90,10 @@
 - Block numbers go on from 65,535 to 0, so a file may be of any length. The second time that a
   laptop that announces a size is asked for block 0, it's sent an acknowledgment of 65,534, since
   curl would take one of 65,535 to mean that block 0 had arrived.
+- If a file's last block is numbered 65,535 or 0, the empty blocks that curl sends after it are
+  acknowledged, up to the one numbered 1, in any order. They add nothing to the file, or to the time
+  for which it's held. The furthest one's acknowledgment is then the last, and has two repeats of
+  its own. No other block past a file's end is acknowledged.
 - Packets that a stranger sends to a transfer's port are ignored.
 - With 512 boards, a new request pushes out the longest-silent waiting one of the address that has
   the most, and is refused only if all 512 are reading. With 256 uploads, a new one pushes out the

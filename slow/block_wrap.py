@@ -20,5 +20,8 @@ with tempfile.TemporaryDirectory() as folder:
         {
             "block": dict(upload, laptop=[(BLOCK, 0)]),
             "ack": dict(upload, laptop=[(ACK, 65_535)]),
+            # These two end with block 65,535, which curl follows with two empty ones.
+            "padding": dict(upload, size=524_272, laptop=[(BLOCK, 0)]),
+            "last-ack": dict(upload, size=524_272, laptop=[(ACK, 65_535)]),
         }
     )

@@ -23,4 +23,7 @@ pub fn Repeats.next_due(self) -> MonotonicTime? {
 
 pub fn Repeats.count_one(edit self) { @sent += 1 }
 
+// Another acknowledgment is now the last. Repeats that were stopped stay stopped.
+pub fn Repeats.restart(edit self) { self = Repeats { is_stopped: @is_stopped } }
+
 pub fn Repeats.stop(edit self) { @is_stopped = true }

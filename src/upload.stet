@@ -7,9 +7,9 @@ import ./transfer { Outcome, Step, block_number }
 import ./window { Window }
 
 pub type Phase =
-  | inviting  // The next block has been asked for, and the window has room for it.
-  | paused    // The latest block hasn't been acknowledged yet.
-  | complete(owes_ack: Bool)
+  | inviting              // The next block has been asked for, and the window has room for it.
+  | paused                // The latest block hasn't been acknowledged yet.
+  | complete(owed: u16?)  // The file has ended, and this block may still need an answer.
   | ended(Outcome)
 
 pub type Upload {
@@ -20,14 +20,19 @@ pub type Upload {
   pub readonly repeats: Repeats = Repeats(),
   agreed: Options,
 
+  // The number of the furthest empty block that has followed the file's end.
+  pub readonly padding: u16? = none,
+
   // Whether the request has been answered both with the options and without them. The laptop
   // follows whichever answer it hears first, so its blocks may be of the default size.
   is_size_in_doubt: Bool = false,
 }
   claim if @is_size_in_doubt { @blocks_done == 0 }
   claim if @phase is :paused { @blocks_done > 0 }
-  claim @phase is :complete(_) or @repeats == Repeats()
-  claim if @phase is :complete(false) { @repeats.first_sent_at is not none }
+  claim @phase is :complete(_) or (@repeats == Repeats() and @padding is none)
+  claim if @phase is :complete(none) { @repeats.first_sent_at is not none }
+  claim if @phase is :complete(some(owed)) { @may_acknowledge_at_end(owed) }
+  claim if @padding is some(number) { @may_follow_end(number) }
   claim if @agreed.file_size == 0 { @block_size == 512 }
   claim if @blocks_done == 0 and @phase is :inviting {
     @block_size == (@agreed.block_size else 512)
@@ -84,6 +89,16 @@ pub spec fn Upload.accepts(self, window: Window, number: u16, size: Int) -> Bool
     and is_as_announced
 }
 
+// Whether an empty block with this number may be acknowledged, though it's past the file's end.
+pub spec fn Upload.may_follow_end(self, number: u16) -> Bool {
+  last = @blocks_done % 65_536
+  (last == 65_535 and number <= 1) or (last == 0 and number == 1)
+}
+
+pub spec fn Upload.may_acknowledge_at_end(self, number: u16) -> Bool {
+  number == @blocks_done % 65_536 or @may_follow_end(number)
+}
+
 // The rules for a packet from the laptop, which takes its transfer from `self` to `after`, and the
 // window from `held` to `now_held`. The relay and the hub claim these too.
 pub spec fn Upload.hears_to(
@@ -93,7 +108,23 @@ pub spec fn Upload.hears_to(
   held: Window,
   now_held: Window,
 ) -> Bool {
-  if received is :block(_, _) and after.repeats != @repeats { return false }
+  is_padding = @phase is :complete(_)
+    and received is :block(number, bytes)
+    and bytes.size == 0
+    and @may_follow_end(number)
+
+  // Only a further empty block changes which acknowledgment is repeated, and it has two of its own.
+  has_right_repeats = match received {
+    :block(number, _) if is_padding and (@padding is none or (@padding == 0 and number == 1)) =>
+      after.padding == number
+        and after.repeats.first_sent_at is none
+        and after.repeats.sent == 0
+        and after.repeats.is_stopped == @repeats.is_stopped
+    :read_request(_) | :write_request(_) => after.padding == @padding
+    else => after.padding == @padding and after.repeats == @repeats
+  }
+
+  if not has_right_repeats { return false }
 
   // Each block is added once and in order, and the first short one ends the file.
   if received is :block(number, bytes) and @accepts(held, number, bytes.size) {
@@ -102,13 +133,13 @@ pub spec fn Upload.hears_to(
       and now_held.is_complete == (bytes.size < after.block_size)
       and after.block_size == @full_size(bytes.size)
       and after.blocks_done == @blocks_done + 1
-      and after.phase == if now_held.is_complete { :complete(true) } else { :paused }
+      and after.phase == if now_held.is_complete { :complete(number) } else { :paused }
   }
 
-  // A repeat of the last block is owed an answer, and no stray block ends the upload.
+  // A repeat of the last block is owed an answer, as is padding. No stray block ends the upload.
   identical(now_held, held) and after.blocks_done == @blocks_done and match (@phase, received) {
-    (:complete(_), :block(number, _)) if number == @blocks_done % 65_536 =>
-      after.phase is :complete(true)
+    (:complete(_), :block(number, _)) if number == @blocks_done % 65_536 or is_padding =>
+      after.phase == :complete(number)
     (:inviting, :block(number, _)) if number == (@blocks_done + 1) % 65_536 =>
       after.phase is :ended(:failed(_))
     (:complete(_) | :ended(_), _) | (_, :block(_, _)) => after.phase == @phase
@@ -116,15 +147,17 @@ pub spec fn Upload.hears_to(
   }
 }
 
-// Only the latest block that was stored is acknowledged, or the one before it where the numbers
-// wrap, and the options give the size in use. Any packet may arrive twice, and curl skips a block
-// if the options do. So they never go to a pipe, whose size can't show that a block is missing.
+// Only the latest block that was stored is acknowledged, except that where the numbers wrap it may
+// be the one before, or padding. The options give the size in use. Any packet may arrive twice, and
+// curl skips a block if the options do. So they never go to a pipe, whose size can't show that a
+// block is missing.
 pub spec fn Upload.may_send(self, sent: Packet) -> Bool {
   match sent {
-    :ack(number) => if number == @blocks_done % 65_536 {
-      @phase is :inviting | :complete(_)
-    } else {
-      @phase is :inviting and @blocks_done % 65_536 == 65_535 and number == 65_534
+    :ack(number) => match @phase {
+      :inviting =>
+        number == @blocks_done % 65_536 or (@blocks_done % 65_536 == 65_535 and number == 65_534)
+      :complete(_) => @may_acknowledge_at_end(number)
+      :paused | :ended(_) => false
     }
     :agreed(options) =>
       @blocks_done == 0 and (options.block_size else 512) == @block_size and @agreed.file_size != 0
@@ -139,16 +172,27 @@ pub spec fn Upload.closes_to(self, after: Upload, step: Step, now: MonotonicTime
   first_sent_at = @repeats.first_sent_at else now
   is_wanted = not @repeats.is_stopped and @repeats.sent < 2
   due = first_sent_at + if @repeats.sent == 0 { 1s } else { 2s }
-  is_owed = @phase is :complete(true)
+  is_owed = @phase is :complete(some(_))
   is_repeat = not is_owed and is_wanted and now >= due
   is_allowed = match step {
-    :send(sent) => sent is :ack(_) and (is_owed or is_repeat)
+    :send(:ack(number)) => if is_owed {
+      @phase == :complete(number)
+    } else {
+      is_repeat
+        and if @padding is some(furthest) {
+          number == furthest
+        } else {
+          number == @blocks_done % 65_536
+        }
+    }
+    :send(_) => false
     :wait(until) => not is_owed and not is_repeat and (not is_wanted or until <= due)
     :end(_) => not is_owed and not is_repeat
   }
 
   is_allowed
-    and after.phase is :complete(false)
+    and after.phase is :complete(none)
+    and after.padding == @padding
     and after.repeats.first_sent_at == first_sent_at
     and after.repeats.sent == @repeats.sent + Int(is_repeat)
     and after.repeats.is_stopped == @repeats.is_stopped
@@ -180,15 +224,30 @@ pub fn Upload.receive_block(edit self, edit window: Window, number: u16, bytes: 
       @block_size = block_size
       @is_size_in_doubt = false
       @blocks_done += 1
-      @phase = if is_last { :complete(true) } else { :paused }
+      @phase = if is_last { :complete(number) } else { :paused }
     }
 
     // Only a repeat of the last block is answered at once. Other duplicates are left to the timer,
     // because some clients send a block again for each duplicate acknowledgment.
-    :complete(_) if number == block_number(@blocks_done) => @phase = :complete(true)
+    :complete(_) if number == block_number(@blocks_done) => @phase = :complete(number)
     :inviting if number == block_number(@blocks_done) => @invitation.mark_missed()
+
+    :complete(_) if bytes.is_empty() and is_padding(number, last: block_number(@blocks_done)) => {
+      @phase = :complete(number)
+      if @padding is some(furthest) and furthest >= number { return }
+      @padding = number
+      @repeats.restart()
+    }
     else => {}
   }
+}
+
+// curl won't stop at a block that's numbered 65,535 or 0, so it pads its file with empty ones. Its
+// block 1 may come without block 0, since it takes a repeat of 65,535 for an answer to that one.
+table is_padding(number: u16, last: u16) -> Bool {
+  0 or 1 | 65_535 => true
+  1      | 0      => true
+  _      | _      => false
 }
 
 fn settled_size(granted: BlockSize, first_size: Size) -> BlockSize {
@@ -255,16 +314,16 @@ pub fn Upload.next_step(edit self, now: MonotonicTime) -> Step {
       @is_size_in_doubt = true
       :send(:ack(0))
     }
-    :complete(true) => {
-      @phase = :complete(false)
+    :complete(some(owed)) => {
+      @phase = :complete(none)
       @repeats.start(now)
-      :send(:ack(latest))
+      :send(:ack(owed))
     }
-    :complete(false) => {
+    :complete(none) => {
       due = @repeats.next_due() else return transfer.wait_for_change()
       if now < due { return :wait(due) }
       @repeats.count_one()
-      :send(:ack(latest))
+      :send(:ack(@padding else latest))
     }
     :paused => transfer.wait_for_change()
     :ended(outcome) => :end(outcome)

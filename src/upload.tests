@@ -231,3 +231,26 @@ test "any two lost packets cost curl at most a second each, from its second bloc
   file = sample_file(each(0, 7, 8, 35))
   expect time_curl(skipped: 1, file, lost) <= 1s * Set.of(lost).size
 }
+
+test "it's the furthest empty block whose acknowledgment is repeated, unless a request has come" {
+  var upload = Upload { block_size: 8, blocks_done: 65_534, agreed: Options { block_size: 8 } }
+  var window = Window(1024)
+  upload.receive_block(edit window, 65_535, "end")
+  for time in [0s, 1s, 2s] { expect upload.next_step(at(time)) == :send(:ack(65_535)) }
+
+  has_moved_on = each(false, true)
+  if has_moved_on { upload.stop_repeats() }
+  for (number, bytes) in [(0, ""), (1, ""), (0, ""), (65_535, "end")] {
+    upload.receive_block(edit window, u16(number), bytes)
+    expect upload.next_step(at(2s)) == :send(:ack(u16(number)))
+  }
+
+  if not has_moved_on {
+    for time in [3s, 4s] {
+      expect upload.next_step(at(time - 1ms)) == :wait(at(time))
+      expect upload.next_step(at(time)) == :send(:ack(1))
+    }
+  }
+
+  expect upload.next_step(at(1h)) == transfer.wait_for_change()
+}
