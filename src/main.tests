@@ -340,6 +340,18 @@ test "the repeats aren't stopped by another port's request, or one from before t
   })
 }
 
+// curl keeps to the first port that it hears, which may be that of a repeat that crossed its
+// request.
+test "a finished upload doesn't acknowledge the next one's block for its own last" {
+  with_flags([], () => {
+    expect ask("laptop", write_request("k")) == :ack(0)
+    expect send("laptop", :block(1, copy "old".bytes)) == :ack(1)
+    hear_repeats("laptop", 1)
+    expect send("laptop", :block(1, copy "newer".bytes)) is none
+    expect send("laptop", :block(1, copy "old".bytes)) == :ack(1)
+  })
+}
+
 // The first three losses are of the acknowledgment and the repeats that come unasked.
 test "a laptop hears that its upload is complete, though it has to ask twice" {
   lossy = LossyUpload { lost_acks: [10, 10, 10, 10] }
