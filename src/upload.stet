@@ -203,6 +203,11 @@ pub fn Upload.receive_block(edit self, edit window: Window, number: u16, bytes: 
   claim @fills(window)
   claim (old self).hears_to(self, :block(number, bytes), old window, window)
 
+  // A block is never owed an answer unless its bytes, if it has any, are the end of what's stored.
+  claim if old @phase is not :complete(some(_)) and @phase is :complete(some(_)) {
+    window.uploaded.ends_with(bytes)
+  }
+
   match @phase {
     :inviting if number == block_number(@blocks_done + 1) => {
       block_size = if @is_size_in_doubt {
