@@ -73,6 +73,10 @@
   request from that laptop's port stops those repeats, even one that's refused or is sent to the
   transfer's port, but not one that's ignored as malformed. If all three are lost, curl 7.88 asks
   again after 73 s. Boards don't wait for any of this.
+- A block with the last one's number is a repeat only if it has the same bytes. If curl's next
+  request from the same port is lost or crosses a repeat, curl sends its new file to the old
+  transfer, and hangs. If that file is one block with the old one's very bytes, curl succeeds though
+  nothing is stored. It takes a new port each time, unless it's given `--local-port`.
 - A new request from a client's port ends its unfinished transfer of the same direction, with no
   error. A board's repeat of its request is ignored, unless it has answered its transfer and then
   been silent for 2 s, which is taken for a reset. A laptop's repeat before its first block starts

@@ -16,6 +16,7 @@ pub type Upload {
   pub readonly block_size: BlockSize,
   pub readonly phase: Phase = :inviting,
   pub readonly blocks_done: Size = 0,
+  pub readonly latest_start: Size = 0,  // where in the file the latest block starts
   pub readonly invitation: Invitation = Invitation(),
   pub readonly repeats: Repeats = Repeats(),
   agreed: Options,
@@ -66,6 +67,7 @@ pub spec fn Upload.fills(self, window: Window) -> Bool {
     :inviting => not window.is_complete and window.room() >= @block_size
     :paused | :ended(_) => not window.is_complete
     :complete(_) => window.is_complete
+      and window.start <= @latest_start <= window.uploaded.size < @latest_start + @block_size
   }
 }
 
@@ -87,6 +89,12 @@ pub spec fn Upload.accepts(self, window: Window, number: u16, size: Int) -> Bool
     and number == (@blocks_done + 1) % 65_536
     and size <= @full_size(size)
     and is_as_announced
+}
+
+spec fn Upload.is_latest(self, window: Window, number: u16, bytes: [u8]) -> Bool {
+  number == @blocks_done % 65_536
+    and @latest_start <= window.uploaded.size
+    and bytes == window.uploaded[@latest_start..]
 }
 
 // Whether an empty block with this number may be acknowledged, though it's past the file's end.
@@ -133,12 +141,14 @@ pub spec fn Upload.hears_to(
       and now_held.is_complete == (bytes.size < after.block_size)
       and after.block_size == @full_size(bytes.size)
       and after.blocks_done == @blocks_done + 1
+      and after.latest_start == held.uploaded.size
       and after.phase == if now_held.is_complete { :complete(number) } else { :paused }
   }
 
   // A repeat of the last block is owed an answer, as is padding. No stray block ends the upload.
-  identical(now_held, held) and after.blocks_done == @blocks_done and match (@phase, received) {
-    (:complete(_), :block(number, _)) if number == @blocks_done % 65_536 or is_padding =>
+  is_kept = after.blocks_done == @blocks_done and after.latest_start == @latest_start
+  is_kept and identical(now_held, held) and match (@phase, received) {
+    (:complete(_), :block(number, bytes)) if is_padding or @is_latest(held, number, bytes) =>
       after.phase == :complete(number)
     (:inviting, :block(number, _)) if number == (@blocks_done + 1) % 65_536 =>
       after.phase is :ended(:failed(_))
@@ -225,6 +235,7 @@ pub fn Upload.receive_block(edit self, edit window: Window, number: u16, bytes: 
         }
       }
 
+      @latest_start = window.end()
       window.add(bytes, is_last)
       @block_size = block_size
       @is_size_in_doubt = false
@@ -234,7 +245,10 @@ pub fn Upload.receive_block(edit self, edit window: Window, number: u16, bytes: 
 
     // Only a repeat of the last block is answered at once. Other duplicates are left to the timer,
     // because some clients send a block again for each duplicate acknowledgment.
-    :complete(_) if number == block_number(@blocks_done) => @phase = :complete(number)
+    :complete(_) if number == block_number(@blocks_done) => {
+      // Other bytes are from the laptop's next upload, if it took a repeat for that one's answer.
+      if window.block_at(@latest_start, @block_size) == bytes { @phase = :complete(number) }
+    }
     :inviting if number == block_number(@blocks_done) => @invitation.mark_missed()
 
     :complete(_) if bytes.is_empty() and is_padding(number, last: block_number(@blocks_done)) => {
