@@ -1,24 +1,14 @@
 # Notes
 
-## Open questions about the spec
-
-- **Should curl ever be granted a block size?** Here it is for a file, for speed. curl 7.88 skips a
-  block if the network delivers the options twice, or over a second late. That upload then fails,
-  and its boards get an error. Keeping every upload of curl's to 512 bytes would avoid that.
-- **Should the server do more for curl 7.88 where block numbers wrap?** curl gets over one lost
-  packet there. But the upload fails if block 65,536 is lost twice running, or once with
-  `--tftp-no-options`.
-- **Do any of your boards keep their port when they're reset?** One that picks a new port, as TFTP
-  asks, is safe. One that doesn't can still hear its old transfer, if it's back within 2 s, or if
-  its new request is lost or crosses a resend. It could take a block that's numbered 1 for the start
-  of its file. That breaks rule 1 if it had agreed on another block size, or if the numbers had
-  wrapped around. Only never resending such a block would rule it out, and one loss would then end
-  the transfer.
+There are no open questions about the spec.
 
 ## Rules that must always hold
 
+Rules 1 and 7 have only the exceptions that README.md gives as limits.
+
 1. A board that finishes has exactly the bytes that I uploaded, even when the length is a multiple
-   of its block size. It never takes a broken upload for a whole file.
+   of its block size. It never takes a broken upload for a whole file. A block with bytes in it is
+   acknowledged only once it's stored.
 2. A duplicate acknowledgment never causes a resend.
 3. A board joins an upload only while the file's beginning is still held.
 4. A board gets only the name that it asked for, and never an upload that I addressed to another
@@ -73,10 +63,7 @@
   request from that laptop's port stops those repeats, even one that's refused or is sent to the
   transfer's port, but not one that's ignored as malformed. If all three are lost, curl 7.88 asks
   again after 73 s. Boards don't wait for any of this.
-- A block with the last one's number is a repeat only if it has the same bytes. If curl's next
-  request from the same port is lost or crosses a repeat, curl sends its new file to the old
-  transfer, and hangs. If that file is one block with the old one's very bytes, curl succeeds though
-  nothing is stored. It takes a new port each time, unless it's given `--local-port`.
+- A block with the last one's number counts as a repeat only if it has the same bytes.
 - A new request from a client's port ends its unfinished transfer of the same direction, with no
   error. A board's repeat of its request is ignored, unless it has answered its transfer and then
   been silent for 2 s, which is taken for a reset. A laptop's repeat before its first block starts
