@@ -169,6 +169,11 @@ pub fn Hub.request(edit self, peer: Peer, received: Packet, now: MonotonicTime) 
     identical(@waiting, old @waiting)
   }
 
+  // A request, or its repeat, goes behind all the others in the line to be pushed out.
+  claim if received is :read_request(asked) and asked.is_binary and not (old @reading).has(peer) {
+    if @waiting.get(peer) is some(waiter) { waiter.turn > old @last_turn }
+  }
+
   // A request changes no file, and ends no transfer but one from its own port.
   claim @keeps_laptops(old self, changed: peer)
   claim @keeps_files(old self, changed: none)
@@ -220,6 +225,10 @@ fn Hub.add_board(edit self, peer: Peer, request: Request, now: MonotonicTime) ->
     result == :busy and (old @waiting).size + (old @reading).size == 512
   }
 
+  claim if not (old @reading).has(peer) and @waiting.get(peer) is some(waiter) {
+    waiter.turn > old @last_turn
+  }
+
   if @reading.get(peer) is some(reader) {
     // A board repeats its request until it hears back, and the transfer's timer sees to that.
     if reader.request == request and not reader.was_reset(now) { return none }
@@ -239,7 +248,6 @@ fn Hub.hold(edit self, peer: Peer, request: Request) -> Problem? {
     result == :busy and (old @waiting).size + (old @reading).size == 512
   }
 
-  // A request, or its repeat, goes behind all the others in the line to be pushed out.
   claim if @waiting.get(peer) is some(waiter) { waiter.turn > old @last_turn }
 
   if not @make_way_for(peer, request.name) { return :busy }
