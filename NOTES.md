@@ -4,7 +4,7 @@ There are no open questions about the spec.
 
 ## Rules that must always hold
 
-Rules 1 and 7 have only the exceptions that README.md gives as limits.
+Rules 1, 7, 10 and 11 have only the exceptions that README.md gives as limits.
 
 1. A board that finishes has exactly the bytes that I uploaded, even when the length is a multiple
    of its block size. It never takes a broken upload for a whole file. A block with bytes in it is
@@ -19,6 +19,10 @@ Rules 1 and 7 have only the exceptions that README.md gives as limits.
    there.
 8. While the server has room, a board's latest request is never lost because of its older ones, or
    because of another address's.
+9. A board is told that a file doesn't exist only if its list leaves that name out. It's never left
+   waiting for such a name, and never starts to read one.
+10. A list takes effect whole or not at all, and my upload of it succeeds only if it took effect.
+11. However often a board reads a file, each read that finishes has exactly the bytes of one upload.
 
 ## Other rules
 
@@ -26,16 +30,14 @@ Rules 1 and 7 have only the exceptions that README.md gives as limits.
   `kernel.img@192.168.1.50`.
 - An upload stays for five minutes (`--keep`), if its beginning is still held, or until a newer one
   replaces it. A shorter `--keep` doesn't cut short the laptop's time to send a block again.
-- A board gets each upload only once, so one that's reset waits for the next build. Boards are told
-  apart by IP address. A loader that reads one file twice in a boot needs two uploads. If the
-  server never hears a board's last acknowledgment, that board may get the same upload again.
+- A board gets each upload only once, unless its list says `again`, so one that's reset waits for
+  the next build. Boards are told apart by IP address. If the server never hears a board's last
+  acknowledgment, that board may get the same upload again.
 - A board is too far behind when it's a whole buffer behind, and has kept faster boards waiting for
   `--patience` in all.
 - Names match exactly, including case, except that slashes at the start are ignored. A request is
   ignored if it's malformed, is over 512 bytes, or has a name that isn't UTF-8.
 - An `@` that isn't followed by a valid IP address is just a part of the name.
-- A board is never told that a file doesn't exist, so a loader that probes for optional files has to
-  time out on each one.
 - A request is held with no time limit, even if its board has stopped asking. If that board is gone,
   it can hold up the others for `--patience` when the upload comes.
 - A repeat from a waiting port is no new request, and counts as being heard. A port that asks for
@@ -43,7 +45,8 @@ Rules 1 and 7 have only the exceptions that README.md gives as limits.
   toward the limit of eight, and a ninth request pushes out nothing else, even on a full server.
 - An upload counts from its first block. It then replaces any with the same name and address, except
   for the boards that have started on that one.
-- A board that has finished an upload addressed to it, and asks again, may get one for anyone.
+- A board that has finished an upload addressed to it, and asks again, may get one for anyone,
+  unless it may read its own again.
 - The laptop's success means that the server has had the whole file, and not that a board has. A
   file that doesn't fit in the buffer makes it wait, and it gets an error if no board comes within
   `--keep`, if it's replaced, or if every board stops once the beginning has gone.
@@ -90,3 +93,27 @@ Rules 1 and 7 have only the exceptions that README.md gives as limits.
   the most, and is refused only if all 512 are reading. With 256 uploads, a new one pushes out the
   oldest complete one that has no readers and has been delivered or can't be, or else is refused.
 - SIGTERM stops the server at once, with exit code 0. Transfers that are under way are lost.
+
+## Other rules for lists
+
+- `boot.list` is the list for all boards, and `boot.list@192.168.1.50` is one board's own, which it
+  goes by instead. No board is sent a list. One with no list that asks for `boot.list` just waits.
+- A line is `once` or `again`, spaces or tabs, and a name. Blank lines and those that start with `#`
+  are skipped, but even a comment has to be UTF-8. Lines end at a newline, and spaces, tabs and
+  carriage returns at their ends are ignored.
+- A list is refused if a line has another form, or its name was already listed, is empty, is
+  `boot.list` or ends in an address. The error gives the first such line's number.
+- A list is refused as soon as it's over 16,384 bytes or the buffer has no room for its next block,
+  whatever its lines are. So is one that, once it has arrived, would give a 257th board its own.
+- A list takes effect when its last block arrives, and stays until it's replaced or the server
+  stops. One with no names removes the earlier one. Two that are arriving at once don't disturb
+  each other, and the one that ends last stays.
+- While a list is arriving, it counts among the 256 uploads, so it can be refused as any of them
+  can. Once it's in effect, its transfer is the first to make way for a new upload.
+- A name that's left out gets error 1 from the server's own port, once for each request. Like any
+  new request, it ends that port's earlier one, whether waiting or reading. A request in text mode
+  still gets error 4.
+- A change of list applies at once to waiting requests. Transfers under way go on, and their
+  requests' repeats are ignored. A request that's taken for a reset goes by the new list.
+- An `again` upload may be read for as long as a board that hasn't had it could join it. One
+  finished read counts as having had it, and as its delivery, so it may make way for a 257th upload.
