@@ -2,17 +2,35 @@
 import ./packet { Packet }
 
 // The codes are TFTP's, where 0 means that the message explains it.
-pub table Problem | code: u16 | message: Str {
-  not_binary      | 4         | "only binary (octet) mode is supported"
-  busy            | 0         | "the server has too many transfers"
-  block_too_large | 4         | "a block was larger than agreed"
-  wrong_size      | 4         | "the file isn't the size that was announced"
-  unexpected      | 4         | "that packet doesn't belong in this transfer"
-  unwanted        | 0         | "no board asked for this file in time"
-  replaced        | 0         | "a newer upload has the same name"
-  boards_gone     | 0         | "every board has stopped reading"
-  fell_behind     | 0         | "this board fell too far behind the others"
-  upload_failed   | 0         | "the upload stopped before the file's end"
+pub table Problem                         | code: u16 | message: Str {
+  not_binary                              | 4         | "only binary (octet) mode is supported"
+  busy                                    | 0         | "the server has too many transfers"
+  block_too_large                         | 4         | "a block was larger than agreed"
+  wrong_size                              | 4         | "the file isn't the size that was announced"
+  unexpected                              | 4         | "that packet doesn't belong in this transfer"
+  unwanted                                | 0         | "no board asked for this file in time"
+  replaced                                | 0         | "a newer upload has the same name"
+  boards_gone                             | 0         | "every board has stopped reading"
+  fell_behind                             | 0         | "this board fell too far behind the others"
+  upload_failed                           | 0         | "the upload stopped before the file's end"
+
+  // These are about boot lists.
+  bad_line(number: Int, fault: LineFault) | 0         | "the list is invalid"
 }
 
-pub fn Problem.packet(self) -> Packet { :error(@code, @message) }
+pub table LineFault | message: Str {
+  not_utf8          | "isn't UTF-8"
+  unknown_form      | "isn't once or again, followed by a name"
+  empty_name        | "has an empty name"
+  list_name         | "names the list itself"
+  addressed_name    | "has a name that ends in an address"
+  repeated_name     | "has a name that's already listed"
+}
+
+// What the client and the log are told.
+pub fn Problem.reason(self) -> Text {
+  :bad_line(number, fault) = self else return @message
+  "{@message}: line {number} {fault.message}"
+}
+
+pub fn Problem.packet(self) -> Packet { :error(@code, @reason()) }

@@ -40,7 +40,7 @@ fn take_requests(socket: net.Socket) {
       :ok(_, sender) => {
         received = packet.parse(datagram) else continue
         problem = SharedHub.request(sender, received, Clock.monotonic()) else continue
-        Log.line("a request by {address_of(sender)} was refused: {problem.message}")
+        Log.line("a request by {address_of(sender)} was refused: {problem.reason()}")
         send(socket, sender, problem.packet())
       }
       :refused | :timed_out => {}
@@ -122,7 +122,7 @@ fn describe(transfer: Transfer, outcome: Outcome) -> LogLine {
     :went_silent => "timed out"
     :moved_on => "was dropped for a new request"
     :gave_up(message) => "was canceled: {message}"
-    :failed(problem) => "failed: {problem.message}"
+    :failed(problem) => "failed: {problem.reason()}"
   }
 }
 
