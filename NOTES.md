@@ -109,7 +109,7 @@ Rules 1, 7, 10 and 11 have only the exceptions that README.md gives as limits.
   stops. One with no names removes the earlier one. Two that are arriving at once don't disturb
   each other, and the one that ends last stays.
 - While a list is arriving, it counts among the 256 uploads, so it can be refused as any of them
-  can. Once it's in effect, its transfer is the first to make way for a new upload.
+  can. Once it's in effect, its transfer makes way as a delivered upload's does, and it stays.
 - A name that's left out gets error 1 from the server's own port, once for each request. Like any
   new request, it ends that port's earlier one, whether waiting or reading. A request in text mode
   still gets error 4.

@@ -1,8 +1,11 @@
 // The list of the files that a boot consists of, which the laptop uploads as `boot.list`.
+import addr { Addr }
 import ./problem { LineFault, Problem }
 import ./target
 
 pub const file_name = "boot.list"
+pub const max_size = 16_384
+const max_own_lists = 256
 
 const blanks = ascii_set(" \t")
 const margins = ascii_set(" \t\r")
@@ -34,4 +37,28 @@ fn BootList.add_line(edit self, bytes: [u8]) {
   if listed.name == file_name { fail LineFault.list_name }
   if @names.has(listed.name) { fail LineFault.repeated_name }
   @names[listed.name] = reads
+}
+
+// The lists that are in effect.
+pub type Lists {
+  pub readonly for_all: BootList? = none,
+  pub readonly own: Map<Addr, BootList> = Map(),
+}
+
+pub fn Lists.new() -> Lists { Lists {} }
+
+// Replaces one board's list, or the one for all boards. A list with no names just removes it.
+pub fn Lists.replace(edit self, owner: Addr?, take list: BootList) {
+  board = owner else {
+    @for_all = if list.names.is_empty() { none } else { list }
+    return
+  }
+
+  if list.names.is_empty() {
+    @own.swap_remove(board)
+  } else if @own.has(board) or @own.size < max_own_lists {
+    @own[board] = list
+  } else {
+    fail Problem.too_many_lists
+  }
 }

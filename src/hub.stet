@@ -5,6 +5,7 @@ part hub_terms
 import addr { Addr }
 import net { Peer }
 import tasks
+import ./boot_list { Lists }
 import ./download { Download }
 import ./packet { Options, Packet, Request }
 import ./problem { Problem }
@@ -40,6 +41,8 @@ fn wake_laptop(upload: UploadId) { laptop_news.derive(Int(upload)).wake_all() }
 
 fn wake_boards(upload: UploadId) { board_news.derive(Int(upload)).wake_all() }
 
+type Verdict = taken | refused(Problem)
+
 type Offer {
   laptop: Peer,
   request: Request,
@@ -48,12 +51,26 @@ type Offer {
 
   // The boards that have had all of it. If one asks again, it has been reset for the next build.
   served: Set<Addr> = Set(),
+
+  // What became of a list. It has none while it's still arriving, and nor has any other file.
+  verdict: Verdict? = none,
+}
+
+fn Offer.is_list(self) -> Bool { @target.name == boot_list.file_name }
+
+// No board reads a list, so nothing would ever make room for more of it.
+fn Offer.list_overflow(self) -> Problem? {
+  window = @relay.window
+  if window.end() > boot_list.max_size { return :list_too_large }
+  is_stuck = @relay.upload.phase is :paused and window.room() < @relay.upload.block_size
+  if is_stuck { :list_does_not_fit } else { none }
 }
 
 fn Offer.suits(self, name: Str, board: Addr) -> Bool {
   claim result == @is_open_to(name, board)
 
   @target.name == name
+    and not @is_list()
     and (@target.board else board) == board
     and @relay.takes_boards()
     and not @served.has(board)
@@ -63,7 +80,7 @@ fn Offer.suits(self, name: Str, board: Addr) -> Bool {
 fn Offer.is_spent(self) -> Bool {
   @relay.window.is_complete
     and @relay.downloads.is_empty()
-    and (not @served.is_empty() or not @relay.takes_boards())
+    and (@is_list() or not @served.is_empty() or not @relay.takes_boards())
 }
 
 // A request that was heard later has a higher turn, even if the clock hadn't moved.
@@ -84,6 +101,7 @@ fn Reader.was_reset(self, now: MonotonicTime) -> Bool {
 
 pub type Hub {
   settings: Settings,
+  lists: Lists = Lists(),
   offers: Map<UploadId, Offer> = Map(),
   waiting: Map<Peer, Waiter> = Map(),
   reading: Map<Peer, Reader> = Map(),
@@ -499,6 +517,28 @@ pub fn Hub.hear(edit self, transfer: Transfer, received: Packet, now: MonotonicT
     @retire_older_uploads(transfer.upload, offer.laptop, offer.target)
     @join_waiting_boards()
   }
+
+  @judge_list(transfer.upload)
+}
+
+// Puts a list into effect if all of it has arrived, or refuses it. Either is done only once, so a
+// repeat of its last block can't bring it back.
+fn Hub.judge_list(edit self, upload: UploadId) {
+  edit offer = @offers[upload]
+  if not offer.is_list() or offer.verdict is not none { return }
+  if offer.list_overflow() is some(problem) {
+    offer.verdict = :refused(problem)
+    return
+  }
+
+  if not offer.relay.window.is_complete { return }
+  @lists.replace(offer.target.board, boot_list.parse(offer.relay.window.bytes())) catch problem {
+    offer.verdict = :refused(problem)
+    return
+  }
+
+  offer.verdict = :taken
+  Log.line("the list {offer.request.name} from {address_of(offer.laptop)} has taken effect")
 }
 
 fn Hub.join_waiting_boards(edit self) {
@@ -529,8 +569,9 @@ fn Hub.join_waiting_boards(edit self) {
   }
 }
 
-// A new upload replaces any with its name and address. One that was coming from its port is over,
-// since a port has only one transfer at a time.
+// A new upload replaces any with its name and address, except that a list changes nothing until it
+// has all arrived. One that was coming from its port is over, since a port has only one transfer at
+// a time.
 fn Hub.retire_older_uploads(edit self, newest: UploadId, laptop: Peer, wanted: Target) {
   claim @keeps_boards(old self, changed: none) and @keeps_files(old self, changed: none)
   claim @opens_nothing(old self) and @keeps_laptops(old self, changed: laptop)
@@ -538,7 +579,10 @@ fn Hub.retire_older_uploads(edit self, newest: UploadId, laptop: Peer, wanted: T
 
   for upload, edit offer in @offers {
     if upload == newest { continue }
-    if offer.target == wanted and offer.relay.has_begun() { offer.relay.mark_replaced() }
+    if offer.target == wanted and offer.relay.has_begun() and not offer.is_list() {
+      offer.relay.mark_replaced()
+    }
+
     if offer.laptop == laptop { offer.relay.abandon() }
     wake_laptop(upload)
   }
@@ -576,6 +620,7 @@ pub fn Hub.next_step(edit self, transfer: Transfer, now: MonotonicTime) -> Step 
   }
 
   board = transfer.board else {
+    if offer.verdict is some(:refused(problem)) { return :end(:failed(problem)) }
     boards_before = offer.relay.active_boards()
     step = offer.relay.laptop_step(now)
     if offer.relay.active_boards() < boards_before { wake_boards(transfer.upload) }

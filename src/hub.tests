@@ -1,5 +1,6 @@
 import random
 import ./helpers { at }
+import ./window
 
 fn new_hub() -> Hub { Hub(Settings { buffer: 1024, keep: 5m, patience: 3s }) }
 
@@ -380,4 +381,97 @@ test "when uploads are at their limit, only one that has been delivered makes wa
   expect hub.next_step(uploads[7], at(0s)) == :end(:finished)
   expect hub.read(hub.ask(client(1), "file-0")) == "x"
   expect hub.read(hub.ask(client(1), "more")) == "y"
+}
+
+// Sends a file's blocks until the hub stops asking for them, and returns its last step.
+fn Hub.send_file(edit self, laptop: Transfer, file: Str, from: Size = 0) -> Step {
+  var step = transfer.wait_for_change()
+  for index in from..=file.size / 512 {
+    @hear(laptop, :block(u16(index + 1), copy file.bytes[index * 512..].first_items(512)), at(0s))
+    step = @next_step(laptop, at(0s))
+    if step is not :send(_) { break }
+  }
+
+  step
+}
+
+// Uploads a list, and returns the reason if it's refused.
+fn Hub.send_list(edit self, file: Str, name: Str = "boot.list") -> Problem? {
+  laptop = @announce(client(99), name) else panic("the upload didn't start")
+  expect @next_step(laptop, at(0s)) == :send(:ack(0))
+  step = @send_file(laptop, file)
+  if step == :send(:ack(u16(file.size / 512 + 1))) { return none }
+  :end(:failed(problem)) = step else panic("the laptop was left waiting")
+  @close(laptop)
+  problem
+}
+
+fn Hub.set_list(edit self, file: Str, name: Str = "boot.list") {
+  expect @send_list(file, name) is none
+}
+
+fn padded(line: Str, size: Size) -> Text { "{line}\n".pad_end(size, '#') }
+
+test "no board is sent a list" {
+  var hub = new_hub()
+  expect hub.ask(client(1), "boot.list") is none
+  hub.set_list("# none", each("boot.list", "/boot.list@10.0.0.1"))
+  expect hub.next_transfer() is none and hub.ask(client(1, port: 2001), "boot.list") is none
+}
+
+test "a list is taken or refused by its size, and never waits for room" {
+  (buffer, size, problem) = each<(window.Capacity, Size, Problem?)>(
+    (1024, 1023, none),
+    (1024, 1024, :list_does_not_fit),
+    (1100, 1050, :list_does_not_fit),
+    (16_384, 16_384, :list_does_not_fit),
+    (262_144, 16_384, none),
+    (262_144, 16_385, :list_too_large),
+    (262_144, 300_000, :list_too_large),
+  )
+  var hub = Hub(Settings { buffer, keep: 5m, patience: 3s })
+  hub.set_list("once k")
+  expect hub.send_list(padded("once j", size)) == problem
+  expect hub.lists.for_all == boot_list.parse(if problem is none { "once j" } else { "once k" })
+}
+
+test "of two lists that arrive at once, the one that ends last stays" {
+  var hub = new_hub()
+  slow = padded("once slow", 600)
+  laptop = hub.upload("boot.list", slow[..512])
+  expect hub.next_step(laptop, at(0s)) == :send(:ack(1)) and hub.lists.for_all is none
+  hub.set_list("once fast")
+  expect hub.lists.for_all == boot_list.parse("once fast")
+  expect hub.send_file(laptop, slow, from: 1) == :send(:ack(2))
+  expect hub.lists.for_all == boot_list.parse("once slow")
+}
+
+test "a repeat of an old list's last block is answered, and doesn't bring it back" {
+  var hub = new_hub()
+  laptop = hub.upload("boot.list", "once old")
+  expect hub.next_step(laptop, at(0s)) == :send(:ack(1))
+  hub.set_list("once new")
+  expect hub.send_file(laptop, "once old") == :send(:ack(1))
+  expect hub.lists.for_all == boot_list.parse("once new")
+}
+
+test "a 257th board gets no list of its own, until another's is removed" {
+  var hub = new_hub()
+  for host in 0..256 { hub.set_list("once k", "boot.list@10.0.1.{host}") }
+
+  expect hub.send_list("once k", "boot.list@10.0.0.2") == :too_many_lists
+  hub.set_list("", "boot.list@10.0.0.2")
+  hub.set_list("once j", "boot.list@10.0.1.0")
+  hub.set_list("once j")
+  hub.set_list("", "boot.list@10.0.1.7")
+  hub.set_list("once k", "boot.list@10.0.0.2")
+}
+
+test "a list keeps no upload out, and isn't pushed out by them" {
+  var hub = new_hub()
+  hub.set_list("once file-0")
+  for index in 0..max_uploads { _ = hub.upload("file-{index}", "x") }
+
+  expect hub.lists.for_all == boot_list.parse("once file-0")
+  expect hub.read(hub.ask(client(1), "file-0")) == "x"
 }

@@ -9,7 +9,11 @@ spec fn Offer.is_open_to(self, name: Str, board: Addr) -> Bool {
     none => true
   }
 
-  name == @target.name and is_for_board and @relay.is_open() and not @served.has(board)
+  name == @target.name
+    and name != "boot.list"
+    and is_for_board
+    and @relay.is_open()
+    and not @served.has(board)
 }
 
 spec fn Hub.has_nothing_for(self, name: Str, board: Addr) -> Bool {

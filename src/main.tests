@@ -540,3 +540,21 @@ test "a shutdown doesn't wait for a transfer" {
     expect since.exit_codes() == [0] and checkpoint().at - since.at < 1000
   })
 }
+
+test "the laptop and the log are told what became of a list" {
+  with_server(() => {
+    since = checkpoint()
+    upload("laptop", "boot.list", "once k", block_size: 8)
+    expect ask("other", write_request("boot.list")) == :ack(0)
+    reason = "the list is invalid: line 3 isn't once or again, followed by a name"
+    expect send("other", :block(1, copy "once j\n\ntwice k".bytes)) == :error(0, reason)
+    wait(6m)
+    expect since.log_lines() == [
+      "the upload of boot.list by 127.0.0.1 started",
+      "the list boot.list from 127.0.0.1 has taken effect",
+      "the upload of boot.list by 127.0.0.1 started",
+      "the upload of boot.list by 127.0.0.1 failed: \"{reason}\"",
+      "the upload of boot.list by 127.0.0.1 has closed its port",
+    ]
+  })
+}

@@ -16,6 +16,9 @@ pub table Problem                         | code: u16 | message: Str {
 
   // These are about boot lists.
   bad_line(number: Int, fault: LineFault) | 0         | "the list is invalid"
+  list_too_large                          | 0         | "the list is over 16,384 bytes"
+  list_does_not_fit                       | 0         | "the list doesn't fit in the buffer"
+  too_many_lists                          | 0         | "256 boards already have lists of their own"
 }
 
 pub table LineFault | message: Str {

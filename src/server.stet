@@ -2,6 +2,7 @@
 // so a late packet from one transfer can't be taken for part of another.
 import net { Peer }
 import tasks
+import ./boot_list
 import ./hub { Hub, Transfer }
 import ./packet { Packet }
 import ./relay { Settings }
@@ -118,7 +119,9 @@ fn listen(socket: net.Socket, transfer: Transfer, limit: Duration, edit buffer: 
 
 fn describe(transfer: Transfer, outcome: Outcome) -> LogLine {
   match outcome {
-    :finished => if transfer.board is none { "is no longer held" } else { "finished" }
+    :finished if transfer.board is not none => "finished"
+    :finished if target.parse(transfer.name).name == boot_list.file_name => "has closed its port"
+    :finished => "is no longer held"
     :went_silent => "timed out"
     :moved_on => "was dropped for a new request"
     :gave_up(message) => "was canceled: {message}"
