@@ -47,6 +47,12 @@ pub type Lists {
 
 pub fn Lists.new() -> Lists { Lists {} }
 
+// Returns how often a board may read a name's upload, or none if its list leaves the name out.
+pub fn Lists.reads(self, name: Str, board: Addr) -> Reads? {
+  if @own.get(board) is some(list) { return list.names.get(name) }
+  if @for_all is some(list) { list.names.get(name) } else { :once }
+}
+
 // Replaces one board's list, or the one for all boards. A list with no names just removes it.
 pub fn Lists.replace(edit self, owner: Addr?, take list: BootList) {
   board = owner else {

@@ -24,6 +24,7 @@ const max_waiters_alike = 8
 const reset_after = 2s
 
 pub const transfer_added = tasks.Notify.new()
+pub const refusal_added = tasks.Notify.new()
 const laptop_news = tasks.Notify.new()
 const board_news = tasks.Notify.new()
 
@@ -86,6 +87,9 @@ fn Offer.is_spent(self) -> Bool {
 // A request that was heard later has a higher turn, even if the clock hadn't moved.
 type Waiter { request: Request, address: Addr, turn: Size }
 
+// A request that was waiting until its board's list changed.
+pub data Refusal { peer: Peer, name: Text }
+
 type Reader {
   request: Request,
   upload: UploadId,
@@ -106,6 +110,7 @@ pub type Hub {
   waiting: Map<Peer, Waiter> = Map(),
   reading: Map<Peer, Reader> = Map(),
   unstarted: Deque<Transfer> = Deque(),
+  refusals: Deque<Refusal> = Deque(),  // those that haven't been sent yet
   last_id: Size = 0,
   last_turn: Size = 0,
 }
@@ -247,10 +252,17 @@ fn Hub.add_board(edit self, peer: Peer, request: Request, now: MonotonicTime) ->
     waiter.turn > old @last_turn
   }
 
+  // The board would take an earlier request's refusal for the answer to this one.
+  @refusals.retain(refusal => refusal.peer != peer)
   if @reading.get(peer) is some(reader) {
     // A board repeats its request until it hears back, and the transfer's timer sees to that.
     if reader.request == request and not reader.was_reset(now) { return none }
     @remove_reader(peer)
+  }
+
+  if @lists.reads(request.name, address_of(peer)) is none {
+    @waiting.swap_remove(peer)
+    return :not_listed(request.name)
   }
 
   @hold(peer, request)
@@ -466,6 +478,8 @@ fn Hub.start(edit self, take transfer: Transfer) {
 // Returns a transfer that needs a task. That task has to call `close` when it ends.
 pub fn Hub.next_transfer(edit self) -> Transfer? { @unstarted.pop_front() }
 
+pub fn Hub.next_refusal(edit self) -> Refusal? { @refusals.pop_front() }
+
 fn Hub.has_moved_on(self, transfer: Transfer) -> Bool {
   transfer.board is not none and @reading.get(transfer.peer)?.board != transfer.board
 }
@@ -539,6 +553,18 @@ fn Hub.judge_list(edit self, upload: UploadId) {
 
   offer.verdict = :taken
   Log.line("the list {offer.request.name} from {address_of(offer.laptop)} has taken effect")
+  @refuse_unlisted_boards()
+}
+
+fn Hub.refuse_unlisted_boards(edit self) {
+  for peer, waiter in @waiting {
+    if @lists.reads(waiter.request.name, waiter.address) is none {
+      @refusals.push_back(Refusal { peer, name: waiter.request.name })
+    }
+  }
+
+  @waiting.retain((_, waiter) => @lists.reads(waiter.request.name, waiter.address) is not none)
+  refusal_added.wake_all()
 }
 
 fn Hub.join_waiting_boards(edit self) {

@@ -475,3 +475,106 @@ test "a list keeps no upload out, and isn't pushed out by them" {
   expect hub.lists.for_all == boot_list.parse("once file-0")
   expect hub.read(hub.ask(client(1), "file-0")) == "x"
 }
+
+fn Hub.is_refused(edit self, board: Peer, name: Str) -> Bool {
+  @request(board, :read_request(Request { name }), at(0s)) == :not_listed(name)
+    and not @waiting.has(board)
+    and @next_transfer() is none
+}
+
+// Returns the waiting requests that have been refused since the last call.
+fn Hub.refused(edit self) -> List<Refusal> {
+  var refusals = List<Refusal>()
+  while @next_refusal() is some(refusal) { refusals.push(refusal) }
+
+  refusals
+}
+
+test "a board's own list applies at once to its waiting requests, and to no other board's" {
+  var hub = new_hub()
+  for (board, name) in [(client(1), "x"), (client(2), "x"), (client(1, port: 2001), "k")] {
+    expect hub.ask(board, name) is none
+  }
+
+  hub.set_list("once k", "boot.list@10.0.0.1")
+  expect hub.refused() == [Refusal { peer: client(1), name: "x" }] and hub.started().is_empty()
+  for (name, board) in [("x", client(2)), ("k", client(1, port: 2001))] {
+    _ = hub.upload(name, name)
+    [transfer] = hub.started()[..] else panic("just one board should start")
+    expect transfer.peer == board and hub.read(transfer) == name
+  }
+
+  expect hub.is_refused(client(1, port: 2002), "x")
+}
+
+test "lists aren't merged, and one with no names removes the earlier one" {
+  var hub = new_hub()
+  hub.set_list("once k")
+  hub.set_list("once dtb", "boot.list@10.0.0.1")
+  expect hub.is_refused(client(1, 1), "k") and hub.ask(client(1, 2), "dtb") is none
+
+  hub.set_list("", "boot.list@10.0.0.1")
+  expect hub.refused() == [Refusal { peer: client(1, 2), name: "dtb" }]
+  expect hub.ask(client(1, 3), "k") is none
+
+  hub.set_list("# none")
+  expect hub.ask(client(1, 4), "dtb") is none and hub.refused().is_empty()
+}
+
+test "a name that's left out is refused by a full server too, and pushes out nothing" {
+  var hub = new_hub()
+  hub.set_list("once k\nonce x", "boot.list@10.0.0.1")
+  hub.set_list("once k")
+  _ = hub.upload("x", "x")
+  name = each("k", "x")
+  for port in 0..max_boards {
+    board = if name == "k" { client(u8(port / 8 + 1), u16(port)) } else { client(1, u16(port)) }
+    _ = hub.ask(board, name)
+  }
+
+  expect hub.is_refused(client(200), "x")
+  expect hub.waiting.size + hub.reading.size == max_boards
+}
+
+test "a request for a name that's left out still ends its port's earlier one" {
+  var hub = new_hub()
+  hub.set_list("once k")
+  expect hub.ask(client(1), "k") is none and hub.is_refused(client(1), "x")
+  _ = hub.upload("k", "k")
+  expect hub.next_transfer() is none
+
+  abandoned = hub.ask(client(1), "k") else panic("the board is still waiting")
+  expect hub.is_refused(client(1), "x") and hub.next_step(abandoned, at(0s)) == :end(:moved_on)
+}
+
+test "a refusal that hasn't gone yet isn't sent to a port that has asked for something else" {
+  var hub = new_hub()
+  expect hub.ask(client(1), "x") is none
+  hub.set_list("once k")
+  expect hub.ask(client(1), "k") is none and hub.refused().is_empty()
+}
+
+test "a board that was reset partway goes by the new list" {
+  var hub = new_hub()
+  _ = hub.upload("k", "k".repeat(512))
+  board = hub.ask(client(1), "k") else panic("the board is still waiting")
+  _ = hub.next_step(board, at(0s))
+  hub.hear(board, :ack(1), at(0s))
+  hub.set_list("once j")
+  expect hub.request(client(1), :read_request(Request { name: "k" }), at(2s)) == :not_listed("k")
+  expect hub.next_step(board, at(2s)) == :end(:moved_on)
+}
+
+test "a transfer goes on when its name is left out, even if the board repeats its request" {
+  var hub = new_hub()
+  laptop = hub.upload("k", "k".repeat(512))
+  board = hub.ask(client(1), "k") else panic("the board is still waiting")
+  expect hub.next_step(board, at(0s)) == :send(:block(1, copy "k".repeat(512).bytes))
+  hub.hear(board, :ack(1), at(0s))
+  hub.set_list("once j")
+  expect hub.ask(client(1), "k") is none and hub.refused().is_empty()
+
+  expect hub.next_step(laptop, at(0s)) == :send(:ack(1))
+  hub.hear(laptop, :block(2, ['!']), at(0s))
+  expect hub.next_step(board, at(0s)) == :send(:block(2, ['!']))
+}

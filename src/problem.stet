@@ -15,6 +15,7 @@ pub table Problem                         | code: u16 | message: Str {
   upload_failed                           | 0         | "the upload stopped before the file's end"
 
   // These are about boot lists.
+  not_listed(name: Text)                  | 1         | "file not found"
   bad_line(number: Int, fault: LineFault) | 0         | "the list is invalid"
   list_too_large                          | 0         | "the list is over 16,384 bytes"
   list_does_not_fit                       | 0         | "the list doesn't fit in the buffer"

@@ -5,6 +5,7 @@ import tasks
 import ./boot_list
 import ./hub { Hub, Transfer }
 import ./packet { Packet }
+import ./problem { Problem }
 import ./relay { Settings }
 import ./target { address_of }
 import ./transfer { Outcome }
@@ -12,7 +13,7 @@ import ./transfer { Outcome }
 // This holds any UDP datagram, so that a block that's too large is refused and not just lost.
 const max_datagram_size = 65_536
 
-shared port SharedHub = Hub { request, next_transfer, hear, next_step, close }
+shared port SharedHub = Hub { request, next_transfer, next_refusal, hear, next_step, close }
 
 // Takes a transfer out of the hub, however its task ends.
 unique type Running { transfer: Transfer } cleanup SharedHub.close(transfer)
@@ -21,7 +22,7 @@ unique type Running { transfer: Transfer } cleanup SharedHub.close(transfer)
 pub fn serve(socket: net.Socket, host: Host, settings: Settings) -> Bool {
   with SharedHub = Hub(settings) {
     tasks.cancel_when(
-      () => take_requests(socket),
+      () => tasks.cancel_when(() => take_requests(socket), () => send_refusals(socket)),
       () => tasks.workers(
         max_tasks: tasks.unlimited,
         limits: tasks.request_limits,
@@ -41,13 +42,28 @@ fn take_requests(socket: net.Socket) {
       :ok(_, sender) => {
         received = packet.parse(datagram) else continue
         problem = SharedHub.request(sender, received, Clock.monotonic()) else continue
-        Log.line("a request by {address_of(sender)} was refused: {problem.reason()}")
-        send(socket, sender, problem.packet())
+        refuse(socket, sender, problem)
       }
       :refused | :timed_out => {}
       :closed | :canceled | :malformed => return
     }
   }
+}
+
+fn send_refusals(socket: net.Socket) {
+  while hub.refusal_added.wait_for_item(() => SharedHub.next_refusal()) is :ok(refusal) {
+    refuse(socket, refusal.peer, :not_listed(refusal.name))
+  }
+}
+
+fn refuse(socket: net.Socket, peer: Peer, problem: Problem) {
+  if problem is :not_listed(name) {
+    Log.line("board {address_of(peer)} asked for {name}, which its list leaves out")
+  } else {
+    Log.line("a request by {address_of(peer)} was refused: {problem.reason()}")
+  }
+
+  send(socket, peer, problem.packet())
 }
 
 // A send that fails is no different from a datagram that's lost, and is retried in the same way.
