@@ -116,4 +116,5 @@ Rules 1, 7, 10 and 11 have only the exceptions that README.md gives as limits.
 - A change of list applies at once to waiting requests. Transfers under way go on, and their
   requests' repeats are ignored. A request that's taken for a reset goes by the new list.
 - An `again` upload may be read for as long as a board that hasn't had it could join it. One
-  finished read counts as having had it, and as its delivery, so it may make way for a 257th upload.
+  finished read counts as having had it, and as its delivery. But while that board may read it
+  again, it makes way for a 257th upload only if no other can.

@@ -47,6 +47,16 @@ pub type Lists {
 
 pub fn Lists.new() -> Lists { Lists {} }
 
+// The list that a board goes by. Claims use these terms and not `reads`, so that a slip in that is
+// caught.
+spec fn Lists.list_for(self, board: Addr) -> BootList? {
+  if @own.has(board) { @own[board] } else { @for_all }
+}
+
+pub spec fn Lists.says_again(self, name: Str, board: Addr) -> Bool {
+  @list_for(board) is some(list) and list.names.get(name) == :again
+}
+
 // Returns how often a board may read a name's upload, or none if its list leaves the name out.
 pub fn Lists.reads(self, name: Str, board: Addr) -> Reads? {
   if @own.get(board) is some(list) { return list.names.get(name) }

@@ -50,7 +50,8 @@ type Offer {
   target: Target,
   relay: Relay,
 
-  // The boards that have had all of it. If one asks again, it has been reset for the next build.
+  // The boards that have had all of it. If one asks again, it has been reset for the next build,
+  // unless its list says otherwise.
   served: Set<Addr> = Set(),
 
   // What became of a list. It has none while it's still arriving, and nor has any other file.
@@ -67,14 +68,18 @@ fn Offer.list_overflow(self) -> Problem? {
   if is_stuck { :list_does_not_fit } else { none }
 }
 
-fn Offer.suits(self, name: Str, board: Addr) -> Bool {
-  claim result == @is_open_to(name, board)
+fn Offer.suits(self, name: Str, board: Addr, lists: Lists) -> Bool {
+  claim result == @is_open_to(name, board, lists)
 
   @target.name == name
     and not @is_list()
     and (@target.board else board) == board
     and @relay.takes_boards()
-    and not @served.has(board)
+    and (not @served.has(board) or lists.reads(name, board) == :again)
+}
+
+fn Offer.may_be_read_again(self, lists: Lists) -> Bool {
+  @served.any(board => @suits(@target.name, board, lists))
 }
 
 // Whether the laptop has finished, and the upload has done its job or can't do it any longer.
@@ -393,6 +398,7 @@ fn Hub.usable_options(self, laptop: Peer, request: Request) -> Options {
   }
 }
 
+// One that a board may still read again goes only if no other can.
 fn Hub.oldest_spent_upload(self) -> UploadId? {
   claim if result is some(upload) {
     @offers.get(upload) is some(offer)
@@ -400,17 +406,18 @@ fn Hub.oldest_spent_upload(self) -> UploadId? {
       and offer.relay.window.is_complete
   }
 
-  @offers.keys().filter(upload => @offers[upload].is_spent()).min_by(upload => Int(upload))
+  spent = @offers.keys().filter(upload => @offers[upload].is_spent())
+  spent.min_by(upload => (@offers[upload].may_be_read_again(@lists), Int(upload)))
 }
 
 fn Hub.choose(self, name: Str, board: Addr) -> UploadId? {
   claim if result is some(upload) {
-    @offers.has(upload) and @offers[upload].is_open_to(name, board)
+    @offers.has(upload) and @offers[upload].is_open_to(name, board, @lists)
   }
 
   // A board doesn't wait while an upload suits it, and one that's addressed to it comes first.
   claim every _, offer in @offers {
-    if offer.is_open_to(name, board) {
+    if offer.is_open_to(name, board, @lists) {
       result is some(upload)
         and (offer.target.board is none or @offers[upload].target.board == board)
     }
@@ -418,7 +425,7 @@ fn Hub.choose(self, name: Str, board: Addr) -> UploadId? {
 
   var for_anyone: UploadId? = none
   for upload, offer in @offers {
-    if not offer.suits(name, board) { continue }
+    if not offer.suits(name, board, @lists) { continue }
     if offer.target.board is not none { return upload }
     for_anyone = upload
   }
@@ -554,6 +561,7 @@ fn Hub.judge_list(edit self, upload: UploadId) {
   offer.verdict = :taken
   Log.line("the list {offer.request.name} from {address_of(offer.laptop)} has taken effect")
   @refuse_unlisted_boards()
+  @join_waiting_boards()
 }
 
 fn Hub.refuse_unlisted_boards(edit self) {

@@ -578,3 +578,72 @@ test "a transfer goes on when its name is left out, even if the board repeats it
   hub.hear(laptop, :block(2, ['!']), at(0s))
   expect hub.next_step(board, at(0s)) == :send(:block(2, ['!']))
 }
+
+// Reads a file of any number of blocks, all of which have arrived.
+fn Hub.read_whole(edit self, started: Transfer?) -> Text {
+  transfer = started else panic("the board is still waiting")
+  var file = ""
+  while @next_step(transfer, at(0s)) is :send(:block(number, bytes)) {
+    file.add(bytes.utf8_lossy())
+    @hear(transfer, :ack(number), at(0s))
+  }
+
+  expect @next_step(transfer, at(0s)) == :end(:finished)
+  @close(transfer)
+  file
+}
+
+fn Hub.upload_whole(edit self, name: Str, file: Str) {
+  laptop = @announce(client(100), name) else panic("the upload didn't start")
+  expect @send_file(laptop, file) == :send(:ack(u16(file.size / 512 + 1)))
+}
+
+test "a board may read an `again` upload any number of times, and its own comes first each time" {
+  var hub = new_hub()
+  hub.set_list("again c")
+  hub.upload_whole("c", "b".repeat(600))
+  hub.upload_whole("c@10.0.0.1", "a".repeat(700))
+  for port in 1..=3 {
+    expect hub.read_whole(hub.ask(client(1, u16(port)), "c")) == "a".repeat(700)
+    expect hub.read_whole(hub.ask(client(2, u16(port)), "c")) == "b".repeat(600)
+  }
+}
+
+test "a read counts as having had the upload, whichever word the list had then" {
+  var hub = new_hub()
+  file = "c".repeat(700)
+  hub.set_list("once c")
+  hub.upload_whole("c", file)
+  expect hub.read_whole(hub.ask(client(1), "c")) == file
+  expect hub.ask(client(1, port: 2001), "c") is none
+
+  hub.set_list("again c")
+  expect hub.read_whole(hub.next_transfer()) == file
+  expect hub.read_whole(hub.ask(client(2), "c")) == file
+
+  hub.set_list(each("once c", ""))
+  expect hub.ask(client(2, port: 2001), "c") is none
+}
+
+test "an `again` upload can't be read once it has been kept for long enough" {
+  var hub = Hub(Settings { buffer: 1024, keep: 10s, patience: 3s })
+  hub.set_list("again c")
+  laptop = hub.upload("c", "c")
+  expect hub.read(hub.ask(client(1), "c")) == "c"
+  while hub.next_step(laptop, at(10s)) is :send(_) {}
+
+  expect hub.ask(client(1), "c") is none
+}
+
+test "an upload that may be read again is the last to make way, but keeps no other out" {
+  var hub = new_hub()
+  hub.set_list("again c")
+  _ = hub.upload("c", "c")
+  expect hub.read(hub.ask(client(1), "c")) == "c"
+  for _ in 0..300 { _ = hub.upload("k", "k") }
+
+  expect hub.read(hub.ask(client(1), "c")) == "c"
+  for index in 1..max_uploads { _ = hub.upload("file-{index}", "x") }
+
+  expect hub.ask(client(1), "c") is none
+}

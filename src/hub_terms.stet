@@ -3,7 +3,7 @@ part of hub
 
 // The rule for which boards may have an upload. Claims use this and not `suits`, so that a slip in
 // one of the two is caught.
-spec fn Offer.is_open_to(self, name: Str, board: Addr) -> Bool {
+spec fn Offer.is_open_to(self, name: Str, board: Addr, lists: Lists) -> Bool {
   is_for_board = match @target.board {
     some(addressee) => addressee == board
     none => true
@@ -13,11 +13,11 @@ spec fn Offer.is_open_to(self, name: Str, board: Addr) -> Bool {
     and name != "boot.list"
     and is_for_board
     and @relay.is_open()
-    and not @served.has(board)
+    and (lists.says_again(name, board) or not @served.has(board))
 }
 
 spec fn Hub.has_nothing_for(self, name: Str, board: Addr) -> Bool {
-  every _, offer in @offers { not offer.is_open_to(name, board) }
+  every _, offer in @offers { not offer.is_open_to(name, board, @lists) }
 }
 
 spec fn Hub.has_joined_all(self) -> Bool {
@@ -142,9 +142,9 @@ spec fn Hub.has_just_joined(self, before: Hub, peer: Peer) -> Bool {
   reader = @reading.get(peer) else return false
   chosen = before.offers.get(reader.upload) else return false
   name = reader.request.name
-  chosen.is_open_to(name, address_of(peer))
+  chosen.is_open_to(name, address_of(peer), before.lists)
     and (chosen.target.board is not none or every _, offer in before.offers {
-      offer.target.board is none or not offer.is_open_to(name, address_of(peer))
+      offer.target.board is none or not offer.is_open_to(name, address_of(peer), before.lists)
     })
     and @download(reader.upload, reader.board) is some(download)
     and download.blocks_done == 0
