@@ -1,52 +1,17 @@
 #!/usr/bin/env python3
 """Leaves a board asking the built server from 600 ports, and has another boot during its upload."""
 import concurrent.futures
-import itertools
 import random
 import select
-import socket
-import struct
 import sys
 import time
 
 sys.dont_write_bytecode = True
-from lossy_link import ACK, BLOCK, READ, SERVER, WRITE, running_server, wait_for_log
+from lossy_link import READ, running_server, wait_for_log
+from plain_clients import ask, download, upload
 
 SMALL = random.Random(1).randbytes(700)
 LARGE = random.Random(2).randbytes(2_000_000)
-
-
-def ask(address, opcode, name):
-    client = socket.socket(socket.AF_INET, socket.SOCK_DGRAM)
-    client.bind((address, 0))
-    client.settimeout(30)
-    client.sendto(struct.pack("!H", opcode) + name + b"\0octet\0", SERVER)
-    return client
-
-
-def upload(name, file):
-    laptop = ask("127.0.0.1", WRITE, name)
-    for done in itertools.count():
-        datagram = None
-        while datagram != struct.pack("!HH", ACK, done):
-            datagram, transfer = laptop.recvfrom(65536)
-        if done * 512 > len(file):
-            return
-        block = file[done * 512 : (done + 1) * 512]
-        laptop.sendto(struct.pack("!HH", BLOCK, done + 1) + block, transfer)
-
-
-def download(board):
-    blocks = []
-    while not blocks or len(blocks[-1]) == 512:
-        datagram, transfer = board.recvfrom(65536)
-        opcode, number = struct.unpack("!HH", datagram[:4])
-        assert opcode == BLOCK, datagram[4:]
-        if number == len(blocks) + 1:
-            blocks.append(datagram[4:])
-        board.sendto(struct.pack("!HH", ACK, number), transfer)
-    return b"".join(blocks)
-
 
 with running_server(), concurrent.futures.ThreadPoolExecutor() as pool:
     upload(b"other", SMALL)

@@ -21,8 +21,8 @@ def wait_for_log(text, count=1):
 
 
 @contextlib.contextmanager
-def running_server():
-    flags = ["--host", SERVER[0], "--port", str(SERVER[1])]
+def running_server(*more_flags):
+    flags = ["--host", SERVER[0], "--port", str(SERVER[1]), *more_flags]
     server = subprocess.Popen(
         [os.environ["PROGRAM"], *flags], stdout=open("log", "w"), stderr=subprocess.STDOUT
     )
@@ -31,6 +31,7 @@ def running_server():
         yield
     finally:
         server.kill()
+        server.wait()
 
 
 def kind_of(datagram):
