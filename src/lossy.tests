@@ -6,13 +6,17 @@ import random
 import ./helpers { at, sample_file }
 import ./hub { Hub, Transfer, UploadId }
 import ./packet { BlockSize, Options, Packet, Request }
+import ./problem { Problem }
 import ./relay { Settings }
 import ./target { address_of }
 import ./window { Capacity }
 
 const tick = 50ms
 const block_sizes: List<BlockSize> = [96, 128, 200, 511, 512]
-const laptop = 0  // In a world with one upload, the other clients are boards.
+const again_name = "config.txt"  // Only a world with lists has these two.
+const optional_name = "recovery.elf"
+const own_port = -1  // what a client takes the server's own port to be
+const laptop = 0     // In a world with one upload, the other clients are boards.
 
 type Wait = Duration where tick <= it <= 5s
 
@@ -206,8 +210,10 @@ fn World.client_hears(edit self, index: Size, port: Int, received: Packet) {
 fn World.deliver(edit self, datagram: Datagram) {
   received = packet.parse(datagram.bytes) else panic("it isn't a packet")
   port = datagram.port else {
-    expect @hub.request(@clients[datagram.client].peer, received, at(@now)) is none
-    return
+    if not datagram.is_to_server { return @client_hears(datagram.client, own_port, received) }
+    problem = @hub.request(@clients[datagram.client].peer, received, at(@now)) else return
+    expect problem is :not_listed(name) and name == optional_name
+    return @post(datagram.client, none, is_to_server: false, problem.packet())
   }
 
   if not datagram.is_to_server { return @client_hears(datagram.client, port, received) }
@@ -271,8 +277,15 @@ fn World.advance(edit self) {
   }
 
   while @hub.next_transfer() is some(transfer) {
-    expect not @served.has((address_of(transfer.peer), transfer.upload))
+    expect transfer.name == again_name
+      or not @served.has((address_of(transfer.peer), transfer.upload))
     @transfers.push(transfer)
+  }
+
+  while @hub.next_refusal() is some(refusal) {
+    expect refusal.name == optional_name
+    client = @clients.find_last_where(other => other.peer == refusal.peer) else panic("no client")
+    @post(client, none, is_to_server: false, Problem.not_listed(refusal.name).packet())
   }
 
   for port in 0..@transfers.size { @run_transfer(port) }
@@ -576,4 +589,42 @@ test "on a poor network, boards that are late, slow or reset all boot from a who
 
 test "on a terrible network, no board gets bytes that weren't meant for it" (seed: u32) {
   _ = boot_everything(seed, :terrible, limit: 3m)
+}
+
+// Three boards each read one name over and over, and probe for another. Meanwhile its uploads
+// replace each other, and two laptops send lists of several blocks. Part of a list would leave the
+// name out, which `deliver` and `advance` would notice.
+test "while lists and builds overlap, each read that finishes has one whole upload" (seed: u32) {
+  network = each(Network.poor, Network.terrible)
+  var world = empty_world(random.new(u64(seed)), network, patience: 3s)
+  for _ in 0..2 {
+    list = "once kernel\n".pad_end(world.rng.below(500), '#') + "\nagain {again_name}"
+    start = world.draw_time(0s, 10s)
+    block_size = draw_block_size(edit world.rng)
+    _ = world.add_client(0, "boot.list", start, block_size, list.into_bytes())
+  }
+
+  for _ in 0..3 {
+    start = world.draw_time(0s, 20s)
+    _ = world.add_upload(again_name, start, max_size: 512)
+  }
+
+  probes = List.filled_by(3, host => world.add_board(1 + host, optional_name, 0s))
+  var readers = List.filled_by(3, host => world.add_board(1 + host, again_name, 0s))
+  var reads = [0; 3]
+  while world.now < 3m and (world.now < 25s or reads.any(count => count < 3)) {
+    world.advance()
+    for host in 0..3 {
+      if world.clients[readers[host]].state is not :finished { continue }
+      reads[host] += 1
+      readers[host] = world.add_board(1 + host, again_name, world.now + 2s)
+    }
+  }
+
+  expect world.clients.all(client => client.file is not none or world.has_fair_bytes(client))
+  if network is :poor {
+    world.run_until(world.now + 30s)
+    expect reads.all(count => count >= 3)
+    expect probes.all(probe => world.clients[probe].state is :refused)
+  }
 }
