@@ -44,6 +44,7 @@ pub type Lists {
   pub readonly for_all: BootList? = none,
   pub readonly own: Map<Addr, BootList> = Map(),
 }
+  claim @own.size <= 256
 
 pub fn Lists.new() -> Lists { Lists {} }
 
@@ -53,18 +54,40 @@ spec fn Lists.list_for(self, board: Addr) -> BootList? {
   if @own.has(board) { @own[board] } else { @for_all }
 }
 
+pub spec fn Lists.leaves_out(self, name: Str, board: Addr) -> Bool {
+  @list_for(board) is some(list) and not list.names.has(name)
+}
+
 pub spec fn Lists.says_again(self, name: Str, board: Addr) -> Bool {
   @list_for(board) is some(list) and list.names.get(name) == :again
 }
 
 // Returns how often a board may read a name's upload, or none if its list leaves the name out.
 pub fn Lists.reads(self, name: Str, board: Addr) -> Reads? {
+  claim (result is none) == @leaves_out(name, board)
+  claim (result == :again) == @says_again(name, board)
+
   if @own.get(board) is some(list) { return list.names.get(name) }
   if @for_all is some(list) { list.names.get(name) } else { :once }
 }
 
+// Whether the owner's list is now just this one, or none if it has no names, and no other changed.
+pub spec fn Lists.differs_only_in(self, before: Lists, owner: Addr?, list: BootList) -> Bool {
+  expected = if list.names.size == 0 { none } else { some(list) }
+  identical(@for_all, if owner is none { expected } else { before.for_all }) and every board: Addr {
+    identical(@own.get(board), if owner == board { expected } else { before.own.get(board) })
+  }
+}
+
 // Replaces one board's list, or the one for all boards. A list with no names just removes it.
 pub fn Lists.replace(edit self, owner: Addr?, take list: BootList) {
+  claim if succeeds { @differs_only_in(old self, owner, list) } else { identical(self, old self) }
+  claim fails
+    == (owner is some(board)
+      and list.names.size > 0
+      and not (old @own).has(board)
+      and (old @own).size == 256)
+
   board = owner else {
     @for_all = if list.names.is_empty() { none } else { list }
     return

@@ -89,6 +89,37 @@ fn Offer.is_spent(self) -> Bool {
     and (@is_list() or not @served.is_empty() or not @relay.takes_boards())
 }
 
+// Puts a list into effect if all of it has arrived, or refuses it. Either is done only once, so a
+// repeat of its last block can't bring it back. Returns true if it has just taken effect.
+fn Offer.judge_list(edit self, edit lists: Lists) -> Bool {
+  proved require if @is_list() { @relay.window.start == 0 }
+  claim identical(self, Offer { ..old self, verdict: @verdict })
+  claim result == (old @verdict is none and @verdict == :taken)
+  claim if old @verdict is not none or not @is_list() {
+    @verdict == old @verdict
+  } else {
+    @is_judged()
+  }
+
+  claim if result { @makes(old lists, lists) } else { identical(lists, old lists) }
+
+  if not @is_list() or @verdict is not none { return false }
+  if @list_overflow() is some(problem) {
+    @verdict = :refused(problem)
+    return false
+  }
+
+  if not @relay.window.is_complete { return false }
+  lists.replace(@target.board, boot_list.parse(@relay.window.bytes())) catch problem {
+    @verdict = :refused(problem)
+    return false
+  }
+
+  @verdict = :taken
+  Log.line("the list {@request.name} from {address_of(@laptop)} has taken effect")
+  true
+}
+
 // A request that was heard later has a higher turn, even if the clock hadn't moved.
 type Waiter { request: Request, address: Addr, turn: Size }
 
@@ -115,7 +146,7 @@ pub type Hub {
   waiting: Map<Peer, Waiter> = Map(),
   reading: Map<Peer, Reader> = Map(),
   unstarted: Deque<Transfer> = Deque(),
-  refusals: Deque<Refusal> = Deque(),  // those that haven't been sent yet
+  refusals: Map<Peer, Text> = Map(),  // those that haven't been sent yet
   last_id: Size = 0,
   last_turn: Size = 0,
 }
@@ -151,6 +182,32 @@ pub type Hub {
     every board, _ in offer.relay.downloads { Int(board) <= @last_id }
   }
 
+  // No board is reading a list, and none is left waiting for a name that its list leaves out.
+  claim every _, offer in @offers {
+    if offer.is_list() {
+      offer.relay.downloads.is_empty() and offer.relay.window.start == 0
+    } else {
+      offer.verdict is none
+    }
+  }
+  claim every _, waiter in @waiting { not @lists.leaves_out(waiter.request.name, waiter.address) }
+
+  // A list that has all arrived has either taken effect or been refused.
+  claim every _, offer in @offers {
+    if offer.is_list() and offer.relay.window.is_complete { offer.verdict is not none }
+  }
+
+  // Only a laptop's packet changes a list, and no board starts to read a name that's left out.
+  claim every method except [hear] { identical(@lists, old @lists) }
+  claim every method { @starts_only_listed(old self) }
+
+  // A board is refused a name only if its list leaves that out.
+  claim every method {
+    every peer, name in @refusals {
+      (old @refusals).get(peer) == name or @lists.leaves_out(name, address_of(peer))
+    }
+  }
+
   // No board is left waiting while there's an upload that it may have.
   claim every method {
     if (old self).has_joined_all() { @has_joined_all() }
@@ -171,13 +228,25 @@ fn Hub.new_id(edit self) -> Int {
 // Only a request is ever refused, since two servers that answered each other's errors wouldn't
 // stop.
 pub fn Hub.request(edit self, peer: Peer, received: Packet, now: MonotonicTime) -> Problem? {
-  // A board's request is taken unless the server is full, and only in binary mode.
+  // A board's request is taken unless the server is full or its list leaves the name out, and only
+  // in binary mode.
   claim if received is :read_request(asked) {
     match result {
       none => asked.is_binary
         and @has_request(peer, Request { ..asked, name: target.file_name(asked.name) })
       some(:not_binary) => not asked.is_binary
-      some(_) => (old @waiting).size + (old @reading).size == 512
+      some(:not_listed(name)) =>
+        name == target.file_name(asked.name) and @lists.leaves_out(name, address_of(peer))
+      some(problem) => problem is :busy and (old @waiting).size + (old @reading).size == 512
+    }
+  }
+
+  // Such a name is refused even by a full server, unless its transfer is under way already.
+  claim if received is :read_request(asked) and asked.is_binary {
+    name = target.file_name(asked.name)
+    if @lists.leaves_out(name, address_of(peer)) {
+      result is some(:not_listed(_))
+        or (result is none and (old @reading).get(peer)?.request == Request { ..asked, name })
     }
   }
 
@@ -186,7 +255,7 @@ pub fn Hub.request(edit self, peer: Peer, received: Packet, now: MonotonicTime) 
     match result {
       none => asked.is_binary and @has_upload(peer, asked)
       some(:not_binary) => not asked.is_binary
-      some(_) => (old @offers).size == 256
+      some(problem) => problem is :busy and (old @offers).size == 256
     }
   }
 
@@ -247,7 +316,12 @@ fn Hub.add_board(edit self, peer: Peer, request: Request, now: MonotonicTime) ->
   claim @keeps_files(old self, changed: none)
   claim @keeps_boards(old self, changed: (old @reading).get(peer)?.board)
   claim @keeps_uploads(old self) and @keeps_waiters(old self, peer, request.name)
-  claim if result is none {
+  claim if @lists.leaves_out(request.name, address_of(peer)) {
+    result == :not_listed(request.name)
+      or (result is none
+        and (old @reading).get(peer)?.request == request
+        and @has_request(peer, request))
+  } else if result is none {
     @has_request(peer, request)
   } else {
     result == :busy and (old @waiting).size + (old @reading).size == 512
@@ -258,7 +332,7 @@ fn Hub.add_board(edit self, peer: Peer, request: Request, now: MonotonicTime) ->
   }
 
   // The board would take an earlier request's refusal for the answer to this one.
-  @refusals.retain(refusal => refusal.peer != peer)
+  @refusals.swap_remove(peer)
   if @reading.get(peer) is some(reader) {
     // A board repeats its request until it hears back, and the transfer's timer sees to that.
     if reader.request == request and not reader.was_reset(now) { return none }
@@ -275,6 +349,7 @@ fn Hub.add_board(edit self, peer: Peer, request: Request, now: MonotonicTime) ->
 
 // Adds a request to those that wait, and joins it to an upload if there's one for it.
 fn Hub.hold(edit self, peer: Peer, request: Request) -> Problem? {
+  proved require not @lists.leaves_out(request.name, address_of(peer))
   claim @keeps_boards(old self, changed: none) and @keeps_uploads(old self)
   claim @keeps_waiters(old self, peer, request.name)
   claim if result is none {
@@ -485,7 +560,17 @@ fn Hub.start(edit self, take transfer: Transfer) {
 // Returns a transfer that needs a task. That task has to call `close` when it ends.
 pub fn Hub.next_transfer(edit self) -> Transfer? { @unstarted.pop_front() }
 
-pub fn Hub.next_refusal(edit self) -> Refusal? { @refusals.pop_front() }
+pub fn Hub.next_refusal(edit self) -> Refusal? {
+  claim (result is none) == (old @refusals).is_empty()
+  claim if result is some(refusal) { (old @refusals).get(refusal.peer) == refusal.name }
+  claim every peer: Peer {
+    @refusals.get(peer) == if result?.peer == peer { none } else { (old @refusals).get(peer) }
+  }
+
+  if @refusals.is_empty() { return none }
+  peer = @refusals.key_at(0)
+  Refusal { peer, name: try @refusals.swap_remove(peer) }
+}
 
 fn Hub.has_moved_on(self, transfer: Transfer) -> Bool {
   transfer.board is not none and @reading.get(transfer.peer)?.board != transfer.board
@@ -508,8 +593,26 @@ pub fn Hub.hear(edit self, transfer: Transfer, received: Packet, now: MonotonicT
   claim @keeps_laptops(old self, changed: (old @offers).get(transfer.upload)?.laptop)
   claim @keeps_files(old self, changed: if transfer.board is none { transfer.upload } else { none })
 
-  // No request is forgotten, and a board counts as served exactly when it has finished.
-  claim every peer, waiter in old @waiting { @has_request(peer, waiter.request) }
+  // The lists change just when one is taken, and then by the whole of that upload.
+  claim if (old @offers).get(transfer.upload) is some(before)
+      and before.verdict is none
+      and @offers.get(transfer.upload) is some(after)
+      and after.verdict == :taken {
+    after.makes(old @lists, @lists)
+  } else {
+    identical(@lists, old @lists)
+  }
+
+  // A waiting request is refused if its list now leaves its name out, and none is forgotten.
+  claim every peer, waiter in old @waiting {
+    if @lists.leaves_out(waiter.request.name, address_of(peer)) {
+      @refusals.get(peer) == waiter.request.name
+    } else {
+      @has_request(peer, waiter.request)
+    }
+  }
+
+  // A board counts as served exactly when it has finished.
   claim if @download(transfer.upload, transfer.board) is some(after) {
     served = (old @offers)[transfer.upload].served
     every board: Addr {
@@ -534,44 +637,44 @@ pub fn Hub.hear(edit self, transfer: Transfer, received: Packet, now: MonotonicT
   had_begun = offer.relay.has_begun()
   offer.relay.hear_laptop(received, now)
   wake_boards(transfer.upload)
-  if not had_begun and offer.relay.has_begun() {
+  has_just_begun = not had_begun and offer.relay.has_begun()
+  has_new_list = offer.judge_list(edit @lists)
+  if has_new_list { refuse_unlisted(edit @waiting, edit @refusals, @lists) }
+  if has_just_begun {
     @retire_older_uploads(transfer.upload, offer.laptop, offer.target)
-    @join_waiting_boards()
   }
 
-  @judge_list(transfer.upload)
+  if has_just_begun or has_new_list { @join_waiting_boards() }
 }
 
-// Puts a list into effect if all of it has arrived, or refuses it. Either is done only once, so a
-// repeat of its last block can't bring it back.
-fn Hub.judge_list(edit self, upload: UploadId) {
-  edit offer = @offers[upload]
-  if not offer.is_list() or offer.verdict is not none { return }
-  if offer.list_overflow() is some(problem) {
-    offer.verdict = :refused(problem)
-    return
-  }
-
-  if not offer.relay.window.is_complete { return }
-  @lists.replace(offer.target.board, boot_list.parse(offer.relay.window.bytes())) catch problem {
-    offer.verdict = :refused(problem)
-    return
-  }
-
-  offer.verdict = :taken
-  Log.line("the list {offer.request.name} from {address_of(offer.laptop)} has taken effect")
-  @refuse_unlisted_boards()
-  @join_waiting_boards()
-}
-
-fn Hub.refuse_unlisted_boards(edit self) {
-  for peer, waiter in @waiting {
-    if @lists.reads(waiter.request.name, waiter.address) is none {
-      @refusals.push_back(Refusal { peer, name: waiter.request.name })
+// This takes the hub's fields, since its claims don't hold between a change of list and this call.
+fn refuse_unlisted(edit waiting: Map<Peer, Waiter>, edit refusals: Map<Peer, Text>, lists: Lists) {
+  claim every peer, waiter in waiting { (old waiting).get(peer) == waiter }
+  claim every peer, waiter in old waiting {
+    if lists.leaves_out(waiter.request.name, waiter.address) {
+      not waiting.has(peer) and refusals.get(peer) == waiter.request.name
+    } else {
+      waiting.get(peer) == waiter
     }
   }
 
-  @waiting.retain((_, waiter) => @lists.reads(waiter.request.name, waiter.address) is not none)
+  claim every peer, name in refusals {
+    (old refusals).get(peer) == name
+      or ((old waiting).get(peer) is some(waiter) and lists.leaves_out(name, waiter.address))
+  }
+
+  for peer, waiter in waiting {
+    invariant every done, seen in waiting {
+      if not _rest.has(done) and lists.leaves_out(seen.request.name, seen.address) {
+        refusals.get(done) == seen.request.name
+      }
+    }
+
+    name = waiter.request.name
+    if lists.reads(name, waiter.address) is none { refusals[peer] = name }
+  }
+
+  waiting.retain((_, waiter) => lists.reads(waiter.request.name, waiter.address) is not none)
   refusal_added.wake_all()
 }
 
@@ -636,10 +739,22 @@ pub fn Hub.next_step(edit self, transfer: Transfer, now: MonotonicTime) -> Step 
     result is :end(:moved_on | :failed(:upload_failed))
   }
 
-  // The laptop gets the step of its own relay, and other uploads are left alone.
+  // The laptop gets the step of its own relay, unless its list was refused, and other uploads are
+  // left alone.
   claim if transfer.board is none and (old @offers).get(transfer.upload) is some(before) {
     @offers.get(transfer.upload) is some(after)
-      and identical((after.relay, result), after_laptop_step(before.relay, now))
+      and if before.verdict is some(:refused(problem)) {
+        before.is_list() and result == :end(:failed(problem))
+      } else {
+        identical((after.relay, result), after_laptop_step(before.relay, now))
+      }
+  }
+
+  // Once all of a list has arrived, its laptop is acknowledged only if it took effect.
+  claim if transfer.board is none and (old @offers).get(transfer.upload) is some(offer) {
+    if offer.is_list() and offer.relay.window.is_complete and result is :send(_) {
+      offer.verdict == :taken
+    }
   }
 
   claim every other: UploadId {

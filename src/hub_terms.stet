@@ -24,6 +24,33 @@ spec fn Hub.has_joined_all(self) -> Bool {
   every peer, waiter in @waiting { @has_nothing_for(waiter.request.name, address_of(peer)) }
 }
 
+// Whether every transfer that's new is of a name that its board's list allows.
+spec fn Hub.starts_only_listed(self, before: Hub) -> Bool {
+  every peer, reader in @reading {
+    (before.reading.get(peer) is some(earlier)
+        and earlier.board == reader.board
+        and earlier.request == reader.request)
+      or not @lists.leaves_out(reader.request.name, address_of(peer))
+  }
+}
+
+// Whether a list that's still undecided can go on arriving.
+spec fn Offer.is_judged(self) -> Bool {
+  @verdict is not none
+    or (not @relay.window.is_complete
+      and @relay.window.uploaded.size <= 16_384
+      and (@relay.upload.phase is not :paused or @relay.window.room() >= @relay.upload.block_size))
+}
+
+// Whether this upload is a whole list, and is all that differs between two sets of lists.
+spec fn Offer.makes(self, before: Lists, after: Lists) -> Bool {
+  @is_list()
+    and @relay.window.is_complete
+    and @relay.window.uploaded.size <= 16_384
+    and boot_list.parse(@relay.window.uploaded) returns list
+    and after.differs_only_in(before, @target.board, list)
+}
+
 // How many requests for a name are waiting from one address.
 spec fn Hub.requests_for(self, name: Str, board: Addr) -> Int {
   @waiting.count((_, waiter) => waiter.address == board and waiter.request.name == name)

@@ -164,6 +164,10 @@ fn outcome_of(received: Packet) -> Outcome {
 pub fn Relay.laptop_step(edit self, now: MonotonicTime) -> Step {
   claim @window.uploaded == (old @window).uploaded
   claim if @is_open() { (old self).is_open() }
+  claim if (old @downloads).is_empty() {
+    @downloads.is_empty() and @window.start == (old @window).start
+  }
+
   claim if result is :send(sent) { @upload.may_send(sent) }
   claim if (old @upload).phase is :complete(_) { (old @upload).closes_to(@upload, result, now) }
 

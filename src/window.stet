@@ -31,7 +31,11 @@ pub fn Window.room(self) -> Int { @capacity - @held.size }
 
 pub fn Window.holds_beginning(self) -> Bool { @start == 0 }
 
-pub fn Window.bytes(self) -> List<u8> { List.filled_by(@held.size, i => @held[i]) }
+pub fn Window.bytes(self) -> List<u8> {
+  claim result == @uploaded[@start..]
+
+  List.filled_by(@held.size, i => @held[i])
+}
 
 pub fn Window.add(edit self, bytes: [u8], is_last: Bool) {
   proved require not @is_complete and bytes.size <= @room()
