@@ -198,7 +198,9 @@ pub type Hub {
   }
 
   // Only a laptop's packet changes a list, and no board starts to read a name that's left out.
-  claim every method except [hear] { identical(@lists, old @lists) }
+  claim every method except [hear] {
+    identical(@lists, old @lists) and @keeps_verdicts(old self, judged: none)
+  }
   claim every method { @starts_only_listed(old self) }
 
   // A board is refused a name only if its list leaves that out.
@@ -438,6 +440,8 @@ fn Hub.add_upload(edit self, peer: Peer, request: Request, now: MonotonicTime) -
         and (before.laptop == peer or after.relay.upload == before.relay.upload)
     }
 
+    invariant @keeps_verdicts(old self, judged: none) and @opens_nothing(old self)
+
     if offer.laptop != peer or not offer.relay.awaits_first_block() { continue }
     wake_laptop(upload)
     if offer.request == request {
@@ -458,6 +462,8 @@ fn Hub.add_upload(edit self, peer: Peer, request: Request, now: MonotonicTime) -
   upload = UploadId(@new_id())
   relay = Relay(@settings, @usable_options(peer, request), now)
   @offers[upload] = Offer { laptop: peer, request, target: target.parse(request.name), relay }
+  prove @opens_nothing(old self)
+  prove if (old self).has_joined_all() { @has_joined_all() }
   @start(Transfer { peer, name: request.name, upload })
   none
 }
@@ -593,7 +599,8 @@ pub fn Hub.hear(edit self, transfer: Transfer, received: Packet, now: MonotonicT
   claim @keeps_laptops(old self, changed: (old @offers).get(transfer.upload)?.laptop)
   claim @keeps_files(old self, changed: if transfer.board is none { transfer.upload } else { none })
 
-  // The lists change just when one is taken, and then by the whole of that upload.
+  // The lists change just when one is taken, which is only once, and by the whole of that upload.
+  claim @keeps_verdicts(old self, judged: transfer.upload)
   claim if (old @offers).get(transfer.upload) is some(before)
       and before.verdict is none
       and @offers.get(transfer.upload) is some(after)

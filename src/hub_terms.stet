@@ -34,7 +34,18 @@ spec fn Hub.starts_only_listed(self, before: Hub) -> Bool {
   }
 }
 
-// Whether a list that's still undecided can go on arriving.
+// Whether no verdict has changed, and none has been given except perhaps for one upload.
+spec fn Hub.keeps_verdicts(self, before: Hub, judged: UploadId?) -> Bool {
+  every upload, offer in @offers {
+    match before.offers.get(upload) {
+      some(earlier) =>
+        offer.verdict == earlier.verdict or (upload == judged and earlier.verdict is none)
+      none => offer.verdict is none
+    }
+  }
+}
+
+// Whether a list has its verdict, or else is unfinished, within its limit and not short of room.
 spec fn Offer.is_judged(self) -> Bool {
   @verdict is not none
     or (not @relay.window.is_complete
