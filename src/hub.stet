@@ -462,7 +462,7 @@ fn Hub.add_upload(edit self, peer: Peer, request: Request, now: MonotonicTime) -
   upload = UploadId(@new_id())
   relay = Relay(@settings, @usable_options(peer, request), now)
   @offers[upload] = Offer { laptop: peer, request, target: target.parse(request.name), relay }
-  prove @opens_nothing(old self)
+  prove @opens_nothing(old self) and @keeps_verdicts(old self, judged: none)
   prove if (old self).has_joined_all() { @has_joined_all() }
   @start(Transfer { peer, name: request.name, upload })
   none
@@ -646,12 +646,19 @@ pub fn Hub.hear(edit self, transfer: Transfer, received: Packet, now: MonotonicT
   wake_boards(transfer.upload)
   has_just_begun = not had_begun and offer.relay.has_begun()
   has_new_list = offer.judge_list(edit @lists)
+  spec judged = offer
   if has_new_list { refuse_unlisted(edit @waiting, edit @refusals, @lists) }
   if has_just_begun {
     @retire_older_uploads(transfer.upload, offer.laptop, offer.target)
   }
 
+  prove @keeps_boards(old self, changed: none)
   if has_just_begun or has_new_list { @join_waiting_boards() }
+  prove @keeps_boards(old self, changed: none)
+  prove @offers.get(transfer.upload) is some(after)
+    and after.target == judged.target
+    and after.verdict == judged.verdict
+    and identical(after.relay.window, judged.relay.window)
 }
 
 // This takes the hub's fields, since its claims don't hold between a change of list and this call.

@@ -106,6 +106,7 @@ spec fn Hub.keeps_uploads(self, before: Hub) -> Bool {
   every upload, offer in before.offers {
     @offers.get(upload) is some(after)
       and after.laptop == offer.laptop
+      and after.target == offer.target
       and after.relay.upload == offer.relay.upload
       and identical(after.relay.window, offer.relay.window)
   }
