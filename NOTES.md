@@ -1,10 +1,20 @@
 # Notes
 
-There are no open questions about the spec.
+## Open questions
+
+- **How many lost packets are still "occasional"?** If every resend gave its time back, a board that
+  took 1.1 s over each block would never be dropped, and would hold the others to six hours for
+  10 MB. Rule 6 forbids that, so a board can get back 10 s in a burst, and 1 s for each 50 packets
+  after that. Those two numbers aren't yours. Do they suit your worst link?
+- **Should catching up after a loss be free too?** A loss leaves a board a whole buffer behind, so
+  even one that's as quick as the others holds them up briefly on its next packets. Those were sent
+  once, so that patience stays used, as you asked (rule 13). It came to 1 to 10 ms for each loss, so
+  at one loss in 2,000, rule 12 can fail after some hundreds of megabytes. Both rules can't hold for
+  every length, and rule 13 was kept.
 
 ## Rules that must always hold
 
-Rules 1, 7, 10 and 11 have only the exceptions that README.md gives as limits.
+Rules 1, 7, 10, 11 and 12 have only the exceptions that README.md gives as limits.
 
 1. A board that finishes has exactly the bytes that I uploaded, even when the length is a multiple
    of its block size. It never takes a broken upload for a whole file. A block with bytes in it is
@@ -23,6 +33,10 @@ Rules 1, 7, 10 and 11 have only the exceptions that README.md gives as limits.
    waiting for such a name, and never starts to read one.
 10. A list takes effect whole or not at all, and my upload of it succeeds only if it took effect.
 11. However often a board reads a file, each read that finishes has exactly the bytes of one upload.
+12. With the default settings, an occasional lost packet never gets a board dropped that otherwise
+    keeps up, however long the file is.
+13. A board never gets back more patience than it used on the packet that was sent again. What it
+    used on packets that were sent once stays used.
 
 ## Other rules
 
@@ -34,7 +48,13 @@ Rules 1, 7, 10 and 11 have only the exceptions that README.md gives as limits.
   the next build. Boards are told apart by IP address. If the server never hears a board's last
   acknowledgment, that board may get the same upload again.
 - A board is too far behind when it's a whole buffer behind, and has kept faster boards waiting for
-  `--patience` in all.
+  `--patience` in all, less what it got back.
+- A board that acknowledges a block or the options after a resend gets back the patience that it
+  used since that packet's first sending. It gets nothing if its patience had run out by then, even
+  if the server hadn't dropped it yet.
+- What a board gets back comes out of an allowance of its own, for that transfer. That starts at
+  10 s, and each packet that it acknowledges then adds 20 ms, up to 10 s. If the allowance is short,
+  the board gets what's left of it. A loss that held nobody up takes nothing from it.
 - Names match exactly, including case, except that slashes at the start are ignored. A request is
   ignored if it's malformed, is over 512 bytes, or has a name that isn't UTF-8.
 - An `@` that isn't followed by a valid IP address is just a part of the name.
