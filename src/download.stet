@@ -1,5 +1,6 @@
 // One board's transfer, which reads an upload's window in blocks of the board's own size.
 import ./packet { BlockSize, Options, Packet }
+import ./refund { Refund }
 import ./stopwatch { Stopwatch }
 import ./transfer { Outcome, Retry, Step, block_number }
 import ./window { Window }
@@ -17,6 +18,7 @@ pub type Download {
   pub readonly position: Size = 0,     // where the next block starts
   pub readonly retry: Retry = Retry(),
   pub delay: Stopwatch = Stopwatch(),  // how long it has kept other boards waiting
+  pub readonly refund: Refund = Refund(),
 }
   claim @position == @blocks_done * @block_size
   claim if @phase is :sent(false) { @position + @block_size <= Size.largest() }
@@ -110,10 +112,22 @@ pub spec fn Download.steps_to(
     and after.blocks_done == @blocks_done
     and after.block_size == @block_size
     and after.delay == @delay
+    and after.refund.used_before
+      == if step is :send(_) and @retry.attempts == 0 {
+        @delay.total(now)
+      } else {
+        @refund.used_before
+      }
 }
 
 // The rules for a packet from the board, which takes its transfer from `self` to `after`.
-pub spec fn Download.hears_to(self, after: Download, received: Packet) -> Bool {
+pub spec fn Download.hears_to(
+  self,
+  after: Download,
+  received: Packet,
+  patience: Duration,
+  now: MonotonicTime,
+) -> Bool {
   :ack(number) = received else {
     return if @phase is :ended(_) {
       after == self
@@ -136,12 +150,26 @@ pub spec fn Download.hears_to(self, after: Download, received: Packet) -> Bool {
   after.retry.sent_at is none
     and after.retry.attempts == 0
     and after.block_size == @block_size
-    and after.delay == @delay
+    and @is_refunded_to(after, patience, now)
     and match @phase {
       :sent(false) => after.phase is :ready and after.blocks_done == @blocks_done + 1
       :sent(true) => after.phase is :ended(:finished) and after.blocks_done == @blocks_done
       else => after.phase is :ready and after.blocks_done == @blocks_done
     }
+}
+
+// The rule for a board's patience when it acknowledges the packet that's in flight. If that was
+// sent more than once, and the patience hasn't run out, it gets back what it used on that packet.
+spec fn Download.is_refunded_to(
+  self,
+  after: Download,
+  patience: Duration,
+  now: MonotonicTime,
+) -> Bool {
+  used = @delay.total(now)
+  is_owed = @retry.attempts >= 2 and @refund.used_before <= used < patience
+  after.delay.is_running() == @delay.is_running()
+    and after.delay.total(now) == if is_owed { @refund.used_before } else { used }
 }
 
 pub fn Download.next_step(edit self, window: Window, now: MonotonicTime) -> Step {
@@ -152,13 +180,19 @@ pub fn Download.next_step(edit self, window: Window, now: MonotonicTime) -> Step
   if @phase is :ended(outcome) { return :end(outcome) }
   if @retry.next_due(now) is some(due) { return :wait(due) }
   if @phase is :offering(options) {
-    return if @retry.attempt(now) { :send(:agreed(options)) } else { @time_out() }
+    return if @attempt(now) { :send(:agreed(options)) } else { @time_out() }
   }
 
   bytes = window.block_at(@position, @block_size) else return transfer.wait_for_change()
-  if not @retry.attempt(now) { return @time_out() }
+  if not @attempt(now) { return @time_out() }
   @phase = :sent(bytes.size < @block_size)
   :send(:block(block_number(@blocks_done + 1), bytes))
+}
+
+// Counts a sending of the packet, or returns false if there have been too many.
+fn Download.attempt(edit self, now: MonotonicTime) -> Bool {
+  if @retry.attempts == 0 { @refund.start_packet(@delay.total(now)) }
+  @retry.attempt(now)
 }
 
 fn Download.time_out(edit self) -> Step {
@@ -166,8 +200,8 @@ fn Download.time_out(edit self) -> Step {
   :end(:went_silent)
 }
 
-pub fn Download.acknowledge(edit self, number: u16) {
-  claim (old self).hears_to(self, :ack(number))
+pub fn Download.acknowledge(edit self, number: u16, patience: Duration, now: MonotonicTime) {
+  claim (old self).hears_to(self, :ack(number), patience, now)
 
   match @phase {
     :offering(_) if number == 0 => @phase = :ready
@@ -183,6 +217,9 @@ pub fn Download.acknowledge(edit self, number: u16) {
     else => return
   }
 
+  // A board's patience may have run out a moment before the relay comes to drop it.
+  used = @delay.total(now)
+  if @retry.attempts > 1 and used < patience { @delay.take_off(@refund.amount(used), now) }
   @retry = Retry()
 }
 

@@ -1,5 +1,7 @@
 import ./helpers { at, sample_file }
 
+const patience = 3s
+
 fn window_with(bytes: [u8], is_last: Bool = true) -> Window {
   var window = Window(1 << 20)
   window.add(bytes, is_last)
@@ -12,7 +14,7 @@ fn send_block(number: u16, bytes: [u8]) -> Step { :send(:block(number, copy byte
 fn started(window: Window) -> Download {
   var download = Download(Options { block_size: 8 })
   expect download.next_step(window, at(0s)) == :send(:agreed(Options { block_size: 8 }))
-  download.acknowledge(0)
+  download.acknowledge(0, patience, at(0s))
   download
 }
 
@@ -21,9 +23,9 @@ test "a board that asks for no options gets blocks of 512 bytes at once" {
   window = window_with(file)
   var download = Download(Options {})
   expect download.next_step(window, at(0s)) == send_block(1, file[..512])
-  download.acknowledge(1)
+  download.acknowledge(1, patience, at(0s))
   expect download.next_step(window, at(0s)) == send_block(2, file[512..])
-  download.acknowledge(2)
+  download.acknowledge(2, patience, at(0s))
   expect download.next_step(window, at(0s)) == :end(:finished)
 }
 
@@ -31,12 +33,12 @@ test "a full last block is followed by an empty one, once the upload is known to
   var window = window_with("12345678", is_last: false)
   var download = started(window)
   expect download.next_step(window, at(0s)) == send_block(1, "12345678")
-  download.acknowledge(1)
+  download.acknowledge(1, patience, at(0s))
   expect download.next_step(window, at(1h)) == transfer.wait_for_change()
 
   window.add("", is_last: true)
   expect download.next_step(window, at(1h)) == send_block(2, "")
-  download.acknowledge(2)
+  download.acknowledge(2, patience, at(1h))
   expect download.next_step(window, at(1h)) == :end(:finished)
 }
 
@@ -44,10 +46,10 @@ test "a duplicate or stray acknowledgment doesn't cause a resend, or put one off
   window = window_with("12345678abc")
   var download = started(window)
   _ = download.next_step(window, at(0s))
-  download.acknowledge(1)
+  download.acknowledge(1, patience, at(0s))
   expect download.next_step(window, at(0s)) == send_block(2, "abc")
 
-  download.acknowledge(each(0, 1, 3))
+  download.acknowledge(each(0, 1, 3), patience, at(0s))
   expect download.next_step(window, at(999ms)) == :wait(at(1s))
   expect download.next_step(window, at(1s)) == send_block(2, "abc")
 }
@@ -80,7 +82,7 @@ test "block numbers go on from 65,535 to 0" {
   while download.next_step(window, at(0s)) is :send(:block(number, bytes)) {
     numbers.push(number)
     received.extend(bytes)
-    download.acknowledge(number)
+    download.acknowledge(number, patience, at(0s))
   }
 
   expect numbers[65_534..] == [65_535, 0, 1, 2]

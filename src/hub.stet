@@ -585,7 +585,8 @@ fn Hub.has_moved_on(self, transfer: Transfer) -> Bool {
 pub fn Hub.hear(edit self, transfer: Transfer, received: Packet, now: MonotonicTime) {
   // A packet reaches the transfer that it's for, and no other board or file.
   claim if (old self).download(transfer.upload, transfer.board) is some(before) {
-    @download(transfer.upload, transfer.board) is some(after) and before.hears_to(after, received)
+    @download(transfer.upload, transfer.board) is some(after)
+      and before.hears_to(after, received, @settings.patience, now)
   }
 
   claim if transfer.board is none and (old @offers).get(transfer.upload) is some(before) {
@@ -632,7 +633,7 @@ pub fn Hub.hear(edit self, transfer: Transfer, received: Packet, now: MonotonicT
   edit offer = @offers.get(transfer.upload) else return
   if transfer.board is some(board) {
     if not offer.relay.downloads.has(board) { return }
-    offer.relay.hear_board(board, received)
+    offer.relay.hear_board(board, received, now)
     if edit @reading.get(transfer.peer) is some(reader) { reader.heard_at = now }
     if offer.relay.downloads[board].phase is :ended(:finished) {
       offer.served.add(address_of(transfer.peer))

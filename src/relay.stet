@@ -117,14 +117,15 @@ pub fn Relay.leave(edit self, id: BoardId) {
   @downloads.swap_remove(id)
 }
 
-pub fn Relay.hear_board(edit self, id: BoardId, received: Packet) {
+pub fn Relay.hear_board(edit self, id: BoardId, received: Packet, now: MonotonicTime) {
   proved require @downloads.has(id)
-  claim @downloads.has(id) and (old @downloads)[id].hears_to(@downloads[id], received)
+  claim @downloads.has(id)
+    and (old @downloads)[id].hears_to(@downloads[id], received, @settings.patience, now)
   claim @differs_only_in(old self, id)
 
   edit download = @downloads[id]
   match received {
-    :ack(number) => download.acknowledge(number)
+    :ack(number) => download.acknowledge(number, @settings.patience, now)
     else => download.stop(outcome_of(received))
   }
 }
@@ -197,6 +198,7 @@ pub fn Relay.laptop_step(edit self, now: MonotonicTime) -> Step {
       and after.position == before.position
       and after.block_size == before.block_size
       and after.retry == before.retry
+      and after.refund == before.refund
       and (after.phase == before.phase
         or ((old self).is_held_up_by(before) and after.delay.total(now) >= @settings.patience))
   }
@@ -206,7 +208,7 @@ pub fn Relay.laptop_step(edit self, now: MonotonicTime) -> Step {
     if (old self).has_nothing_for(before) { @downloads[id].phase == before.phase }
   }
 
-  // A board's patience runs down only while it's holding up another, and is never given back.
+  // A board's patience runs down only while it's holding up another, and no step gives any back.
   claim every id, before in old @downloads {
     after = @downloads[id]
     after.delay.total(now) == before.delay.total(now)
@@ -312,6 +314,7 @@ spec fn Relay.is_judged(self, before: Download, after: Download, now: MonotonicT
     and after.block_size == before.block_size
     and after.position == before.position
     and after.retry == before.retry
+    and after.refund == before.refund
 }
 
 // A board is in the way while another is starved, and the window can't move without losing bytes

@@ -32,7 +32,7 @@ fn Bench.read(edit self, id: BoardId, max_packets: Int = 1000) -> List<u8> {
   for _ in 0..max_packets {
     :send(sent) = @relay.board_step(id, @now) else break
     if sent is :block(_, bytes) { received.extend(bytes) }
-    @relay.hear_board(id, :ack(if sent is :block(number, _) { number } else { 0 }))
+    @relay.hear_board(id, :ack(if sent is :block(number, _) { number } else { 0 }), @now)
     _ = @run_laptop()
   }
 
@@ -128,6 +128,66 @@ test "a board that's a window behind is dropped once it has kept another waiting
   expect bench.read(first) == bench.file[1500..]
 }
 
+// The first board has read all that there is, and each of these holds it up from the start.
+fn held_up_by(ids: [BoardId], asked: Options = Options {}) -> Bench {
+  var bench = Bench(5000)
+  bench.relay.join(first, Options { block_size: 100 })
+  for id in ids { bench.relay.join(id, asked) }
+  expect bench.read(first).size == 1000
+  bench
+}
+
+fn Bench.send_at(edit self, id: BoardId, times: [Duration]) {
+  for time in times { expect @relay.board_step(id, at(time)) is :send(_) }
+}
+
+fn Bench.patience_used(self, id: BoardId, time: Duration) -> Duration {
+  @relay.downloads[id].delay.total(at(time))
+}
+
+test "a board gets back what it used since a resent packet's first sending, and no more" {
+  (asked, number) = each<(Options, u16)>((Options {}, 1), (Options { block_size: 8 }, 0))
+  var bench = held_up_by([second], asked)
+  bench.send_at(second, each<List<Duration>>([300ms, 1300ms], [300ms, 1300ms, 2300ms]))
+  bench.relay.hear_board(second, :ack(7), at(2400ms))
+  expect bench.patience_used(second, 2400ms) == 2400ms
+
+  bench.relay.hear_board(second, :ack(number), at(2500ms))
+  expect bench.patience_used(second, 2500ms) == 300ms
+
+  bench.relay.hear_board(second, :ack(number), at(2600ms))
+  expect bench.patience_used(second, 2600ms) == 400ms
+}
+
+test "a board gets nothing back for a packet that was sent once, even just after a resent one" {
+  var bench = held_up_by([second], Options { block_size: 8 })
+  bench.send_at(second, [0s, 1s])
+  bench.relay.hear_board(second, :ack(0), at(1s))
+  bench.send_at(second, [1s])
+  bench.relay.hear_board(second, :ack(1), at(1800ms))
+  expect bench.patience_used(second, 1800ms) == 800ms
+}
+
+test "one board's loss gives nothing back to another" {
+  third = BoardId(3)
+  var bench = held_up_by([second, third])
+  for id in [second, third] { bench.send_at(id, [0s, 1s]) }
+
+  bench.relay.hear_board(second, :ack(1), at(1s))
+  expect bench.patience_used(second, 1s) == 0s and bench.patience_used(third, 1s) == 1s
+}
+
+test "an acknowledgment doesn't bring back a board whose patience has run out" {
+  var bench = held_up_by([second], Options { block_size: 8 })
+  bench.send_at(second, [0s, 1s, 2s])
+  bench.now = at(3s)
+  is_dropped_first = each(false, true)
+  if is_dropped_first { _ = bench.run_laptop() }
+  bench.relay.hear_board(second, :ack(0), bench.now)
+  _ = bench.run_laptop()
+  expect bench.relay.board_step(second, bench.now) == :end(:failed(:fell_behind))
+}
+
 test "a board that holds nobody up may be as slow as it likes" {
   var bench = Bench(2048)
   bench.relay.join(first, Options {})
@@ -143,7 +203,7 @@ test "a board that holds nobody up may be as slow as it likes" {
 test "an upload outlasts a board that gives up at the start" {
   var bench = Bench(5000)
   bench.relay.join(first, Options {})
-  bench.relay.hear_board(first, :error(8, "later"))
+  bench.relay.hear_board(first, :error(8, "later"), bench.now)
   expect bench.relay.board_step(first, bench.now) == :end(:gave_up("later"))
   bench.relay.leave(first)
   expect bench.run_laptop() == :wait(at(5m))
@@ -185,7 +245,7 @@ test "a complete upload takes no boards after a short --keep, but still answers 
 test "a packet of the wrong kind ends a transfer" {
   var bench = Bench(5000)
   bench.relay.join(first, Options {})
-  bench.relay.hear_board(first, :block(1, []))
+  bench.relay.hear_board(first, :block(1, []), bench.now)
   expect bench.relay.board_step(first, bench.now) == :end(:failed(:unexpected))
   bench.relay.hear_laptop(:ack(1), bench.now)
   expect bench.run_laptop() == :end(:failed(:unexpected))
@@ -211,7 +271,7 @@ fn finished_upload(file: [u8], block_size: BlockSize?) -> (Relay, List<u8>) {
 fn read_on(edit relay: Relay, edit received: List<u8>) {
   while relay.board_step(first, at(0s)) is :send(:block(number, bytes)) {
     received.extend(bytes)
-    relay.hear_board(first, :ack(number))
+    relay.hear_board(first, :ack(number), at(0s))
   }
 }
 

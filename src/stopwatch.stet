@@ -25,3 +25,12 @@ pub fn Stopwatch.set_running(edit self, is_running: Bool, now: MonotonicTime) {
   @earlier = @total(now)
   @running_since = if is_running { now } else { none }
 }
+
+// Forgets some of the time that it has counted.
+pub fn Stopwatch.take_off(edit self, amount: Duration, now: MonotonicTime) {
+  claim @is_running() == (old self).is_running()
+  claim @total(now) == (old self).total(now) - amount
+
+  @set_running(@is_running(), now)
+  @earlier -= amount
+}

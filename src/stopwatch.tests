@@ -13,3 +13,12 @@ test "a stopwatch counts just the seconds for which it was running" (seconds: Li
     expect stopwatch.total(at(1s * (second + 1))) == counted
   }
 }
+
+test "a stopwatch goes on as before when some time is taken off" {
+  is_running = each(false, true)
+  var stopwatch = Stopwatch()
+  stopwatch.set_running(true, at(0s))
+  stopwatch.set_running(is_running, at(2s))
+  stopwatch.take_off(500ms, at(3s))
+  expect stopwatch.total(at(4s)) == if is_running { 3500ms } else { 1500ms }
+}
