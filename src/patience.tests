@@ -1,0 +1,207 @@
+// Runs whole uploads through the hub with the default settings, to boards that lose chosen packets
+// or are slow to answer them. The options count as block 0.
+import net
+import ./helpers { at, sample_file }
+import ./hub { Hub, Transfer }
+import ./packet { BlockSize, Options, Packet, Request }
+import ./relay { Settings }
+import ./transfer { Outcome }
+
+const round_trip = 100us
+const upload_block_size = 1428
+const fell_behind = Outcome.failed(:fell_behind)
+
+// Each loss is of one copy, so a block is listed twice to lose it twice.
+type Board {
+  block_size: BlockSize? = none,
+  lost_blocks: List<Int> = [],
+  lost_acks: List<Int> = [],
+  slow_blocks: List<Int> = [],
+  slowness: Duration = 0s,  // how long it takes to acknowledge each of those
+  received: List<u8> = [],
+  first_sent_at: Map<Int, Duration> = Map(),
+  blocks_done: Int = 0,
+  outcome: Outcome? = none,
+  ended_at: Duration = 0s,
+}
+
+fn is_lost(edit losses: List<Int>, block: Int) -> Bool {
+  _ = losses.remove(losses.find(block) else return false)
+  true
+}
+
+// Returns the answer, and when it reaches the server.
+fn Board.hear(edit self, sent: Packet, now: Duration) -> (Packet, Duration)? {
+  block = if sent is :block(number, _) { Int(number) } else { 0 }
+  _ = @first_sent_at.get_or_insert(block, now)
+  if is_lost(edit @lost_blocks, block) { return none }
+  if sent is :block(_, bytes) and block == @blocks_done + 1 {
+    @received.extend(bytes)
+    @blocks_done += 1
+  }
+
+  if is_lost(edit @lost_acks, block) { return none }
+  (:ack(u16(block)), now + if @slow_blocks.has(block) { @slowness } else { round_trip })
+}
+
+data Answer { transfer: Transfer, packet: Packet, due: Duration }
+
+type Run {
+  file: List<u8>,
+  boards: List<Board>,
+  peers: List<net.Peer>,  // one for each board
+  hub: Hub = Hub(Settings { buffer: 262_144, keep: 5m, patience: 3s }),
+  transfers: List<Transfer> = [],
+  answers: List<Answer> = [],
+  is_uploaded: Bool = false,
+  now: Duration = 0s,
+}
+
+fn peer(host: Int) -> net.Peer { net.fake_sender([10, 0, 0, u8(host)], 2000) }
+
+fn Run.laptop_hears(edit self, sent: Packet) -> (Packet, Duration)? {
+  done = if sent is :ack(number) { Int(number) } else { 0 }
+  start = done * upload_block_size
+  if start > @file.size {
+    @is_uploaded = true
+    return none
+  }
+
+  (:block(u16(done + 1), copy @file[start..].first_items(upload_block_size)), @now + round_trip)
+}
+
+// Does what a transfer's task would, and returns when it's next due, or none if it has ended.
+fn Run.serve(edit self, transfer: Transfer) -> MonotonicTime? {
+  board = @peers.find(transfer.peer)
+  loop {
+    match @hub.next_step(transfer, at(@now)) {
+      :wait(until) => return until
+      :send(sent) => {
+        answer = if board is some(index) {
+          @boards[index].hear(sent, @now)
+        } else {
+          @laptop_hears(sent)
+        }
+
+        if answer is some((reply, due)) { @answers.push(Answer { transfer, packet: reply, due }) }
+      }
+      :end(outcome) => {
+        edit ended = @boards[board else panic("the upload ended before its boards")]
+        ended.outcome = outcome
+        ended.ended_at = @now
+        @hub.close(transfer)
+        return none
+      }
+    }
+  }
+}
+
+// Goes on to the next answer or timer.
+fn Run.advance(edit self) {
+  while @hub.next_transfer() is some(transfer) { @transfers.push(transfer) }
+
+  var next = 24h
+  for transfer in replace(edit @transfers, []) {
+    if @serve(transfer) is some(until) {
+      next = min(next, until - at(0s))
+      @transfers.push(transfer)
+    } else {
+      next = @now  // A board that leaves wakes the laptop.
+    }
+  }
+
+  for answer in @answers { next = min(next, answer.due) }
+
+  @now = next
+  for answer in replace(edit @answers, []) {
+    if answer.due <= @now {
+      @hub.hear(answer.transfer, answer.packet, at(@now))
+    } else {
+      @answers.push(answer)
+    }
+  }
+}
+
+// Uploads a file to boards that are waiting for it, and returns them once they've all ended.
+fn upload_to(take boards: List<Board>, file_size: Size = 4_000_000) -> List<Board> {
+  peers = List.filled_by(boards.size, index => peer(index + 1))
+  var run = Run { file: sample_file(file_size), boards, peers }
+  for index, board_peer in peers {
+    request = Request { name: "k", options: Options { block_size: run.boards[index].block_size } }
+    expect run.hub.request(board_peer, :read_request(request), at(0s)) is none
+  }
+
+  request = Request { name: "k", options: Options { block_size: upload_block_size } }
+  expect run.hub.request(peer(0), :write_request(request), at(0s)) is none
+  while run.boards.any(board => board.outcome is none) {
+    expect run.now < 1h
+    run.advance()
+  }
+
+  expect run.is_uploaded
+  for board in run.boards {
+    if board.outcome == :finished {
+      expect board.received == run.file
+        and board.lost_blocks.is_empty()
+        and board.lost_acks.is_empty()
+    }
+  }
+
+  run.boards
+}
+
+// Returns what became of a board that shared its upload with a faultless one, which has to finish.
+fn beside_a_good_board(take board: Board, file_size: Size = 4_000_000) -> Board {
+  boards = upload_to([Board {}, board], file_size)
+  expect boards[0].outcome == :finished
+  boards[1]
+}
+
+test "a board finishes in 15 s though seven of its blocks, or their acknowledgments, are lost" {
+  losses = List.filled_by(7, index => 1000 * (index + 1))
+  board = beside_a_good_board(each(Board { lost_blocks: losses }, Board { lost_acks: losses }))
+  expect board.outcome == :finished and board.ended_at < 15s
+}
+
+test "a board finishes though three of its blocks are each lost twice" {
+  board = beside_a_good_board(Board { lost_blocks: [1000, 1000, 3000, 3000, 5000, 5000] })
+  expect board.outcome == :finished
+}
+
+test "a board finishes though its options and a block are each lost twice" {
+  board = beside_a_good_board(Board { block_size: 1468, lost_blocks: [0, 0, 1000, 1000] })
+  expect board.outcome == :finished
+}
+
+test "a board that dies after two losses has all of its patience, and no more" {
+  board = beside_a_good_board(Board { lost_blocks: [1000, 2000], lost_acks: List.filled(10, 3000) })
+  expect board.outcome == fell_behind
+  expect 2.5s <= board.ended_at - board.first_sent_at[3000] <= 4s
+}
+
+test "a loss doesn't give back what a board used by being slow" {
+  board = beside_a_good_board(Board {
+    slow_blocks: [1000, 2000, 4000, 5000, 6000],
+    slowness: 800ms,
+    lost_blocks: [3000],
+  })
+
+  expect board.outcome == fell_behind
+  expect board.first_sent_at.has(5000) and not board.first_sent_at.has(6001)
+}
+
+test "a board that loses one packet in 2,000 gets a 10 MB kernel" {
+  board = Board { lost_blocks: List.filled_by(9, index => 2000 * (index + 1)) }
+  expect beside_a_good_board(board, 10_000_000).outcome == :finished
+}
+
+test "boards that lose the same packets, or different ones, all finish" {
+  losses = List.filled_by(7, index => 1000 * (index + 1))
+  boards = upload_to([
+    Board {},
+    Board { lost_blocks: losses },
+    Board { lost_acks: losses },
+    Board { block_size: 1468, lost_blocks: [0, 359, 360, 1500, 2500] },
+  ])
+  expect boards.all(board => board.outcome == :finished)
+}
