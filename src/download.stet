@@ -112,6 +112,7 @@ pub spec fn Download.steps_to(
     and after.blocks_done == @blocks_done
     and after.block_size == @block_size
     and after.delay == @delay
+    and after.refund.allowance == @refund.allowance
     and after.refund.used_before
       == if step is :send(_) and @retry.attempts == 0 {
         @delay.total(now)
@@ -159,7 +160,8 @@ pub spec fn Download.hears_to(
 }
 
 // The rule for a board's patience when it acknowledges the packet that's in flight. If that was
-// sent more than once, and the patience hasn't run out, it gets back what it used on that packet.
+// sent more than once, and the patience hasn't run out, it gets back what it used on that packet,
+// as far as its allowance goes.
 spec fn Download.is_refunded_to(
   self,
   after: Download,
@@ -168,8 +170,10 @@ spec fn Download.is_refunded_to(
 ) -> Bool {
   used = @delay.total(now)
   is_owed = @retry.attempts >= 2 and @refund.used_before <= used < patience
+  amount = if is_owed { min(used - @refund.used_before, @refund.allowance) } else { 0s }
   after.delay.is_running() == @delay.is_running()
-    and after.delay.total(now) == if is_owed { @refund.used_before } else { used }
+    and after.delay.total(now) == used - amount
+    and after.refund.allowance == min(@refund.allowance - amount + 20ms, 10s)
 }
 
 pub fn Download.next_step(edit self, window: Window, now: MonotonicTime) -> Step {
@@ -219,7 +223,8 @@ pub fn Download.acknowledge(edit self, number: u16, patience: Duration, now: Mon
 
   // A board's patience may have run out a moment before the relay comes to drop it.
   used = @delay.total(now)
-  if @retry.attempts > 1 and used < patience { @delay.take_off(@refund.amount(used), now) }
+  if @retry.attempts > 1 and used < patience { @delay.take_off(@refund.draw(used), now) }
+  @refund.finish_packet()
   @retry = Retry()
 }
 

@@ -205,3 +205,22 @@ test "boards that lose the same packets, or different ones, all finish" {
   ])
   expect boards.all(board => board.outcome == :finished)
 }
+
+test "a board that needs a resend for every block, or every few, doesn't stop the others" {
+  gap = each(1, 2, 10)
+  blocks = List.filled_by(600, index => 1000 + gap * index)
+  board = beside_a_good_board(
+    each(
+      Board { lost_blocks: blocks },
+      Board { slow_blocks: blocks, slowness: 1100ms },
+      Board { slow_blocks: blocks, slowness: 2900ms },
+    )
+  )
+  expect board.outcome == fell_behind and board.ended_at - board.first_sent_at[1000] < 20s
+}
+
+test "a board finishes though it loses ten blocks running, or one in 50 throughout" {
+  losses =
+    each(List.filled_by(10, index => 1000 + index), List.filled_by(156, index => 50 * (index + 1)))
+  expect beside_a_good_board(Board { lost_blocks: losses }).outcome == :finished
+}
