@@ -88,6 +88,7 @@ pub fn Relay.join(edit self, id: BoardId, asked: Options) {
   proved require @window.start == 0
   claim @downloads.has(id) and @downloads[id].blocks_done == 0
   claim @downloads[id].phase is :offering(_) | :ready and @downloads[id].delay == Stopwatch()
+  claim @downloads[id].refund.allowance == 10s and @downloads[id].retry.attempts == 0
   claim @differs_only_in(old self, id)
 
   // A board is offered only what it asked for, and any size that it's told is the whole file's.
@@ -122,6 +123,21 @@ pub fn Relay.hear_board(edit self, id: BoardId, received: Packet, now: Monotonic
   claim @downloads.has(id)
     and (old @downloads)[id].hears_to(@downloads[id], received, @settings.patience, now)
   claim @differs_only_in(old self, id)
+
+  // Nothing comes back for a packet that was sent once, or to a board that has run out, and never
+  // any of what was used before the packet.
+  spec before = (old @downloads)[id]
+  spec used = before.delay.total(now)
+  claim if before.retry.attempts <= 1 or used >= @settings.patience {
+    @downloads[id].delay == before.delay
+  }
+
+  claim min(before.refund.used_before, used) <= @downloads[id].delay.total(now) <= used
+
+  // So that a slow board can't stop the others, each packet's share of what it gets back over the
+  // whole file is 20 ms at most, apart from the allowance that it started with.
+  claim used - @downloads[id].delay.total(now)
+    <= before.refund.allowance - @downloads[id].refund.allowance + 20ms
 
   edit download = @downloads[id]
   match received {
