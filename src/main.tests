@@ -470,6 +470,67 @@ test "a board that's reset after the beginning has gone has its request held for
   })
 }
 
+test "a board that counts its ports from power-on isn't sent one file when it wants the next" {
+  with_flags([], () => {
+    config = sample_file(700)
+    for port in ["2070", "2071", "2072"] { expect ask(port, read_request("config")) is none }
+
+    wait(each(1s, 1m))
+    expect ask("2070", read_request("config")) is none
+    upload("laptop", "config", config, block_size: 1024)
+    for unused in ["2071", "2072"] { expect receive(unused) is some(:block(1, _)) }
+
+    expect receive("2070") == :block(1, copy config[..512])
+    read_second_block("2070", config)
+    expect ask("2071", read_request("config"), limit: 1s) == :block(1, copy config[..512])
+    read_second_block("2071", config)
+
+    // Its first request for the kernel is lost.
+    upload("other", "kernel", "k", block_size: 8)
+    expect receive("2072", limit: each(3s, 1m)) is none
+    expect ask("2072", read_request("kernel")) == :block(1, ['k'])
+  })
+}
+
+fn read_second_block(client: Str, file: [u8]) {
+  expect send(client, :ack(1)) == :block(2, copy file[512..])
+  expect send(client, :ack(2)) is none
+}
+
+test "of two boards at one address, the first still finishes if it answers late or asks again" {
+  is_late = each(true, false)
+  with_flags([], () => {
+    file = sample_file(700)
+    for board in ["first", "second"] { expect ask(board, read_request("k")) is none }
+
+    upload("laptop", "k", file, block_size: 1024)
+    for board in ["first", "second"] { expect receive(board) == :block(1, copy file[..512]) }
+
+    read_second_block("second", file)
+    if is_late {
+      wait(400ms)
+    } else {
+      missed_until = now() + 2s
+      while now() < missed_until { _ = receive("first", limit: missed_until - now()) }
+
+      expect ask("first", read_request("k"), limit: 1s) == :block(1, copy file[..512])
+    }
+
+    read_second_block("first", file)
+  })
+}
+
+test "a board that has finished an `again` file, and asks from a new port, is sent resends" {
+  with_flags([], () => {
+    file = sample_file(700)
+    upload("laptop", "boot.list", "again k", block_size: 8)
+    upload("other", "k", file, block_size: 1024)
+    expect download("earlier", "k", block_size: 512) == file
+    expect ask("later", read_request("k")) == :block(1, copy file[..512])
+    expect receive("later", limit: 2s) == :block(1, copy file[..512])
+  })
+}
+
 test "an upload that makes way for another gives up its socket at once" {
   with_server(() => {
     for index in 0..256 { upload("laptop", "file-{index}", "x", block_size: 8) }

@@ -1,21 +1,35 @@
-"""A laptop and a board that use no options, and never send a packet again."""
+"""A laptop and a board that never send a packet again, and use no options unless told to."""
 import itertools
+import select
 import socket
 import struct
 
-from lossy_link import ACK, BLOCK, ERROR, SERVER, WRITE
+from lossy_link import ACK, AGREED, BLOCK, ERROR, SERVER, WRITE
 
 
 class Refused(Exception):
     pass
 
 
-def ask(address, opcode, name):
+def new_port(address):
     client = socket.socket(socket.AF_INET, socket.SOCK_DGRAM)
     client.bind((address, 0))
     client.settimeout(30)
-    client.sendto(struct.pack("!H", opcode) + name + b"\0octet\0", SERVER)
     return client
+
+
+def ask_from(client, opcode, name, block_size=512):
+    options = b"" if block_size == 512 else b"blksize\0%d\0" % block_size
+    client.sendto(struct.pack("!H", opcode) + name + b"\0octet\0" + options, SERVER)
+    return client
+
+
+def ask(address, opcode, name, block_size=512):
+    return ask_from(new_port(address), opcode, name, block_size)
+
+
+def is_answered(client, limit=0.5):
+    return bool(select.select([client], [], [], limit)[0])
 
 
 def upload(name, file):
@@ -32,11 +46,14 @@ def upload(name, file):
         laptop.sendto(struct.pack("!HH", BLOCK, done + 1) + block, transfer)
 
 
-def download(board, after_block=lambda number: None):
+def download(board, after_block=lambda number: None, block_size=512):
     blocks = []
-    while not blocks or len(blocks[-1]) == 512:
+    while not blocks or len(blocks[-1]) == block_size:
         datagram, transfer = board.recvfrom(65536)
         opcode, number = struct.unpack("!HH", datagram[:4])
+        if opcode == AGREED:
+            board.sendto(struct.pack("!HH", ACK, 0), transfer)
+            continue
         assert opcode == BLOCK, datagram[4:]
         if number == len(blocks) + 1:
             blocks.append(datagram[4:])

@@ -2,24 +2,19 @@
 """Serves boots from lists on the built server, with large files and as many lists as it takes."""
 import concurrent.futures
 import random
-import select
 import struct
 import sys
 import time
 
 sys.dont_write_bytecode = True
 from lossy_link import READ, SERVER, running_server, wait_for_log
-from plain_clients import Refused, ask, download, upload
+from plain_clients import Refused, ask, download, is_answered, upload
 
 A, B = "127.0.0.2", "127.0.0.3"
 SMALL = random.Random(1).randbytes(700)
 OTHER = random.Random(2).randbytes(600)
 LARGE = random.Random(3).randbytes(2_000_000)
 pool = concurrent.futures.ThreadPoolExecutor()
-
-
-def is_answered(board):
-    return bool(select.select([board], [], [], 0.5)[0])
 
 
 def read(address, name):
