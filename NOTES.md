@@ -14,7 +14,7 @@
 
 ## Rules that must always hold
 
-Rules 1, 7, 10, 11 and 12 have only the exceptions that README.md gives as limits.
+Rules 1, 4, 7, 10, 11 and 12 have only the exceptions that README.md gives as limits.
 
 1. A board that finishes has exactly the bytes that I uploaded, even when the length is a multiple
    of its block size. It never takes a broken upload for a whole file. A block with bytes in it is
@@ -74,6 +74,10 @@ Rules 1, 7, 10, 11 and 12 have only the exceptions that README.md gives as limit
   buffer's size doesn't fit, and one that's within a block of that may not.
 - If an upload fails, its boards get an error, and have to ask again.
 - A board is tried once a second, ten times, and is then given up without a message.
+- When a board finishes an upload, its other transfers of that upload get no more resends, if it has
+  never answered them and their requests were last heard before the finished one's. Such a transfer
+  goes on as usual if any packet comes to its port from that board's, or its request is repeated.
+  Otherwise it ends with no message, when its ten tries would have.
 - The laptop is asked for a block ten times, at 0, 1 and 2 s and then each second from 13 s, and is
   given up without a message at 19.5 s. The silence is for a client that sends a lost block again
   only once it has heard nothing for a while, which may be up to 5 s. For such a client, a block
@@ -88,9 +92,9 @@ Rules 1, 7, 10, 11 and 12 have only the exceptions that README.md gives as limit
   again after 73 s. Boards don't wait for any of this.
 - A block with the last one's number counts as a repeat only if it has the same bytes.
 - A new request from a client's port ends its unfinished transfer of the same direction, with no
-  error. A board's repeat of its request is ignored, unless it has answered its transfer and then
-  been silent for 2 s, which is taken for a reset. A laptop's repeat before its first block starts
-  no second upload.
+  error. A board's repeat of its request starts nothing, unless it has answered its transfer and
+  then been silent for 2 s, which is taken for a reset. A laptop's repeat before its first block
+  starts no second upload.
 - Neither side's blocks may be over half of the buffer. A client that asks for more is offered that.
 - An upload that announces a size other than 0 fails unless it has exactly that size. A board that
   asks for the size is told it if it's known and isn't 0.
@@ -134,7 +138,7 @@ Rules 1, 7, 10, 11 and 12 have only the exceptions that README.md gives as limit
   new request, it ends that port's earlier one, whether waiting or reading. A request in text mode
   still gets error 4.
 - A change of list applies at once to waiting requests. Transfers under way go on, and their
-  requests' repeats are ignored. A request that's taken for a reset goes by the new list.
+  requests' repeats aren't refused. A request that's taken for a reset goes by the new list.
 - An `again` upload may be read for as long as a board that hasn't had it could join it. One
   finished read counts as having had it, and as its delivery. But while that board may read it
   again, it makes way for a 257th upload only if no other can.

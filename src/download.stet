@@ -73,7 +73,18 @@ pub spec fn Download.steps_to(
   step: Step,
   window: Window,
   now: MonotonicTime,
+  is_muted: Bool,
 ) -> Bool {
+  // A muted transfer sends nothing again, and ends with no message when ten tries would have.
+  if is_muted and @phase is not :ended(_) and @retry.sent_at is some(earlier) {
+    deadline = earlier + 1s * (11 - @retry.attempts)
+    return if now < deadline {
+      step == :wait(deadline) and after == self
+    } else {
+      step is :end(:went_silent) and after.phase is :ended(:went_silent)
+    }
+  }
+
   has_block = window.is_complete or @position + @block_size <= window.uploaded.size
 
   // Only the timer causes a resend.
@@ -176,12 +187,21 @@ spec fn Download.is_refunded_to(
     and after.refund.allowance == min(@refund.allowance - amount + 20ms, 10s)
 }
 
-pub fn Download.next_step(edit self, window: Window, now: MonotonicTime) -> Step {
+pub fn Download.next_step(
+  edit self,
+  window: Window,
+  now: MonotonicTime,
+  is_muted: Bool = false,
+) -> Step {
   proved require @follows(window)
   claim @follows(window)
-  claim (old self).steps_to(self, result, window, now)
+  claim (old self).steps_to(self, result, window, now, is_muted)
 
   if @phase is :ended(outcome) { return :end(outcome) }
+  if is_muted and @retry.give_up_at() is some(deadline) {
+    return if now < deadline { :wait(deadline) } else { @time_out() }
+  }
+
   if @retry.next_due(now) is some(due) { return :wait(due) }
   if @phase is :offering(options) {
     return if @attempt(now) { :send(:agreed(options)) } else { @time_out() }

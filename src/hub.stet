@@ -130,7 +130,9 @@ type Reader {
   request: Request,
   upload: UploadId,
   board: BoardId,
+  turn: Size,  // that of its request, or of the latest repeat
   heard_at: MonotonicTime? = none,  // when the board last answered its transfer
+  is_muted: Bool = false,  // whether it gets no resends, since its board seems to have left it
 }
 
 // Whether a repeat of the request shows that the board has forgotten its transfer. It would then
@@ -172,6 +174,11 @@ pub type Hub {
   claim every upload, _ in @offers { Int(upload) <= @last_id }
   claim every peer, waiter in @waiting {
     waiter.address == address_of(peer) and waiter.turn <= @last_turn
+  }
+
+  // A transfer that its board has answered is never denied a resend.
+  claim every _, reader in @reading {
+    reader.turn <= @last_turn and not (reader.is_muted and reader.heard_at is not none)
   }
 
   // No two requests have the same turn, so only one is ever the longest silent.
@@ -273,6 +280,11 @@ pub fn Hub.request(edit self, peer: Peer, received: Packet, now: MonotonicTime) 
     if @waiting.get(peer) is some(waiter) { waiter.turn > old @last_turn }
   }
 
+  // A transfer whose request is repeated goes on as usual, and counts as asked for last.
+  claim if received is :read_request(asked) and asked.is_binary and (old @reading).has(peer) {
+    if @reading.get(peer) is some(reader) { not reader.is_muted and reader.turn > old @last_turn }
+  }
+
   // A request changes no file, and ends no transfer but one from its own port.
   claim @keeps_laptops(old self, changed: peer)
   claim @keeps_files(old self, changed: none)
@@ -333,11 +345,21 @@ fn Hub.add_board(edit self, peer: Peer, request: Request, now: MonotonicTime) ->
     waiter.turn > old @last_turn
   }
 
+  claim if (old @reading).has(peer) and @reading.get(peer) is some(reader) {
+    not reader.is_muted and reader.turn > old @last_turn
+  }
+
   // The board would take an earlier request's refusal for the answer to this one.
   @refusals.swap_remove(peer)
-  if @reading.get(peer) is some(reader) {
+  if edit @reading.get(peer) is some(reader) {
     // A board repeats its request until it hears back, and the transfer's timer sees to that.
-    if reader.request == request and not reader.was_reset(now) { return none }
+    if reader.request == request and not reader.was_reset(now) {
+      @last_turn += 1
+      reader.turn = @last_turn
+      if replace(edit reader.is_muted, false) { wake_boards(reader.upload) }
+      return none
+    }
+
     @remove_reader(peer)
   }
 
@@ -361,6 +383,9 @@ fn Hub.hold(edit self, peer: Peer, request: Request) -> Problem? {
   }
 
   claim if @waiting.get(peer) is some(waiter) { waiter.turn > old @last_turn }
+  claim if not (old @reading).has(peer) and @reading.get(peer) is some(reader) {
+    not reader.is_muted and reader.turn > old @last_turn
+  }
 
   if not @make_way_for(peer, request.name) { return :busy }
 
@@ -537,12 +562,18 @@ fn Hub.try_to_join(edit self, peer: Peer) {
     }
   }
 
-  request = @waiting.get(peer)?.request else panic("only a waiting board is joined")
+  // A transfer keeps its request's turn.
+  claim if @reading.get(peer) is some(reader) and (old @reading).get(peer) != reader {
+    not reader.is_muted and reader.turn == (old @waiting).get(peer)?.turn
+  }
+
+  waiter = @waiting.get(peer) else panic("only a waiting board is joined")
+  request = waiter.request
   upload = @choose(request.name, address_of(peer)) else return
   board = BoardId(@new_id())
   @offers[upload].relay.join(board, request.options)
   @waiting.swap_remove(peer)
-  @reading[peer] = Reader { request, upload, board }
+  @reading[peer] = Reader { request, upload, board, turn: waiter.turn }
   @start(Transfer { peer, name: request.name, upload, board })
 }
 
@@ -630,13 +661,31 @@ pub fn Hub.hear(edit self, transfer: Transfer, received: Packet, now: MonotonicT
     }
   }
 
+  // A board's packet mutes just those of its transfers that it has left for one that has finished.
+  claim if @download(transfer.upload, transfer.board) is some(after)
+      and (old @reading).get(transfer.peer) is some(heard) {
+    every peer, before in old @reading {
+      is_left = after.phase is :ended(:finished)
+        and address_of(peer) == address_of(transfer.peer)
+        and before.upload == heard.upload
+        and before.turn < heard.turn
+        and before.heard_at is none
+      @reading.get(peer)?.is_muted == (peer != transfer.peer and (before.is_muted or is_left))
+    }
+  }
+
   edit offer = @offers.get(transfer.upload) else return
   if transfer.board is some(board) {
     if not offer.relay.downloads.has(board) { return }
     offer.relay.hear_board(board, received, now)
-    if edit @reading.get(transfer.peer) is some(reader) { reader.heard_at = now }
+    if edit @reading.get(transfer.peer) is some(reader) {
+      reader.heard_at = now
+      reader.is_muted = false
+    }
+
     if offer.relay.downloads[board].phase is :ended(:finished) {
       offer.served.add(address_of(transfer.peer))
+      @mute_earlier_readers(transfer.peer)
     }
 
     return wake_laptop(transfer.upload)
@@ -660,6 +709,19 @@ pub fn Hub.hear(edit self, transfer: Transfer, received: Packet, now: MonotonicT
     and after.target == judged.target
     and after.verdict == judged.verdict
     and identical(after.relay.window, judged.relay.window)
+}
+
+// A board that counts its ports up from power-on may be about to ask for its next file from a port
+// that an earlier boot left waiting. If that request were lost, it would take a resend for the
+// answer.
+fn Hub.mute_earlier_readers(edit self, finisher: Peer) {
+  Reader { upload, turn, .. } = @reading.get(finisher) else return
+  for peer, edit reader in @reading {
+    is_earlier = reader.upload == upload and reader.turn < turn
+    if is_earlier and reader.heard_at is none and address_of(peer) == address_of(finisher) {
+      reader.is_muted = true
+    }
+  }
 }
 
 // This takes the hub's fields, since its claims don't hold between a change of list and this call.
@@ -749,7 +811,13 @@ pub fn Hub.next_step(edit self, transfer: Transfer, now: MonotonicTime) -> Step 
 
   claim if (old self).download(transfer.upload, transfer.board) is some(before) {
     @download(transfer.upload, transfer.board) is some(after)
-      and before.steps_to(after, result, @offers[transfer.upload].relay.window, now)
+      and before.steps_to(
+        after,
+        result,
+        @offers[transfer.upload].relay.window,
+        now,
+        (old @reading).get(transfer.peer)?.is_muted == true,
+      )
   } else if transfer.board is not none {
     result is :end(:moved_on | :failed(:upload_failed))
   }
@@ -792,7 +860,7 @@ pub fn Hub.next_step(edit self, transfer: Transfer, now: MonotonicTime) -> Step 
   }
 
   if offer.relay.downloads.has(board) {
-    offer.relay.board_step(board, now)
+    offer.relay.board_step(board, now, is_muted: @reading.get(transfer.peer)?.is_muted else false)
   } else {
     :end(:moved_on)
   }

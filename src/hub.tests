@@ -153,6 +153,60 @@ test "a repeated request doesn't restart a board that hasn't answered yet, or ha
   expect hub.next_transfer() is none and hub.next_step(board, at(9s)) is :wait(_)
 }
 
+// Returns the seconds at which a transfer that was sent its first block at 0 s sends it again.
+fn Hub.resends(edit self, transfer: Transfer, from: Int = 1) -> List<Int> {
+  var seconds = List<Int>()
+  for second in from..10 {
+    step = @next_step(transfer, at(1s * second))
+    expect step is not :end(_)
+    if step is :send(_) { seconds.push(second) }
+  }
+
+  seconds
+}
+
+fn Hub.send_first_block(edit self, board: Peer, name: Str = "k") -> Transfer {
+  transfer = @ask(board, name) else panic("the board is still waiting")
+  expect @next_step(transfer, at(0s)) is :send(:block(1, _))
+  transfer
+}
+
+test "a board that finishes mutes only its earlier transfers of that upload that it never answered" {
+  var hub = new_hub()
+  for name in ["k", "j"] { _ = hub.upload(name, name) }
+
+  left = hub.send_first_block(client(1, 1))
+  answered = hub.send_first_block(client(1, 2))
+  hub.hear(answered, :ack(0), at(0s))
+  repeated = hub.send_first_block(client(1, 3))
+  other_file = hub.send_first_block(client(1, 4), "j")
+  other_board = hub.send_first_block(client(2, 1))
+  finished = hub.send_first_block(client(1, 5))
+  later = hub.send_first_block(client(1, 6))
+  expect hub.ask(repeated.peer, "k") is none
+  hub.hear(finished, :ack(1), at(0s))
+
+  expect hub.resends(left) == [] and hub.next_step(left, at(10s)) == :end(:went_silent)
+  for transfer in [answered, repeated, other_file, other_board, later] {
+    expect hub.resends(transfer) == [1, 2, 3, 4, 5, 6, 7, 8, 9]
+  }
+}
+
+test "a muted transfer goes on as usual once it's answered, or its request is repeated" {
+  var hub = new_hub()
+  hub.upload_whole("k", "k".repeat(700))
+  muted = hub.send_first_block(client(1, 1))
+  _ = hub.read_whole(hub.ask(client(1, 2), "k"))
+  expect hub.next_step(muted, at(5s)) == :wait(at(10s))
+  if each(true, false) {
+    hub.hear(muted, :ack(1), at(5s))
+  } else {
+    expect hub.request(muted.peer, :read_request(Request { name: "k" }), at(5s)) is none
+  }
+
+  expect hub.resends(muted, from: 5) == [5, 6, 7, 8, 9]
+}
+
 test "a board is told when its upload fails" {
   var hub = new_hub()
   laptop = hub.upload("kernel", "k".repeat(512))

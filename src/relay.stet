@@ -146,12 +146,18 @@ pub fn Relay.hear_board(edit self, id: BoardId, received: Packet, now: Monotonic
   }
 }
 
-pub fn Relay.board_step(edit self, id: BoardId, now: MonotonicTime) -> Step {
+pub fn Relay.board_step(
+  edit self,
+  id: BoardId,
+  now: MonotonicTime,
+  is_muted: Bool = false,
+) -> Step {
   proved require @downloads.has(id)
-  claim @downloads.has(id) and (old @downloads)[id].steps_to(@downloads[id], result, @window, now)
+  claim @downloads.has(id)
+    and (old @downloads)[id].steps_to(@downloads[id], result, @window, now, is_muted)
   claim @differs_only_in(old self, id)
 
-  @downloads[id].next_step(@window, now)
+  @downloads[id].next_step(@window, now, is_muted)
 }
 
 pub fn Relay.hear_laptop(edit self, received: Packet, now: MonotonicTime) {

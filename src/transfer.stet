@@ -31,6 +31,11 @@ pub fn Retry.next_due(self, now: MonotonicTime) -> MonotonicTime? {
   if now < due { due } else { none }
 }
 
+// When the last attempt's time would be up, if the rest were all made. It's none before the first.
+pub fn Retry.give_up_at(self) -> MonotonicTime? {
+  (try @sent_at) + resend_after * (max_attempts - @attempts + 1)
+}
+
 // Counts an attempt, or returns false if there have been too many.
 pub fn Retry.attempt(edit self, now: MonotonicTime) -> Bool {
   if @attempts >= max_attempts { return false }
