@@ -28,7 +28,7 @@ def running_server(*more_flags):
     )
     try:
         wait_for_log("listening")
-        yield
+        yield server
     finally:
         server.kill()
         server.wait()
