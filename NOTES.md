@@ -37,6 +37,8 @@ Rules 1, 4, 7, 10, 11 and 12 have only the exceptions that README.md gives as li
     keeps up, however long the file is.
 13. A board never gets back more patience than it used on the packet that was sent again. What it
     used on packets that were sent once stays used.
+14. A board whose last acknowledgment arrived before its next request has had that upload, and that
+    request isn't lost.
 
 ## Other rules
 

@@ -233,6 +233,20 @@ fn Hub.new_id(edit self) -> Int {
   @last_id
 }
 
+// The transfers whose packets could change what a board's request means: that of its own port, and
+// any that its address is about to finish.
+pub fn Hub.transfers_bearing_on(self, asker: Peer) -> List<Transfer> {
+  @reading.filter_map((peer, reader) => {
+    is_finishing = address_of(peer) == address_of(asker) and @phase_of(reader) is some(:sent(true))
+    if peer != asker and not is_finishing { return none }
+    Transfer { peer, name: reader.request.name, upload: reader.upload, board: reader.board }
+  })
+}
+
+fn Hub.phase_of(self, reader: Reader) -> download.Phase? {
+  (try @offers.get(reader.upload)).relay.downloads.get(reader.board)?.phase
+}
+
 // Handles a packet that was sent to the server's own port, and returns the reason if it's refused.
 // Only a request is ever refused, since two servers that answered each other's errors wouldn't
 // stop.
@@ -351,24 +365,30 @@ fn Hub.add_board(edit self, peer: Peer, request: Request, now: MonotonicTime) ->
 
   // The board would take an earlier request's refusal for the answer to this one.
   @refusals.swap_remove(peer)
-  if edit @reading.get(peer) is some(reader) {
+  if @is_repeat(peer, request, now) {
     // A board repeats its request until it hears back, and the transfer's timer sees to that.
-    if reader.request == request and not reader.was_reset(now) {
-      @last_turn += 1
-      reader.turn = @last_turn
-      if replace(edit reader.is_muted, false) { wake_boards(reader.upload) }
-      return none
-    }
-
-    @remove_reader(peer)
+    @last_turn += 1
+    edit reader = @reading[peer]
+    reader.turn = @last_turn
+    if replace(edit reader.is_muted, false) { wake_boards(reader.upload) }
+    return none
   }
 
+  @remove_reader(peer)
   if @lists.reads(request.name, address_of(peer)) is none {
     @waiting.swap_remove(peer)
     return :not_listed(request.name)
   }
 
   @hold(peer, request)
+}
+
+// Whether a request is only that of a transfer that's still under way.
+fn Hub.is_repeat(self, peer: Peer, request: Request, now: MonotonicTime) -> Bool {
+  reader = @reading.get(peer) else return false
+  reader.request == request
+    and not reader.was_reset(now)
+    and @phase_of(reader) is not some(:ended(_))
 }
 
 // Adds a request to those that wait, and joins it to an upload if there's one for it.

@@ -153,6 +153,17 @@ test "a repeated request doesn't restart a board that hasn't answered yet, or ha
   expect hub.next_transfer() is none and hub.next_step(board, at(9s)) is :wait(_)
 }
 
+test "a request that follows its transfer's end is a new one, even before that's closed" {
+  var hub = new_hub()
+  hub.set_list("again k")
+  _ = hub.upload("k", "k")
+  ended = hub.send_first_block(client(1))
+  hub.hear(ended, each<Packet>(:ack(1), :error(0, "stop")), at(0s))
+  next = hub.ask(client(1), "k")
+  hub.close(ended)
+  expect hub.read(next) == "k"
+}
+
 // Returns the seconds at which a transfer that was sent its first block at 0 s sends it again.
 fn Hub.resends(edit self, transfer: Transfer, from: Int = 1) -> List<Int> {
   var seconds = List<Int>()

@@ -2,6 +2,7 @@
 // so a late packet from one transfer can't be taken for part of another.
 import net { Peer }
 import tasks
+import ./backlog { Backlog }
 import ./boot_list
 import ./hub { Hub, Transfer }
 import ./packet { Packet }
@@ -13,14 +14,32 @@ import ./transfer { Outcome }
 // This holds any UDP datagram, so that a block that's too large is refused and not just lost.
 const max_datagram_size = 65_536
 
-shared port SharedHub = Hub { request, next_transfer, next_refusal, hear, next_step, close }
+// This is more than a socket holds by default. With no limit, a flood could keep requests waiting.
+const max_backlog = 1024
 
-// Takes a transfer out of the hub, however its task ends.
-unique type Running { transfer: Transfer } cleanup SharedHub.close(transfer)
+shared port SharedHub = Hub {
+  transfers_bearing_on,
+  request,
+  next_transfer,
+  next_refusal,
+  hear,
+  next_step,
+  close,
+}
+
+shared port SharedBacklog = Backlog { add, has, remove, is_empty }
+
+// Takes a transfer out of the hub and the backlog, however its task ends.
+unique type Running { transfer: Transfer } cleanup close(transfer)
+
+fn close(transfer: Transfer) {
+  SharedHub.close(transfer)
+  SharedBacklog.remove(transfer)
+}
 
 // Returns true if it was canceled, and false if the socket failed.
 pub fn serve(socket: net.Socket, host: Host, settings: Settings) -> Bool {
-  with SharedHub = Hub(settings) {
+  with SharedHub = Hub(settings), SharedBacklog = Backlog() {
     tasks.cancel_when(
       () => tasks.cancel_when(() => take_requests(socket), () => send_refusals(socket)),
       () => tasks.workers(
@@ -41,6 +60,7 @@ fn take_requests(socket: net.Socket) {
     match Udp.receive(socket, edit datagram, packet.max_request_size) {
       :ok(_, sender) => {
         received = packet.parse(datagram) else continue
+        if received is :read_request(_) and not wait_for_backlog(sender) { return }
         problem = SharedHub.request(sender, received, Clock.monotonic()) else continue
         refuse(socket, sender, problem)
       }
@@ -48,6 +68,13 @@ fn take_requests(socket: net.Socket) {
       :closed | :canceled | :malformed => return
     }
   }
+}
+
+// Lets the hub hear what a board sent before its request. Returns false if it was canceled.
+fn wait_for_backlog(board: Peer) -> Bool {
+  for transfer in SharedHub.transfers_bearing_on(board) { SharedBacklog.add(transfer) }
+
+  backlog.cleared.wait_until(() => SharedBacklog.is_empty())
 }
 
 fn send_refusals(socket: net.Socket) {
@@ -109,16 +136,26 @@ fn run(take running: Running, host: Host) {
   }
 }
 
-// Waits for one datagram or for news from the hub. Returns false if the socket has failed.
+// Waits for one datagram or for news from the hub, unless a request is waiting for this transfer's
+// backlog. Returns false if the socket has failed.
 fn listen(socket: net.Socket, transfer: Transfer, limit: Duration, edit buffer: List<u8>) -> Bool {
   // Only a datagram from the transfer's own client reaches it, and hearing one sends nothing.
   claim before SharedHub.hear(heard, received, _) {
     heard == transfer
       and (last packet.parse returned some(parsed) and parsed == received)
-      and (last Udp.receive returned :ok(_, sender) and sender == transfer.peer)
+      and if last SharedBacklog.has returned true {
+        last Udp.receive_now returned :ok(_, sender) and sender == transfer.peer
+      } else {
+        last Udp.receive returned :ok(_, sender) and sender == transfer.peer
+      }
   }
 
   claim Udp.reply never called
+
+  if SharedBacklog.has(transfer) {
+    clear_backlog(socket, transfer, edit buffer)
+    return true
+  }
 
   buffer.clear()
   arrival = tasks.cancel_on_wake(
@@ -126,11 +163,24 @@ fn listen(socket: net.Socket, transfer: Transfer, limit: Duration, edit buffer: 
     () => tasks.limit_waits(limit, () => Udp.receive(socket, edit buffer, max_datagram_size)),
   )
   :ok(_, sender) = arrival else return arrival is not :closed | :malformed
-  if sender == transfer.peer and packet.parse(buffer) is some(received) {
-    SharedHub.hear(transfer, received, Clock.monotonic())
+  hear(transfer, sender, buffer)
+  true
+}
+
+fn clear_backlog(socket: net.Socket, transfer: Transfer, edit buffer: List<u8>) {
+  for _ in 0..max_backlog {
+    buffer.clear()
+    :ok(_, sender) = Udp.receive_now(socket, edit buffer, max_datagram_size) else break
+    hear(transfer, sender, buffer)
   }
 
-  true
+  SharedBacklog.remove(transfer)
+}
+
+fn hear(transfer: Transfer, sender: Peer, datagram: [u8]) {
+  if sender == transfer.peer and packet.parse(datagram) is some(received) {
+    SharedHub.hear(transfer, received, Clock.monotonic())
+  }
 }
 
 fn describe(transfer: Transfer, outcome: Outcome) -> LogLine {

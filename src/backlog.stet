@@ -1,0 +1,29 @@
+// A board's last acknowledgment and its next request come to different sockets, and either one's
+// task may run first. So before a request is handled, the transfers that bear on it are asked to
+// hear whatever has reached them. These are the ones that haven't yet.
+import tasks
+import ./hub { Transfer }
+import ./relay { BoardId }
+
+pub const cleared = tasks.Notify.new()
+
+pub type Backlog { boards: Set<BoardId> = Set() }
+
+pub fn Backlog.new() -> Backlog { Backlog {} }
+
+pub fn Backlog.add(edit self, transfer: Transfer) {
+  @boards.add(transfer.board else return)
+  transfer.news().wake_all()
+}
+
+pub fn Backlog.has(self, transfer: Transfer) -> Bool {
+  transfer.board is some(board) and @boards.has(board)
+}
+
+pub fn Backlog.remove(edit self, transfer: Transfer) {
+  if transfer.board is some(board) and @boards.swap_remove(board) and @is_empty() {
+    cleared.wake_all()
+  }
+}
+
+pub fn Backlog.is_empty(self) -> Bool { @boards.is_empty() }
