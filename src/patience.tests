@@ -1,5 +1,5 @@
-// Runs whole uploads through the hub with the default settings, to boards that lose chosen packets
-// or are slow to answer them. The options count as block 0.
+// Runs whole uploads through the hub, to boards that lose chosen packets, are slow to answer them
+// or keep asking. The options count as block 0.
 import net
 import ./helpers { at, sample_file }
 import ./hub { Hub, Transfer }
@@ -10,9 +10,15 @@ import ./transfer { Outcome }
 const round_trip = 100us
 const upload_block_size = 1428
 const fell_behind = Outcome.failed(:fell_behind)
+const defaults = Settings { buffer: 262_144, keep: 5m, patience: 3s }
 
-// Each loss is of one copy, so a block is listed twice to lose it twice.
+// One request, and what its board does next. Each loss is of one copy, so a block is listed twice
+// to lose it twice.
 type Board {
+  host: Int? = none,  // It has an address to itself if this is none.
+  port: Int = 2000,
+  asks_at: Duration = 0s,  // The upload starts at 0 s, after any requests that are made then.
+  hangs_at: Int? = none,   // the first block that it never acknowledges
   block_size: BlockSize? = none,
   lost_blocks: List<Int> = [],
   lost_acks: List<Int> = [],
@@ -34,6 +40,7 @@ fn is_lost(edit losses: List<Int>, block: Int) -> Bool {
 fn Board.hear(edit self, sent: Packet, now: Duration) -> (Packet, Duration)? {
   block = if sent is :block(number, _) { Int(number) } else { 0 }
   _ = @first_sent_at.get_or_insert(block, now)
+  if @hangs_at is some(last) and block >= last { return none }
   if is_lost(edit @lost_blocks, block) { return none }
   if sent is :block(_, bytes) and block == @blocks_done + 1 {
     @received.extend(bytes)
@@ -49,15 +56,30 @@ data Answer { transfer: Transfer, packet: Packet, due: Duration }
 type Run {
   file: List<u8>,
   boards: List<Board>,
-  peers: List<net.Peer>,  // one for each board
-  hub: Hub = Hub(Settings { buffer: 262_144, keep: 5m, patience: 3s }),
+  hub: Hub,
+  unasked: List<Size>,
+  asked: Map<net.Peer, Size> = Map(),  // the board that's using each port
   transfers: List<Transfer> = [],
   answers: List<Answer> = [],
   is_uploaded: Bool = false,
   now: Duration = 0s,
 }
 
-fn peer(host: Int) -> net.Peer { net.fake_sender([10, 0, 0, u8(host)], 2000) }
+fn peer(host: Int, port: Int) -> net.Peer { net.fake_sender([10, 0, 0, u8(host)], u16(port)) }
+
+// Sends the boards' requests that are due.
+fn Run.ask(edit self) {
+  for index in @unasked {
+    board = @boards[index]
+    if board.asks_at > @now { continue }
+    from = peer(board.host else index + 1, board.port)
+    request = Request { name: "k", options: Options { block_size: board.block_size } }
+    expect @hub.request(from, :read_request(request), at(@now)) is none
+    @asked[from] = index
+  }
+
+  @unasked = @unasked.filter(index => @boards[index].asks_at > @now)
+}
 
 fn Run.laptop_hears(edit self, sent: Packet) -> (Packet, Duration)? {
   done = if sent is :ack(number) { Int(number) } else { 0 }
@@ -72,7 +94,7 @@ fn Run.laptop_hears(edit self, sent: Packet) -> (Packet, Duration)? {
 
 // Does what a transfer's task would, and returns when it's next due, or none if it has ended.
 fn Run.serve(edit self, transfer: Transfer) -> MonotonicTime? {
-  board = @peers.find(transfer.peer)
+  board = @asked.get(transfer.peer)
   loop {
     match @hub.next_step(transfer, at(@now)) {
       :wait(until) => return until
@@ -96,8 +118,9 @@ fn Run.serve(edit self, transfer: Transfer) -> MonotonicTime? {
   }
 }
 
-// Goes on to the next answer or timer.
+// Goes on to the next request, answer or timer.
 fn Run.advance(edit self) {
+  @ask()
   while @hub.next_transfer() is some(transfer) { @transfers.push(transfer) }
 
   var next = 24h
@@ -112,6 +135,8 @@ fn Run.advance(edit self) {
 
   for answer in @answers { next = min(next, answer.due) }
 
+  for index in @unasked { next = min(next, @boards[index].asks_at) }
+
   @now = next
   for answer in replace(edit @answers, []) {
     if answer.due <= @now {
@@ -122,18 +147,18 @@ fn Run.advance(edit self) {
   }
 }
 
-// Uploads a file to boards that are waiting for it, and returns them once they've all ended.
-fn upload_to(take boards: List<Board>, file_size: Size = 4_000_000) -> List<Board> {
-  peers = List.filled_by(boards.size, index => peer(index + 1))
-  var run = Run { file: sample_file(file_size), boards, peers }
-  for index, board_peer in peers {
-    request = Request { name: "k", options: Options { block_size: run.boards[index].block_size } }
-    expect run.hub.request(board_peer, :read_request(request), at(0s)) is none
-  }
-
+// Uploads a file to boards, and returns them once all but those that hang have ended.
+fn upload_to(
+  take boards: List<Board>,
+  file_size: Size = 4_000_000,
+  settings: Settings = defaults,
+) -> List<Board> {
+  unasked: List<Size> = List.filled_by(boards.size, index => index)
+  var run = Run { file: sample_file(file_size), boards, hub: Hub(settings), unasked }
+  run.ask()
   request = Request { name: "k", options: Options { block_size: upload_block_size } }
-  expect run.hub.request(peer(0), :write_request(request), at(0s)) is none
-  while run.boards.any(board => board.outcome is none) {
+  expect run.hub.request(peer(0, 2000), :write_request(request), at(0s)) is none
+  while run.boards.any(board => board.outcome is none and board.hangs_at is none) {
     expect run.now < 1h
     run.advance()
   }
@@ -223,4 +248,50 @@ test "a board finishes though it loses ten blocks running, or one in 50 througho
   losses =
     each(List.filled_by(10, index => 1000 + index), List.filled_by(156, index => 50 * (index + 1)))
   expect beside_a_good_board(Board { lost_blocks: losses }).outcome == :finished
+}
+
+const broken = 200  // the address of a board that gives up its requests
+
+// A board that asks from a new port each time, for a minute, and does the same with each request.
+fn keeps_asking(
+  period: Duration,
+  first: Board = Board { host: broken, hangs_at: 0 },
+) -> List<Board> {
+  List.filled_by(1m / period, count => Board {
+    ..first,
+    port: count,
+    asks_at: first.asks_at + period * count,
+  })
+}
+
+// Returns how long a faultless board takes over 1 MB.
+fn time_beside(others: List<Board>, settings: Settings = defaults) -> Duration {
+  good = upload_to([Board {}] + others, 1_000_000, settings)[0]
+  expect good.outcome == :finished
+  good.ended_at
+}
+
+test "a board that keeps asking, and acknowledges no block, holds up another only for its patience" {
+  requests = each(
+    keeps_asking(2s),
+    keeps_asking(1s),
+    keeps_asking(2s, Board { host: broken, block_size: 1468, hangs_at: 1 }),
+  )
+  expect 3s <= time_beside(requests) < 3.5s
+}
+
+test "so do boards that ask less often, if there are two or their patience is long" {
+  second = Board { host: broken + 1, asks_at: 2.5s, hangs_at: 0 }
+  expect time_beside(keeps_asking(5s) + keeps_asking(5s, second)) < 6s
+  expect 10s <= time_beside(keeps_asking(5s), Settings { ..defaults, patience: 10s }) < 10.5s
+}
+
+fn given_up(ports: Int) -> List<Board> {
+  List.filled_by(ports, port => Board { host: broken, port, hangs_at: 0 })
+}
+
+test "a board that has given up seven ports still gets over a lost block on its eighth" {
+  latest = Board { host: broken, lost_blocks: [1000] }
+  boards = upload_to([Board {}, latest] + given_up(7), 1_000_000)
+  for board in boards[..2] { expect board.outcome == :finished and board.ended_at < 4.5s }
 }

@@ -1,0 +1,23 @@
+#!/usr/bin/env python3
+"""Has a board on the built server keep asking from new ports, and acknowledge nothing."""
+import concurrent.futures
+import random
+import sys
+
+sys.dont_write_bytecode = True
+from lossy_link import READ, running_server, wait_for_log
+from plain_clients import ask, download, upload
+
+FILE = random.Random(1).randbytes(1_000_000)
+
+with concurrent.futures.ThreadPoolExecutor() as pool, running_server():
+    good = pool.submit(download, ask("127.0.0.2", READ, b"k"))
+    ports = [ask("127.0.0.3", READ, b"k")]
+    wait_for_log("is waiting", 2)
+    uploading = pool.submit(upload, b"k", FILE)
+    while not concurrent.futures.wait([good], timeout=2).done:
+        assert len(ports) < 5, "the good board is still waiting"
+        ports.append(ask("127.0.0.3", READ, b"k"))
+
+    uploading.result()
+    assert good.result() == FILE
