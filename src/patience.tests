@@ -1,6 +1,7 @@
 // Runs whole uploads through the hub, to boards that lose chosen packets, are slow to answer them
 // or keep asking. The options count as block 0.
 import net
+import random
 import ./helpers { at, sample_file }
 import ./hub { Hub, Transfer }
 import ./packet { BlockSize, Options, Packet, Request }
@@ -294,4 +295,72 @@ test "a board that has given up seven ports still gets over a lost block on its 
   latest = Board { host: broken, lost_blocks: [1000] }
   boards = upload_to([Board {}, latest] + given_up(7), 1_000_000)
   for board in boards[..2] { expect board.outcome == :finished and board.ended_at < 4.5s }
+}
+
+const small_buffer = Settings { ..defaults, buffer: 16_384 }
+
+// Each request comes from a new port or an old one. It gets some way into the first buffer, quickly
+// or slowly, and then hangs.
+fn draw_requests(edit rng: random.Rng, host: Int) -> List<Board> {
+  var requests = List<Board>(), asks_at = 0s
+  while asks_at < 30s {
+    is_plain = rng.below(2) == 0
+    hangs_at = if rng.below(2) == 0 {
+      rng.below(3)
+    } else {
+      rng.below(if is_plain { 29 } else { 10 })
+    }
+
+    requests.push(Board {
+      host,
+      port: rng.below(20),
+      asks_at,
+      hangs_at,
+      block_size: if is_plain { none } else { 1468 },
+      slow_blocks: List.filled_by(hangs_at, block => block),
+      slowness: round_trip + 300ms * rng.below(4),
+    })
+
+    if rng.below(3) > 0 { asks_at += 100ms * rng.below(30) }
+  }
+
+  requests
+}
+
+test "however a board asks again, it keeps the others waiting for no more than its patience" (
+  seed: u32,
+) {
+  var rng = random.new(u64(seed)), boards: List<Board> = [Board {}]
+  count = each(1, 2)
+  for index in 0..count { boards.append(draw_requests(edit rng, broken + index)) }
+
+  patience = 1s * (1 + rng.below(12))
+  good = upload_to(boards, 50_000, Settings { ..small_buffer, patience })[0]
+  expect good.outcome == :finished and good.ended_at < patience * count + 100ms
+}
+
+test "asking again gets a board no more back for resent packets than one request would" {
+  each_time = Board { host: broken, block_size: 1468, lost_blocks: [0], hangs_at: 1 }
+  expect time_beside(keeps_asking(each(500ms, 1s, 2s), each_time)) < 4.5s
+}
+
+// It asks while the beginning is still held, by its own requests or by another board's.
+test "a board that keeps up has all of its patience, whatever requests it has given up" (
+  seed: u32,
+) {
+  var rng = random.new(u64(seed)), others = given_up(1 + rng.below(7)), held_for = 3s
+  if each(false, true) {
+    others.push(Board { host: broken + 1, asks_at: 2.5s, hangs_at: 0 })
+    held_for = 5.5s
+  }
+
+  lost = 32 + rng.below(60)
+  latest = Board {
+    host: broken,
+    asks_at: 100ms * rng.below(held_for / 100ms),
+    lost_blocks: List.filled(1 + rng.below(2), lost),
+  }
+
+  boards = upload_to([Board {}, latest] + others, 100_000, small_buffer)
+  expect boards[0].outcome == :finished and boards[1].outcome == :finished
 }
