@@ -2,6 +2,11 @@
 
 ## Open questions
 
+- **What if a board's latest request keeps up, and only then dies?** Its given-up requests may have
+  used all of `--patience` by then. Until it has been silent for a while, it looks just like one that
+  has lost a packet, which mustn't be dropped (rules 6 and 12), or like a second board at that
+  address. So a transfer that has read its first buffer keeps a patience of its own, and rule 15
+  gives way: such a board can cost the others twice `--patience`. Is that the right side to take?
 - **How many lost packets are still "occasional"?** If every resend gave its time back, a board that
   took 1.1 s over each block would never be dropped, and would hold the others to six hours for
   10 MB. Rule 6 forbids that, so a board can get back 10 s in a burst, and 1 s for each 50 packets
@@ -14,7 +19,7 @@
 
 ## Rules that must always hold
 
-Rules 1, 4, 7, 10, 11 and 12 have only the exceptions that README.md gives as limits.
+Rules 1, 4, 7, 10, 11, 12 and 15 have only the exceptions that README.md gives as limits.
 
 1. A board that finishes has exactly the bytes that I uploaded, even when the length is a multiple
    of its block size. It never takes a broken upload for a whole file. A block with bytes in it is
@@ -39,6 +44,8 @@ Rules 1, 4, 7, 10, 11 and 12 have only the exceptions that README.md gives as li
     used on packets that were sent once stays used.
 14. A board whose last acknowledgment arrived before its next request has had that upload, and that
     request isn't lost.
+15. Asking again never lets one board keep the others waiting for longer than `--patience` in all,
+    on one upload.
 
 ## Other rules
 
@@ -51,6 +58,10 @@ Rules 1, 4, 7, 10, 11 and 12 have only the exceptions that README.md gives as li
   acknowledgment, that board may get the same upload again.
 - A board is too far behind when it's a whole buffer behind, and has kept faster boards waiting for
   `--patience` in all, less what it got back.
+- Until a transfer has read its first buffer, to within a block from each side, and the file's
+  beginning has gone, it's charged for all the time for which any transfer at its address has kept
+  others waiting on that upload, less what it has got back itself. It isn't dropped for the others'
+  share while a transfer that has patience left is holding up the upload anyway.
 - A board that acknowledges a block or the options after a resend gets back the patience that it
   used since that packet's first sending. It gets nothing if its patience had run out by then, even
   if the server hadn't dropped it yet.

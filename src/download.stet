@@ -1,4 +1,5 @@
 // One board's transfer, which reads an upload's window in blocks of the board's own size.
+import addr { Addr }
 import ./packet { BlockSize, Options, Packet }
 import ./refund { Refund }
 import ./stopwatch { Stopwatch }
@@ -12,6 +13,7 @@ pub type Phase =
   | ended(Outcome)
 
 pub type Download {
+  pub readonly address: Addr,
   pub readonly block_size: BlockSize,
   pub readonly phase: Phase,
   pub readonly blocks_done: Size = 0,  // how many full blocks the board has acknowledged
@@ -26,10 +28,11 @@ pub type Download {
   // The board is told the size that its blocks are cut to, or it would misjudge the file's end.
   claim if @phase is :offering(options) { (options.block_size else 512) == @block_size }
 
-pub fn Download.new(agreed: Options) -> Download {
+pub fn Download.new(address: Addr, agreed: Options) -> Download {
   claim result.phase is :offering(_) or (result.phase is :ready and result.block_size == 512)
 
   Download {
+    address,
     block_size: agreed.block_size else packet.default_block_size,
     phase: if agreed == Options {} { :ready } else { :offering(agreed) },
   }
@@ -123,7 +126,9 @@ pub spec fn Download.steps_to(
     and after.blocks_done == @blocks_done
     and after.block_size == @block_size
     and after.delay == @delay
+    and after.address == @address
     and after.refund.allowance == @refund.allowance
+    and after.refund.given_back == @refund.given_back
     and after.refund.used_before
       == if step is :send(_) and @retry.attempts == 0 {
         @delay.total(now)
@@ -161,6 +166,7 @@ pub spec fn Download.hears_to(
   // The timer starts afresh only for a new packet.
   after.retry.sent_at is none
     and after.retry.attempts == 0
+    and after.address == @address
     and after.block_size == @block_size
     and @is_refunded_to(after, patience, now)
     and match @phase {
@@ -184,6 +190,7 @@ spec fn Download.is_refunded_to(
   amount = if is_owed { min(used - @refund.used_before, @refund.allowance) } else { 0s }
   after.delay.is_running() == @delay.is_running()
     and after.delay.total(now) == used - amount
+    and after.refund.given_back == @refund.given_back + amount
     and after.refund.allowance == min(@refund.allowance - amount + 20ms, 10s)
 }
 

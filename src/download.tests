@@ -1,4 +1,4 @@
-import ./helpers { at, sample_file }
+import ./helpers { address, at, sample_file }
 
 const patience = 3s
 
@@ -12,7 +12,7 @@ fn send_block(number: u16, bytes: [u8]) -> Step { :send(:block(number, copy byte
 
 // Returns a download with blocks of 8 bytes, whose options have been acknowledged.
 fn started(window: Window) -> Download {
-  var download = Download(Options { block_size: 8 })
+  var download = Download(address(1), Options { block_size: 8 })
   expect download.next_step(window, at(0s)) == :send(:agreed(Options { block_size: 8 }))
   download.acknowledge(0, patience, at(0s))
   download
@@ -21,7 +21,7 @@ fn started(window: Window) -> Download {
 test "a board that asks for no options gets blocks of 512 bytes at once" {
   file = sample_file(513)
   window = window_with(file)
-  var download = Download(Options {})
+  var download = Download(address(1), Options {})
   expect download.next_step(window, at(0s)) == send_block(1, file[..512])
   download.acknowledge(1, patience, at(0s))
   expect download.next_step(window, at(0s)) == send_block(2, file[512..])
@@ -67,7 +67,7 @@ test "a silent board is tried once a second, ten times" {
 test "a board that never acknowledges its options is given up in the same way" {
   window = window_with("abc")
   options = Options { block_size: 8 }
-  var download = Download(options)
+  var download = Download(address(1), options)
   for second in 0..10 {
     expect download.next_step(window, at(1s * second)) == :send(:agreed(options))
   }

@@ -591,7 +591,7 @@ fn Hub.try_to_join(edit self, peer: Peer) {
   request = waiter.request
   upload = @choose(request.name, address_of(peer)) else return
   board = BoardId(@new_id())
-  @offers[upload].relay.join(board, request.options)
+  @offers[upload].relay.join(board, address_of(peer), request.options)
   @waiting.swap_remove(peer)
   @reading[peer] = Reader { request, upload, board, turn: waiter.turn }
   @start(Transfer { peer, name: request.name, upload, board })

@@ -186,6 +186,7 @@ spec fn Hub.has_just_joined(self, before: Hub, peer: Peer) -> Bool {
       offer.target.board is none or not offer.is_open_to(name, address_of(peer), before.lists)
     })
     and @download(reader.upload, reader.board) is some(download)
+    and download.address == address_of(peer)
     and download.blocks_done == 0
     and download.phase is :offering(_) | :ready
     and @unstarted.size == before.unstarted.size + 1

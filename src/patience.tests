@@ -59,8 +59,8 @@ type Run {
   boards: List<Board>,
   hub: Hub,
   unasked: List<Size>,
-  asked: Map<net.Peer, Size> = Map(),  // the board that's using each port
-  transfers: List<Transfer> = [],
+  asked: Map<net.Peer, Size> = Map(),       // the latest request from each port
+  transfers: List<(Transfer, Size?)> = [],  // each with the board whose request started it
   answers: List<Answer> = [],
   is_uploaded: Bool = false,
   now: Duration = 0s,
@@ -94,8 +94,7 @@ fn Run.laptop_hears(edit self, sent: Packet) -> (Packet, Duration)? {
 }
 
 // Does what a transfer's task would, and returns when it's next due, or none if it has ended.
-fn Run.serve(edit self, transfer: Transfer) -> MonotonicTime? {
-  board = @asked.get(transfer.peer)
+fn Run.serve(edit self, transfer: Transfer, board: Size?) -> MonotonicTime? {
   loop {
     match @hub.next_step(transfer, at(@now)) {
       :wait(until) => return until
@@ -122,13 +121,15 @@ fn Run.serve(edit self, transfer: Transfer) -> MonotonicTime? {
 // Goes on to the next request, answer or timer.
 fn Run.advance(edit self) {
   @ask()
-  while @hub.next_transfer() is some(transfer) { @transfers.push(transfer) }
+  while @hub.next_transfer() is some(transfer) {
+    @transfers.push((transfer, @asked.get(transfer.peer)))
+  }
 
   var next = 24h
-  for transfer in replace(edit @transfers, []) {
-    if @serve(transfer) is some(until) {
+  for (transfer, board) in replace(edit @transfers, []) {
+    if @serve(transfer, board) is some(until) {
       next = min(next, until - at(0s))
-      @transfers.push(transfer)
+      @transfers.push((transfer, board))
     } else {
       next = @now  // A board that leaves wakes the laptop.
     }

@@ -10,6 +10,7 @@ const earned_per_packet = 20ms  // This makes up for losing one packet in 50.
 pub type Refund {
   pub readonly used_before: Duration = 0s,  // the patience used when the packet was first sent
   pub readonly allowance: Duration = max_allowance,
+  pub readonly given_back: Duration = 0s,  // in all
 }
   claim 0s <= @allowance <= 10s
 
@@ -21,6 +22,7 @@ pub fn Refund.start_packet(edit self, used: Duration) { @used_before = used }
 pub fn Refund.draw(edit self, used: Duration) -> Duration {
   amount = (used - @used_before).clamp(0s, @allowance)
   @allowance -= amount
+  @given_back += amount
   amount
 }
 

@@ -1,6 +1,8 @@
 // One upload on its way to the boards that share it. The boards set the pace, and the window moves
 // on only when one of them is about to need more.
+import addr { Addr }
 import ./download { Download }
+import ./holdups { Holdups }
 import ./packet { BlockSize, Options, Packet }
 import ./stopwatch { Stopwatch }
 import ./transfer { Outcome, Step }
@@ -24,6 +26,7 @@ pub type Relay {
   pub readonly upload: Upload,
   pub readonly downloads: Map<BoardId, Download> = Map(),
   pub readonly settings: Settings,
+  holdups: Holdups = Holdups(),
   is_replaced: Bool = false,
   is_expired: Bool = false,    // whether it's complete, and has waited for boards for long enough
   advanced_at: MonotonicTime,  // when the latest block arrived, or else the request
@@ -83,12 +86,13 @@ pub spec fn Relay.differs_only_in(self, before: Relay, id: BoardId) -> Bool {
   }
 }
 
-pub fn Relay.join(edit self, id: BoardId, asked: Options) {
+pub fn Relay.join(edit self, id: BoardId, address: Addr, asked: Options) {
   // A board may join only while the file's beginning is still held.
   proved require @window.start == 0
   claim @downloads.has(id) and @downloads[id].blocks_done == 0
   claim @downloads[id].phase is :offering(_) | :ready and @downloads[id].delay == Stopwatch()
   claim @downloads[id].refund.allowance == 10s and @downloads[id].retry.attempts == 0
+  claim @downloads[id].address == address and @downloads[id].refund.given_back == 0s
   claim @differs_only_in(old self, id)
 
   // A board is offered only what it asked for, and any size that it's told is the whole file's.
@@ -101,7 +105,7 @@ pub fn Relay.join(edit self, id: BoardId, asked: Options) {
       }
   }
 
-  @downloads[id] = Download(Options {
+  @downloads[id] = Download(address, Options {
     block_size: agreed_block_size(asked, @window),
     file_size: if asked.file_size is none { none } else { @size_to_report() },
   })
@@ -162,7 +166,7 @@ pub fn Relay.board_step(
 
 pub fn Relay.hear_laptop(edit self, received: Packet, now: MonotonicTime) {
   claim (old @upload).hears_to(@upload, received, old @window, @window)
-  claim identical(@downloads, old @downloads)
+  claim identical(@downloads, old @downloads) and identical(@holdups, old @holdups)
   claim @advanced_at
     == if @upload.blocks_done > (old @upload).blocks_done { now } else { old @advanced_at }
 
@@ -221,8 +225,9 @@ pub fn Relay.laptop_step(edit self, now: MonotonicTime) -> Step {
       and after.block_size == before.block_size
       and after.retry == before.retry
       and after.refund == before.refund
+      and after.address == before.address
       and (after.phase == before.phase
-        or ((old self).is_held_up_by(before) and after.delay.total(now) >= @settings.patience))
+        or ((old self).is_held_up_by(before) and (old self).has_run_out(before, now)))
   }
 
   // So a board that keeps up is never dropped.
@@ -237,12 +242,17 @@ pub fn Relay.laptop_step(edit self, now: MonotonicTime) -> Step {
       and (after.phase is :ended(_) or after.delay.is_running() == @is_held_up_by(after))
   }
 
-  // The relay asks to be woken by the time that it runs out.
+  // Asking again doesn't start the count afresh. It goes on for a board's address just while any of
+  // its transfers is holding up another.
+  claim every board: Addr {
+    @holdups.by(board).total(now) == (old @holdups).by(board).total(now)
+      and @holdups.by(board).is_running() == (old self).is_held_up_from(board)
+  }
+
+  // The relay asks to be woken by the time that either runs out.
   claim if result is :wait(until) {
     every _, download in @downloads {
-      if @is_held_up_by(download) {
-        until <= now + (@settings.patience - download.delay.total(now))
-      }
+      if @is_held_up_by(download) { @is_in_time(download, until, now) }
     }
   }
 
@@ -303,7 +313,7 @@ fn Relay.end_without_boards(self) -> (MonotonicTime, Outcome) {
 // Where the window would have to start, to have room for the laptop's next block.
 fn Relay.next_start(self) -> Int { @window.end() + @upload.block_size - @window.capacity }
 
-// These three define the drop rule's terms without the code's helpers, so that a slip in one of
+// These define the drop rule's terms without the code's helpers, so that a slip in one of
 // those is caught.
 spec fn Relay.has_nothing_for(self, download: Download) -> Bool {
   download.phase is not :ended(_)
@@ -324,12 +334,46 @@ spec fn Relay.is_held_up_by(self, download: Download) -> Bool {
 }
 
 spec fn Relay.is_counting_down(self, download: Download, now: MonotonicTime) -> Bool {
-  download.delay.is_running() and download.delay.total(now) < @settings.patience
+  download.delay.is_running()
+    and @holdups.by(download.address).is_running()
+    and not @has_run_out(download, now)
+}
+
+spec fn Relay.is_held_up_from(self, board: Addr) -> Bool {
+  any _, download in @downloads { download.address == board and @is_held_up_by(download) }
+}
+
+// Until a transfer has read its first buffer, to within a block from each side, and the beginning
+// has gone, it answers for all of its address's transfers, less what it has got back itself.
+spec fn Relay.time_charged(self, download: Download, now: MonotonicTime) -> Duration {
+  has_kept_up = @window.start > 0
+    and download.position + download.block_size + @upload.block_size > @settings.buffer
+  in_all = @holdups.by(download.address).total(now) - download.refund.given_back
+  if has_kept_up { download.delay.total(now) } else { max(download.delay.total(now), in_all) }
+}
+
+spec fn Relay.has_run_out(self, download: Download, now: MonotonicTime) -> Bool {
+  @time_charged(download, now) >= @settings.patience
+}
+
+spec fn Relay.is_in_time(
+  self,
+  download: Download,
+  until: MonotonicTime,
+  now: MonotonicTime,
+) -> Bool {
+  until <= now + (@settings.patience - download.delay.total(now))
+    and (@has_run_out(download, now)
+      or until <= now + (@settings.patience - @time_charged(download, now)))
 }
 
 // What the drop rule does to one board.
 spec fn Relay.is_judged(self, before: Download, after: Download, now: MonotonicTime) -> Bool {
-  is_dropped = @is_held_up_by(before) and before.delay.total(now) >= @settings.patience
+  is_dropped = @is_held_up_by(before)
+    and (before.delay.total(now) >= @settings.patience or every _, download in @downloads {
+      if @is_held_up_by(download) { @has_run_out(download, now) }
+    })
+
   after.phase == (if is_dropped { :ended(:failed(:fell_behind)) } else { before.phase })
     and after.delay.is_running() == @is_held_up_by(before)
     and after.delay.total(now) == before.delay.total(now)
@@ -337,6 +381,21 @@ spec fn Relay.is_judged(self, before: Download, after: Download, now: MonotonicT
     and after.position == before.position
     and after.retry == before.retry
     and after.refund == before.refund
+    and after.address == before.address
+}
+
+// How much longer a transfer may keep others waiting. A board would get fresh patience by asking
+// again, so a transfer shares its address's until it has kept up through the first buffer.
+fn Relay.patience_left(self, download: Download, now: MonotonicTime) -> Duration {
+  claim result == @settings.patience - @time_charged(download, now)
+
+  var used = download.delay.total(now)
+  first_wait = @window.capacity - @upload.block_size - download.block_size
+  if @window.holds_beginning() or download.position <= first_wait {
+    used = max(used, @holdups.by(download.address).total(now) - download.refund.given_back)
+  }
+
+  @settings.patience - used
 }
 
 // A board is in the way while another is starved, and the window can't move without losing bytes
@@ -344,12 +403,24 @@ spec fn Relay.is_judged(self, before: Download, after: Download, now: MonotonicT
 fn Relay.drop_laggards(edit self, now: MonotonicTime) {
   claim every id: BoardId { @downloads.has(id) == (old @downloads).has(id) }
   claim every id, before in old @downloads { (old self).is_judged(before, @downloads[id], now) }
+  claim every board: Addr {
+    @holdups.by(board).total(now) == (old @holdups).by(board).total(now)
+      and @holdups.by(board).is_running() == (old self).is_held_up_from(board)
+  }
 
   spec entry = self
   start = @next_start()
   is_stalled =
     @upload.phase is :paused and @downloads.any((_, download) => download.is_starved(@window))
   prove is_stalled == @is_stalled()
+  var holders = Set<Addr>(), is_held_anyway = false
+  for _, download in @downloads {
+    if not is_stalled or not download.needs_before(start) { continue }
+    holders.add(download.address)
+    if @patience_left(download, now) > 0s { is_held_anyway = true }
+  }
+
+  @holdups.set_holders(holders, now)
   for _, edit download in @downloads {
     invariant every id, before in entry.downloads {
       @downloads.get(id) is some(seen)
@@ -358,7 +429,9 @@ fn Relay.drop_laggards(edit self, now: MonotonicTime) {
 
     is_in_the_way = is_stalled and download.needs_before(start)
     download.delay.set_running(is_in_the_way, now)
-    if is_in_the_way and download.delay.total(now) >= @settings.patience {
+
+    // It isn't dropped for its address's other transfers while that would help nobody.
+    if is_in_the_way and (download.delay.total(now) >= @settings.patience or not is_held_anyway) {
       download.stop(:failed(:fell_behind))
     }
   }
@@ -368,14 +441,16 @@ fn Relay.drop_laggards(edit self, now: MonotonicTime) {
 fn Relay.next_drop(self, now: MonotonicTime) -> MonotonicTime {
   claim every _, download in @downloads {
     if download.phase is not :ended(_) and download.delay.is_running() {
-      result <= now + (@settings.patience - download.delay.total(now))
+      @is_in_time(download, result, now)
     }
   }
 
   var soonest = MonotonicTime.distant_future()
   for _, download in @downloads {
     if download.is_active() and download.delay.is_running() {
+      left = @patience_left(download, now)
       soonest = min(soonest, now + (@settings.patience - download.delay.total(now)))
+      if left > 0s { soonest = min(soonest, now + left) }
     }
   }
 

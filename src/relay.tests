@@ -1,8 +1,11 @@
-import ./helpers { at, sample_file }
+import ./helpers { address, at, sample_file }
 
 const settings = Settings { buffer: 1024, keep: 5m, patience: 3s }
 const first = BoardId(1)
 const second = BoardId(2)
+
+// Joins a board that has an address to itself.
+fn Relay.add(edit self, id: BoardId, asked: Options) { @join(id, address(Int(id)), asked) }
 
 // A relay with a laptop that answers at once, in blocks of 100 bytes.
 type Bench { relay: Relay, file: List<u8>, now: MonotonicTime = at(0s) }
@@ -41,7 +44,7 @@ fn Bench.read(edit self, id: BoardId, max_packets: Int = 1000) -> List<u8> {
 
 test "a file is recut for the board, whatever its length" {
   var bench = Bench(each(0, 1, 99, 100, 511, 512, 513, 1024, 12_800, 12_801))
-  bench.relay.join(first, Options { block_size: each<BlockSize?>(none, 16, 100, 333) })
+  bench.relay.add(first, Options { block_size: each<BlockSize?>(none, 16, 100, 333) })
   expect bench.read(first) == bench.file
   expect bench.relay.board_step(first, bench.now) == :end(:finished)
 }
@@ -49,7 +52,7 @@ test "a file is recut for the board, whatever its length" {
 test "neither side's blocks may be over half of the buffer" {
   var relay = Relay(settings, Options { block_size: 1428 }, at(0s))
   expect relay.laptop_step(at(0s)) == :send(:agreed(Options { block_size: 512 }))
-  relay.join(first, Options { block_size: 513 })
+  relay.add(first, Options { block_size: 513 })
   expect relay.board_step(first, at(0s)) == :send(:agreed(Options { block_size: 512 }))
 }
 
@@ -74,17 +77,17 @@ test "a board that asks is told the size that the laptop announced" {
   var relay = Relay(settings, announced, at(0s))
   expect relay.laptop_step(at(0s)) == :send(:ack(0))
   relay.hear_laptop(:block(1, sample_file(512)), at(0s))
-  relay.join(first, Options { file_size: 0 })
-  relay.join(second, Options {})
+  relay.add(first, Options { file_size: 0 })
+  relay.add(second, Options {})
   expect relay.board_step(first, at(0s)) == :send(:agreed(announced))
   expect relay.board_step(second, at(0s)) == :send(:block(1, sample_file(512)))
 }
 
 test "a size that wasn't announced is only reported once the whole file has come" {
   var small = Bench(50), large = Bench(5000), empty = Bench(0)
-  small.relay.join(first, Options { file_size: 0 })
-  large.relay.join(first, Options { file_size: 0 })
-  empty.relay.join(first, Options { file_size: 0 })
+  small.relay.add(first, Options { file_size: 0 })
+  large.relay.add(first, Options { file_size: 0 })
+  empty.relay.add(first, Options { file_size: 0 })
   expect small.relay.board_step(first, at(0s)) == :send(:agreed(Options { file_size: 50 }))
   expect large.relay.board_step(first, at(0s)) == :send(:block(1, sample_file(512)))
   expect empty.relay.board_step(first, at(0s)) == :send(:block(1, []))
@@ -93,7 +96,7 @@ test "a size that wasn't announced is only reported once the whole file has come
 test "the beginning is held until a board is halfway through the window" {
   var bench = Bench(5000)
   expect bench.relay.window.end() == 1000
-  bench.relay.join(first, Options { block_size: 100 })
+  bench.relay.add(first, Options { block_size: 100 })
   _ = bench.read(first, max_packets: 5)
   expect bench.relay.takes_boards()
 
@@ -103,8 +106,8 @@ test "the beginning is held until a board is halfway through the window" {
 
 test "a fast board waits for a slow one" {
   var bench = Bench(5000)
-  bench.relay.join(first, Options { block_size: 100 })
-  bench.relay.join(second, Options {})
+  bench.relay.add(first, Options { block_size: 100 })
+  bench.relay.add(second, Options {})
   expect bench.read(first) == bench.file[..1000]
   expect bench.read(second, max_packets: 1) == bench.file[..512]
   expect bench.read(first) == bench.file[1000..1500]
@@ -112,8 +115,8 @@ test "a fast board waits for a slow one" {
 
 test "a board that's a window behind is dropped once it has kept another waiting for 3 s in all" {
   var bench = Bench(5000)
-  bench.relay.join(first, Options { block_size: 100 })
-  bench.relay.join(second, Options {})
+  bench.relay.add(first, Options { block_size: 100 })
+  bench.relay.add(second, Options {})
   expect bench.read(first).size == 1000 and bench.run_laptop() == :wait(at(3s))
 
   // It moves after 2 s, and then the first board takes a minute to catch up with the upload.
@@ -131,8 +134,8 @@ test "a board that's a window behind is dropped once it has kept another waiting
 // The first board has read all that there is, and each of these holds it up from the start.
 fn held_up_by(ids: [BoardId], asked: Options = Options {}) -> Bench {
   var bench = Bench(5000)
-  bench.relay.join(first, Options { block_size: 100 })
-  for id in ids { bench.relay.join(id, asked) }
+  bench.relay.add(first, Options { block_size: 100 })
+  for id in ids { bench.relay.add(id, asked) }
   expect bench.read(first).size == 1000
   bench
 }
@@ -190,7 +193,7 @@ test "an acknowledgment doesn't bring back a board whose patience has run out" {
 
 test "a board that holds nobody up may be as slow as it likes" {
   var bench = Bench(2048)
-  bench.relay.join(first, Options {})
+  bench.relay.add(first, Options {})
   for _ in 0..5 {
     bench.now += 1h
     _ = bench.run_laptop()
@@ -202,19 +205,19 @@ test "a board that holds nobody up may be as slow as it likes" {
 
 test "an upload outlasts a board that gives up at the start" {
   var bench = Bench(5000)
-  bench.relay.join(first, Options {})
+  bench.relay.add(first, Options {})
   bench.relay.hear_board(first, :error(8, "later"), bench.now)
   expect bench.relay.board_step(first, bench.now) == :end(:gave_up("later"))
   bench.relay.leave(first)
   expect bench.run_laptop() == :wait(at(5m))
 
-  bench.relay.join(second, Options {})
+  bench.relay.add(second, Options {})
   expect bench.read(second) == bench.file
 }
 
 test "an upload fails when its beginning and its boards are gone" {
   var bench = Bench(5000)
-  bench.relay.join(first, Options {})
+  bench.relay.add(first, Options {})
   _ = bench.read(first, max_packets: 3)
   bench.relay.leave(first)
   expect bench.run_laptop() == :end(:failed(:boards_gone))
@@ -244,7 +247,7 @@ test "a complete upload takes no boards after a short --keep, but still answers 
 
 test "a packet of the wrong kind ends a transfer" {
   var bench = Bench(5000)
-  bench.relay.join(first, Options {})
+  bench.relay.add(first, Options {})
   bench.relay.hear_board(first, :block(1, []), bench.now)
   expect bench.relay.board_step(first, bench.now) == :end(:failed(:unexpected))
   bench.relay.hear_laptop(:ack(1), bench.now)
@@ -255,7 +258,7 @@ test "a packet of the wrong kind ends a transfer" {
 // Uploads a whole file while a board reads it, and returns the relay with what the board has had.
 fn finished_upload(file: [u8], block_size: BlockSize?) -> (Relay, List<u8>) {
   var relay = Relay(settings, Options { block_size }, at(0s)), received = List<u8>()
-  relay.join(first, Options {})
+  relay.add(first, Options {})
   size = block_size else packet.default_block_size
   for index in 0..=file.size / size {
     expect relay.laptop_step(at(0s)) is :send(_)
