@@ -1,4 +1,4 @@
-"""Runs curl against the built server, through a link that loses or repeats chosen packets."""
+"""Runs curl against the built server, through a link that loses, repeats or delays chosen packets."""
 import concurrent.futures
 import contextlib
 import os
@@ -41,12 +41,19 @@ def kind_of(datagram):
 
 
 def curl(name, flags, losses, limit, stdin=None, copies=None):
-    """Runs curl to its end. A kind of packet is listed in `losses` once for each time it's lost.
+    code = run_curl(name, flags, losses, limit, stdin, copies)
+    assert code == 0, f"{name}: curl exited with {code}"
+
+
+def run_curl(name, flags, losses, limit, stdin=None, copies=None, delays=None):
+    """Returns curl's exit code. A kind of packet is listed in `losses` once for each time it's lost.
 
     Packets that get through are counted from 0, which is the request. If `copies` maps 3 to 1,
-    packet 3 is followed by a copy of packet 1.
+    packet 3 is followed by a copy of packet 1. If `delays` maps a kind to [0, 1.2], any first packet
+    of that kind arrives at once, and again 1.2 s later.
     """
     losses, copies, passed, transfer = list(losses), dict(copies or {}), [], None
+    delays, held = dict(delays or {}), []
     near, far = (socket.socket(socket.AF_INET, socket.SOCK_DGRAM) for _ in range(2))
     for end in (near, far):
         end.bind(("127.0.0.1", 0))
@@ -76,14 +83,19 @@ def curl(name, flags, losses, limit, stdin=None, copies=None):
                     passed.append((near, datagram, client))
 
                 latest = len(passed) - 1
-                for index in [latest, copies.pop(latest)] if latest in copies else [latest]:
-                    out, datagram, receiver = passed[index]
-                    out.sendto(datagram, receiver)
+                held += [(time.monotonic() + delay, latest) for delay in delays.pop(kind, [0])]
+                if latest in copies:
+                    held.append((time.monotonic(), copies.pop(latest)))
+
+            held.sort()
+            while held and held[0][0] <= time.monotonic():
+                out, datagram, receiver = passed[held.pop(0)[1]]
+                out.sendto(datagram, receiver)
     finally:
         process.kill()
 
-    assert process.returncode == 0, f"{name}: curl exited with {process.returncode}"
     assert not losses and not copies, f"{name}: {losses or copies} never came"
+    return process.returncode
 
 
 def relay(name, size=5000, laptop=(), board=(), flags=(), is_piped=False, limit=40, copies=None):
@@ -101,7 +113,7 @@ def relay(name, size=5000, laptop=(), board=(), flags=(), is_piped=False, limit=
     assert open(f"{name}.copy", "rb").read() == file, f"{name}: the board got other bytes"
 
 
-def relay_all(cases):
+def relay_all(cases, run=relay):
     """Runs the cases side by side, on one server."""
     if "tftp" not in subprocess.getoutput("curl --version"):
         with open(os.environ["SKIP_FILE"], "w") as reason:
@@ -109,7 +121,7 @@ def relay_all(cases):
         return
 
     with running_server(), concurrent.futures.ThreadPoolExecutor(len(cases)) as pool:
-        runs = [pool.submit(relay, name, **case) for name, case in cases.items()]
-        failures = [repr(run.exception()) for run in runs if run.exception()]
+        jobs = [pool.submit(run, name, **case) for name, case in cases.items()]
+        failures = [repr(job.exception()) for job in jobs if job.exception()]
 
     assert not failures, "\n".join(failures)
