@@ -7,6 +7,10 @@
   has lost a packet, which mustn't be dropped (rules 6 and 12), or like a second board at that
   address. So a transfer that has read its first buffer keeps a patience of its own, and rule 15
   gives way: such a board can cost the others twice `--patience`. Is that the right side to take?
+- **Should curl ever be granted a block size?** Rule 16 has one gap, at any file size. If a stale copy
+  of the options reaches curl just before its last block, and a stale acknowledgment of block 1 follows
+  before the server's error, curl reports success. Only granting nothing would close that, and you
+  allowed that just for small files, so large ones keep their speed.
 - **How many lost packets are still "occasional"?** If every resend gave its time back, a board that
   took 1.1 s over each block would never be dropped, and would hold the others to six hours for
   10 MB. Rule 6 forbids that, so a board can get back 10 s in a burst, and 1 s for each 50 packets
@@ -19,7 +23,7 @@
 
 ## Rules that must always hold
 
-Rules 1, 4, 7, 10, 11, 12 and 15 have only the exceptions that README.md gives as limits.
+Rules 1, 4, 7, 10, 11, 12, 15 and 16 have only the exceptions that README.md gives as limits.
 
 1. A board that finishes has exactly the bytes that I uploaded, even when the length is a multiple
    of its block size. It never takes a broken upload for a whole file. A block with bytes in it is
@@ -46,6 +50,7 @@ Rules 1, 4, 7, 10, 11, 12 and 15 have only the exceptions that README.md gives a
     request isn't lost.
 15. Asking again never lets one board keep the others waiting for longer than `--patience` in all,
     on one upload.
+16. curl's upload never succeeds without the whole file because the options came twice or late.
 
 ## Other rules
 
@@ -95,6 +100,8 @@ Rules 1, 4, 7, 10, 11, 12 and 15 have only the exceptions that README.md gives a
   given up without a message at 19.5 s. The silence is for a client that sends a lost block again
   only once it has heard nothing for a while, which may be up to 5 s. For such a client, a block
   that's lost once costs up to 7 s, and one that's lost twice running up to 12 s.
+- A laptop that's given up gets an error after all if it had gone back to block 1 since it was asked
+  for a later one, as curl does when the options come again.
 - If the laptop repeats its request or its previous block during that silence, the next of those ten
   is brought forward, to no sooner than a second after the one before. Only a repeat of the file's
   last block is always answered at once, which is for at least four minutes, even if the upload has
@@ -115,9 +122,9 @@ Rules 1, 4, 7, 10, 11, 12 and 15 have only the exceptions that README.md gives a
   size, and only once, since curl 7.88 skips a block if it hears them twice. Otherwise it's asked
   with a plain acknowledgment, so if it missed the options, it sends blocks of 512 bytes. Its first
   block shows which size it's using.
-- Such a laptop isn't granted a block size if it announces 0, as curl does for a pipe, if its
-  file is exactly 512 bytes or one smaller block, or if an upload that's still held had the same
-  request from the same port.
+- Such a laptop isn't granted a block size if it announces less than eight such blocks or 4,096
+  bytes, which includes a pipe's 0, or if an upload that's still held had the same request from the
+  same port.
 - Block numbers go on from 65,535 to 0, so a file may be of any length. The second time that a
   laptop that announces a size is asked for block 0, it's sent an acknowledgment of 65,534, since
   curl would take one of 65,535 to mean that block 0 had arrived.

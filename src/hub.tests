@@ -279,17 +279,17 @@ test "a late copy of the laptop's request doesn't replace its upload" {
 }
 
 test "a laptop that sends the same request again from its port can upload in default blocks" {
-  var hub = new_hub()
-  options = Options { block_size: 100, file_size: 3 }
-  for (contents, answer) in [("old", Packet.agreed(options)), ("new", :ack(0))] {
+  var hub = Hub(Settings { buffer: 8192, keep: 5m, patience: 3s })
+  options = Options { block_size: 100, file_size: 4200 }
+  for (word, answer, size) in [("old", Packet.agreed(options), 100), ("new", :ack(0), 512)] {
     request = Request { name: "kernel", options }
     expect hub.request(client(100), :write_request(request), at(0s)) is none
     laptop = hub.next_transfer() else panic("the upload didn't start")
     expect hub.next_step(laptop, at(0s)) == :send(answer)
-    hub.hear(laptop, :block(1, copy contents.bytes), at(0s))
+    expect hub.send_file(laptop, word.repeat(1400), block_size: size) is :send(:ack(_))
   }
 
-  expect hub.read(hub.ask(client(1), "kernel")) == "new"
+  expect hub.read_whole(hub.ask(client(1), "kernel")) == "new".repeat(1400)
 }
 
 test "a late copy of the laptop's request can't capture its next upload under the wrong name" {
@@ -449,10 +449,17 @@ test "when uploads are at their limit, only one that has been delivered makes wa
 }
 
 // Sends a file's blocks until the hub stops asking for them, and returns its last step.
-fn Hub.send_file(edit self, laptop: Transfer, file: Str, from: Size = 0) -> Step {
+fn Hub.send_file(
+  edit self,
+  laptop: Transfer,
+  file: Str,
+  from: Size = 0,
+  block_size: Size = 512,
+) -> Step {
   var step = transfer.wait_for_change()
-  for index in from..=file.size / 512 {
-    @hear(laptop, :block(u16(index + 1), copy file.bytes[index * 512..].first_items(512)), at(0s))
+  for index in from..=file.size / block_size {
+    bytes = file.bytes[index * block_size..].first_items(block_size)
+    @hear(laptop, :block(u16(index + 1), copy bytes), at(0s))
     step = @next_step(laptop, at(0s))
     if step is not :send(_) { break }
   }

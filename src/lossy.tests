@@ -370,11 +370,13 @@ table CurlBlocks.size(self) -> BlockSize {
   :large => 1428
 }
 
-// curl uploads to one waiting board. Most files end at or next to the end of a block.
+// curl uploads to one waiting board. Most files end at or next to the end of a block, and half are
+// long enough to be granted their block size.
 fn curl_world(seed: u32, network: Network, source: Source, blocks: CurlBlocks) -> World {
   var world = empty_world(random.new(u64(seed)), network, buffer: 4096)
   unit = if world.rng.below(2) == 0 { 512 } else { blocks.size() }
-  file = sample_file(max(0, unit * world.rng.below(6) + world.rng.below(3) - 1))
+  fewest = if world.rng.below(2) == 0 { 0 } else { 8 * max(blocks.size(), 512) / unit + 1 }
+  file = sample_file(max(0, unit * (fewest + world.rng.below(6)) + world.rng.below(3) - 1))
   options = Options {
     block_size: blocks.size(),
     file_size: if source is :pipe { 0 } else { file.size },

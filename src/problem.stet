@@ -7,6 +7,7 @@ pub table Problem                  | code: u16 | message: Str {
   busy                             | 0         | "the server has too many transfers"
   block_too_large                  | 4         | "a block was larger than agreed"
   wrong_size                       | 4         | "the file isn't the size that was announced"
+  started_over                     | 4         | "the upload went back to block 1"
   unexpected                       | 4         | "that packet doesn't belong in this transfer"
   unwanted                         | 0         | "no board asked for this file in time"
   replaced                         | 0         | "a newer upload has the same name"

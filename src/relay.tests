@@ -61,8 +61,13 @@ test "a laptop keeps to the default block size if another could hide its file's 
     (512, 1428, none),
     (100, 100, none),
     (0, 100, none),
-    (513, 1428, 1428),
-    (101, 100, 100),
+    (513, 1428, none),
+    (101, 100, none),
+    (11_423, 1428, none),
+    (11_424, 1428, 1428),
+    (4095, 100, none),
+    (4096, 100, 100),
+    (16_384, 65_464, 2048),
     (0, 1428, none),
     (5000, 512, none),
   )

@@ -6,6 +6,11 @@ import ./repeats { Repeats }
 import ./transfer { Outcome, Step, block_number }
 import ./window { Window }
 
+// curl starts its block numbers again whenever it hears the options, but reads on in its file. If
+// they come late and twice, it can send its first seven blocks under numbers that the server
+// acknowledges for others. If one of those ended the file, it would take that for success.
+const min_blocks_for_options = 8
+
 pub type Phase =
   | inviting              // The next block has been asked for, and the window has room for it.
   | paused                // The latest block hasn't been acknowledged yet.
@@ -27,6 +32,9 @@ pub type Upload {
   // Whether the request has been answered both with the options and without them. The laptop
   // follows whichever answer it hears first, so its blocks may be of the default size.
   is_size_in_doubt: Bool = false,
+
+  // Whether a block 1 has come since a later one was asked for.
+  has_started_over: Bool = false,
 }
   claim if @is_size_in_doubt { @blocks_done == 0 }
   claim if @phase is :paused { @blocks_done > 0 }
@@ -34,7 +42,9 @@ pub type Upload {
   claim if @phase is :complete(none) { @repeats.first_sent_at is not none }
   claim if @phase is :complete(some(owed)) { @may_acknowledge_at_end(owed) }
   claim if @padding is some(number) { @may_follow_end(number) }
-  claim if @agreed.file_size == 0 { @block_size == 512 }
+  claim if @agreed.file_size is some(size) and @block_size != 512 {
+    has_eight_blocks(size, @block_size)
+  }
   claim if @blocks_done == 0 and @phase is :inviting {
     @block_size == (@agreed.block_size else 512)
   }
@@ -44,16 +54,15 @@ pub fn Upload.new(asked: Options) -> Upload {
   Upload { block_size: agreed.block_size else packet.default_block_size, agreed }
 }
 
+// A pipe announces a size of 0, so it counts as a short file.
 fn needs_default_blocks(asked: Options) -> Bool {
-  usual = packet.default_block_size
-  size = asked.block_size else usual
-  match asked.file_size {
-    some(0) => true  // Nothing would show that a pipe had skipped a block.
+  file_size = asked.file_size else return false
+  block_size = asked.block_size else return false
+  file_size < min_blocks_for_options * max(block_size, packet.default_block_size)
+}
 
-    // If the block size came into doubt, this file would look like the start of a longer one.
-    some(file_size) => size != usual and file_size == min(size, usual)
-    none => false
-  }
+spec fn has_eight_blocks(file_size: Int, block_size: Int) -> Bool {
+  file_size >= 8 * block_size and file_size >= 8 * 512
 }
 
 // A client that's reading from a pipe announces a size of 0, so that means that it's unknown.
@@ -71,10 +80,9 @@ pub spec fn Upload.fills(self, window: Window) -> Bool {
   }
 }
 
-// How large the laptop's full blocks are, if its next block has this size. While that's in doubt,
-// a block that would be full at either size is never taken for the file's end.
+// How large the laptop's full blocks are, if its next block has this size.
 pub spec fn Upload.full_size(self, size: Int) -> Int {
-  if @is_size_in_doubt and (size == 512 or @block_size < size < 512) { 512 } else { @block_size }
+  if @is_size_in_doubt and size == 512 { 512 } else { @block_size }
 }
 
 // Whether this is the block that was asked for, and keeps to the sizes that were agreed.
@@ -160,7 +168,7 @@ pub spec fn Upload.hears_to(
 // Only the latest block that was stored is acknowledged, except that where the numbers wrap it may
 // be the one before, or padding. The options give the size in use. Any packet may arrive twice, and
 // curl skips a block if the options do. So they never go to a pipe, whose size can't show that a
-// block is missing.
+// block is missing, or to a file that's too short for the server to see that in time.
 pub spec fn Upload.may_send(self, sent: Packet) -> Bool {
   match sent {
     :ack(number) => match @phase {
@@ -169,8 +177,9 @@ pub spec fn Upload.may_send(self, sent: Packet) -> Bool {
       :complete(_) => @may_acknowledge_at_end(number)
       :paused | :ended(_) => false
     }
-    :agreed(options) =>
-      @blocks_done == 0 and (options.block_size else 512) == @block_size and @agreed.file_size != 0
+    :agreed(options) => @blocks_done == 0
+      and (options.block_size else 512) == @block_size
+      and if @agreed.file_size is some(size) { has_eight_blocks(size, @block_size) }
     else => false
   }
 }
@@ -220,12 +229,8 @@ pub fn Upload.receive_block(edit self, edit window: Window, number: u16, bytes: 
 
   match @phase {
     :inviting if number == block_number(@blocks_done + 1) => {
-      block_size = if @is_size_in_doubt {
-        settled_size(@block_size, bytes.size)
-      } else {
-        @block_size
-      }
-
+      usual = packet.default_block_size
+      block_size = if @is_size_in_doubt and bytes.size == usual { usual } else { @block_size }
       if bytes.size > block_size { return @stop(:failed(:block_too_large)) }
       is_last = bytes.size < block_size
       if @announced_size() is some(size) {
@@ -250,6 +255,7 @@ pub fn Upload.receive_block(edit self, edit window: Window, number: u16, bytes: 
       if window.block_at(@latest_start, @block_size) == bytes { @phase = :complete(number) }
     }
     :inviting if number == block_number(@blocks_done) => @invitation.mark_missed()
+    :inviting if number == 1 => @has_started_over = true
 
     :complete(_) if bytes.is_empty() and is_padding(number, last: block_number(@blocks_done)) => {
       @phase = :complete(number)
@@ -269,11 +275,6 @@ table is_padding(number: u16, last: u16) -> Bool {
   _      | _      => false
 }
 
-fn settled_size(granted: BlockSize, first_size: Size) -> BlockSize {
-  usual = packet.default_block_size
-  if min(granted + 1, usual) <= first_size <= usual { usual } else { granted }
-}
-
 // The laptop has sent its request again, so it hasn't heard the answer.
 pub fn Upload.receive_request_again(edit self) { @invitation.mark_missed() }
 
@@ -288,6 +289,7 @@ pub fn Upload.resume(edit self, window: Window) {
   if @phase is :paused and window.room() >= @block_size {
     @phase = :inviting
     @invitation = Invitation()
+    @has_started_over = false
   }
 }
 
@@ -316,8 +318,10 @@ pub fn Upload.next_step(edit self, now: MonotonicTime) -> Step {
       if @invitation.next_due(now) is some(due) { return :wait(due) }
       is_repeat = @invitation.first_sent_at is not none
       if not @invitation.attempt(now) {
-        @stop(:went_silent)
-        return :end(:went_silent)
+        // A curl that has lost its place is still there, and would otherwise wait for a long time.
+        outcome: Outcome = if @has_started_over { :failed(:started_over) } else { :went_silent }
+        @stop(outcome)
+        return :end(outcome)
       }
 
       // curl would take a repeat of 65,535 for an acknowledgment of the next block, which may have

@@ -70,6 +70,21 @@ test "a laptop is always tried ten times, whatever it repeats" (repeats: [Bool; 
   expect seconds_asked(seconds).size == 10
 }
 
+test "a laptop that goes back to block 1, and never sends the next, is told when it's given up" {
+  var window = Window(1024)
+  var upload = started(edit window)
+  goes_on = each(false, true)
+  for number in if goes_on { [2, 1, 3] } else { [2, 1, 1] } {
+    upload.resume(window)
+    upload.receive_block(edit window, u16(number), "12345678")
+  }
+
+  upload.resume(window)
+  expect upload.next_step(at(0s)) is :send(_)
+  expect upload.next_step(at(19.5s))
+    == :end(if goes_on { :went_silent } else { :failed(:started_over) })
+}
+
 test "a short block ends the file, and is acknowledged each time that it comes" {
   var window = Window(1024)
   var upload = started(edit window)
@@ -122,27 +137,34 @@ fn answered_twice(block_size: BlockSize, file_size: Size) -> Upload {
 }
 
 test "after both answers to a request, the first block shows which one the laptop heard" {
-  (asked, first_size, block_size, is_last) = each(
-    (1428, 1428, 1428, false),
-    (1428, 513, 1428, true),
-    (1428, 512, 512, false),
-    (1428, 511, 1428, true),
-    (100, 512, 512, false),
-    (100, 101, 512, true),
-    (100, 100, 100, false),
-    (100, 99, 100, true),
+  (asked, first_size, is_full) = each(
+    (1428, 1428, true),
+    (1428, 513, false),
+    (1428, 512, true),
+    (1428, 511, false),
+    (100, 512, true),
+    (100, 101, false),
+    (100, 100, true),
+    (100, 99, false),
   )
-  var window = Window(4096), upload = answered_twice(asked, if is_last { first_size } else { 5000 })
+  var window = Window(4096), upload = answered_twice(asked, file_size: 20_000)
   upload.receive_block(edit window, 1, "a".repeat(first_size))
-  expect upload.block_size == block_size
-  expect window.end() == first_size and window.is_complete == is_last
+  expect not window.is_complete
+  if is_full {
+    expect upload.block_size == first_size and window.end() == first_size
+  } else {
+    expect upload.phase is :ended(:failed(_)) and window.end() == 0
+  }
 }
 
 test "a later block of 512 bytes is just a short one" {
-  var window = Window(4096), upload = answered_twice(1428, file_size: 1428 + 512)
-  upload.receive_block(edit window, 1, "a".repeat(1428))
-  upload.resume(window)
-  upload.receive_block(edit window, 2, "a".repeat(512))
+  var window = Window(16_384), upload = answered_twice(1428, file_size: 8 * 1428 + 512)
+  for number in 1..=8 {
+    upload.receive_block(edit window, u16(number), "a".repeat(1428))
+    upload.resume(window)
+  }
+
+  upload.receive_block(edit window, 9, "a".repeat(512))
   expect window.is_complete
 }
 

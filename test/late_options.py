@@ -32,6 +32,9 @@ cases = {f"boot.list@{LISTED_BOARD}": dict(size=2000, block_size=1428, delays=TW
 for fault, delays, uploads in [
     ("twice", TWICE, [(1428, 1428), (2000, 1428), (2855, 1428), (100_000, 65_464)]),
     ("late", LATE, [(1024, 1428), (1500, 1428), (600, 100)]),
+    # These are the shortest that are granted their block sizes.
+    ("twice", TWICE, [(11_424, 1428), (4096, 100)]),
+    ("late", LATE, [(11_424, 1428), (4096, 100)]),
     # The second copy comes partway, while curl is waiting for a later block's acknowledgment.
     ("partway", {AGREED: [0, 0.2], (ACK, 5): [0.4]}, [(100_000, 1428)]),
 ]:

@@ -12,12 +12,12 @@ relay_all(
     {
         "request": dict(laptop=[WRITE]),
         "answer": dict(laptop=[(ACK, 0)]),
-        "options-large": dict(laptop=[AGREED], flags=LARGE),
+        "options-large": dict(size=14_000, laptop=[AGREED], flags=LARGE),
         "options-small": dict(laptop=[AGREED], flags=SMALL),
         "answer-piped": dict(laptop=[(ACK, 0)], flags=LARGE, is_piped=True),
         "answer-sector": dict(size=512, laptop=[(ACK, 0)], flags=LARGE),
         "first-block": dict(laptop=[(BLOCK, 1)]),
-        "first-block-large": dict(laptop=[(BLOCK, 1)], flags=LARGE),
+        "first-block-large": dict(size=14_000, laptop=[(BLOCK, 1)], flags=LARGE),
         "first-block-piped": dict(laptop=[(BLOCK, 1)], is_piped=True),
         "first-block-piped-large": dict(laptop=[(BLOCK, 1)], flags=LARGE, is_piped=True),
         "first-block-sector": dict(size=512, laptop=[(BLOCK, 1)], flags=LARGE),
