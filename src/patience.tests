@@ -9,7 +9,6 @@ import ./relay { Settings }
 import ./transfer { Outcome }
 
 const round_trip = 100us
-const upload_block_size = 1428
 const fell_behind = Outcome.failed(:fell_behind)
 const defaults = Settings { buffer: 262_144, keep: 5m, patience: 3s }
 
@@ -25,6 +24,7 @@ type Board {
   lost_acks: List<Int> = [],
   slow_blocks: List<Int> = [],
   slowness: Duration = 0s,  // how long it takes to acknowledge each of those
+  pace: (Duration, Duration) = (round_trip, round_trip),  // the least and most for any other
   received: List<u8> = [],
   first_sent_at: Map<Int, Duration> = Map(),
   blocks_done: Int = 0,
@@ -38,7 +38,7 @@ fn is_lost(edit losses: List<Int>, block: Int) -> Bool {
 }
 
 // Returns the answer, and when it reaches the server.
-fn Board.hear(edit self, sent: Packet, now: Duration) -> (Packet, Duration)? {
+fn Board.hear(edit self, sent: Packet, now: Duration, edit rng: random.Rng) -> (Packet, Duration)? {
   block = if sent is :block(number, _) { Int(number) } else { 0 }
   _ = @first_sent_at.get_or_insert(block, now)
   if @hangs_at is some(last) and block >= last { return none }
@@ -49,7 +49,9 @@ fn Board.hear(edit self, sent: Packet, now: Duration) -> (Packet, Duration)? {
   }
 
   if is_lost(edit @lost_acks, block) { return none }
-  (:ack(u16(block)), now + if @slow_blocks.has(block) { @slowness } else { round_trip })
+  (least, most) = @pace
+  usual = least + (most - least) * rng.below(1001) / 1000
+  (:ack(u16(block)), now + if @slow_blocks.has(block) { @slowness } else { usual })
 }
 
 data Answer { transfer: Transfer, packet: Packet, due: Duration }
@@ -59,6 +61,8 @@ type Run {
   boards: List<Board>,
   hub: Hub,
   unasked: List<Size>,
+  rng: random.Rng,
+  upload_block_size: BlockSize = 512,
   asked: Map<net.Peer, Size> = Map(),       // the latest request from each port
   transfers: List<(Transfer, Size?)> = [],  // each with the board whose request started it
   answers: List<Answer> = [],
@@ -83,14 +87,15 @@ fn Run.ask(edit self) {
 }
 
 fn Run.laptop_hears(edit self, sent: Packet) -> (Packet, Duration)? {
+  if sent is :agreed(options) { @upload_block_size = options.block_size else 512 }
   done = if sent is :ack(number) { Int(number) } else { 0 }
-  start = done * upload_block_size
+  start = done * @upload_block_size
   if start > @file.size {
     @is_uploaded = true
     return none
   }
 
-  (:block(u16(done + 1), copy @file[start..].first_items(upload_block_size)), @now + round_trip)
+  (:block(u16(done + 1), copy @file[start..].first_items(@upload_block_size)), @now + round_trip)
 }
 
 // Does what a transfer's task would, and returns when it's next due, or none if it has ended.
@@ -100,7 +105,7 @@ fn Run.serve(edit self, transfer: Transfer, board: Size?) -> MonotonicTime? {
       :wait(until) => return until
       :send(sent) => {
         answer = if board is some(index) {
-          @boards[index].hear(sent, @now)
+          @boards[index].hear(sent, @now, edit @rng)
         } else {
           @laptop_hears(sent)
         }
@@ -154,9 +159,18 @@ fn upload_to(
   take boards: List<Board>,
   file_size: Size = 4_000_000,
   settings: Settings = defaults,
+  upload_block_size: BlockSize = 1428,
+  seed: u32 = 0,
 ) -> List<Board> {
   unasked: List<Size> = List.filled_by(boards.size, index => index)
-  var run = Run { file: sample_file(file_size), boards, hub: Hub(settings), unasked }
+  var run = Run {
+    file: sample_file(file_size),
+    boards,
+    hub: Hub(settings),
+    unasked,
+    rng: random.new(u64(seed)),
+  }
+
   run.ask()
   request = Request { name: "k", options: Options { block_size: upload_block_size } }
   expect run.hub.request(peer(0, 2000), :write_request(request), at(0s)) is none
@@ -220,6 +234,17 @@ test "a loss doesn't give back what a board used by being slow" {
 test "a board that loses one packet in 2,000 gets a 10 MB kernel" {
   board = Board { lost_blocks: List.filled_by(9, index => 2000 * (index + 1)) }
   expect beside_a_good_board(board, 10_000_000).outcome == :finished
+}
+
+// Two boards that are as quick as each other, one of which misses one block in 2,000.
+fn both_finish(pace: (Duration, Duration), upload_block_size: BlockSize, seed: u32 = 0) -> Bool {
+  lossy = Board { pace, lost_blocks: List.filled_by(9, index => 2000 * (index + 1)) }
+  boards = upload_to([Board { pace }, lossy], 10_000_000, defaults, upload_block_size, seed)
+  boards.all(board => board.outcome == :finished)
+}
+
+test "so does one that takes some milliseconds, though the laptop asks for the largest blocks" {
+  expect both_finish(each((2ms, 10ms), (10ms, 10ms)), upload_block_size: 65_464)
 }
 
 test "boards that lose the same packets, or different ones, all finish" {
