@@ -247,6 +247,12 @@ test "so does one that takes some milliseconds, though the laptop asks for the l
   expect both_finish(each((2ms, 10ms), (10ms, 10ms)), upload_block_size: 65_464)
 }
 
+test "the laptop's block size never decides whether such a board finishes" {
+  set_time_limit(120s)
+  size = each<BlockSize>(512, 1428, 4096, 8192, 8193, 16_384, 32_768, 50_000, 65_463)
+  expect both_finish(each((2ms, 10ms), (8ms, 12ms), (10ms, 10ms)), size, seed: u32(size))
+}
+
 test "boards that lose the same packets, or different ones, all finish" {
   losses = List.filled_by(7, index => 1000 * (index + 1))
   boards = upload_to([
