@@ -115,7 +115,8 @@ Rules 1, 4, 7, 10, 11, 12, 15 and 16 have only the exceptions that README.md giv
   error. A board's repeat of its request starts nothing, unless it has answered its transfer and
   then been silent for 2 s, which is taken for a reset. A laptop's repeat before its first block
   starts no second upload.
-- Neither side's blocks may be over half of the buffer. A client that asks for more is offered that.
+- Neither side's blocks may be over half of the buffer, nor the laptop's over 8,192 bytes. A client
+  that asks for more is offered that.
 - An upload that announces a size other than 0 fails unless it has exactly that size. A board that
   asks for the size is told it if it's known and isn't 0.
 - A laptop that announces a size, as curl does, is told the options only if they change its block

@@ -13,6 +13,10 @@ import ./window { Capacity, Window }
 // its last block again only every 73 s.
 const linger = 4m
 
+// The window moves by a whole upload block. So a board that a loss has left a buffer behind holds
+// up the others until it has read that much, and that time isn't given back.
+const max_upload_block_size = 8192
+
 pub data Settings {
   buffer: Capacity,    // how many bytes of an upload are held
   keep: Duration,      // how long an upload waits for a board
@@ -40,14 +44,18 @@ pub type Relay {
   claim 2 * @upload.block_size <= @window.capacity
   claim every _, download in @downloads { 2 * download.block_size <= @window.capacity }
 
+  // Whatever the laptop asked for, no board has to read more than this to let the window move.
+  claim @upload.block_size <= 8192
+
 pub fn Relay.new(settings: Settings, asked: Options, now: MonotonicTime) -> Relay {
   window = Window(settings.buffer)
-  upload = Upload(Options { ..asked, block_size: agreed_block_size(asked, window) })
+  block_size = agreed_block_size(asked, window, limit: max_upload_block_size)
+  upload = Upload(Options { ..asked, block_size })
   Relay { window, upload, settings, advanced_at: now }
 }
 
-fn agreed_block_size(asked: Options, window: Window) -> BlockSize? {
-  min(try asked.block_size, window.capacity / 2)
+fn agreed_block_size(asked: Options, window: Window, limit: BlockSize) -> BlockSize? {
+  min(min(try asked.block_size, limit), window.capacity / 2)
 }
 
 // Until its first block, an upload may be only a late copy of a request.
@@ -106,7 +114,7 @@ pub fn Relay.join(edit self, id: BoardId, address: Addr, asked: Options) {
   }
 
   @downloads[id] = Download(address, Options {
-    block_size: agreed_block_size(asked, @window),
+    block_size: agreed_block_size(asked, @window, limit: packet.max_block_size),
     file_size: if asked.file_size is none { none } else { @size_to_report() },
   })
 }

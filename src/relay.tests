@@ -56,6 +56,14 @@ test "neither side's blocks may be over half of the buffer" {
   expect relay.board_step(first, at(0s)) == :send(:agreed(Options { block_size: 512 }))
 }
 
+test "the laptop's blocks are 8,192 bytes at most, and a board's may be larger" {
+  options = Options { block_size: each<BlockSize>(8192, 8193, 65_464) }
+  var relay = Relay(Settings { ..settings, buffer: 262_144 }, options, at(0s))
+  expect relay.laptop_step(at(0s)) == :send(:agreed(Options { block_size: 8192 }))
+  relay.add(first, options)
+  expect relay.board_step(first, at(0s)) == :send(:agreed(options))
+}
+
 test "a laptop keeps to the default block size if another could hide its file's end or a gap" {
   (file_size, asked, block_size) = each<(Size, BlockSize, BlockSize?)>(
     (512, 1428, none),

@@ -52,6 +52,7 @@ relay 0 512 512 1428
 relay 4096 1024 8 512 4096 1000
 relay 8192 1024 8 512 4096 1000
 relay 654640 65464 65464 1428
+relay 655360 65464 65464 1428
 
 # The block numbers wrap around on both sides.
 relay 600000 9 8
