@@ -210,6 +210,13 @@ pub type Hub {
   }
   claim every method { @starts_only_listed(old self) }
 
+  // Only a board's packet mutes a transfer.
+  claim every method except [hear, mute_earlier_readers] {
+    every peer, reader in @reading {
+      if reader.is_muted { (old @reading).get(peer) == reader }
+    }
+  }
+
   // A board is refused a name only if its list leaves that out.
   claim every method {
     every peer, name in @refusals {
@@ -685,11 +692,7 @@ pub fn Hub.hear(edit self, transfer: Transfer, received: Packet, now: MonotonicT
   claim if @download(transfer.upload, transfer.board) is some(after)
       and (old @reading).get(transfer.peer) is some(heard) {
     every peer, before in old @reading {
-      is_left = after.phase is :ended(:finished)
-        and address_of(peer) == address_of(transfer.peer)
-        and before.upload == heard.upload
-        and before.turn < heard.turn
-        and before.heard_at is none
+      is_left = after.phase is :ended(:finished) and before.is_left_for(heard, peer, transfer.peer)
       @reading.get(peer)?.is_muted == (peer != transfer.peer and (before.is_muted or is_left))
     }
   }
@@ -735,6 +738,14 @@ pub fn Hub.hear(edit self, transfer: Transfer, received: Packet, now: MonotonicT
 // that an earlier boot left waiting. If that request were lost, it would take a resend for the
 // answer.
 fn Hub.mute_earlier_readers(edit self, finisher: Peer) {
+  claim identical(self, Hub { ..old self, reading: @reading })
+  claim every peer: Peer { @reading.has(peer) == (old @reading).has(peer) }
+  claim every peer, before in old @reading {
+    is_left = (old @reading).get(finisher) is some(finished)
+      and before.is_left_for(finished, peer, finisher)
+    @reading[peer] == Reader { ..before, is_muted: before.is_muted or is_left }
+  }
+
   Reader { upload, turn, .. } = @reading.get(finisher) else return
   for peer, edit reader in @reading {
     is_earlier = reader.upload == upload and reader.turn < turn

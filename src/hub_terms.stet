@@ -16,6 +16,14 @@ spec fn Offer.is_open_to(self, name: Str, board: Addr, lists: Lists) -> Bool {
     and (lists.says_again(name, board) or not @served.has(board))
 }
 
+// Whether a port's transfer is one that's muted when another port's has finished.
+spec fn Reader.is_left_for(self, finished: Reader, peer: Peer, finisher: Peer) -> Bool {
+  address_of(peer) == address_of(finisher)
+    and @upload == finished.upload
+    and @turn < finished.turn
+    and @heard_at is none
+}
+
 spec fn Hub.has_nothing_for(self, name: Str, board: Addr) -> Bool {
   every _, offer in @offers { not offer.is_open_to(name, board, @lists) }
 }

@@ -375,13 +375,14 @@ spec fn Relay.is_in_time(
       or until <= now + (@settings.patience - @time_charged(download, now)))
 }
 
+spec fn Relay.is_held_up_with_patience(self, now: MonotonicTime) -> Bool {
+  any _, download in @downloads { @is_held_up_by(download) and not @has_run_out(download, now) }
+}
+
 // What the drop rule does to one board.
 spec fn Relay.is_judged(self, before: Download, after: Download, now: MonotonicTime) -> Bool {
   is_dropped = @is_held_up_by(before)
-    and (before.delay.total(now) >= @settings.patience or every _, download in @downloads {
-      if @is_held_up_by(download) { @has_run_out(download, now) }
-    })
-
+    and (before.delay.total(now) >= @settings.patience or not @is_held_up_with_patience(now))
   after.phase == (if is_dropped { :ended(:failed(:fell_behind)) } else { before.phase })
     and after.delay.is_running() == @is_held_up_by(before)
     and after.delay.total(now) == before.delay.total(now)
@@ -421,14 +422,12 @@ fn Relay.drop_laggards(edit self, now: MonotonicTime) {
   is_stalled =
     @upload.phase is :paused and @downloads.any((_, download) => download.is_starved(@window))
   prove is_stalled == @is_stalled()
-  var holders = Set<Addr>(), is_held_anyway = false
-  for _, download in @downloads {
-    if not is_stalled or not download.needs_before(start) { continue }
-    holders.add(download.address)
-    if @patience_left(download, now) > 0s { is_held_anyway = true }
-  }
-
-  @holdups.set_holders(holders, now)
+  is_held_anyway = is_stalled
+    and @downloads.any(
+      (_, download) => download.needs_before(start) and @patience_left(download, now) > 0s
+    )
+  prove is_held_anyway == @is_held_up_with_patience(now)
+  @holdups.set_holders(if is_stalled { @boards_needing(start) } else { Set() }, now)
   for _, edit download in @downloads {
     invariant every id, before in entry.downloads {
       @downloads.get(id) is some(seen)
@@ -443,6 +442,26 @@ fn Relay.drop_laggards(edit self, now: MonotonicTime) {
       download.stop(:failed(:fell_behind))
     }
   }
+}
+
+// The boards that still need any of the bytes before this position.
+fn Relay.boards_needing(self, position: Int) -> Set<Addr> {
+  claim every board: Addr {
+    result.has(board) == any _, download in @downloads {
+      download.address == board and download.needs_before(position)
+    }
+  }
+
+  var boards = Set<Addr>()
+  for _, download in @downloads {
+    invariant every board in boards {
+      any _, seen in @downloads { seen.address == board and seen.needs_before(position) }
+    }
+
+    if download.needs_before(position) { boards.add(download.address) }
+  }
+
+  boards
 }
 
 // When the next board would be dropped, if nothing changed.
