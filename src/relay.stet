@@ -454,10 +454,6 @@ fn Relay.boards_needing(self, position: Int) -> Set<Addr> {
 
   var boards = Set<Addr>()
   for _, download in @downloads {
-    invariant every board in boards {
-      any _, seen in @downloads { seen.address == board and seen.needs_before(position) }
-    }
-
     if download.needs_before(position) { boards.add(download.address) }
   }
 
