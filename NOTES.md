@@ -3,23 +3,14 @@
 ## Open questions
 
 - **What if a board's latest request keeps up, and only then dies?** Its given-up requests may have
-  used all of `--patience` by then. Until it has been silent for a while, it looks just like one that
-  has lost a packet, which mustn't be dropped (rules 6 and 12), or like a second board at that
+  used all of `--patience` by then. Until it has been silent for a while, it looks just like one
+  that has lost a packet, which mustn't be dropped (rules 6 and 12), or like a second board at that
   address. So a transfer that has read its first buffer keeps a patience of its own, and rule 15
   gives way: such a board can cost the others twice `--patience`. Is that the right side to take?
-- **Should curl ever be granted a block size?** Rule 16 has one gap, at any file size. If a stale copy
-  of the options reaches curl just before its last block, and a stale acknowledgment of block 1 follows
-  before the server's error, curl reports success. Only granting nothing would close that, and you
-  allowed that just for small files, so large ones keep their speed.
-- **How many lost packets are still "occasional"?** If every resend gave its time back, a board that
-  took 1.1 s over each block would never be dropped, and would hold the others to six hours for
-  10 MB. Rule 6 forbids that, so a board can get back 10 s in a burst, and 1 s for each 50 packets
-  after that. Those two numbers aren't yours. Do they suit your worst link?
-- **Should catching up after a loss be free too?** A loss leaves a board a whole buffer behind, so
-  even one that's as quick as the others holds them up briefly on its next packets. Those were sent
-  once, so that patience stays used, as you asked (rule 13). It came to 1 to 10 ms for each loss, so
-  at one loss in 2,000, rule 12 can fail after some hundreds of megabytes. Both rules can't hold for
-  every length, and rule 13 was kept.
+- **Should curl ever be granted a block size?** Rule 16 has one gap, at any file size. If a stale
+  copy of the options reaches curl just before its last block, and a stale acknowledgment of block 1
+  follows before the server's error, curl reports success. Only granting nothing would close that,
+  and you allowed that just for small files, so large ones keep their speed.
 
 ## Rules that must always hold
 

@@ -1,4 +1,4 @@
-"""Runs curl against the built server, through a link that loses, repeats or delays chosen packets."""
+"""Runs curl against the built server, on a link that loses, repeats or delays chosen packets."""
 import concurrent.futures
 import contextlib
 import os
@@ -46,11 +46,11 @@ def curl(name, flags, losses, limit, stdin=None, copies=None):
 
 
 def run_curl(name, flags, losses, limit, stdin=None, copies=None, delays=None):
-    """Returns curl's exit code. A kind of packet is listed in `losses` once for each time it's lost.
+    """Returns curl's exit code. A kind of packet is in `losses` once for each time it's lost.
 
     Packets that get through are counted from 0, which is the request. If `copies` maps 3 to 1,
-    packet 3 is followed by a copy of packet 1. If `delays` maps a kind to [0, 1.2], any first packet
-    of that kind arrives at once, and again 1.2 s later.
+    packet 3 is followed by a copy of packet 1. If `delays` maps a kind to [0, 1.2], any first
+    packet of that kind arrives at once, and again 1.2 s later.
     """
     losses, copies, passed, transfer = list(losses), dict(copies or {}), [], None
     delays, held = dict(delays or {}), []
