@@ -3,6 +3,7 @@
 import concurrent.futures
 import random
 import sys
+import time
 
 sys.dont_write_bytecode = True
 from lossy_link import READ, running_server, wait_for_log
@@ -21,3 +22,15 @@ with concurrent.futures.ThreadPoolExecutor() as pool, running_server():
 
     uploading.result()
     assert good.result() == FILE
+
+# A second dead board comes while the first is holding up the upload. Its time counts from then.
+with concurrent.futures.ThreadPoolExecutor() as pool, running_server("--patience", "6s"):
+    good = pool.submit(download, ask("127.0.0.2", READ, b"k"))
+    first = ask("127.0.0.3", READ, b"k")
+    wait_for_log("is waiting", 2)
+    uploading = pool.submit(upload, b"k", FILE)
+    time.sleep(1)
+    second, asked_at = ask("127.0.0.4", READ, b"k"), time.monotonic()
+    uploading.result()
+    assert good.result() == FILE
+    assert time.monotonic() - asked_at < 9, "it held up the upload for longer than its patience"
