@@ -602,6 +602,7 @@ fn Hub.try_to_join(edit self, peer: Peer) {
   @waiting.swap_remove(peer)
   @reading[peer] = Reader { request, upload, board, turn: waiter.turn }
   @start(Transfer { peer, name: request.name, upload, board })
+  wake_laptop(upload)  // The board may be in the others' way already.
 }
 
 fn Hub.remove_reader(edit self, peer: Peer) {
