@@ -6,15 +6,14 @@ PROGRAM=tmp/main PORT=6969 slow/block_wrap.py
 """
 import os
 import sys
-import tempfile
 
 sys.dont_write_bytecode = True
 sys.path.append(os.path.join(os.path.dirname(os.path.abspath(__file__)), "..", "test"))
-from lossy_link import ACK, BLOCK, relay_all
+from built_server import empty_folder
+from lossy_link import relay_all
+from plain_clients import ACK, BLOCK
 
-os.environ["PROGRAM"] = os.path.abspath(os.environ["PROGRAM"])
-with tempfile.TemporaryDirectory() as folder:
-    os.chdir(folder)
+with empty_folder():
     upload = dict(size=524_300, flags=["--tftp-blksize", "8"], limit=300)
     relay_all(
         {

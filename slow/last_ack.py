@@ -5,15 +5,14 @@ It takes 150 s. After `stet build`, run it as: PROGRAM=tmp/main PORT=6969 slow/l
 """
 import os
 import sys
-import tempfile
 
 sys.dont_write_bytecode = True
 sys.path.append(os.path.join(os.path.dirname(os.path.abspath(__file__)), "..", "test"))
-from lossy_link import ACK, relay_all
+from built_server import empty_folder
+from lossy_link import relay_all
+from plain_clients import ACK
 
-os.environ["PROGRAM"] = os.path.abspath(os.environ["PROGRAM"])
-with tempfile.TemporaryDirectory() as folder:
-    os.chdir(folder)
+with empty_folder():
     relay_all(
         {
             "asks-once": dict(size=1_000_000, laptop=[(ACK, 1954)] * 3, limit=100),

@@ -11,13 +11,12 @@ import random
 import struct
 import subprocess
 import sys
-import tempfile
 import time
 
 sys.dont_write_bytecode = True
 sys.path.append(os.path.join(os.path.dirname(os.path.abspath(__file__)), "..", "test"))
-from lossy_link import ACK, BLOCK, READ, SERVER, running_server, wait_for_log
-from plain_clients import ask
+from built_server import SERVER, empty_folder, running_server, wait_for_log
+from plain_clients import ACK, BLOCK, READ, ask
 
 FILE = random.Random(1).randbytes(10_000_000)
 PACES = {"unsteady": (0.002, 0.01), "steady": (0.01, 0.01)}
@@ -48,9 +47,7 @@ def share(name):
     assert good.result() == FILE and lossy.result() == FILE
 
 
-os.environ["PROGRAM"] = os.path.abspath(os.environ["PROGRAM"])
-with tempfile.TemporaryDirectory() as folder:
-    os.chdir(folder)
+with empty_folder():
     pathlib.Path("file").write_bytes(FILE)
     with running_server(), concurrent.futures.ThreadPoolExecutor(6) as pool:
         list(pool.map(share, PACES))

@@ -1,28 +1,24 @@
 #!/usr/bin/env python3
 """Fills every place for a board on the built server, and sends them all one upload."""
-import os
 import random
 import selectors
-import socket
 import struct
-import subprocess
-import time
+import sys
+
+sys.dont_write_bytecode = True
+from built_server import running_server, wait_for_log
+from plain_clients import ACK, AGREED, BLOCK, READ, WRITE, ask
 
 BOARDS = 512
 FILE = random.Random(1).randbytes(300_000)  # This is more than the server's buffer.
-READ, WRITE, BLOCK, ACK, AGREED = 1, 2, 3, 4, 6
-SERVER = ("127.0.0.1", int(os.environ["PORT"]))
 
 
 class Client:
     def __init__(self, opcode, block_size, address="127.0.0.1"):
-        self.socket = socket.socket(socket.AF_INET, socket.SOCK_DGRAM)
-        self.socket.bind((address, 0))
+        self.socket = ask(address, opcode, b"kernel", block_size)
         self.block_size = block_size
         self.blocks_done = 0
         self.is_finished = False
-        request = struct.pack("!H", opcode) + b"kernel\0octet\0blksize\0%d\0" % block_size
-        self.socket.sendto(request, SERVER)
         selector.register(self.socket, selectors.EVENT_READ, self)
 
     def next_block(self):
@@ -49,20 +45,8 @@ class Laptop(Client):
             return struct.pack("!HH", BLOCK, self.blocks_done + 1) + self.next_block()
 
 
-def wait_for_log(text, count):
-    deadline = time.monotonic() + 30
-    while open("log").read().count(text) < count:
-        assert time.monotonic() < deadline, f"the log never had {count} of {text!r}"
-        time.sleep(0.01)
-
-
 selector = selectors.DefaultSelector()
-flags = ["--host", SERVER[0], "--port", str(SERVER[1]), "--patience", "10m"]
-server = subprocess.Popen(
-    [os.environ["PROGRAM"], *flags], stdout=open("log", "w"), stderr=subprocess.STDOUT
-)
-try:
-    wait_for_log("listening", 1)
+with running_server("--patience", "10m") as server:
     clients = []
     for count in range(1, BOARDS + 1):
         address = f"127.0.0.{1 + count % 64}"  # Only eight boards may wait at one address.
@@ -83,5 +67,3 @@ try:
     wait_for_log("finished", BOARDS)
     server.terminate()
     assert server.wait(10) == 0
-finally:
-    server.kill()

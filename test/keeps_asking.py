@@ -6,8 +6,8 @@ import sys
 import time
 
 sys.dont_write_bytecode = True
-from lossy_link import READ, running_server, wait_for_log
-from plain_clients import ask, download, upload
+from built_server import running_server, wait_for_log
+from plain_clients import READ, ask, download, upload
 
 FILE = random.Random(1).randbytes(1_000_000)
 

@@ -6,8 +6,8 @@ import random
 import sys
 
 sys.dont_write_bytecode = True
-from lossy_link import ACK, AGREED, READ, relay_all, run_curl
-from plain_clients import ask, download
+from lossy_link import relay_all, run_curl
+from plain_clients import ACK, AGREED, READ, ask, download
 
 TWICE = {AGREED: [0, 0]}
 LATE = {AGREED: [1.2], (ACK, 1): [0.3]}

@@ -3,7 +3,8 @@
 import sys
 
 sys.dont_write_bytecode = True
-from lossy_link import ACK, AGREED, BLOCK, WRITE, relay_all
+from lossy_link import relay_all
+from plain_clients import ACK, AGREED, BLOCK, WRITE
 
 LARGE = ["--tftp-blksize", "1428"]
 SMALL = ["--tftp-blksize", "100"]

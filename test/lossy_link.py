@@ -1,37 +1,23 @@
 """Runs curl against the built server, on a link that loses, repeats or delays chosen packets."""
 import concurrent.futures
-import contextlib
 import os
 import random
 import select
 import socket
 import struct
 import subprocess
+import sys
 import time
 
-READ, WRITE, BLOCK, ACK, ERROR, AGREED = range(1, 7)
-SERVER = ("127.0.0.1", int(os.environ["PORT"]))
+from built_server import SERVER, running_server, wait_for_log
+from plain_clients import ACK, BLOCK, READ, WRITE
 
 
-def wait_for_log(text, count=1):
-    deadline = time.monotonic() + 30
-    while open("log").read().count(text) < count:
-        assert time.monotonic() < deadline, f"the log never had {count} of {text!r}"
-        time.sleep(0.01)
-
-
-@contextlib.contextmanager
-def running_server(*more_flags):
-    flags = ["--host", SERVER[0], "--port", str(SERVER[1]), *more_flags]
-    server = subprocess.Popen(
-        [os.environ["PROGRAM"], *flags], stdout=open("log", "w"), stderr=subprocess.STDOUT
-    )
-    try:
-        wait_for_log("listening")
-        yield server
-    finally:
-        server.kill()
-        server.wait()
+def skip_without_curl():
+    if "tftp" not in subprocess.getoutput("curl --version"):
+        with open(os.environ["SKIP_FILE"], "w") as reason:
+            reason.write("there's no curl that speaks TFTP")
+        sys.exit()
 
 
 def kind_of(datagram):
@@ -115,11 +101,7 @@ def relay(name, size=5000, laptop=(), board=(), flags=(), is_piped=False, limit=
 
 def relay_all(cases, run=relay):
     """Runs the cases side by side, on one server."""
-    if "tftp" not in subprocess.getoutput("curl --version"):
-        with open(os.environ["SKIP_FILE"], "w") as reason:
-            reason.write("there's no curl that speaks TFTP")
-        return
-
+    skip_without_curl()
     with running_server(), concurrent.futures.ThreadPoolExecutor(len(cases)) as pool:
         jobs = [pool.submit(run, name, **case) for name, case in cases.items()]
         failures = [repr(job.exception()) for job in jobs if job.exception()]

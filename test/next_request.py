@@ -10,8 +10,8 @@ import struct
 import sys
 
 sys.dont_write_bytecode = True
-from lossy_link import ACK, ERROR, READ, running_server
-from plain_clients import ask, ask_from, download, is_answered, new_port, upload
+from built_server import running_server
+from plain_clients import ACK, ERROR, READ, ask, ask_from, download, is_answered, new_port, upload
 
 BOARDS = [f"127.0.0.{host}" for host in range(2, 10)]
 pool = concurrent.futures.ThreadPoolExecutor(len(BOARDS))

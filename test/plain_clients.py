@@ -4,7 +4,9 @@ import select
 import socket
 import struct
 
-from lossy_link import ACK, AGREED, BLOCK, ERROR, SERVER, WRITE
+from built_server import SERVER
+
+READ, WRITE, BLOCK, ACK, ERROR, AGREED = range(1, 7)
 
 
 class Refused(Exception):

@@ -7,8 +7,8 @@ import sys
 import time
 
 sys.dont_write_bytecode = True
-from lossy_link import ACK, BLOCK, READ, running_server, wait_for_log
-from plain_clients import ask, download, upload
+from built_server import running_server, wait_for_log
+from plain_clients import ACK, BLOCK, READ, ask, download, upload
 
 FILE = random.Random(1).randbytes(4_000_000)
 pool = concurrent.futures.ThreadPoolExecutor()

@@ -1,7 +1,6 @@
 #!/usr/bin/env python3
 """Runs README.md's script for a board that's reset between two builds, or while it's waiting."""
 import concurrent.futures
-import os
 import pathlib
 import random
 import subprocess
@@ -9,16 +8,14 @@ import sys
 import time
 
 sys.dont_write_bytecode = True
-from lossy_link import READ, SERVER, running_server, wait_for_log
-from plain_clients import ask, ask_from, download, is_answered, new_port
+from built_server import SERVER, running_server, wait_for_log
+from lossy_link import skip_without_curl
+from plain_clients import READ, ask, ask_from, download, is_answered, new_port
 
 BOARD = "127.0.0.2"
 ADDRESS = f"{SERVER[0]}:{SERVER[1]}"
 
-if "tftp" not in subprocess.getoutput("curl --version"):
-    pathlib.Path(os.environ["SKIP_FILE"]).write_text("there's no curl that speaks TFTP")
-    sys.exit()
-
+skip_without_curl()
 readme = (pathlib.Path(__file__).resolve().parent.parent / "README.md").read_text()
 pathlib.Path("boot.sh").write_text(readme.split("```sh\n")[1].split("```")[0])
 

@@ -7,8 +7,8 @@ import sys
 import time
 
 sys.dont_write_bytecode = True
-from lossy_link import READ, SERVER, running_server, wait_for_log
-from plain_clients import Refused, ask, download, is_answered, upload
+from built_server import SERVER, running_server, wait_for_log
+from plain_clients import READ, Refused, ask, download, is_answered, upload
 
 A, B = "127.0.0.2", "127.0.0.3"
 SMALL = random.Random(1).randbytes(700)
