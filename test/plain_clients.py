@@ -48,17 +48,24 @@ def upload(name, file):
         laptop.sendto(struct.pack("!HH", BLOCK, done + 1) + block, transfer)
 
 
-def download(board, after_block=lambda number: None, block_size=512):
-    blocks = []
+def download(board, on_block=lambda number: None, block_size=512, losses=()):
+    """Calls `on_block` for each block that arrives, before answering it. The board then misses a
+    block once for each time that it's in `losses`."""
+    blocks, losses = [], list(losses)
     while not blocks or len(blocks[-1]) == block_size:
         datagram, transfer = board.recvfrom(65536)
         opcode, number = struct.unpack("!HH", datagram[:4])
-        if opcode == AGREED:
+        if opcode == ERROR:
+            raise Refused(datagram[4:-1].decode())
+        if opcode == AGREED and block_size != 512:
             board.sendto(struct.pack("!HH", ACK, 0), transfer)
             continue
-        assert opcode == BLOCK, datagram[4:]
+        assert opcode == BLOCK, datagram
+        on_block(number)
+        if number in losses:
+            losses.remove(number)
+            continue
         if number == len(blocks) + 1:
             blocks.append(datagram[4:])
         board.sendto(struct.pack("!HH", ACK, number), transfer)
-        after_block(number)
     return b"".join(blocks)

@@ -2,36 +2,29 @@
 """Shares an upload on the built server between a good board and one whose link loses packets."""
 import concurrent.futures
 import random
-import struct
 import sys
 import time
 
 sys.dont_write_bytecode = True
 from built_server import running_server, wait_for_log
-from plain_clients import ACK, BLOCK, READ, ask, download, upload
+from plain_clients import READ, Refused, ask, download, upload
 
 FILE = random.Random(1).randbytes(4_000_000)
 pool = concurrent.futures.ThreadPoolExecutor()
 
 
 def lossy_download(board, losses):
-    """Misses a block once for each time it's listed. Returns the file or the error, with the time
-    since the latest block was first sent."""
-    losses, blocks, latest = list(losses), [], 0
-    while not blocks or len(blocks[-1]) == 512:
-        datagram, transfer = board.recvfrom(65536)
-        opcode, number = struct.unpack("!HH", datagram[:4])
-        if opcode != BLOCK:
-            return datagram[4:-1].decode(), time.monotonic() - first_sent_at
-        if number > latest:
-            latest, first_sent_at = number, time.monotonic()
-        if number in losses:
-            losses.remove(number)
-            continue
-        if number == len(blocks) + 1:
-            blocks.append(datagram[4:])
-        board.sendto(struct.pack("!HH", ACK, number), transfer)
-    return b"".join(blocks), time.monotonic() - first_sent_at
+    """Returns the file or the error, with the time since the latest block was first sent."""
+    sent_at = {}
+
+    def note_time(number):
+        sent_at.setdefault(number, time.monotonic())
+
+    try:
+        result = download(board, note_time, losses=losses)
+    except Refused as error:
+        result = str(error)
+    return result, time.monotonic() - max(sent_at.values())
 
 
 def share(losses):

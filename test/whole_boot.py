@@ -62,7 +62,7 @@ def large_file_is_read_once():
 
 def transfer_outlives_its_name():
     def change_list(number):
-        if number == 1000:
+        if number == 1001:
             upload(b"boot.list", b"once j")
             board.sendto(struct.pack("!H", READ) + b"k\0octet\0", SERVER)
 
