@@ -6,7 +6,7 @@ import random
 import sys
 
 sys.dont_write_bytecode = True
-from lossy_link import relay_all, run_curl
+from lossy_link import Link, relay_all, run_curl
 from plain_clients import ACK, AGREED, READ, ask, download
 
 TWICE = {AGREED: [0, 0]}
@@ -19,7 +19,7 @@ def upload(name, size, block_size, delays):
     file = b"once k\n".ljust(size, b"#") if is_list else random.Random(name).randbytes(size)
     pathlib.Path(name).write_bytes(file)
     board = ask(LISTED_BOARD if is_list else "127.0.0.2", READ, name.encode())
-    if run_curl(name, ["--tftp-blksize", str(block_size), "-T", name], [], 40, delays=delays) != 0:
+    if run_curl(name, ["--tftp-blksize", str(block_size), "-T", name], Link(delays=delays), 40) != 0:
         return
 
     if is_list:

@@ -8,6 +8,10 @@ from plain_clients import ACK, AGREED, BLOCK, WRITE
 
 LARGE = ["--tftp-blksize", "1428"]
 SMALL = ["--tftp-blksize", "100"]
+ANSWER_TWICE = {(ACK, 0): [0, 0]}
+
+# The copy comes once the upload has begun, while curl is waiting for an acknowledgment.
+LATE_REQUEST = {WRITE: [0, 0.3], (ACK, 1): [0.6]}
 
 relay_all(
     {
@@ -23,10 +27,10 @@ relay_all(
         "first-block-piped-large": dict(laptop=[(BLOCK, 1)], flags=LARGE, is_piped=True),
         "first-block-sector": dict(size=512, laptop=[(BLOCK, 1)], flags=LARGE),
         "first-block-sector-piped": dict(size=512, laptop=[(BLOCK, 1)], flags=LARGE, is_piped=True),
-        "answer-repeated": dict(copies={1: 1}),
-        "answer-repeated-piped": dict(copies={1: 1}, is_piped=True),
-        "answer-repeated-piped-large": dict(copies={1: 1}, flags=LARGE, is_piped=True),
-        "request-repeated-large": dict(size=200_000, copies={3: 0}, flags=LARGE),
+        "answer-repeated": dict(delays=ANSWER_TWICE),
+        "answer-repeated-piped": dict(delays=ANSWER_TWICE, is_piped=True),
+        "answer-repeated-piped-large": dict(delays=ANSWER_TWICE, flags=LARGE, is_piped=True),
+        "request-repeated-large": dict(size=200_000, delays=LATE_REQUEST, flags=LARGE),
         "block-twice": dict(laptop=[(BLOCK, 3), (BLOCK, 3)]),
         "ack": dict(laptop=[(ACK, 3)]),
         "last-block": dict(laptop=[(BLOCK, 10)]),

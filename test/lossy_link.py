@@ -26,20 +26,34 @@ def kind_of(datagram):
     return (opcode, number) if opcode in (BLOCK, ACK) else opcode
 
 
-def curl(name, flags, losses, limit, stdin=None, copies=None):
-    code = run_curl(name, flags, losses, limit, stdin, copies)
-    assert code == 0, f"{name}: curl exited with {code}"
+class Link:
+    """What is still to go wrong with packets, by their kinds.
 
-
-def run_curl(name, flags, losses, limit, stdin=None, copies=None, delays=None):
-    """Returns curl's exit code. A kind of packet is in `losses` once for each time it's lost.
-
-    Packets that get through are counted from 0, which is the request. If `copies` maps 3 to 1,
-    packet 3 is followed by a copy of packet 1. If `delays` maps a kind to [0, 1.2], any first
-    packet of that kind arrives at once, and again 1.2 s later.
+    A kind is in `losses` once for each time it's lost. If `delays` maps a kind to [0, 1.2], the
+    first such packet to get through arrives at once, and again 1.2 s later.
     """
-    losses, copies, passed, transfer = list(losses), dict(copies or {}), [], None
-    delays, held = dict(delays or {}), []
+
+    def __init__(self, losses=(), delays=()):
+        self.losses, self.delays = list(losses), dict(delays)
+
+    def arrivals(self, kind):
+        """Returns how long each copy of a packet takes to arrive."""
+        if kind in self.losses:
+            self.losses.remove(kind)
+            return []
+        return self.delays.pop(kind, [0])
+
+
+def curl(name, flags, link, limit, stdin=None):
+    """Expects curl to succeed, having met all of the link's faults."""
+    code = run_curl(name, flags, link, limit, stdin)
+    assert code == 0, f"{name}: curl exited with {code}"
+    assert not link.losses and not link.delays, f"{name}: {link.losses or link.delays} never came"
+
+
+def run_curl(name, flags, link, limit, stdin=None):
+    """Returns curl's exit code."""
+    held, transfer = [], None
     near, far = (socket.socket(socket.AF_INET, socket.SOCK_DGRAM) for _ in range(2))
     for end in (near, far):
         end.bind(("127.0.0.1", 0))
@@ -57,43 +71,40 @@ def run_curl(name, flags, losses, limit, stdin=None, copies=None, delays=None):
             for end in ready:
                 datagram, sender = end.recvfrom(65536)
                 kind = kind_of(datagram)
-                if kind in losses:
-                    losses.remove(kind)
+                arrivals = link.arrivals(kind)
+                if not arrivals:
                     continue
 
                 if end is near:
                     client = sender
-                    passed.append((far, datagram, SERVER if kind in (READ, WRITE) else transfer))
+                    out, receiver = far, SERVER if kind in (READ, WRITE) else transfer
                 else:
                     transfer = transfer or sender  # curl keeps to the port that it heard first.
-                    passed.append((near, datagram, client))
+                    out, receiver = near, client
 
-                latest = len(passed) - 1
-                held += [(time.monotonic() + delay, latest) for delay in delays.pop(kind, [0])]
-                if latest in copies:
-                    held.append((time.monotonic(), copies.pop(latest)))
+                held += [(time.monotonic() + delay, out, datagram, receiver) for delay in arrivals]
 
-            held.sort()
+            held.sort(key=lambda copy: copy[0])
             while held and held[0][0] <= time.monotonic():
-                out, datagram, receiver = passed[held.pop(0)[1]]
+                _, out, datagram, receiver = held.pop(0)
                 out.sendto(datagram, receiver)
     finally:
         process.kill()
 
-    assert not losses and not copies, f"{name}: {losses or copies} never came"
     return process.returncode
 
 
-def relay(name, size=5000, laptop=(), board=(), flags=(), is_piped=False, limit=40, copies=None):
-    """Uploads a file to a waiting board, with the given losses on each one's link."""
+def relay(name, size=5000, laptop=(), board=(), flags=(), is_piped=False, limit=40, delays=()):
+    """Uploads a file to a waiting board, with the given losses on each one's link, and the given
+    delays on the laptop's."""
     file = random.Random(name).randbytes(size)
     with open(name, "wb") as out:
         out.write(file)
 
     with concurrent.futures.ThreadPoolExecutor() as pool, open(name, "rb") as stdin:
-        download = pool.submit(curl, name, ["-o", f"{name}.copy"], board, limit)
+        download = pool.submit(curl, name, ["-o", f"{name}.copy"], Link(board), limit)
         wait_for_log(f"waiting for {name}\n")
-        curl(name, [*flags, "-T", "-" if is_piped else name], laptop, limit, stdin, copies)
+        curl(name, [*flags, "-T", "-" if is_piped else name], Link(laptop, delays), limit, stdin)
         download.result()
 
     assert open(f"{name}.copy", "rb").read() == file, f"{name}: the board got other bytes"
