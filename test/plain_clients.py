@@ -34,18 +34,26 @@ def is_answered(client, limit=0.5):
     return bool(select.select([client], [], [], limit)[0])
 
 
-def upload(name, file):
-    laptop = ask("127.0.0.1", WRITE, name)
+def is_not_found(board):
+    return is_answered(board) and board.recv(65536) == b"\0\5\0\1file not found\0"
+
+
+def upload(name, file, block_size=512):
+    laptop = ask("127.0.0.1", WRITE, name, block_size)
+    invitation = struct.pack("!HH", ACK, 0)
+    if block_size != 512:
+        invitation = struct.pack("!H", AGREED) + b"blksize\0%d\0" % block_size
     for done in itertools.count():
         datagram = None
-        while datagram != struct.pack("!HH", ACK, done):
+        while datagram != invitation:
             datagram, transfer = laptop.recvfrom(65536)
             if datagram[1] == ERROR:
                 raise Refused(datagram[4:-1].decode())
-        if done * 512 > len(file):
+        if done * block_size > len(file):
             return
-        block = file[done * 512 : (done + 1) * 512]
+        block = file[done * block_size : (done + 1) * block_size]
         laptop.sendto(struct.pack("!HH", BLOCK, done + 1) + block, transfer)
+        invitation = struct.pack("!HH", ACK, done + 1)
 
 
 def download(board, on_block=lambda number: None, block_size=512, losses=()):

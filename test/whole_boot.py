@@ -8,7 +8,7 @@ import time
 
 sys.dont_write_bytecode = True
 from built_server import SERVER, running_server, wait_for_log
-from plain_clients import READ, Refused, ask, download, is_answered, upload
+from plain_clients import READ, Refused, ask, download, is_answered, is_not_found, upload
 
 A, B = "127.0.0.2", "127.0.0.3"
 SMALL = random.Random(1).randbytes(700)
@@ -21,10 +21,6 @@ def read(address, name):
     board = ask(address, READ, name)
     assert is_answered(board), name
     return download(board)
-
-
-def is_not_found(board):
-    return is_answered(board) and board.recv(65536) == b"\0\5\0\1file not found\0"
 
 
 def whole_boot():
