@@ -1,5 +1,7 @@
 // One upload on its way to the boards that share it. The boards set the pace, and the window moves
 // on only when one of them is about to need more.
+part relay_terms
+
 import addr { Addr }
 import ./download { Download }
 import ./holdups { Holdups }
@@ -67,14 +69,6 @@ fn Relay.may_get_boards(self) -> Bool {
   @window.holds_beginning() and not @is_replaced and not @is_expired
 }
 
-// The rule for when a board may join, in terms that the code doesn't share.
-pub spec fn Relay.is_open(self) -> Bool {
-  @upload.blocks_done >= 1
-    and @upload.phase is :inviting | :paused | :complete(_)
-    and @window.start == 0
-    and not (@is_replaced or @is_expired)
-}
-
 pub fn Relay.takes_boards(self) -> Bool {
   claim result == @is_open()
 
@@ -86,13 +80,6 @@ pub fn Relay.mark_replaced(edit self) { @is_replaced = true }
 
 // Ends an unfinished upload without a word to the laptop.
 pub fn Relay.abandon(edit self) { @upload.stop(:moved_on) }
-
-// Whether nothing has changed but one board's transfer.
-pub spec fn Relay.differs_only_in(self, before: Relay, id: BoardId) -> Bool {
-  identical(self, Relay { ..before, downloads: @downloads }) and every other: BoardId {
-    other == id or @downloads.get(other) == before.downloads.get(other)
-  }
-}
 
 pub fn Relay.join(edit self, id: BoardId, address: Addr, asked: Options) {
   // A board may join only while the file's beginning is still held.
@@ -320,78 +307,6 @@ fn Relay.end_without_boards(self) -> (MonotonicTime, Outcome) {
 
 // Where the window would have to start, to have room for the laptop's next block.
 fn Relay.next_start(self) -> Int { @window.end() + @upload.block_size - @window.capacity }
-
-// These define the drop rule's terms without the code's helpers, so that a slip in one of
-// those is caught.
-spec fn Relay.has_nothing_for(self, download: Download) -> Bool {
-  download.phase is not :ended(_)
-    and not @window.is_complete
-    and @window.uploaded.size < download.position + download.block_size
-}
-
-spec fn Relay.is_stalled(self) -> Bool {
-  @upload.phase is :paused and any _, download in @downloads { @has_nothing_for(download) }
-}
-
-// Whether a board is waiting for data, and one more block would leave this one over a buffer
-// behind.
-spec fn Relay.is_held_up_by(self, download: Download) -> Bool {
-  @is_stalled()
-    and download.phase is not :ended(_)
-    and @window.uploaded.size + @upload.block_size - download.position > @settings.buffer
-}
-
-spec fn Relay.is_counting_down(self, download: Download, now: MonotonicTime) -> Bool {
-  download.delay.is_running()
-    and @holdups.by(download.address).is_running()
-    and not @has_run_out(download, now)
-}
-
-spec fn Relay.is_held_up_from(self, board: Addr) -> Bool {
-  any _, download in @downloads { download.address == board and @is_held_up_by(download) }
-}
-
-// Until a transfer has read its first buffer, to within a block from each side, and the beginning
-// has gone, it answers for all of its address's transfers, less what it has got back itself.
-spec fn Relay.time_charged(self, download: Download, now: MonotonicTime) -> Duration {
-  has_kept_up = @window.start > 0
-    and download.position + download.block_size + @upload.block_size > @settings.buffer
-  in_all = @holdups.by(download.address).total(now) - download.refund.given_back
-  if has_kept_up { download.delay.total(now) } else { max(download.delay.total(now), in_all) }
-}
-
-spec fn Relay.has_run_out(self, download: Download, now: MonotonicTime) -> Bool {
-  @time_charged(download, now) >= @settings.patience
-}
-
-spec fn Relay.is_in_time(
-  self,
-  download: Download,
-  until: MonotonicTime,
-  now: MonotonicTime,
-) -> Bool {
-  until <= now + (@settings.patience - download.delay.total(now))
-    and (@has_run_out(download, now)
-      or until <= now + (@settings.patience - @time_charged(download, now)))
-}
-
-spec fn Relay.is_held_up_with_patience(self, now: MonotonicTime) -> Bool {
-  any _, download in @downloads { @is_held_up_by(download) and not @has_run_out(download, now) }
-}
-
-// What the drop rule does to one board.
-spec fn Relay.is_judged(self, before: Download, after: Download, now: MonotonicTime) -> Bool {
-  is_dropped = @is_held_up_by(before)
-    and (before.delay.total(now) >= @settings.patience or not @is_held_up_with_patience(now))
-  after.phase == (if is_dropped { :ended(:failed(:fell_behind)) } else { before.phase })
-    and after.delay.is_running() == @is_held_up_by(before)
-    and after.delay.total(now) == before.delay.total(now)
-    and after.block_size == before.block_size
-    and after.position == before.position
-    and after.retry == before.retry
-    and after.refund == before.refund
-    and after.address == before.address
-}
 
 // How much longer a transfer may keep others waiting. A board would get fresh patience by asking
 // again, so a transfer shares its address's until it has kept up through the first buffer.
