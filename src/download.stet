@@ -3,8 +3,7 @@ part download_terms
 
 import addr { Addr }
 import ./packet { BlockSize, Options, Packet }
-import ./refund { Refund }
-import ./stopwatch { Stopwatch }
+import ./patience { Patience }
 import ./transfer { Outcome, Retry, Step, block_number }
 import ./window { Window }
 
@@ -21,8 +20,7 @@ pub type Download {
   pub readonly blocks_done: Size = 0,  // how many full blocks the board has acknowledged
   pub readonly position: Size = 0,     // where the next block starts
   pub readonly retry: Retry = Retry(),
-  pub delay: Stopwatch = Stopwatch(),  // how long it has kept other boards waiting
-  pub readonly refund: Refund = Refund(),
+  pub patience: Patience,
 }
   claim @position == @blocks_done * @block_size
   claim if @phase is :sent(false) { @position + @block_size <= Size.largest() }
@@ -30,13 +28,14 @@ pub type Download {
   // The board is told the size that its blocks are cut to, or it would misjudge the file's end.
   claim if @phase is :offering(options) { (options.block_size else 512) == @block_size }
 
-pub fn Download.new(address: Addr, agreed: Options) -> Download {
+pub fn Download.new(address: Addr, agreed: Options, patience: Duration) -> Download {
   claim result.phase is :offering(_) or (result.phase is :ready and result.block_size == 512)
 
   Download {
     address,
     block_size: agreed.block_size else packet.default_block_size,
     phase: if agreed == Options {} { :ready } else { :offering(agreed) },
+    patience: Patience(limit: patience),
   }
 }
 
@@ -78,7 +77,7 @@ pub fn Download.next_step(
 
 // Counts a sending of the packet, or returns false if there have been too many.
 fn Download.attempt(edit self, now: MonotonicTime) -> Bool {
-  if @retry.attempts == 0 { @refund.start_packet(@delay.total(now)) }
+  if @retry.attempts == 0 { @patience.start_packet(now) }
   @retry.attempt(now)
 }
 
@@ -87,8 +86,8 @@ fn Download.time_out(edit self) -> Step {
   :end(:went_silent)
 }
 
-pub fn Download.acknowledge(edit self, number: u16, patience: Duration, now: MonotonicTime) {
-  claim (old self).hears_to(self, :ack(number), patience, now)
+pub fn Download.acknowledge(edit self, number: u16, now: MonotonicTime) {
+  claim (old self).hears_to(self, :ack(number), now)
 
   match @phase {
     :offering(_) if number == 0 => @phase = :ready
@@ -104,10 +103,7 @@ pub fn Download.acknowledge(edit self, number: u16, patience: Duration, now: Mon
     else => return
   }
 
-  // A board's patience may have run out a moment before the relay comes to drop it.
-  used = @delay.total(now)
-  if @retry.attempts > 1 and used < patience { @delay.take_off(@refund.draw(used), now) }
-  @refund.finish_packet()
+  @patience.finish_packet(was_resent: @retry.attempts > 1, now)
   @retry = Retry()
 }
 

@@ -1,7 +1,5 @@
 import ./helpers { address, at, sample_file }
 
-const patience = 3s
-
 fn window_with(bytes: [u8], is_last: Bool = true) -> Window {
   var window = Window(1 << 20)
   window.add(bytes, is_last)
@@ -12,20 +10,20 @@ fn send_block(number: u16, bytes: [u8]) -> Step { :send(:block(number, copy byte
 
 // Returns a download with blocks of 8 bytes, whose options have been acknowledged.
 fn started(window: Window) -> Download {
-  var download = Download(address(1), Options { block_size: 8 })
+  var download = Download(address(1), Options { block_size: 8 }, patience: 3s)
   expect download.next_step(window, at(0s)) == :send(:agreed(Options { block_size: 8 }))
-  download.acknowledge(0, patience, at(0s))
+  download.acknowledge(0, at(0s))
   download
 }
 
 test "a board that asks for no options gets blocks of 512 bytes at once" {
   file = sample_file(513)
   window = window_with(file)
-  var download = Download(address(1), Options {})
+  var download = Download(address(1), Options {}, patience: 3s)
   expect download.next_step(window, at(0s)) == send_block(1, file[..512])
-  download.acknowledge(1, patience, at(0s))
+  download.acknowledge(1, at(0s))
   expect download.next_step(window, at(0s)) == send_block(2, file[512..])
-  download.acknowledge(2, patience, at(0s))
+  download.acknowledge(2, at(0s))
   expect download.next_step(window, at(0s)) == :end(:finished)
 }
 
@@ -33,12 +31,12 @@ test "a full last block is followed by an empty one, once the upload is known to
   var window = window_with("12345678", is_last: false)
   var download = started(window)
   expect download.next_step(window, at(0s)) == send_block(1, "12345678")
-  download.acknowledge(1, patience, at(0s))
+  download.acknowledge(1, at(0s))
   expect download.next_step(window, at(1h)) == transfer.wait_for_change()
 
   window.add("", is_last: true)
   expect download.next_step(window, at(1h)) == send_block(2, "")
-  download.acknowledge(2, patience, at(1h))
+  download.acknowledge(2, at(1h))
   expect download.next_step(window, at(1h)) == :end(:finished)
 }
 
@@ -46,10 +44,10 @@ test "a duplicate or stray acknowledgment doesn't cause a resend, or put one off
   window = window_with("12345678abc")
   var download = started(window)
   _ = download.next_step(window, at(0s))
-  download.acknowledge(1, patience, at(0s))
+  download.acknowledge(1, at(0s))
   expect download.next_step(window, at(0s)) == send_block(2, "abc")
 
-  download.acknowledge(each(0, 1, 3), patience, at(0s))
+  download.acknowledge(each(0, 1, 3), at(0s))
   expect download.next_step(window, at(999ms)) == :wait(at(1s))
   expect download.next_step(window, at(1s)) == send_block(2, "abc")
 }
@@ -67,7 +65,7 @@ test "a silent board is tried once a second, ten times" {
 test "a board that never acknowledges its options is given up in the same way" {
   window = window_with("abc")
   options = Options { block_size: 8 }
-  var download = Download(address(1), options)
+  var download = Download(address(1), options, patience: 3s)
   for second in 0..10 {
     expect download.next_step(window, at(1s * second)) == :send(:agreed(options))
   }
@@ -82,7 +80,7 @@ test "block numbers go on from 65,535 to 0" {
   while download.next_step(window, at(0s)) is :send(:block(number, bytes)) {
     numbers.push(number)
     received.extend(bytes)
-    download.acknowledge(number, patience, at(0s))
+    download.acknowledge(number, at(0s))
   }
 
   expect numbers[65_534..] == [65_535, 0, 1, 2]

@@ -78,26 +78,20 @@ pub spec fn Download.steps_to(
     and (@phase is not :ended(_) or after.phase == @phase)
     and after.blocks_done == @blocks_done
     and after.block_size == @block_size
-    and after.delay == @delay
+    and after.patience.used == @patience.used
     and after.address == @address
-    and after.refund.allowance == @refund.allowance
-    and after.refund.given_back == @refund.given_back
-    and after.refund.used_before
+    and after.patience.refund.allowance == @patience.refund.allowance
+    and after.patience.refund.given_back == @patience.refund.given_back
+    and after.patience.refund.used_before
       == if step is :send(_) and @retry.attempts == 0 {
-        @delay.total(now)
+        @patience.used.total(now)
       } else {
-        @refund.used_before
+        @patience.refund.used_before
       }
 }
 
 // The rules for a packet from the board, which takes its transfer from `self` to `after`.
-pub spec fn Download.hears_to(
-  self,
-  after: Download,
-  received: Packet,
-  patience: Duration,
-  now: MonotonicTime,
-) -> Bool {
+pub spec fn Download.hears_to(self, after: Download, received: Packet, now: MonotonicTime) -> Bool {
   :ack(number) = received else {
     return if @phase is :ended(_) {
       after == self
@@ -121,7 +115,7 @@ pub spec fn Download.hears_to(
     and after.retry.attempts == 0
     and after.address == @address
     and after.block_size == @block_size
-    and @is_refunded_to(after, patience, now)
+    and @is_refunded_to(after, now)
     and match @phase {
       :sent(false) => after.phase is :ready and after.blocks_done == @blocks_done + 1
       :sent(true) => after.phase is :ended(:finished) and after.blocks_done == @blocks_done
@@ -132,19 +126,15 @@ pub spec fn Download.hears_to(
 // The rule for a board's patience when it acknowledges the packet that's in flight. If that was
 // sent more than once, and the patience hasn't run out, it gets back what it used on that packet,
 // as far as its allowance goes.
-spec fn Download.is_refunded_to(
-  self,
-  after: Download,
-  patience: Duration,
-  now: MonotonicTime,
-) -> Bool {
-  used = @delay.total(now)
-  is_owed = @retry.attempts >= 2 and @refund.used_before <= used < patience
-  amount = if is_owed { min(used - @refund.used_before, @refund.allowance) } else { 0s }
-  after.delay.is_running() == @delay.is_running()
-    and after.delay.total(now) == used - amount
-    and after.refund.given_back == @refund.given_back + amount
-    and after.refund.allowance == min(@refund.allowance - amount + 20ms, 10s)
+spec fn Download.is_refunded_to(self, after: Download, now: MonotonicTime) -> Bool {
+  used = @patience.used.total(now)
+  refund = @patience.refund
+  is_owed = @retry.attempts >= 2 and refund.used_before <= used < @patience.limit
+  amount = if is_owed { min(used - refund.used_before, refund.allowance) } else { 0s }
+  after.patience.used.is_running() == @patience.used.is_running()
+    and after.patience.used.total(now) == used - amount
+    and after.patience.refund.given_back == refund.given_back + amount
+    and after.patience.refund.allowance == min(refund.allowance - amount + 20ms, 10s)
 }
 
 // What a board has once it has put its first `count` blocks together.

@@ -645,7 +645,7 @@ pub fn Hub.hear(edit self, transfer: Transfer, received: Packet, now: MonotonicT
   // A packet reaches the transfer that it's for, and no other board or file.
   claim if (old self).download(transfer.upload, transfer.board) is some(before) {
     @download(transfer.upload, transfer.board) is some(after)
-      and before.hears_to(after, received, @settings.patience, now)
+      and before.hears_to(after, received, now)
   }
 
   claim if transfer.board is none and (old @offers).get(transfer.upload) is some(before) {

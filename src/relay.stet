@@ -4,8 +4,8 @@ part relay_terms
 
 import addr { Addr }
 import ./download { Download }
-import ./holdups { Holdups }
 import ./packet { BlockSize, Options, Packet }
+import ./patience { Holdups }
 import ./stopwatch { Stopwatch }
 import ./transfer { Outcome, Step }
 import ./upload { Upload }
@@ -41,6 +41,7 @@ pub type Relay {
   claim @upload.fills(@window)
   claim if @is_expired { @window.is_complete }
   claim every _, download in @downloads { download.follows(@window) }
+  claim every _, download in @downloads { download.patience.limit == @settings.patience }
 
   // A block from each side always fits in the window, so neither can wait for the other forever.
   claim 2 * @upload.block_size <= @window.capacity
@@ -85,9 +86,10 @@ pub fn Relay.join(edit self, id: BoardId, address: Addr, asked: Options) {
   // A board may join only while the file's beginning is still held.
   proved require @window.start == 0
   claim @downloads.has(id) and @downloads[id].blocks_done == 0
-  claim @downloads[id].phase is :offering(_) | :ready and @downloads[id].delay == Stopwatch()
-  claim @downloads[id].refund.allowance == 10s and @downloads[id].retry.attempts == 0
-  claim @downloads[id].address == address and @downloads[id].refund.given_back == 0s
+  claim @downloads[id].phase is :offering(_) | :ready
+    and @downloads[id].patience.used == Stopwatch()
+  claim @downloads[id].patience.refund.allowance == 10s and @downloads[id].retry.attempts == 0
+  claim @downloads[id].address == address and @downloads[id].patience.refund.given_back == 0s
   claim @differs_only_in(old self, id)
 
   // A board is offered only what it asked for, and any size that it's told is the whole file's.
@@ -100,10 +102,12 @@ pub fn Relay.join(edit self, id: BoardId, address: Addr, asked: Options) {
       }
   }
 
-  @downloads[id] = Download(address, Options {
+  agreed = Options {
     block_size: agreed_block_size(asked, @window, limit: packet.max_block_size),
     file_size: if asked.file_size is none { none } else { @size_to_report() },
-  })
+  }
+
+  @downloads[id] = Download(address, agreed, @settings.patience)
 }
 
 // An empty file's size is left out, since curl takes a 0 for an error.
@@ -119,28 +123,29 @@ pub fn Relay.leave(edit self, id: BoardId) {
 
 pub fn Relay.hear_board(edit self, id: BoardId, received: Packet, now: MonotonicTime) {
   proved require @downloads.has(id)
-  claim @downloads.has(id)
-    and (old @downloads)[id].hears_to(@downloads[id], received, @settings.patience, now)
+  claim @downloads.has(id) and (old @downloads)[id].hears_to(@downloads[id], received, now)
   claim @differs_only_in(old self, id)
 
   // Nothing comes back for a packet that was sent once, or to a board that has run out, and never
   // any of what was used before the packet.
   spec before = (old @downloads)[id]
-  spec used = before.delay.total(now)
+  spec used = before.patience.used.total(now)
   claim if before.retry.attempts <= 1 or used >= @settings.patience {
-    @downloads[id].delay == before.delay
+    @downloads[id].patience.used == before.patience.used
   }
 
-  claim min(before.refund.used_before, used) <= @downloads[id].delay.total(now) <= used
+  claim min(before.patience.refund.used_before, used)
+    <= @downloads[id].patience.used.total(now)
+    <= used
 
   // So that a slow board can't stop the others, each packet's share of what it gets back over the
   // whole file is 20 ms at most, apart from the allowance that it started with.
-  claim used - @downloads[id].delay.total(now)
-    <= before.refund.allowance - @downloads[id].refund.allowance + 20ms
+  claim used - @downloads[id].patience.used.total(now)
+    <= before.patience.refund.allowance - @downloads[id].patience.refund.allowance + 20ms
 
   edit download = @downloads[id]
   match received {
-    :ack(number) => download.acknowledge(number, @settings.patience, now)
+    :ack(number) => download.acknowledge(number, now)
     else => download.stop(outcome_of(received))
   }
 }
@@ -219,7 +224,7 @@ pub fn Relay.laptop_step(edit self, now: MonotonicTime) -> Step {
       and after.position == before.position
       and after.block_size == before.block_size
       and after.retry == before.retry
-      and after.refund == before.refund
+      and after.patience.refund == before.patience.refund
       and after.address == before.address
       and (after.phase == before.phase
         or ((old self).is_held_up_by(before) and (old self).has_run_out(before, now)))
@@ -233,8 +238,8 @@ pub fn Relay.laptop_step(edit self, now: MonotonicTime) -> Step {
   // A board's patience runs down only while it's holding up another, and no step gives any back.
   claim every id, before in old @downloads {
     after = @downloads[id]
-    after.delay.total(now) == before.delay.total(now)
-      and (after.phase is :ended(_) or after.delay.is_running() == @is_held_up_by(after))
+    after.patience.used.total(now) == before.patience.used.total(now)
+      and (after.phase is :ended(_) or after.patience.used.is_running() == @is_held_up_by(after))
   }
 
   // Asking again doesn't start the count afresh. It goes on for a board's address just while any of
@@ -273,7 +278,7 @@ pub fn Relay.laptop_step(edit self, now: MonotonicTime) -> Step {
   @drop_laggards(now)
   prove @is_stalled() == (old self).is_stalled()
   prove every _, download in @downloads {
-    download.phase is :ended(_) or download.delay.is_running() == @is_held_up_by(download)
+    download.phase is :ended(_) or download.patience.used.is_running() == @is_held_up_by(download)
   }
 
   spec judged = self
@@ -308,18 +313,15 @@ fn Relay.end_without_boards(self) -> (MonotonicTime, Outcome) {
 // Where the window would have to start, to have room for the laptop's next block.
 fn Relay.next_start(self) -> Int { @window.end() + @upload.block_size - @window.capacity }
 
-// How much longer a transfer may keep others waiting. A board would get fresh patience by asking
-// again, so a transfer shares its address's until it has kept up through the first buffer.
-fn Relay.patience_left(self, download: Download, now: MonotonicTime) -> Duration {
-  claim result == @settings.patience - @time_charged(download, now)
+// The time of a transfer's address, or none once the transfer has kept up through its first buffer.
+fn Relay.shared_time(self, download: Download, now: MonotonicTime) -> Duration? {
+  claim download.patience.time_left(result, now)
+    == download.patience.limit - @time_charged(download, now)
 
-  var used = download.delay.total(now)
-  first_wait = @window.capacity - @upload.block_size - download.block_size
-  if @window.holds_beginning() or download.position <= first_wait {
-    used = max(used, @holdups.by(download.address).total(now) - download.refund.given_back)
-  }
-
-  @settings.patience - used
+  // A transfer that's past this may have had to wait for the window's first move.
+  first_buffer_end = @window.capacity - @upload.block_size - download.block_size
+  has_kept_up = not @window.holds_beginning() and download.position > first_buffer_end
+  if has_kept_up { none } else { @holdups.by(download.address).total(now) }
 }
 
 // A board is in the way while another is starved, and the window can't move without losing bytes
@@ -337,11 +339,12 @@ fn Relay.drop_laggards(edit self, now: MonotonicTime) {
   is_stalled =
     @upload.phase is :paused and @downloads.any((_, download) => download.is_starved(@window))
   prove is_stalled == @is_stalled()
-  is_held_anyway = is_stalled
-    and @downloads.any(
-      (_, download) => download.needs_before(start) and @patience_left(download, now) > 0s
-    )
-  prove is_held_anyway == @is_held_up_with_patience(now)
+  has_any_time_left = is_stalled and @downloads.any((_, download) => {
+    download.needs_before(start)
+      and download.patience.time_left(@shared_time(download, now), now) > 0s
+  })
+
+  prove has_any_time_left == @is_held_up_with_patience(now)
   @holdups.set_holders(if is_stalled { @boards_needing(start) } else { Set() }, now)
   for _, edit download in @downloads {
     invariant every id, before in entry.downloads {
@@ -350,10 +353,8 @@ fn Relay.drop_laggards(edit self, now: MonotonicTime) {
     }
 
     is_in_the_way = is_stalled and download.needs_before(start)
-    download.delay.set_running(is_in_the_way, now)
-
-    // It isn't dropped for its address's other transfers while that would help nobody.
-    if is_in_the_way and (download.delay.total(now) >= @settings.patience or not is_held_anyway) {
+    download.patience.set_in_the_way(is_in_the_way, now)
+    if is_in_the_way and download.patience.calls_for_drop(has_any_time_left, now) {
       download.stop(:failed(:fell_behind))
     }
   }
@@ -378,17 +379,15 @@ fn Relay.boards_needing(self, position: Int) -> Set<Addr> {
 // When the next board would be dropped, if nothing changed.
 fn Relay.next_drop(self, now: MonotonicTime) -> MonotonicTime {
   claim every _, download in @downloads {
-    if download.phase is not :ended(_) and download.delay.is_running() {
+    if download.phase is not :ended(_) and download.patience.used.is_running() {
       @is_in_time(download, result, now)
     }
   }
 
   var soonest = MonotonicTime.distant_future()
   for _, download in @downloads {
-    if download.is_active() and download.delay.is_running() {
-      left = @patience_left(download, now)
-      soonest = min(soonest, now + (@settings.patience - download.delay.total(now)))
-      if left > 0s { soonest = min(soonest, now + left) }
+    if download.is_active() and download.patience.used.is_running() {
+      soonest = min(soonest, download.patience.next_deadline(@shared_time(download, now), now))
     }
   }
 

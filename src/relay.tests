@@ -158,7 +158,7 @@ fn Bench.send_at(edit self, id: BoardId, times: [Duration]) {
 }
 
 fn Bench.patience_used(self, id: BoardId, time: Duration) -> Duration {
-  @relay.downloads[id].delay.total(at(time))
+  @relay.downloads[id].patience.used.total(at(time))
 }
 
 test "a board gets back what it used since a resent packet's first sending, and no more" {

@@ -37,7 +37,7 @@ spec fn Relay.is_held_up_by(self, download: Download) -> Bool {
 }
 
 spec fn Relay.is_counting_down(self, download: Download, now: MonotonicTime) -> Bool {
-  download.delay.is_running()
+  download.patience.used.is_running()
     and @holdups.by(download.address).is_running()
     and not @has_run_out(download, now)
 }
@@ -51,8 +51,12 @@ spec fn Relay.is_held_up_from(self, board: Addr) -> Bool {
 spec fn Relay.time_charged(self, download: Download, now: MonotonicTime) -> Duration {
   has_kept_up = @window.start > 0
     and download.position + download.block_size + @upload.block_size > @settings.buffer
-  in_all = @holdups.by(download.address).total(now) - download.refund.given_back
-  if has_kept_up { download.delay.total(now) } else { max(download.delay.total(now), in_all) }
+  in_all = @holdups.by(download.address).total(now) - download.patience.refund.given_back
+  if has_kept_up {
+    download.patience.used.total(now)
+  } else {
+    max(download.patience.used.total(now), in_all)
+  }
 }
 
 spec fn Relay.has_run_out(self, download: Download, now: MonotonicTime) -> Bool {
@@ -65,7 +69,7 @@ spec fn Relay.is_in_time(
   until: MonotonicTime,
   now: MonotonicTime,
 ) -> Bool {
-  until <= now + (@settings.patience - download.delay.total(now))
+  until <= now + (@settings.patience - download.patience.used.total(now))
     and (@has_run_out(download, now)
       or until <= now + (@settings.patience - @time_charged(download, now)))
 }
@@ -77,13 +81,14 @@ spec fn Relay.is_held_up_with_patience(self, now: MonotonicTime) -> Bool {
 // What the drop rule does to one board.
 spec fn Relay.is_judged(self, before: Download, after: Download, now: MonotonicTime) -> Bool {
   is_dropped = @is_held_up_by(before)
-    and (before.delay.total(now) >= @settings.patience or not @is_held_up_with_patience(now))
+    and (before.patience.used.total(now) >= @settings.patience
+      or not @is_held_up_with_patience(now))
   after.phase == (if is_dropped { :ended(:failed(:fell_behind)) } else { before.phase })
-    and after.delay.is_running() == @is_held_up_by(before)
-    and after.delay.total(now) == before.delay.total(now)
+    and after.patience.used.is_running() == @is_held_up_by(before)
+    and after.patience.used.total(now) == before.patience.used.total(now)
     and after.block_size == before.block_size
     and after.position == before.position
     and after.retry == before.retry
-    and after.refund == before.refund
+    and after.patience.refund == before.patience.refund
     and after.address == before.address
 }
