@@ -3,27 +3,27 @@
 // hear whatever has reached them. These are the ones that haven't yet.
 import tasks
 import ./hub { Transfer }
-import ./relay { BoardId }
+import ./relay { DownloadId }
 
 pub const cleared = tasks.Notify.new()
 
-pub type Backlog { boards: Set<BoardId> = Set() }
+pub type Backlog { downloads: Set<DownloadId> = Set() }
 
 pub fn Backlog.new() -> Backlog { Backlog {} }
 
 pub fn Backlog.add(edit self, transfer: Transfer) {
-  @boards.add(transfer.board else return)
+  @downloads.add(transfer.download else return)
   transfer.news().wake_all()
 }
 
 pub fn Backlog.has(self, transfer: Transfer) -> Bool {
-  transfer.board is some(board) and @boards.has(board)
+  transfer.download is some(id) and @downloads.has(id)
 }
 
 pub fn Backlog.remove(edit self, transfer: Transfer) {
-  if transfer.board is some(board) and @boards.swap_remove(board) and @is_empty() {
+  if transfer.download is some(id) and @downloads.swap_remove(id) and @is_empty() {
     cleared.wake_all()
   }
 }
 
-pub fn Backlog.is_empty(self) -> Bool { @boards.is_empty() }
+pub fn Backlog.is_empty(self) -> Bool { @downloads.is_empty() }

@@ -9,7 +9,7 @@ import ./boot_list { Lists }
 import ./download { Download }
 import ./packet { Options, Packet, Request }
 import ./problem { Problem }
-import ./relay { BoardId, Relay, Settings }
+import ./relay { DownloadId, Relay, Settings }
 import ./target { Target, address_of }
 import ./transfer { Step }
 
@@ -30,12 +30,12 @@ const board_news = tasks.Notify.new()
 
 pub type UploadId = distinct Int
 
-// A board's transfer, or the laptop's if there's no board.
-pub data Transfer { peer: Peer, name: Text, upload: UploadId, board: BoardId? = none }
+// A board's transfer, or the laptop's if it has no download.
+pub data Transfer { peer: Peer, name: Text, upload: UploadId, download: DownloadId? = none }
 
 // This is woken when the transfer's next step may have changed.
 pub fn Transfer.news(self) -> tasks.Notify {
-  (if @board is none { laptop_news } else { board_news }).derive(Int(@upload))
+  (if @download is none { laptop_news } else { board_news }).derive(Int(@upload))
 }
 
 fn wake_laptop(upload: UploadId) { laptop_news.derive(Int(upload)).wake_all() }
@@ -44,7 +44,8 @@ fn wake_boards(upload: UploadId) { board_news.derive(Int(upload)).wake_all() }
 
 type Verdict = taken | refused(Problem)
 
-type Offer {
+// An upload, from the laptop's request until the hub lets go of it.
+type HeldUpload {
   laptop: Peer,
   request: Request,
   target: Target,
@@ -58,17 +59,17 @@ type Offer {
   verdict: Verdict? = none,
 }
 
-fn Offer.is_list(self) -> Bool { @target.name == boot_list.file_name }
+fn HeldUpload.is_list(self) -> Bool { @target.name == boot_list.file_name }
 
 // No board reads a list, so nothing would ever make room for more of it.
-fn Offer.list_overflow(self) -> Problem? {
+fn HeldUpload.list_overflow(self) -> Problem? {
   window = @relay.window
   if window.end() > boot_list.max_size { return :list_too_large }
   is_stuck = @relay.upload.phase is :paused and window.room() < @relay.upload.block_size
   if is_stuck { :list_does_not_fit } else { none }
 }
 
-fn Offer.suits(self, name: Str, board: Addr, lists: Lists) -> Bool {
+fn HeldUpload.suits(self, name: Str, board: Addr, lists: Lists) -> Bool {
   claim result == @is_open_to(name, board, lists)
 
   @target.name == name
@@ -78,12 +79,12 @@ fn Offer.suits(self, name: Str, board: Addr, lists: Lists) -> Bool {
     and (not @served.has(board) or lists.reads(name, board) == :again)
 }
 
-fn Offer.may_be_read_again(self, lists: Lists) -> Bool {
+fn HeldUpload.may_be_read_again(self, lists: Lists) -> Bool {
   @served.any(board => @suits(@target.name, board, lists))
 }
 
 // Whether the laptop has finished, and the upload has done its job or can't do it any longer.
-fn Offer.is_spent(self) -> Bool {
+fn HeldUpload.is_spent(self) -> Bool {
   @relay.window.is_complete
     and @relay.downloads.is_empty()
     and (@is_list() or not @served.is_empty() or not @relay.takes_boards())
@@ -91,9 +92,9 @@ fn Offer.is_spent(self) -> Bool {
 
 // Puts a list into effect if all of it has arrived, or refuses it. Either is done only once, so a
 // repeat of its last block can't bring it back. Returns true if it has just taken effect.
-fn Offer.judge_list(edit self, edit lists: Lists) -> Bool {
+fn HeldUpload.judge_list(edit self, edit lists: Lists) -> Bool {
   proved require if @is_list() { @relay.window.start == 0 }
-  claim identical(self, Offer { ..old self, verdict: @verdict })
+  claim identical(self, HeldUpload { ..old self, verdict: @verdict })
   claim result == (old @verdict is none and @verdict == :taken)
   claim if old @verdict is not none or not @is_list() {
     @verdict == old @verdict
@@ -129,7 +130,7 @@ pub data Refusal { peer: Peer, name: Text }
 type Reader {
   request: Request,
   upload: UploadId,
-  board: BoardId,
+  download: DownloadId,
   turn: Size,  // that of its request, or of the latest repeat
   heard_at: MonotonicTime? = none,  // when the board last answered its transfer
   is_muted: Bool = false,  // whether it gets no resends, since its board seems to have left it
@@ -144,7 +145,7 @@ fn Reader.was_reset(self, now: MonotonicTime) -> Bool {
 pub type Hub {
   settings: Settings,
   lists: Lists = Lists(),
-  offers: Map<UploadId, Offer> = Map(),
+  uploads: Map<UploadId, HeldUpload> = Map(),
   waiting: Map<Peer, Waiter> = Map(),
   reading: Map<Peer, Reader> = Map(),
   unstarted: Deque<Transfer> = Deque(),
@@ -153,25 +154,25 @@ pub type Hub {
   last_turn: Size = 0,
 }
   claim @waiting.size + @reading.size <= max_boards
-  claim @offers.size <= max_uploads
+  claim @uploads.size <= max_uploads
 
   // However often a board asks for a file, it takes up only eight of the places.
   claim every name: Text {
     every board: Addr { @requests_for(name, board) <= 8 }
   }
 
-  claim every _, offer in @offers { offer.relay.settings == @settings }
-  claim every _, offer in @offers { offer.target == target.parse(offer.request.name) }
+  claim every _, held in @uploads { held.relay.settings == @settings }
+  claim every _, held in @uploads { held.target == target.parse(held.request.name) }
 
   // No board is reading a file with another name, or one that's addressed to another board.
   claim every peer, reader in @reading {
-    if @offers.get(reader.upload) is some(offer) {
-      offer.target.name == reader.request.name
-        and (offer.target.board is none or offer.target.board == address_of(peer))
+    if @uploads.get(reader.upload) is some(held) {
+      held.target.name == reader.request.name
+        and (held.target.board is none or held.target.board == address_of(peer))
     }
   }
   claim every _, reader in @reading { Int(reader.upload) <= @last_id }
-  claim every upload, _ in @offers { Int(upload) <= @last_id }
+  claim every upload, _ in @uploads { Int(upload) <= @last_id }
   claim every peer, waiter in @waiting {
     waiter.address == address_of(peer) and waiter.turn <= @last_turn
   }
@@ -185,23 +186,23 @@ pub type Hub {
   claim every peer, waiter in @waiting {
     every other, rival in @waiting { other == peer or rival.turn != waiter.turn }
   }
-  claim every _, offer in @offers {
-    every board, _ in offer.relay.downloads { Int(board) <= @last_id }
+  claim every _, held in @uploads {
+    every download, _ in held.relay.downloads { Int(download) <= @last_id }
   }
 
   // No board is reading a list, and none is left waiting for a name that its list leaves out.
-  claim every _, offer in @offers {
-    if offer.is_list() {
-      offer.relay.downloads.is_empty() and offer.relay.window.start == 0
+  claim every _, held in @uploads {
+    if held.is_list() {
+      held.relay.downloads.is_empty() and held.relay.window.start == 0
     } else {
-      offer.verdict is none
+      held.verdict is none
     }
   }
   claim every _, waiter in @waiting { not @lists.leaves_out(waiter.request.name, waiter.address) }
 
   // A list that has all arrived has either taken effect or been refused.
-  claim every _, offer in @offers {
-    if offer.is_list() and offer.relay.window.is_complete { offer.verdict is not none }
+  claim every _, held in @uploads {
+    if held.is_list() and held.relay.window.is_complete { held.verdict is not none }
   }
 
   // Only a laptop's packet changes a list, and no board starts to read a name that's left out.
@@ -246,12 +247,12 @@ pub fn Hub.transfers_bearing_on(self, asker: Peer) -> List<Transfer> {
   @reading.filter_map((peer, reader) => {
     is_finishing = address_of(peer) == address_of(asker) and @phase_of(reader) is some(:sent(true))
     if peer != asker and not is_finishing { return none }
-    Transfer { peer, name: reader.request.name, upload: reader.upload, board: reader.board }
+    Transfer { peer, name: reader.request.name, upload: reader.upload, download: reader.download }
   })
 }
 
 fn Hub.phase_of(self, reader: Reader) -> download.Phase? {
-  (try @offers.get(reader.upload)).relay.downloads.get(reader.board)?.phase
+  (try @uploads.get(reader.upload)).relay.downloads.get(reader.download)?.phase
 }
 
 // Handles a packet that was sent to the server's own port, and returns the reason if it's refused.
@@ -285,7 +286,7 @@ pub fn Hub.request(edit self, peer: Peer, received: Packet, now: MonotonicTime) 
     match result {
       none => asked.is_binary and @has_upload(peer, asked)
       some(:not_binary) => not asked.is_binary
-      some(problem) => problem is :busy and (old @offers).size == 256
+      some(problem) => problem is :busy and (old @uploads).size == 256
     }
   }
 
@@ -309,7 +310,7 @@ pub fn Hub.request(edit self, peer: Peer, received: Packet, now: MonotonicTime) 
   // A request changes no file, and ends no transfer but one from its own port.
   claim @keeps_laptops(old self, changed: peer)
   claim @keeps_files(old self, changed: none)
-  claim @keeps_boards(old self, changed: (old @reading).get(peer)?.board)
+  claim @keeps_downloads(old self, changed: (old @reading).get(peer)?.download)
 
   // After any request, even one that's refused, no complete upload sends its port anything unasked.
   claim if received is :read_request(_) | :write_request(_) { @has_stopped_repeats(peer) }
@@ -328,28 +329,28 @@ pub fn Hub.request(edit self, peer: Peer, received: Packet, now: MonotonicTime) 
 
 fn Hub.stop_repeats(edit self, laptop: Peer) {
   claim @has_stopped_repeats(laptop)
-  claim identical(self, Hub { ..old self, offers: @offers })
-  claim every upload: UploadId { @offers.has(upload) == (old @offers).has(upload) }
-  claim @keeps_boards(old self, changed: none) and @keeps_files(old self, changed: none)
+  claim identical(self, Hub { ..old self, uploads: @uploads })
+  claim every upload: UploadId { @uploads.has(upload) == (old @uploads).has(upload) }
+  claim @keeps_downloads(old self, changed: none) and @keeps_files(old self, changed: none)
   claim @opens_nothing(old self) and @keeps_laptops(old self, changed: laptop)
   claim every request: Request {
     if (old self).has_upload(laptop, request) { @has_upload(laptop, request) }
   }
 
-  for _, edit offer in @offers {
-    invariant every id, seen in @offers {
+  for _, edit held in @uploads {
+    invariant every id, seen in @uploads {
       if not _rest.has(id) and seen.laptop == laptop and seen.relay.upload.phase is :complete(_) {
         seen.relay.upload.repeats.is_stopped
       }
     }
 
-    if offer.laptop == laptop { offer.relay.stop_repeats() }
+    if held.laptop == laptop { held.relay.stop_repeats() }
   }
 }
 
 fn Hub.add_board(edit self, peer: Peer, request: Request, now: MonotonicTime) -> Problem? {
   claim @keeps_files(old self, changed: none)
-  claim @keeps_boards(old self, changed: (old @reading).get(peer)?.board)
+  claim @keeps_downloads(old self, changed: (old @reading).get(peer)?.download)
   claim @keeps_uploads(old self) and @keeps_waiters(old self, peer, request.name)
   claim if @lists.leaves_out(request.name, address_of(peer)) {
     result == :not_listed(request.name)
@@ -401,7 +402,7 @@ fn Hub.is_repeat(self, peer: Peer, request: Request, now: MonotonicTime) -> Bool
 // Adds a request to those that wait, and joins it to an upload if there's one for it.
 fn Hub.hold(edit self, peer: Peer, request: Request) -> Problem? {
   proved require not @lists.leaves_out(request.name, address_of(peer))
-  claim @keeps_boards(old self, changed: none) and @keeps_uploads(old self)
+  claim @keeps_downloads(old self, changed: none) and @keeps_uploads(old self)
   claim @keeps_waiters(old self, peer, request.name)
   claim if result is none {
     @has_request(peer, request)
@@ -476,17 +477,17 @@ fn Hub.stalest_waiter(self) -> Peer? {
 }
 
 fn Hub.add_upload(edit self, peer: Peer, request: Request, now: MonotonicTime) -> Problem? {
-  claim @keeps_boards(old self, changed: none) and @keeps_files(old self, changed: none)
+  claim @keeps_downloads(old self, changed: none) and @keeps_files(old self, changed: none)
   claim @opens_nothing(old self) and @keeps_laptops(old self, changed: peer)
   claim if result is none {
     @has_upload(peer, request)
   } else {
-    result == :busy and (old @offers).size == 256
+    result == :busy and (old @uploads).size == 256
   }
 
-  for upload, edit offer in @offers {
-    invariant every id, before in old @offers {
-      @offers.get(id) is some(after)
+  for upload, edit held in @uploads {
+    invariant every id, before in old @uploads {
+      @uploads.get(id) is some(after)
         and identical(after.relay.downloads, before.relay.downloads)
         and identical(after.relay.window, before.relay.window)
         and (before.laptop == peer or after.relay.upload == before.relay.upload)
@@ -494,26 +495,26 @@ fn Hub.add_upload(edit self, peer: Peer, request: Request, now: MonotonicTime) -
 
     invariant @keeps_verdicts(old self, judged: none) and @opens_nothing(old self)
 
-    if offer.laptop != peer or not offer.relay.awaits_first_block() { continue }
+    if held.laptop != peer or not held.relay.awaits_first_block() { continue }
     wake_laptop(upload)
-    if offer.request == request {
-      offer.relay.hear_request_again()
+    if held.request == request {
+      held.relay.hear_request_again()
       return none
     }
 
     // The laptop would take this transfer's next retry for the answer to its new request.
-    offer.relay.abandon()
+    held.relay.abandon()
   }
 
-  if @offers.size >= max_uploads {
+  if @uploads.size >= max_uploads {
     spent = @oldest_spent_upload() else return :busy
-    @offers.swap_remove(spent)
+    @uploads.swap_remove(spent)
     wake_laptop(spent)
   }
 
   upload = UploadId(@new_id())
   relay = Relay(@settings, @usable_options(peer, request), now)
-  @offers[upload] = Offer { laptop: peer, request, target: target.parse(request.name), relay }
+  @uploads[upload] = HeldUpload { laptop: peer, request, target: target.parse(request.name), relay }
   prove @opens_nothing(old self) and @keeps_verdicts(old self, judged: none)
   prove if (old self).has_joined_all() { @has_joined_all() }
   @start(Transfer { peer, name: request.name, upload })
@@ -523,7 +524,7 @@ fn Hub.add_upload(edit self, peer: Peer, request: Request, now: MonotonicTime) -
 // A request that's the same as an earlier upload's may be only a late copy. curl, which announces
 // a size, listens to any port, and would skip a block of that upload if it heard the options again.
 fn Hub.usable_options(self, laptop: Peer, request: Request) -> Options {
-  may_be_a_copy = @offers.any((_, offer) => offer.laptop == laptop and offer.request == request)
+  may_be_a_copy = @uploads.any((_, held) => held.laptop == laptop and held.request == request)
   if may_be_a_copy and request.options.file_size is not none {
     Options { ..request.options, block_size: none }
   } else {
@@ -534,32 +535,32 @@ fn Hub.usable_options(self, laptop: Peer, request: Request) -> Options {
 // One that a board may still read again goes only if no other can.
 fn Hub.oldest_spent_upload(self) -> UploadId? {
   claim if result is some(upload) {
-    @offers.get(upload) is some(offer)
-      and offer.relay.downloads.is_empty()
-      and offer.relay.window.is_complete
+    @uploads.get(upload) is some(held)
+      and held.relay.downloads.is_empty()
+      and held.relay.window.is_complete
   }
 
-  spent = @offers.keys().filter(upload => @offers[upload].is_spent())
-  spent.min_by(upload => (@offers[upload].may_be_read_again(@lists), Int(upload)))
+  spent = @uploads.keys().filter(upload => @uploads[upload].is_spent())
+  spent.min_by(upload => (@uploads[upload].may_be_read_again(@lists), Int(upload)))
 }
 
 fn Hub.choose(self, name: Str, board: Addr) -> UploadId? {
   claim if result is some(upload) {
-    @offers.has(upload) and @offers[upload].is_open_to(name, board, @lists)
+    @uploads.has(upload) and @uploads[upload].is_open_to(name, board, @lists)
   }
 
   // A board doesn't wait while an upload suits it, and one that's addressed to it comes first.
-  claim every _, offer in @offers {
-    if offer.is_open_to(name, board, @lists) {
+  claim every _, held in @uploads {
+    if held.is_open_to(name, board, @lists) {
       result is some(upload)
-        and (offer.target.board is none or @offers[upload].target.board == board)
+        and (held.target.board is none or @uploads[upload].target.board == board)
     }
   }
 
   var for_anyone: UploadId? = none
-  for upload, offer in @offers {
-    if not offer.suits(name, board, @lists) { continue }
-    if offer.target.board is not none { return upload }
+  for upload, held in @uploads {
+    if not held.suits(name, board, @lists) { continue }
+    if held.target.board is not none { return upload }
     for_anyone = upload
   }
 
@@ -567,7 +568,7 @@ fn Hub.choose(self, name: Str, board: Addr) -> UploadId? {
 }
 
 fn Hub.try_to_join(edit self, peer: Peer) {
-  claim @keeps_boards(old self, changed: none) and @keeps_uploads(old self)
+  claim @keeps_downloads(old self, changed: none) and @keeps_uploads(old self)
   claim @waiting.has(peer) or @has_just_joined(old self, peer)
   claim if (old @waiting).get(peer) is some(waiter) { @has_request(peer, waiter.request) }
   claim every other: Peer {
@@ -597,22 +598,22 @@ fn Hub.try_to_join(edit self, peer: Peer) {
   waiter = @waiting.get(peer) else panic("only a waiting board is joined")
   request = waiter.request
   upload = @choose(request.name, address_of(peer)) else return
-  board = BoardId(@new_id())
-  @offers[upload].relay.join(board, address_of(peer), request.options)
+  download = DownloadId(@new_id())
+  @uploads[upload].relay.join(download, address_of(peer), request.options)
   @waiting.swap_remove(peer)
-  @reading[peer] = Reader { request, upload, board, turn: waiter.turn }
-  @start(Transfer { peer, name: request.name, upload, board })
+  @reading[peer] = Reader { request, upload, download, turn: waiter.turn }
+  @start(Transfer { peer, name: request.name, upload, download })
   wake_laptop(upload)  // The board may be in the others' way already.
 }
 
 fn Hub.remove_reader(edit self, peer: Peer) {
-  claim @keeps_boards(old self, changed: (old @reading).get(peer)?.board)
+  claim @keeps_downloads(old self, changed: (old @reading).get(peer)?.download)
     and @keeps_files(old self, changed: none)
     and @keeps_uploads(old self)
   claim identical(@waiting, old @waiting) and @reading.size <= (old @reading).size
 
   reader = @reading.swap_remove(peer) else return
-  if edit @offers.get(reader.upload) is some(offer) { offer.relay.leave(reader.board) }
+  if edit @uploads.get(reader.upload) is some(held) { held.relay.leave(reader.download) }
   wake_laptop(reader.upload)
   wake_boards(reader.upload)
 }
@@ -638,32 +639,35 @@ pub fn Hub.next_refusal(edit self) -> Refusal? {
 }
 
 fn Hub.has_moved_on(self, transfer: Transfer) -> Bool {
-  transfer.board is not none and @reading.get(transfer.peer)?.board != transfer.board
+  transfer.download is not none and @reading.get(transfer.peer)?.download != transfer.download
 }
 
 pub fn Hub.hear(edit self, transfer: Transfer, received: Packet, now: MonotonicTime) {
   // A packet reaches the transfer that it's for, and no other board or file.
-  claim if (old self).download(transfer.upload, transfer.board) is some(before) {
-    @download(transfer.upload, transfer.board) is some(after)
+  claim if (old self).download(transfer.upload, transfer.download) is some(before) {
+    @download(transfer.upload, transfer.download) is some(after)
       and before.hears_to(after, received, now)
   }
 
-  claim if transfer.board is none and (old @offers).get(transfer.upload) is some(before) {
-    @offers.get(transfer.upload) is some(after)
+  claim if transfer.download is none and (old @uploads).get(transfer.upload) is some(before) {
+    @uploads.get(transfer.upload) is some(after)
       and before.relay.upload.hears_to(
         after.relay.upload, received, before.relay.window, after.relay.window,
       )
   }
 
-  claim @keeps_boards(old self, changed: transfer.board)
-  claim @keeps_laptops(old self, changed: (old @offers).get(transfer.upload)?.laptop)
-  claim @keeps_files(old self, changed: if transfer.board is none { transfer.upload } else { none })
+  claim @keeps_downloads(old self, changed: transfer.download)
+  claim @keeps_laptops(old self, changed: (old @uploads).get(transfer.upload)?.laptop)
+  claim @keeps_files(
+    old self,
+    changed: if transfer.download is none { transfer.upload } else { none },
+  )
 
   // The lists change just when one is taken, which is only once, and by the whole of that upload.
   claim @keeps_verdicts(old self, judged: transfer.upload)
-  claim if (old @offers).get(transfer.upload) is some(before)
+  claim if (old @uploads).get(transfer.upload) is some(before)
       and before.verdict is none
-      and @offers.get(transfer.upload) is some(after)
+      and @uploads.get(transfer.upload) is some(after)
       and after.verdict == :taken {
     after.makes(old @lists, @lists)
   } else {
@@ -680,17 +684,17 @@ pub fn Hub.hear(edit self, transfer: Transfer, received: Packet, now: MonotonicT
   }
 
   // A board counts as served exactly when it has finished.
-  claim if @download(transfer.upload, transfer.board) is some(after) {
-    served = (old @offers)[transfer.upload].served
+  claim if @download(transfer.upload, transfer.download) is some(after) {
+    served = (old @uploads)[transfer.upload].served
     every board: Addr {
-      @offers[transfer.upload].served.has(board)
+      @uploads[transfer.upload].served.has(board)
         == (served.has(board)
           or (board == address_of(transfer.peer) and after.phase is :ended(:finished)))
     }
   }
 
   // A board's packet mutes just those of its transfers that it has left for one that has finished.
-  claim if @download(transfer.upload, transfer.board) is some(after)
+  claim if @download(transfer.upload, transfer.download) is some(after)
       and (old @reading).get(transfer.peer) is some(heard) {
     every peer, before in old @reading {
       is_left = after.phase is :ended(:finished) and before.is_left_for(heard, peer, transfer.peer)
@@ -698,38 +702,38 @@ pub fn Hub.hear(edit self, transfer: Transfer, received: Packet, now: MonotonicT
     }
   }
 
-  edit offer = @offers.get(transfer.upload) else return
-  if transfer.board is some(board) {
-    if not offer.relay.downloads.has(board) { return }
-    offer.relay.hear_board(board, received, now)
+  edit held = @uploads.get(transfer.upload) else return
+  if transfer.download is some(download) {
+    if not held.relay.downloads.has(download) { return }
+    held.relay.hear_board(download, received, now)
     if edit @reading.get(transfer.peer) is some(reader) {
       reader.heard_at = now
       reader.is_muted = false
     }
 
-    if offer.relay.downloads[board].phase is :ended(:finished) {
-      offer.served.add(address_of(transfer.peer))
+    if held.relay.downloads[download].phase is :ended(:finished) {
+      held.served.add(address_of(transfer.peer))
       @mute_earlier_readers(transfer.peer)
     }
 
     return wake_laptop(transfer.upload)
   }
 
-  had_begun = offer.relay.has_begun()
-  offer.relay.hear_laptop(received, now)
+  had_begun = held.relay.has_begun()
+  held.relay.hear_laptop(received, now)
   wake_boards(transfer.upload)
-  has_just_begun = not had_begun and offer.relay.has_begun()
-  has_new_list = offer.judge_list(edit @lists)
-  spec judged = offer
+  has_just_begun = not had_begun and held.relay.has_begun()
+  has_new_list = held.judge_list(edit @lists)
+  spec judged = held
   if has_new_list { refuse_unlisted(edit @waiting, edit @refusals, @lists) }
   if has_just_begun {
-    @retire_older_uploads(transfer.upload, offer.laptop, offer.target)
+    @retire_older_uploads(transfer.upload, held.laptop, held.target)
   }
 
-  prove @keeps_boards(old self, changed: none)
+  prove @keeps_downloads(old self, changed: none)
   if has_just_begun or has_new_list { @join_waiting_boards() }
-  prove @keeps_boards(old self, changed: none)
-  prove @offers.get(transfer.upload) is some(after)
+  prove @keeps_downloads(old self, changed: none)
+  prove @uploads.get(transfer.upload) is some(after)
     and after.target == judged.target
     and after.verdict == judged.verdict
     and identical(after.relay.window, judged.relay.window)
@@ -790,13 +794,13 @@ fn refuse_unlisted(edit waiting: Map<Peer, Waiter>, edit refusals: Map<Peer, Tex
 fn Hub.join_waiting_boards(edit self) {
   claim @has_joined_all()
   claim every peer, waiter in old @waiting { @has_request(peer, waiter.request) }
-  claim @keeps_boards(old self, changed: none) and @keeps_uploads(old self)
+  claim @keeps_downloads(old self, changed: none) and @keeps_uploads(old self)
 
   peers = @waiting.keys()
   for done, peer in peers {
-    invariant @keeps_boards(old self, changed: none) and @keeps_uploads(old self)
+    invariant @keeps_downloads(old self, changed: none) and @keeps_uploads(old self)
     invariant every left, waiter in @waiting { (old @waiting).get(left) == waiter }
-    invariant every held, waiter in old @waiting { @has_request(held, waiter.request) }
+    invariant every asker, waiter in old @waiting { @has_request(asker, waiter.request) }
     invariant every left in peers[done..] { @waiting.has(left) }
     invariant every left, waiter in @waiting {
       peers[done..].has(left) or @has_nothing_for(waiter.request.name, address_of(left))
@@ -819,17 +823,17 @@ fn Hub.join_waiting_boards(edit self) {
 // has all arrived. One that was coming from its port is over, since a port has only one transfer at
 // a time.
 fn Hub.retire_older_uploads(edit self, newest: UploadId, laptop: Peer, wanted: Target) {
-  claim @keeps_boards(old self, changed: none) and @keeps_files(old self, changed: none)
+  claim @keeps_downloads(old self, changed: none) and @keeps_files(old self, changed: none)
   claim @opens_nothing(old self) and @keeps_laptops(old self, changed: laptop)
-  claim identical(@offers.get(newest), (old @offers).get(newest))
+  claim identical(@uploads.get(newest), (old @uploads).get(newest))
 
-  for upload, edit offer in @offers {
+  for upload, edit held in @uploads {
     if upload == newest { continue }
-    if offer.target == wanted and offer.relay.has_begun() and not offer.is_list() {
-      offer.relay.mark_replaced()
+    if held.target == wanted and held.relay.has_begun() and not held.is_list() {
+      held.relay.mark_replaced()
     }
 
-    if offer.laptop == laptop { offer.relay.abandon() }
+    if held.laptop == laptop { held.relay.abandon() }
     wake_laptop(upload)
   }
 }
@@ -837,27 +841,27 @@ fn Hub.retire_older_uploads(edit self, newest: UploadId, laptop: Peer, wanted: T
 pub fn Hub.next_step(edit self, transfer: Transfer, now: MonotonicTime) -> Step {
   // A board gets the step of its own transfer, with the bytes of its own upload. If that's gone, it
   // isn't sent a block or told that it has finished.
-  claim if transfer.board is not none {
-    @keeps_boards(old self, changed: transfer.board) and @keeps_files(old self, changed: none)
+  claim if transfer.download is not none {
+    @keeps_downloads(old self, changed: transfer.download) and @keeps_files(old self, changed: none)
   }
 
-  claim if (old self).download(transfer.upload, transfer.board) is some(before) {
-    @download(transfer.upload, transfer.board) is some(after)
+  claim if (old self).download(transfer.upload, transfer.download) is some(before) {
+    @download(transfer.upload, transfer.download) is some(after)
       and before.steps_to(
         after,
         result,
-        @offers[transfer.upload].relay.window,
+        @uploads[transfer.upload].relay.window,
         now,
         (old @reading).get(transfer.peer)?.is_muted == true,
       )
-  } else if transfer.board is not none {
+  } else if transfer.download is not none {
     result is :end(:moved_on | :failed(:upload_failed))
   }
 
   // The laptop gets the step of its own relay, unless its list was refused, and other uploads are
   // left alone.
-  claim if transfer.board is none and (old @offers).get(transfer.upload) is some(before) {
-    @offers.get(transfer.upload) is some(after)
+  claim if transfer.download is none and (old @uploads).get(transfer.upload) is some(before) {
+    @uploads.get(transfer.upload) is some(after)
       and if before.verdict is some(:refused(problem)) {
         before.is_list() and result == :end(:failed(problem))
       } else {
@@ -866,33 +870,34 @@ pub fn Hub.next_step(edit self, transfer: Transfer, now: MonotonicTime) -> Step 
   }
 
   // Once all of a list has arrived, its laptop is acknowledged only if it took effect.
-  claim if transfer.board is none and (old @offers).get(transfer.upload) is some(offer) {
-    if offer.is_list() and offer.relay.window.is_complete and result is :send(_) {
-      offer.verdict == :taken
+  claim if transfer.download is none and (old @uploads).get(transfer.upload) is some(held) {
+    if held.is_list() and held.relay.window.is_complete and result is :send(_) {
+      held.verdict == :taken
     }
   }
 
   claim every other: UploadId {
-    other == transfer.upload or identical(@offers.get(other), (old @offers).get(other))
+    other == transfer.upload or identical(@uploads.get(other), (old @uploads).get(other))
   }
 
   claim identical(@waiting, old @waiting)
 
-  edit offer = @offers.get(transfer.upload) else {
-    if transfer.board is none { return :end(:finished) }  // It was spent, and made way for another.
+  edit held = @uploads.get(transfer.upload) else {
+    // It was spent, and made way for another.
+    if transfer.download is none { return :end(:finished) }
     return :end(if @has_moved_on(transfer) { :moved_on } else { :failed(:upload_failed) })
   }
 
-  board = transfer.board else {
-    if offer.verdict is some(:refused(problem)) { return :end(:failed(problem)) }
-    boards_before = offer.relay.active_boards()
-    step = offer.relay.laptop_step(now)
-    if offer.relay.active_boards() < boards_before { wake_boards(transfer.upload) }
+  download = transfer.download else {
+    if held.verdict is some(:refused(problem)) { return :end(:failed(problem)) }
+    active_before = held.relay.active_downloads()
+    step = held.relay.laptop_step(now)
+    if held.relay.active_downloads() < active_before { wake_boards(transfer.upload) }
     return step
   }
 
-  if offer.relay.downloads.has(board) {
-    offer.relay.board_step(board, now, is_muted: @reading.get(transfer.peer)?.is_muted else false)
+  if held.relay.downloads.has(download) {
+    held.relay.board_step(download, now, is_muted: @reading.get(transfer.peer)?.is_muted else false)
   } else {
     :end(:moved_on)
   }
@@ -901,18 +906,18 @@ pub fn Hub.next_step(edit self, transfer: Transfer, now: MonotonicTime) -> Step 
 // It's safe to call this twice.
 pub fn Hub.close(edit self, transfer: Transfer) {
   claim @keeps_files(old self, changed: none) and identical(@waiting, old @waiting)
-  claim if transfer.board is not none {
-    @keeps_boards(old self, changed: transfer.board) and @keeps_uploads(old self)
+  claim if transfer.download is not none {
+    @keeps_downloads(old self, changed: transfer.download) and @keeps_uploads(old self)
   }
 
-  claim if transfer.board is none {
-    not @offers.has(transfer.upload) and every other: UploadId {
-      other == transfer.upload or identical(@offers.get(other), (old @offers).get(other))
+  claim if transfer.download is none {
+    not @uploads.has(transfer.upload) and every other: UploadId {
+      other == transfer.upload or identical(@uploads.get(other), (old @uploads).get(other))
     }
   }
 
-  if transfer.board is none {
-    @offers.swap_remove(transfer.upload)
+  if transfer.download is none {
+    @uploads.swap_remove(transfer.upload)
     wake_boards(transfer.upload)
   } else if not @has_moved_on(transfer) {
     @remove_reader(transfer.peer)

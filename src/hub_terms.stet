@@ -3,7 +3,7 @@ part of hub
 
 // The rule for which boards may have an upload. Claims use this and not `suits`, so that a slip in
 // one of the two is caught.
-spec fn Offer.is_open_to(self, name: Str, board: Addr, lists: Lists) -> Bool {
+spec fn HeldUpload.is_open_to(self, name: Str, board: Addr, lists: Lists) -> Bool {
   is_for_board = match @target.board {
     some(addressee) => addressee == board
     none => true
@@ -25,7 +25,7 @@ spec fn Reader.is_left_for(self, finished: Reader, peer: Peer, finisher: Peer) -
 }
 
 spec fn Hub.has_nothing_for(self, name: Str, board: Addr) -> Bool {
-  every _, offer in @offers { not offer.is_open_to(name, board, @lists) }
+  every _, held in @uploads { not held.is_open_to(name, board, @lists) }
 }
 
 spec fn Hub.has_joined_all(self) -> Bool {
@@ -36,7 +36,7 @@ spec fn Hub.has_joined_all(self) -> Bool {
 spec fn Hub.starts_only_listed(self, before: Hub) -> Bool {
   every peer, reader in @reading {
     (before.reading.get(peer) is some(earlier)
-        and earlier.board == reader.board
+        and earlier.download == reader.download
         and earlier.request == reader.request)
       or not @lists.leaves_out(reader.request.name, address_of(peer))
   }
@@ -44,17 +44,17 @@ spec fn Hub.starts_only_listed(self, before: Hub) -> Bool {
 
 // Whether no verdict has changed, and none has been given except perhaps for one upload.
 spec fn Hub.keeps_verdicts(self, before: Hub, judged: UploadId?) -> Bool {
-  every upload, offer in @offers {
-    match before.offers.get(upload) {
+  every upload, held in @uploads {
+    match before.uploads.get(upload) {
       some(earlier) =>
-        offer.verdict == earlier.verdict or (upload == judged and earlier.verdict is none)
-      none => offer.verdict is none
+        held.verdict == earlier.verdict or (upload == judged and earlier.verdict is none)
+      none => held.verdict is none
     }
   }
 }
 
 // Whether a list has its verdict, or else is unfinished, within its limit and not short of room.
-spec fn Offer.is_judged(self) -> Bool {
+spec fn HeldUpload.is_judged(self) -> Bool {
   @verdict is not none
     or (not @relay.window.is_complete
       and @relay.window.uploaded.size <= 16_384
@@ -62,7 +62,7 @@ spec fn Offer.is_judged(self) -> Bool {
 }
 
 // Whether this upload is a whole list, and is all that differs between two sets of lists.
-spec fn Offer.makes(self, before: Lists, after: Lists) -> Bool {
+spec fn HeldUpload.makes(self, before: Lists, after: Lists) -> Bool {
   @is_list()
     and @relay.window.is_complete
     and @relay.window.uploaded.size <= 16_384
@@ -77,64 +77,64 @@ spec fn Hub.requests_for(self, name: Str, board: Addr) -> Int {
 
 // Whether no upload is open to a board that it wasn't open to before.
 spec fn Hub.opens_nothing(self, before: Hub) -> Bool {
-  every upload, offer in @offers {
-    if offer.relay.is_open() {
-      before.offers.get(upload) is some(earlier)
+  every upload, held in @uploads {
+    if held.relay.is_open() {
+      before.uploads.get(upload) is some(earlier)
         and earlier.relay.is_open()
-        and earlier.target == offer.target
-        and every board in earlier.served { offer.served.has(board) }
+        and earlier.target == held.target
+        and every board in earlier.served { held.served.has(board) }
     }
   }
 }
 
-spec fn Hub.download(self, upload: UploadId, board: BoardId?) -> Download? {
-  (try @offers.get(upload)).relay.downloads.get(try board)
+spec fn Hub.download(self, upload: UploadId, id: DownloadId?) -> Download? {
+  (try @uploads.get(upload)).relay.downloads.get(try id)
 }
 
 // Whether every board's transfer is just as it was, except perhaps for one.
-spec fn Hub.keeps_boards(self, before: Hub, changed: BoardId?) -> Bool {
-  every upload, offer in before.offers {
-    every board, download in offer.relay.downloads {
-      board == changed or @download(upload, board) == download
+spec fn Hub.keeps_downloads(self, before: Hub, changed: DownloadId?) -> Bool {
+  every upload, held in before.uploads {
+    every id, download in held.relay.downloads {
+      id == changed or @download(upload, id) == download
     }
   }
 }
 
 // Whether every upload that's still there has just the bytes that it had, except perhaps for one.
 spec fn Hub.keeps_files(self, before: Hub, changed: UploadId?) -> Bool {
-  every upload, offer in before.offers {
-    if upload != changed and @offers.get(upload) is some(after) {
-      identical(after.relay.window, offer.relay.window)
+  every upload, held in before.uploads {
+    if upload != changed and @uploads.get(upload) is some(after) {
+      identical(after.relay.window, held.relay.window)
     }
   }
 }
 
 // Whether the uploads are just as they were, apart from who is reading them.
 spec fn Hub.keeps_uploads(self, before: Hub) -> Bool {
-  every upload, offer in before.offers {
-    @offers.get(upload) is some(after)
-      and after.laptop == offer.laptop
-      and after.target == offer.target
-      and after.relay.upload == offer.relay.upload
-      and identical(after.relay.window, offer.relay.window)
+  every upload, held in before.uploads {
+    @uploads.get(upload) is some(after)
+      and after.laptop == held.laptop
+      and after.target == held.target
+      and after.relay.upload == held.relay.upload
+      and identical(after.relay.window, held.relay.window)
   }
 }
 
 // Whether the uploads from every other port are just where they were. Only a complete one may be
 // gone.
 spec fn Hub.keeps_laptops(self, before: Hub, changed: Peer?) -> Bool {
-  every upload, offer in before.offers {
-    offer.laptop == changed or match @offers.get(upload) {
-      some(after) => after.laptop == offer.laptop and after.relay.upload == offer.relay.upload
-      none => offer.relay.window.is_complete
+  every upload, held in before.uploads {
+    held.laptop == changed or match @uploads.get(upload) {
+      some(after) => after.laptop == held.laptop and after.relay.upload == held.relay.upload
+      none => held.relay.window.is_complete
     }
   }
 }
 
 spec fn Hub.has_stopped_repeats(self, laptop: Peer) -> Bool {
-  every _, offer in @offers {
-    if offer.laptop == laptop and offer.relay.upload.phase is :complete(_) {
-      offer.relay.upload.repeats.is_stopped
+  every _, held in @uploads {
+    if held.laptop == laptop and held.relay.upload.phase is :complete(_) {
+      held.relay.upload.repeats.is_stopped
     }
   }
 }
@@ -173,11 +173,11 @@ spec fn Hub.has_request(self, peer: Peer, request: Request) -> Bool {
 }
 
 spec fn Hub.has_upload(self, laptop: Peer, request: Request) -> Bool {
-  any _, offer in @offers {
-    offer.laptop == laptop
-      and offer.request == request
-      and offer.relay.upload.phase is :inviting
-      and offer.relay.upload.blocks_done == 0
+  any _, held in @uploads {
+    held.laptop == laptop
+      and held.request == request
+      and held.relay.upload.phase is :inviting
+      and held.relay.upload.blocks_done == 0
   }
 }
 
@@ -187,18 +187,19 @@ spec fn Hub.has_just_joined(self, before: Hub, peer: Peer) -> Bool {
   opaque
 
   reader = @reading.get(peer) else return false
-  chosen = before.offers.get(reader.upload) else return false
+  chosen = before.uploads.get(reader.upload) else return false
   name = reader.request.name
   chosen.is_open_to(name, address_of(peer), before.lists)
-    and (chosen.target.board is not none or every _, offer in before.offers {
-      offer.target.board is none or not offer.is_open_to(name, address_of(peer), before.lists)
+    and (chosen.target.board is not none or every _, held in before.uploads {
+      held.target.board is none or not held.is_open_to(name, address_of(peer), before.lists)
     })
-    and @download(reader.upload, reader.board) is some(download)
+    and @download(reader.upload, reader.download) is some(download)
     and download.address == address_of(peer)
     and download.blocks_done == 0
     and download.phase is :offering(_) | :ready
     and @unstarted.size == before.unstarted.size + 1
-    and @unstarted.last() == Transfer { peer, name, upload: reader.upload, board: reader.board }
+    and @unstarted.last()
+      == Transfer { peer, name, upload: reader.upload, download: reader.download }
 }
 
 // For claims, which can't make a call that edits.

@@ -25,12 +25,12 @@ pub data Settings {
   patience: Duration,  // how long one board may keep others waiting, in all
 }
 
-pub type BoardId = distinct Int
+pub type DownloadId = distinct Int
 
 pub type Relay {
   pub readonly window: Window,
   pub readonly upload: Upload,
-  pub readonly downloads: Map<BoardId, Download> = Map(),
+  pub readonly downloads: Map<DownloadId, Download> = Map(),
   pub readonly settings: Settings,
   holdups: Holdups = Holdups(),
   is_replaced: Bool = false,
@@ -82,7 +82,7 @@ pub fn Relay.mark_replaced(edit self) { @is_replaced = true }
 // Ends an unfinished upload without a word to the laptop.
 pub fn Relay.abandon(edit self) { @upload.stop(:moved_on) }
 
-pub fn Relay.join(edit self, id: BoardId, address: Addr, asked: Options) {
+pub fn Relay.join(edit self, id: DownloadId, address: Addr, asked: Options) {
   // A board may join only while the file's beginning is still held.
   proved require @window.start == 0
   claim @downloads.has(id) and @downloads[id].blocks_done == 0
@@ -115,13 +115,13 @@ fn Relay.size_to_report(self) -> Size? {
   if @window.is_complete and @window.end() > 0 { @window.end() } else { @upload.announced_size() }
 }
 
-pub fn Relay.leave(edit self, id: BoardId) {
+pub fn Relay.leave(edit self, id: DownloadId) {
   claim not @downloads.has(id) and @differs_only_in(old self, id)
 
   @downloads.swap_remove(id)
 }
 
-pub fn Relay.hear_board(edit self, id: BoardId, received: Packet, now: MonotonicTime) {
+pub fn Relay.hear_board(edit self, id: DownloadId, received: Packet, now: MonotonicTime) {
   proved require @downloads.has(id)
   claim @downloads.has(id) and (old @downloads)[id].hears_to(@downloads[id], received, now)
   claim @differs_only_in(old self, id)
@@ -152,7 +152,7 @@ pub fn Relay.hear_board(edit self, id: BoardId, received: Packet, now: Monotonic
 
 pub fn Relay.board_step(
   edit self,
-  id: BoardId,
+  id: DownloadId,
   now: MonotonicTime,
   is_muted: Bool = false,
 ) -> Step {
@@ -327,7 +327,7 @@ fn Relay.shared_time(self, download: Download, now: MonotonicTime) -> Duration? 
 // A board is in the way while another is starved, and the window can't move without losing bytes
 // that this one needs.
 fn Relay.drop_laggards(edit self, now: MonotonicTime) {
-  claim every id: BoardId { @downloads.has(id) == (old @downloads).has(id) }
+  claim every id: DownloadId { @downloads.has(id) == (old @downloads).has(id) }
   claim every id, before in old @downloads { (old self).is_judged(before, @downloads[id], now) }
   claim every board: Addr {
     @holdups.by(board).total(now) == (old @holdups).by(board).total(now)
@@ -394,7 +394,9 @@ fn Relay.next_drop(self, now: MonotonicTime) -> MonotonicTime {
   soonest
 }
 
-pub fn Relay.active_boards(self) -> Int { @downloads.count((_, download) => download.is_active()) }
+pub fn Relay.active_downloads(self) -> Int {
+  @downloads.count((_, download) => download.is_active())
+}
 
 // Reading half a window ahead lets both sides work at once. Discarding no sooner than that keeps
 // the beginning for other boards, and for one that asks, gives up and asks again, as PXE does.

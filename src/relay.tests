@@ -1,11 +1,11 @@
 import ./helpers { address, at, sample_file }
 
 const settings = Settings { buffer: 1024, keep: 5m, patience: 3s }
-const first = BoardId(1)
-const second = BoardId(2)
+const first = DownloadId(1)
+const second = DownloadId(2)
 
 // Joins a board that has an address to itself.
-fn Relay.add(edit self, id: BoardId, asked: Options) { @join(id, address(Int(id)), asked) }
+fn Relay.add(edit self, id: DownloadId, asked: Options) { @join(id, address(Int(id)), asked) }
 
 // A relay with a laptop that answers at once, in blocks of 100 bytes.
 type Bench { relay: Relay, file: List<u8>, now: MonotonicTime = at(0s) }
@@ -30,7 +30,7 @@ fn Bench.run_laptop(edit self) -> Step {
 }
 
 // Has a board read until it has to wait, or for at most this many packets.
-fn Bench.read(edit self, id: BoardId, max_packets: Int = 1000) -> List<u8> {
+fn Bench.read(edit self, id: DownloadId, max_packets: Int = 1000) -> List<u8> {
   var received = List<u8>()
   for _ in 0..max_packets {
     :send(sent) = @relay.board_step(id, @now) else break
@@ -145,7 +145,7 @@ test "a board that's a window behind is dropped once it has kept another waiting
 }
 
 // The first board has read all that there is, and each of these holds it up from the start.
-fn held_up_by(ids: [BoardId], asked: Options = Options {}) -> Bench {
+fn held_up_by(ids: [DownloadId], asked: Options = Options {}) -> Bench {
   var bench = Bench(5000)
   bench.relay.add(first, Options { block_size: 100 })
   for id in ids { bench.relay.add(id, asked) }
@@ -153,11 +153,11 @@ fn held_up_by(ids: [BoardId], asked: Options = Options {}) -> Bench {
   bench
 }
 
-fn Bench.send_at(edit self, id: BoardId, times: [Duration]) {
+fn Bench.send_at(edit self, id: DownloadId, times: [Duration]) {
   for time in times { expect @relay.board_step(id, at(time)) is :send(_) }
 }
 
-fn Bench.patience_used(self, id: BoardId, time: Duration) -> Duration {
+fn Bench.patience_used(self, id: DownloadId, time: Duration) -> Duration {
   @relay.downloads[id].patience.used.total(at(time))
 }
 
@@ -185,7 +185,7 @@ test "a board gets nothing back for a packet that was sent once, even just after
 }
 
 test "one board's loss gives nothing back to another" {
-  third = BoardId(3)
+  third = DownloadId(3)
   var bench = held_up_by([second, third])
   for id in [second, third] { bench.send_at(id, [0s, 1s]) }
 

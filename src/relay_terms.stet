@@ -10,8 +10,8 @@ pub spec fn Relay.is_open(self) -> Bool {
 }
 
 // Whether nothing has changed but one board's transfer.
-pub spec fn Relay.differs_only_in(self, before: Relay, id: BoardId) -> Bool {
-  identical(self, Relay { ..before, downloads: @downloads }) and every other: BoardId {
+pub spec fn Relay.differs_only_in(self, before: Relay, id: DownloadId) -> Bool {
+  identical(self, Relay { ..before, downloads: @downloads }) and every other: DownloadId {
     other == id or @downloads.get(other) == before.downloads.get(other)
   }
 }
