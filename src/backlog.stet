@@ -12,16 +12,17 @@ pub type Backlog { downloads: Set<DownloadId> = Set() }
 pub fn Backlog.new() -> Backlog { Backlog {} }
 
 pub fn Backlog.add(edit self, transfer: Transfer) {
-  @downloads.add(transfer.download else return)
+  :download(id) = transfer.direction else return
+  @downloads.add(id)
   transfer.news().wake_all()
 }
 
 pub fn Backlog.has(self, transfer: Transfer) -> Bool {
-  transfer.download is some(id) and @downloads.has(id)
+  transfer.direction is :download(id) and @downloads.has(id)
 }
 
 pub fn Backlog.remove(edit self, transfer: Transfer) {
-  if transfer.download is some(id) and @downloads.swap_remove(id) and @is_empty() {
+  if transfer.direction is :download(id) and @downloads.swap_remove(id) and @is_empty() {
     cleared.wake_all()
   }
 }

@@ -30,12 +30,14 @@ const board_news = tasks.Notify.new()
 
 pub type UploadId = distinct Int
 
-// A board's transfer, or the laptop's if it has no download.
-pub data Transfer { peer: Peer, name: Text, upload: UploadId, download: DownloadId? = none }
+pub type Direction = upload | download(DownloadId)
+
+// What one task serves. That's the laptop's side of an upload, or one board's download of it.
+pub data Transfer { peer: Peer, name: Text, upload: UploadId, direction: Direction }
 
 // This is woken when the transfer's next step may have changed.
 pub fn Transfer.news(self) -> tasks.Notify {
-  (if @download is none { laptop_news } else { board_news }).derive(Int(@upload))
+  (if @direction is :upload { laptop_news } else { board_news }).derive(Int(@upload))
 }
 
 fn wake_laptop(upload: UploadId) { laptop_news.derive(Int(upload)).wake_all() }
@@ -136,6 +138,10 @@ type Reader {
   is_muted: Bool = false,  // whether it gets no resends, since its board seems to have left it
 }
 
+fn Reader.transfer(self, peer: Peer) -> Transfer {
+  Transfer { peer, name: @request.name, upload: @upload, direction: :download(@download) }
+}
+
 // Whether a repeat of the request shows that the board has forgotten its transfer. It would then
 // take a block that's numbered 1 for the start of its file, in blocks of the default size.
 fn Reader.was_reset(self, now: MonotonicTime) -> Bool {
@@ -206,13 +212,13 @@ pub type Hub {
   }
 
   // Only a laptop's packet changes a list, and no board starts to read a name that's left out.
-  claim every method except [hear] {
+  claim every method except [hear, hear_laptop] {
     identical(@lists, old @lists) and @keeps_verdicts(old self, judged: none)
   }
   claim every method { @starts_only_listed(old self) }
 
   // Only a board's packet mutes a transfer.
-  claim every method except [hear, mute_earlier_readers] {
+  claim every method except [hear, hear_board, mute_earlier_readers] {
     every peer, reader in @reading {
       if reader.is_muted { (old @reading).get(peer) == reader }
     }
@@ -247,7 +253,7 @@ pub fn Hub.transfers_bearing_on(self, asker: Peer) -> List<Transfer> {
   @reading.filter_map((peer, reader) => {
     is_finishing = address_of(peer) == address_of(asker) and @phase_of(reader) is some(:sent(true))
     if peer != asker and not is_finishing { return none }
-    Transfer { peer, name: reader.request.name, upload: reader.upload, download: reader.download }
+    reader.transfer(peer)
   })
 }
 
@@ -517,7 +523,7 @@ fn Hub.add_upload(edit self, peer: Peer, request: Request, now: MonotonicTime) -
   @uploads[upload] = HeldUpload { laptop: peer, request, target: target.parse(request.name), relay }
   prove @opens_nothing(old self) and @keeps_verdicts(old self, judged: none)
   prove if (old self).has_joined_all() { @has_joined_all() }
-  @start(Transfer { peer, name: request.name, upload })
+  @start(Transfer { peer, name: request.name, upload, direction: :upload })
   none
 }
 
@@ -602,7 +608,7 @@ fn Hub.try_to_join(edit self, peer: Peer) {
   @uploads[upload].relay.join(download, address_of(peer), request.options)
   @waiting.swap_remove(peer)
   @reading[peer] = Reader { request, upload, download, turn: waiter.turn }
-  @start(Transfer { peer, name: request.name, upload, download })
+  @start(Transfer { peer, name: request.name, upload, direction: :download(download) })
   wake_laptop(upload)  // The board may be in the others' way already.
 }
 
@@ -638,105 +644,72 @@ pub fn Hub.next_refusal(edit self) -> Refusal? {
   Refusal { peer, name: try @refusals.swap_remove(peer) }
 }
 
-fn Hub.has_moved_on(self, transfer: Transfer) -> Bool {
-  transfer.download is not none and @reading.get(transfer.peer)?.download != transfer.download
+// Whether a board's port has gone on from this download to another request.
+fn Hub.has_moved_on(self, peer: Peer, download: DownloadId) -> Bool {
+  @reading.get(peer)?.download != download
 }
 
 pub fn Hub.hear(edit self, transfer: Transfer, received: Packet, now: MonotonicTime) {
-  // A packet reaches the transfer that it's for, and no other board or file.
-  claim if (old self).download(transfer.upload, transfer.download) is some(before) {
-    @download(transfer.upload, transfer.download) is some(after)
-      and before.hears_to(after, received, now)
+  claim match transfer.direction {
+    :upload => @has_heard_laptop(old self, transfer.upload, received)
+    :download(id) => @has_heard_board(old self, transfer, id, received, now)
   }
 
-  claim if transfer.download is none and (old @uploads).get(transfer.upload) is some(before) {
-    @uploads.get(transfer.upload) is some(after)
-      and before.relay.upload.hears_to(
-        after.relay.upload, received, before.relay.window, after.relay.window,
-      )
+  match transfer.direction {
+    :upload => @hear_laptop(transfer.upload, received, now)
+    :download(id) => @hear_board(transfer, id, received, now)
   }
+}
 
-  claim @keeps_downloads(old self, changed: transfer.download)
-  claim @keeps_laptops(old self, changed: (old @uploads).get(transfer.upload)?.laptop)
-  claim @keeps_files(
-    old self,
-    changed: if transfer.download is none { transfer.upload } else { none },
-  )
-
-  // The lists change just when one is taken, which is only once, and by the whole of that upload.
-  claim @keeps_verdicts(old self, judged: transfer.upload)
-  claim if (old @uploads).get(transfer.upload) is some(before)
-      and before.verdict is none
-      and @uploads.get(transfer.upload) is some(after)
-      and after.verdict == :taken {
-    after.makes(old @lists, @lists)
-  } else {
-    identical(@lists, old @lists)
-  }
-
-  // A waiting request is refused if its list now leaves its name out, and none is forgotten.
-  claim every peer, waiter in old @waiting {
-    if @lists.leaves_out(waiter.request.name, address_of(peer)) {
-      @refusals.get(peer) == waiter.request.name
-    } else {
-      @has_request(peer, waiter.request)
-    }
-  }
-
-  // A board counts as served exactly when it has finished.
-  claim if @download(transfer.upload, transfer.download) is some(after) {
-    served = (old @uploads)[transfer.upload].served
-    every board: Addr {
-      @uploads[transfer.upload].served.has(board)
-        == (served.has(board)
-          or (board == address_of(transfer.peer) and after.phase is :ended(:finished)))
-    }
-  }
-
-  // A board's packet mutes just those of its transfers that it has left for one that has finished.
-  claim if @download(transfer.upload, transfer.download) is some(after)
-      and (old @reading).get(transfer.peer) is some(heard) {
-    every peer, before in old @reading {
-      is_left = after.phase is :ended(:finished) and before.is_left_for(heard, peer, transfer.peer)
-      @reading.get(peer)?.is_muted == (peer != transfer.peer and (before.is_muted or is_left))
-    }
-  }
+fn Hub.hear_board(
+  edit self,
+  transfer: Transfer,
+  id: DownloadId,
+  received: Packet,
+  now: MonotonicTime,
+) {
+  claim @has_heard_board(old self, transfer, id, received, now)
 
   edit held = @uploads.get(transfer.upload) else return
-  if transfer.download is some(download) {
-    if not held.relay.downloads.has(download) { return }
-    held.relay.hear_board(download, received, now)
-    if edit @reading.get(transfer.peer) is some(reader) {
-      reader.heard_at = now
-      reader.is_muted = false
-    }
-
-    if held.relay.downloads[download].phase is :ended(:finished) {
-      held.served.add(address_of(transfer.peer))
-      @mute_earlier_readers(transfer.peer)
-    }
-
-    return wake_laptop(transfer.upload)
+  if not held.relay.downloads.has(id) { return }
+  held.relay.hear_board(id, received, now)
+  if edit @reading.get(transfer.peer) is some(reader) {
+    reader.heard_at = now
+    reader.is_muted = false
   }
 
+  if held.relay.downloads[id].phase is :ended(:finished) {
+    held.served.add(address_of(transfer.peer))
+    @mute_earlier_readers(transfer.peer)
+  }
+
+  wake_laptop(transfer.upload)
+}
+
+fn Hub.hear_laptop(edit self, upload: UploadId, received: Packet, now: MonotonicTime) {
+  claim @has_heard_laptop(old self, upload, received)
+
+  edit held = @uploads.get(upload) else return
   had_begun = held.relay.has_begun()
   held.relay.hear_laptop(received, now)
-  wake_boards(transfer.upload)
+  wake_boards(upload)
   has_just_begun = not had_begun and held.relay.has_begun()
   has_new_list = held.judge_list(edit @lists)
   spec judged = held
   if has_new_list { refuse_unlisted(edit @waiting, edit @refusals, @lists) }
-  if has_just_begun {
-    @retire_older_uploads(transfer.upload, held.laptop, held.target)
-  }
+  if has_just_begun { @retire_older_uploads(upload, held.laptop, held.target) }
 
   prove @keeps_downloads(old self, changed: none)
   if has_just_begun or has_new_list { @join_waiting_boards() }
   prove @keeps_downloads(old self, changed: none)
-  prove @uploads.get(transfer.upload) is some(after)
+  prove @uploads.get(upload) is some(after)
     and after.target == judged.target
     and after.verdict == judged.verdict
     and identical(after.relay.window, judged.relay.window)
+  prove @keeps_files(old self, changed: upload)
+  prove @keeps_verdicts(old self, judged: upload)
+  prove @changes_lists_only_by(old self, upload)
+  prove @refuses_just_unlisted(old self)
 }
 
 // A board that counts its ports up from power-on may be about to ask for its next file from a port
@@ -841,12 +814,13 @@ fn Hub.retire_older_uploads(edit self, newest: UploadId, laptop: Peer, wanted: T
 pub fn Hub.next_step(edit self, transfer: Transfer, now: MonotonicTime) -> Step {
   // A board gets the step of its own transfer, with the bytes of its own upload. If that's gone, it
   // isn't sent a block or told that it has finished.
-  claim if transfer.download is not none {
-    @keeps_downloads(old self, changed: transfer.download) and @keeps_files(old self, changed: none)
+  claim if transfer.direction is :download(_) {
+    @keeps_downloads(old self, changed: transfer.download_id())
+      and @keeps_files(old self, changed: none)
   }
 
-  claim if (old self).download(transfer.upload, transfer.download) is some(before) {
-    @download(transfer.upload, transfer.download) is some(after)
+  claim if (old self).download_of(transfer) is some(before) {
+    @download_of(transfer) is some(after)
       and before.steps_to(
         after,
         result,
@@ -854,13 +828,13 @@ pub fn Hub.next_step(edit self, transfer: Transfer, now: MonotonicTime) -> Step 
         now,
         (old @reading).get(transfer.peer)?.is_muted == true,
       )
-  } else if transfer.download is not none {
+  } else if transfer.direction is :download(_) {
     result is :end(:moved_on | :failed(:upload_failed))
   }
 
   // The laptop gets the step of its own relay, unless its list was refused, and other uploads are
   // left alone.
-  claim if transfer.download is none and (old @uploads).get(transfer.upload) is some(before) {
+  claim if transfer.direction is :upload and (old @uploads).get(transfer.upload) is some(before) {
     @uploads.get(transfer.upload) is some(after)
       and if before.verdict is some(:refused(problem)) {
         before.is_list() and result == :end(:failed(problem))
@@ -870,7 +844,7 @@ pub fn Hub.next_step(edit self, transfer: Transfer, now: MonotonicTime) -> Step 
   }
 
   // Once all of a list has arrived, its laptop is acknowledged only if it took effect.
-  claim if transfer.download is none and (old @uploads).get(transfer.upload) is some(held) {
+  claim if transfer.direction is :upload and (old @uploads).get(transfer.upload) is some(held) {
     if held.is_list() and held.relay.window.is_complete and result is :send(_) {
       held.verdict == :taken
     }
@@ -882,44 +856,55 @@ pub fn Hub.next_step(edit self, transfer: Transfer, now: MonotonicTime) -> Step 
 
   claim identical(@waiting, old @waiting)
 
-  edit held = @uploads.get(transfer.upload) else {
-    // It was spent, and made way for another.
-    if transfer.download is none { return :end(:finished) }
-    return :end(if @has_moved_on(transfer) { :moved_on } else { :failed(:upload_failed) })
+  match transfer.direction {
+    :upload => @laptop_step(transfer.upload, now)
+    :download(id) => @board_step(transfer, id, now)
   }
+}
 
-  download = transfer.download else {
-    if held.verdict is some(:refused(problem)) { return :end(:failed(problem)) }
-    active_before = held.relay.active_downloads()
-    step = held.relay.laptop_step(now)
-    if held.relay.active_downloads() < active_before { wake_boards(transfer.upload) }
-    return step
-  }
+fn Hub.laptop_step(edit self, upload: UploadId, now: MonotonicTime) -> Step {
+  // If it's gone, it was spent, and made way for another.
+  edit held = @uploads.get(upload) else return :end(:finished)
+  if held.verdict is some(:refused(problem)) { return :end(:failed(problem)) }
+  active_before = held.relay.active_downloads()
+  step = held.relay.laptop_step(now)
+  if held.relay.active_downloads() < active_before { wake_boards(upload) }
+  step
+}
 
-  if held.relay.downloads.has(download) {
-    held.relay.board_step(download, now, is_muted: @reading.get(transfer.peer)?.is_muted else false)
-  } else {
-    :end(:moved_on)
-  }
+fn Hub.board_step(edit self, transfer: Transfer, id: DownloadId, now: MonotonicTime) -> Step {
+  edit held = @uploads.get(transfer.upload) else return :end(
+    if @has_moved_on(transfer.peer, id) { :moved_on } else { :failed(:upload_failed) }
+  )
+
+  if not held.relay.downloads.has(id) { return :end(:moved_on) }
+  held.relay.board_step(id, now, is_muted: @reading.get(transfer.peer)?.is_muted else false)
 }
 
 // It's safe to call this twice.
 pub fn Hub.close(edit self, transfer: Transfer) {
   claim @keeps_files(old self, changed: none) and identical(@waiting, old @waiting)
-  claim if transfer.download is not none {
-    @keeps_downloads(old self, changed: transfer.download) and @keeps_uploads(old self)
+  claim if transfer.direction is :download(_) {
+    @keeps_downloads(old self, changed: transfer.download_id()) and @keeps_uploads(old self)
   }
 
-  claim if transfer.download is none {
+  claim if transfer.direction is :upload {
     not @uploads.has(transfer.upload) and every other: UploadId {
       other == transfer.upload or identical(@uploads.get(other), (old @uploads).get(other))
     }
   }
 
-  if transfer.download is none {
-    @uploads.swap_remove(transfer.upload)
-    wake_boards(transfer.upload)
-  } else if not @has_moved_on(transfer) {
-    @remove_reader(transfer.peer)
+  match transfer.direction {
+    :upload => @close_upload(transfer.upload)
+    :download(id) => @close_download(transfer.peer, id)
   }
+}
+
+fn Hub.close_upload(edit self, upload: UploadId) {
+  @uploads.swap_remove(upload)
+  wake_boards(upload)
+}
+
+fn Hub.close_download(edit self, peer: Peer, id: DownloadId) {
+  if not @has_moved_on(peer, id) { @remove_reader(peer) }
 }

@@ -87,8 +87,16 @@ spec fn Hub.opens_nothing(self, before: Hub) -> Bool {
   }
 }
 
-spec fn Hub.download(self, upload: UploadId, id: DownloadId?) -> Download? {
-  (try @uploads.get(upload)).relay.downloads.get(try id)
+spec fn Transfer.download_id(self) -> DownloadId? {
+  if @direction is :download(id) { id } else { none }
+}
+
+spec fn Hub.download(self, upload: UploadId, id: DownloadId) -> Download? {
+  (try @uploads.get(upload)).relay.downloads.get(id)
+}
+
+spec fn Hub.download_of(self, transfer: Transfer) -> Download? {
+  @download(transfer.upload, try transfer.download_id())
 }
 
 // Whether every board's transfer is just as it was, except perhaps for one.
@@ -199,7 +207,92 @@ spec fn Hub.has_just_joined(self, before: Hub, peer: Peer) -> Bool {
     and download.phase is :offering(_) | :ready
     and @unstarted.size == before.unstarted.size + 1
     and @unstarted.last()
-      == Transfer { peer, name, upload: reader.upload, download: reader.download }
+      == Transfer { peer, name, upload: reader.upload, direction: :download(reader.download) }
+}
+
+// The rules for a packet from a laptop, which takes the hub from `before` to `self`.
+spec fn Hub.has_heard_laptop(self, before: Hub, upload: UploadId, received: Packet) -> Bool {
+  // It reaches the upload that it's for, and no board or other file.
+  is_passed_on = match before.uploads.get(upload) {
+    some(earlier) => @uploads.get(upload) is some(after)
+      and earlier.relay.upload.hears_to(
+        after.relay.upload, received, earlier.relay.window, after.relay.window,
+      )
+    none => true
+  }
+
+  keeps_others = @keeps_downloads(before, changed: none)
+    and @keeps_laptops(before, changed: before.uploads.get(upload)?.laptop)
+    and @keeps_files(before, changed: upload)
+
+  is_passed_on
+    and keeps_others
+    and @changes_lists_only_by(before, upload)
+    and @refuses_just_unlisted(before)
+}
+
+// The lists change just when one is taken, which is only once, and by the whole of that upload.
+spec fn Hub.changes_lists_only_by(self, before: Hub, upload: UploadId) -> Bool {
+  @keeps_verdicts(before, judged: upload)
+    and if before.uploads.get(upload) is some(earlier)
+        and earlier.verdict is none
+        and @uploads.get(upload) is some(after)
+        and after.verdict == :taken {
+          after.makes(before.lists, @lists)
+        } else {
+          identical(@lists, before.lists)
+        }
+}
+
+// A waiting request is refused if its list now leaves its name out, and none is forgotten.
+spec fn Hub.refuses_just_unlisted(self, before: Hub) -> Bool {
+  every peer, waiter in before.waiting {
+    if @lists.leaves_out(waiter.request.name, address_of(peer)) {
+      @refusals.get(peer) == waiter.request.name
+    } else {
+      @has_request(peer, waiter.request)
+    }
+  }
+}
+
+// The rules for a packet from a board, which takes the hub from `before` to `self`.
+spec fn Hub.has_heard_board(
+  self,
+  before: Hub,
+  transfer: Transfer,
+  id: DownloadId,
+  received: Packet,
+  now: MonotonicTime,
+) -> Bool {
+  // It changes no other download, and no file, list or waiting request.
+  keeps_others = @keeps_downloads(before, changed: id)
+    and @keeps_uploads(before)
+    and @keeps_verdicts(before, judged: none)
+    and identical(@lists, before.lists)
+    and identical(@waiting, before.waiting)
+
+  earlier = before.download(transfer.upload, id)
+    else return keeps_others and @download(transfer.upload, id) is none
+
+  after = @download(transfer.upload, id) else return false
+  has_finished = after.phase is :ended(:finished)
+
+  // A board counts as served exactly when it has finished.
+  is_served = every board: Addr {
+    @uploads[transfer.upload].served.has(board)
+      == (before.uploads[transfer.upload].served.has(board)
+        or (board == address_of(transfer.peer) and has_finished))
+  }
+
+  // It mutes just those of its transfers that it has left for one that has finished.
+  is_muting_right = every peer, reader in before.reading {
+    if before.reading.get(transfer.peer) is some(heard) {
+      is_left = has_finished and reader.is_left_for(heard, peer, transfer.peer)
+      @reading.get(peer)?.is_muted == (peer != transfer.peer and (reader.is_muted or is_left))
+    }
+  }
+
+  earlier.hears_to(after, received, now) and keeps_others and is_served and is_muting_right
 }
 
 // For claims, which can't make a call that edits.

@@ -234,13 +234,13 @@ fn World.run_transfer(edit self, port: Size) {
     }
     :wait(_) => {}
     :end(outcome) => {
-      if outcome is :finished and transfer.download is not none {
+      if outcome is :finished and transfer.direction is :download(_) {
         @served.add((address_of(transfer.peer), transfer.upload))
       }
 
       // Only a terrible network makes the server give up on a laptop that's still there, and
       // hasn't lost its place in its file.
-      if outcome is :went_silent and transfer.download is none and @network is not :terrible {
+      if outcome is :went_silent and transfer.direction is :upload and @network is not :terrible {
         silent = @clients[client]
         expect silent.state is not :running
           or silent.server_port != port

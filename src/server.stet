@@ -185,7 +185,7 @@ fn hear(transfer: Transfer, sender: Peer, datagram: [u8]) {
 
 fn describe(transfer: Transfer, outcome: Outcome) -> LogLine {
   match outcome {
-    :finished if transfer.download is not none => "finished"
+    :finished if transfer.direction is :download(_) => "finished"
     :finished if target.parse(transfer.name).name == boot_list.file_name => "has closed its port"
     :finished => "is no longer held"
     :went_silent => "timed out"
@@ -196,6 +196,6 @@ fn describe(transfer: Transfer, outcome: Outcome) -> LogLine {
 }
 
 fn log(transfer: Transfer, event: LogLine) {
-  kind = if transfer.download is none { "upload" } else { "download" }
+  kind = if transfer.direction is :upload { "upload" } else { "download" }
   Log.line("the {kind} of {transfer.name} by {address_of(transfer.peer)} {event}")
 }
