@@ -10,7 +10,7 @@ import net { Peer }
 import tasks
 import ./boot_list { Lists }
 import ./download { Download }
-import ./packet { Options, Packet, Request }
+import ./packet { Packet, Request }
 import ./problem { Problem }
 import ./relay { DownloadId, Relay, Settings }
 import ./target { Target, address_of }

@@ -1,5 +1,6 @@
 import random
 import ./helpers { at }
+import ./packet { Options }
 import ./window
 
 fn new_hub() -> Hub { Hub(Settings { buffer: 1024, keep: 5m, patience: 3s }) }

@@ -74,23 +74,13 @@ fn Hub.add_upload(edit self, peer: Peer, request: Request, now: MonotonicTime) -
   }
 
   upload = UploadId(@new_id())
-  relay = Relay(@settings, @usable_options(peer, request), now)
+  may_be_a_copy = @uploads.any((_, held) => held.laptop == peer and held.request == request)
+  relay = Relay(@settings, request.options, now, may_be_a_copy)
   @uploads[upload] = HeldUpload { laptop: peer, request, target: target.parse(request.name), relay }
   prove @opens_nothing(old self) and @keeps_verdicts(old self, judged: none)
   prove if (old self).has_joined_all() { @has_joined_all() }
   @start(Transfer { peer, name: request.name, upload, direction: :upload })
   none
-}
-
-// A request that's the same as an earlier upload's may be only a late copy. curl, which announces
-// a size, listens to any port, and would skip a block of that upload if it heard the options again.
-fn Hub.usable_options(self, laptop: Peer, request: Request) -> Options {
-  may_be_a_copy = @uploads.any((_, held) => held.laptop == laptop and held.request == request)
-  if may_be_a_copy and request.options.file_size is not none {
-    Options { ..request.options, block_size: none }
-  } else {
-    request.options
-  }
 }
 
 // One that a board may still read again goes only if no other can.

@@ -2,6 +2,7 @@
 // time. Any packet may be lost or repeated, and blocks come in any order. Acknowledgments may be
 // late, but don't overtake each other.
 import random
+import ./grant
 import ./helpers { at, sample_file }
 import ./packet { BlockSize, Options, Packet }
 import ./upload { Upload }
@@ -39,7 +40,9 @@ fn Curl.hear(edit self, received: Packet) -> Packet? {
 
 // Returns none if curl doesn't succeed, and otherwise what the server has stored.
 fn try_upload(edit rng: random.Rng, file: [u8], block_size: BlockSize) -> Window? {
-  var upload = Upload(Options { block_size, file_size: file.size }), window = Window(1 << 20)
+  var window = Window(1 << 20)
+  var upload =
+    Upload(grant.for_laptop(Options { block_size, file_size: file.size }, window.capacity))
   var curl = Curl { file: copy file }, now = at(0s)
   var options = List<Packet>(), acks = Deque<Packet>(), blocks = List<Packet>()
   for _ in 0..200 {

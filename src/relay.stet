@@ -4,7 +4,8 @@ part relay_terms
 
 import addr { Addr }
 import ./download { Download }
-import ./packet { BlockSize, Options, Packet }
+import ./grant
+import ./packet { Options, Packet }
 import ./patience { Holdups }
 import ./stopwatch { Stopwatch }
 import ./transfer { Outcome, Step }
@@ -14,10 +15,6 @@ import ./window { Capacity, Window }
 // How long a complete upload stays, at least, in case its last acknowledgment was lost. curl sends
 // its last block again only every 73 s.
 const linger = 4m
-
-// The window moves by a whole upload block. So a board that a loss has left a buffer behind holds
-// up the others until it has read that much, and that time isn't given back.
-const max_upload_block_size = 8192
 
 pub data Settings {
   buffer: Capacity,    // how many bytes of an upload are held
@@ -50,15 +47,14 @@ pub type Relay {
   // Whatever the laptop asked for, no board has to read more than this to let the window move.
   claim @upload.block_size <= 8192
 
-pub fn Relay.new(settings: Settings, asked: Options, now: MonotonicTime) -> Relay {
-  window = Window(settings.buffer)
-  block_size = agreed_block_size(asked, window, limit: max_upload_block_size)
-  upload = Upload(Options { ..asked, block_size })
-  Relay { window, upload, settings, advanced_at: now }
-}
-
-fn agreed_block_size(asked: Options, window: Window, limit: BlockSize) -> BlockSize? {
-  min(min(try asked.block_size, limit), window.capacity / 2)
+pub fn Relay.new(
+  settings: Settings,
+  asked: Options,
+  now: MonotonicTime,
+  may_be_a_copy: Bool = false,
+) -> Relay {
+  upload = Upload(grant.for_laptop(asked, settings.buffer, may_be_a_copy))
+  Relay { window: Window(settings.buffer), upload, settings, advanced_at: now }
 }
 
 // Until its first block, an upload may be only a late copy of a request.
@@ -102,11 +98,7 @@ pub fn Relay.join(edit self, id: DownloadId, address: Addr, asked: Options) {
       }
   }
 
-  agreed = Options {
-    block_size: agreed_block_size(asked, @window, limit: packet.max_block_size),
-    file_size: if asked.file_size is none { none } else { @size_to_report() },
-  }
-
+  agreed = grant.for_board(asked, @settings.buffer, @size_to_report())
   @downloads[id] = Download(address, agreed, @settings.patience)
 }
 

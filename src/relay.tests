@@ -1,4 +1,5 @@
 import ./helpers { address, at, sample_file }
+import ./packet { BlockSize }
 
 const settings = Settings { buffer: 1024, keep: 5m, patience: 3s }
 const first = DownloadId(1)

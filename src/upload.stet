@@ -2,16 +2,12 @@
 // has been acknowledged, so holding back that acknowledgment makes it wait for the boards.
 part upload_terms
 
+import ./grant
 import ./invitation { Invitation }
 import ./packet { BlockSize, Options, Packet }
 import ./repeats { Repeats }
 import ./transfer { Outcome, Step, block_number }
 import ./window { Window }
-
-// curl starts its block numbers again whenever it hears the options, but reads on in its file. If
-// they come late and twice, it can send its first seven blocks under numbers that the server
-// acknowledges for others. If one of those ended the file, it would take that for success.
-const min_blocks_for_options = 8
 
 pub type Phase =
   | inviting              // The next block has been asked for, and the window has room for it.
@@ -51,16 +47,12 @@ pub type Upload {
     @block_size == (@agreed.block_size else 512)
   }
 
-pub fn Upload.new(asked: Options) -> Upload {
-  agreed = if needs_default_blocks(asked) { Options { ..asked, block_size: none } } else { asked }
-  Upload { block_size: agreed.block_size else packet.default_block_size, agreed }
-}
+pub fn Upload.new(agreed: Options) -> Upload {
+  proved require if agreed.file_size is some(file_size) and agreed.block_size is some(block_size) {
+    has_eight_blocks(file_size, block_size)
+  }
 
-// A pipe announces a size of 0, so it counts as a short file.
-fn needs_default_blocks(asked: Options) -> Bool {
-  file_size = asked.file_size else return false
-  block_size = asked.block_size else return false
-  file_size < min_blocks_for_options * max(block_size, packet.default_block_size)
+  Upload { block_size: agreed.block_size else packet.default_block_size, agreed }
 }
 
 // A client that's reading from a pipe announces a size of 0, so that means that it's unknown.
@@ -178,12 +170,12 @@ pub fn Upload.next_step(edit self, now: MonotonicTime) -> Step {
 
       // curl would take a repeat of 65,535 for an acknowledgment of the next block, which may have
       // been lost. An older number makes it send whichever of the two it has got to.
-      if latest == 65_535 and @invitation.attempts == 2 and @may_be_curl() {
+      if latest == 65_535 and @invitation.attempts == 2 and grant.may_be_curl(@agreed) {
         return :send(:ack(latest - 1))
       }
 
-      if @blocks_done > 0 or not @needs_options() { return :send(:ack(latest)) }
-      if not is_repeat or not @may_be_curl() { return :send(:agreed(@agreed)) }
+      if @blocks_done > 0 or not grant.is_told_to_laptop(@agreed) { return :send(:ack(latest)) }
+      if not is_repeat or not grant.may_be_curl(@agreed) { return :send(:agreed(@agreed)) }
 
       // A plain acknowledgment makes curl send its first block again, and doesn't make it skip one.
       @is_size_in_doubt = true
@@ -203,15 +195,6 @@ pub fn Upload.next_step(edit self, now: MonotonicTime) -> Step {
     :paused => transfer.wait_for_change()
     :ended(outcome) => :end(outcome)
   }
-}
-
-// curl announces a size unless it's told to use no options.
-fn Upload.may_be_curl(self) -> Bool { @agreed.file_size is not none }
-
-// curl skips a block of its file if it hears the options twice. So it's only told them if they
-// change the size of its blocks.
-fn Upload.needs_options(self) -> Bool {
-  if @may_be_curl() { @block_size != packet.default_block_size } else { @agreed != Options {} }
 }
 
 // Ends the transfer early, unless it's over already.
