@@ -1,6 +1,8 @@
 // The laptop's transfer, which fills a window. A TFTP client sends a block only when its last one
 // has been acknowledged, so holding back that acknowledgment makes it wait for the boards.
-part upload_terms
+//
+// This file has plain TFTP, and upload_curl.stet has what curl needs besides.
+part upload_curl, upload_terms
 
 import ./grant
 import ./invitation { Invitation }
@@ -23,6 +25,8 @@ pub type Upload {
   pub readonly invitation: Invitation = Invitation(),
   pub readonly repeats: Repeats = Repeats(),
   agreed: Options,
+
+  // The rest are for curl.
 
   // The number of the furthest empty block that has followed the file's end.
   pub readonly padding: u16? = none,
@@ -71,52 +75,39 @@ pub fn Upload.receive_block(edit self, edit window: Window, number: u16, bytes: 
     window.uploaded.ends_with(bytes)
   }
 
+  latest = block_number(@blocks_done)
   match @phase {
-    :inviting if number == block_number(@blocks_done + 1) => {
-      usual = packet.default_block_size
-      block_size = if @is_size_in_doubt and bytes.size == usual { usual } else { @block_size }
-      if bytes.size > block_size { return @stop(:failed(:block_too_large)) }
-      is_last = bytes.size < block_size
-      if @announced_size() is some(size) {
-        left = size - window.end()
-        if bytes.size > left or (is_last and bytes.size < left) {
-          return @stop(:failed(:wrong_size))
-        }
-      }
-
-      @latest_start = window.end()
-      window.add(bytes, is_last)
-      @block_size = block_size
-      @is_size_in_doubt = false
-      @blocks_done += 1
-      @phase = if is_last { :complete(number) } else { :paused }
-    }
+    :inviting if number == block_number(@blocks_done + 1) => @store(edit window, number, bytes)
 
     // Only a repeat of the last block is answered at once. Other duplicates are left to the timer,
     // because some clients send a block again for each duplicate acknowledgment.
-    :complete(_) if number == block_number(@blocks_done) => {
+    :inviting if number == latest => @invitation.mark_missed()
+    :complete(_) if number == latest => {
       // Other bytes are from the laptop's next upload, if it took a repeat for that one's answer.
       if window.block_at(@latest_start, @block_size) == bytes { @phase = :complete(number) }
     }
-    :inviting if number == block_number(@blocks_done) => @invitation.mark_missed()
-    :inviting if number == 1 => @has_started_over = true
-
-    :complete(_) if bytes.is_empty() and is_padding(number, last: block_number(@blocks_done)) => {
-      @phase = :complete(number)
-      if @padding is some(furthest) and furthest >= number { return }
-      @padding = number
-      @repeats.restart()
-    }
-    else => {}
+    else => @receive_stray_block(number, bytes)
   }
 }
 
-// curl won't stop at a block that's numbered 65,535 or 0, so it pads its file with empty ones. Its
-// block 1 may come without block 0, since it takes a repeat of 65,535 for an answer to that one.
-table is_padding(number: u16, last: u16) -> Bool {
-  0 or 1 | 65_535 => true
-  1      | 0      => true
-  _      | _      => false
+// Adds the block that was asked for to the window, or ends the upload if it has the wrong size.
+fn Upload.store(edit self, edit window: Window, number: u16, bytes: [u8]) {
+  proved require @fills(window) and @phase is :inviting and number == (@blocks_done + 1) % 65_536
+
+  block_size = @block_size_shown_by(bytes)
+  if bytes.size > block_size { return @stop(:failed(:block_too_large)) }
+  is_last = bytes.size < block_size
+  if @announced_size() is some(size) {
+    left = size - window.end()
+    if bytes.size > left or (is_last and bytes.size < left) { return @stop(:failed(:wrong_size)) }
+  }
+
+  @latest_start = window.end()
+  window.add(bytes, is_last)
+  @block_size = block_size
+  @is_size_in_doubt = false
+  @blocks_done += 1
+  @phase = if is_last { :complete(number) } else { :paused }
 }
 
 // The laptop has sent its request again, so it hasn't heard the answer.
@@ -160,26 +151,14 @@ pub fn Upload.next_step(edit self, now: MonotonicTime) -> Step {
   match @phase {
     :inviting => {
       if @invitation.next_due(now) is some(due) { return :wait(due) }
-      is_repeat = @invitation.first_sent_at is not none
       if not @invitation.attempt(now) {
-        // A curl that has lost its place is still there, and would otherwise wait for a long time.
-        outcome: Outcome = if @has_started_over { :failed(:started_over) } else { :went_silent }
+        outcome = @outcome_of_silence()
         @stop(outcome)
         return :end(outcome)
       }
 
-      // curl would take a repeat of 65,535 for an acknowledgment of the next block, which may have
-      // been lost. An older number makes it send whichever of the two it has got to.
-      if latest == 65_535 and @invitation.attempts == 2 and grant.may_be_curl(@agreed) {
-        return :send(:ack(latest - 1))
-      }
-
-      if @blocks_done > 0 or not grant.is_told_to_laptop(@agreed) { return :send(:ack(latest)) }
-      if not is_repeat or not grant.may_be_curl(@agreed) { return :send(:agreed(@agreed)) }
-
-      // A plain acknowledgment makes curl send its first block again, and doesn't make it skip one.
-      @is_size_in_doubt = true
-      :send(:ack(0))
+      is_for_options = @blocks_done == 0 and grant.is_told_to_laptop(@agreed)
+      :send(@adapt_for_curl(if is_for_options { :agreed(@agreed) } else { :ack(latest) }))
     }
     :complete(some(owed)) => {
       @phase = :complete(none)
