@@ -64,7 +64,7 @@ pub fn Download.next_step(
     return if now < deadline { :wait(deadline) } else { @time_out() }
   }
 
-  if @retry.next_due(now) is some(due) { return :wait(due) }
+  if @retry.waits_until(now) is some(due) { return :wait(due) }
   if @phase is :offering(options) {
     return if @attempt(now) { :send(:agreed(options)) } else { @time_out() }
   }

@@ -166,7 +166,7 @@ pub fn Hub.request(edit self, peer: Peer, received: Packet, now: MonotonicTime) 
     }
   }
 
-  // So is a laptop's, whose upload is for what its name says.
+  // A laptop's request is taken unless the server is full, and only in binary mode.
   claim if received is :write_request(asked) {
     match result {
       none => asked.is_binary and @has_upload(peer, asked)

@@ -4,8 +4,16 @@ part of hub
 // How many requests for one name may wait from one address. Boards may share an address.
 const max_waiters_alike = 8
 
-// A request that was heard later has a higher turn, even if the clock hadn't moved.
-type Waiter { request: Request, address: Addr, turn: Size }
+type Waiter {
+  request: Request,
+
+  // Its port's address. Each new request is compared with up to 512 others, and this saves working
+  // out all of their addresses again.
+  address: Addr,
+
+  // A request that was heard later has a higher turn, even if the clock hadn't moved.
+  turn: Size,
+}
 
 fn Hub.add_board(edit self, peer: Peer, request: Request, now: MonotonicTime) -> Problem? {
   claim @keeps_files(old self, changed: none)

@@ -21,8 +21,8 @@ pub type Invitation {
 
 pub fn Invitation.new() -> Invitation { Invitation {} }
 
-// Returns when to look again, or none if it's time to act.
-pub fn Invitation.next_due(self, now: MonotonicTime) -> MonotonicTime? {
+// Returns when the wait ends, or none if there's no need to wait.
+pub fn Invitation.waits_until(self, now: MonotonicTime) -> MonotonicTime? {
   start = try @first_sent_at
   var due = (try @sent_at) + resend_after
   if @attempts >= attempts_before_silence and not @was_missed {

@@ -507,7 +507,7 @@ test "with several uploads at once, each board gets the one that's meant for it"
 data Boot { host: Int, name: Text, client: Size, reset_after: Int? }
 
 // A reset takes 2 s. A board that had got past its first block may keep its port. One that hadn't
-// could take a resend of that block for the answer to a request that was lost, as NOTES.md says.
+// could take a resend of that block for the answer to a request that was lost, as README.md says.
 fn World.restart(edit self, edit boot: Boot) {
   before = copy @clients[boot.client]
   if before.state is :running { @clients[boot.client].state = :switched_off }

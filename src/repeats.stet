@@ -15,8 +15,8 @@ pub fn Repeats.new() -> Repeats { Repeats {} }
 // The times count from the first acknowledgment, so answering a repeated block doesn't move them.
 pub fn Repeats.start(edit self, now: MonotonicTime) { @first_sent_at = @first_sent_at else now }
 
-// Returns when the next one is due, or none if there are no more to send.
-pub fn Repeats.next_due(self) -> MonotonicTime? {
+// This is none if there are no more to send.
+pub fn Repeats.next_repeat_at(self) -> MonotonicTime? {
   if @is_stopped or @sent >= max_repeats { return none }
   (try @first_sent_at) + resend_after * (@sent + 1)
 }

@@ -25,8 +25,8 @@ pub type Retry { pub readonly sent_at: MonotonicTime? = none, pub readonly attem
 
 pub fn Retry.new() -> Retry { Retry {} }
 
-// Returns when to look again, or none if it's time to act.
-pub fn Retry.next_due(self, now: MonotonicTime) -> MonotonicTime? {
+// Returns when the wait ends, or none if there's no need to wait.
+pub fn Retry.waits_until(self, now: MonotonicTime) -> MonotonicTime? {
   due = (try @sent_at) + resend_after
   if now < due { due } else { none }
 }

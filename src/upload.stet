@@ -150,7 +150,7 @@ pub fn Upload.next_step(edit self, now: MonotonicTime) -> Step {
   latest = block_number(@blocks_done)
   match @phase {
     :inviting => {
-      if @invitation.next_due(now) is some(due) { return :wait(due) }
+      if @invitation.waits_until(now) is some(due) { return :wait(due) }
       if not @invitation.attempt(now) {
         outcome = @outcome_of_silence()
         @stop(outcome)
@@ -166,7 +166,7 @@ pub fn Upload.next_step(edit self, now: MonotonicTime) -> Step {
       :send(:ack(owed))
     }
     :complete(none) => {
-      due = @repeats.next_due() else return transfer.wait_for_change()
+      due = @repeats.next_repeat_at() else return transfer.wait_for_change()
       if now < due { return :wait(due) }
       @repeats.count_one()
       :send(:ack(@padding else latest))
