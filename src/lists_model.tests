@@ -2,7 +2,7 @@
 // be joined until it's replaced.
 import net { Peer }
 import random
-import ./helpers { at }
+import ./helpers { at, sender }
 import ./hub { Hub, Transfer }
 import ./packet { Request }
 import ./relay { Settings }
@@ -49,13 +49,12 @@ fn Model.settle(edit self) -> Map<Peer, Answer> {
   answers
 }
 
-fn Asked.peer(self) -> Peer { net.fake_sender([10, 0, 0, u8(@host)], @port) }
+fn Asked.peer(self) -> Peer { sender(@host, @port) }
 
 // Returns whether the laptop was told that it succeeded.
 fn upload(edit server: Hub, name: Str, addressee: Int, file: Str) -> Bool {
   request = Request { name: if addressee == everyone { name } else { "{name}@10.0.0.{addressee}" } }
-  expect server.request(net.fake_sender([10, 0, 0, 100], 1), :write_request(request), at(0s))
-    is none
+  expect server.request(sender(100), :write_request(request), at(0s)) is none
   laptop = server.next_transfer() else panic("the upload didn't start")
   server.hear(laptop, :block(1, copy file.bytes), at(0s))
   server.next_step(laptop, at(0s)) == :send(:ack(1))

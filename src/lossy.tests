@@ -3,12 +3,14 @@
 import addr { Addr }
 import net { Peer }
 import random
-import ./helpers { at, sample_file }
-import ./hub { Hub, Transfer, UploadId }
+import ./driver { Driver }
+import ./helpers { at, sample_file, sender }
+import ./hub { UploadId }
 import ./packet { BlockSize, Options, Packet, Request }
 import ./problem { Problem }
 import ./relay { Settings }
 import ./target { address_of }
+import ./transfer { Step }
 import ./window { Capacity }
 
 const tick = 50ms
@@ -46,7 +48,7 @@ type Client {
 
 type State = running | finished | refused | switched_off
 
-// A transfer's port is its position in the world's list, and none is the server's own port.
+// The port is a transfer's, or none for the server's own.
 data Datagram { client: Size, port: Int?, is_to_server: Bool, bytes: List<u8>, due: Duration }
 
 type Network =
@@ -55,12 +57,11 @@ type Network =
   | terrible
 
 type World {
-  hub: Hub,
+  server: Driver,
   clients: List<Client> = [],
   rng: random.Rng,
   network: Network,
   now: Duration = 0s,
-  transfers: List<Transfer?> = [],
   in_flight: List<Datagram> = [],
   just_lost: Set<(Int, Int?, Bool)> = Set(),
   lost_blocks: List<u16> = [],
@@ -83,7 +84,7 @@ fn World.add_client(
   request = Request { name, options }
   index = @clients.size
   @clients.push(Client {
-    peer: net.fake_sender([10, 0, 0, u8(host)], u16(2000 + index)),
+    peer: sender(host, 2000 + index),
     name,
     file,
     starts_at,
@@ -211,20 +212,20 @@ fn World.deliver(edit self, datagram: Datagram) {
   received = packet.parse(datagram.bytes) else panic("it isn't a packet")
   port = datagram.port else {
     if not datagram.is_to_server { return @client_hears(datagram.client, own_port, received) }
-    problem = @hub.request(@clients[datagram.client].peer, received, at(@now)) else return
+    problem = @server.hub.request(@clients[datagram.client].peer, received, at(@now)) else return
     expect problem is :not_listed(name) and name == optional_name
     return @post(datagram.client, none, is_to_server: false, problem.packet())
   }
 
   if not datagram.is_to_server { return @client_hears(datagram.client, port, received) }
-  if @transfers[port] is some(transfer) { @hub.hear(transfer, received, at(@now)) }
+  @server.hear(port, received, @now)
 }
 
-fn World.run_transfer(edit self, port: Size) {
-  transfer = @transfers[port] else return
+fn World.follow(edit self, port: Size, step: Step) {
+  transfer = @server.transfers[port]
   client =
     @clients.find_last_where(other => other.peer == transfer.peer) else panic("no such client")
-  match @hub.next_step(transfer, at(@now)) {
+  match step {
     :send(sent) => {
       if sent is :block(number, _) and @blocks_sent_at.put((port, number), @now) is some(earlier) {
         expect @now - earlier >= 1s
@@ -248,8 +249,6 @@ fn World.run_transfer(edit self, port: Size) {
       }
 
       if outcome is :failed(problem) { @post(client, port, is_to_server: false, problem.packet()) }
-      @hub.close(transfer)
-      @transfers[port] = none
     }
   }
 }
@@ -276,19 +275,18 @@ fn World.advance(edit self) {
     if datagram.due <= @now { @deliver(datagram) } else { @in_flight.push(datagram) }
   }
 
-  while @hub.next_transfer() is some(transfer) {
+  for transfer in @server.start_transfers() {
     expect transfer.name == again_name
       or not @served.has((address_of(transfer.peer), transfer.upload))
-    @transfers.push(transfer)
   }
 
-  while @hub.next_refusal() is some(refusal) {
+  while @server.hub.next_refusal() is some(refusal) {
     expect refusal.name == optional_name
     client = @clients.find_last_where(other => other.peer == refusal.peer) else panic("no client")
     @post(client, none, is_to_server: false, Problem.not_listed(refusal.name).packet())
   }
 
-  for port in 0..@transfers.size { @run_transfer(port) }
+  for (port, step) in @server.step_each(@now) { @follow(port, step) }
 
   @now += tick
 }
@@ -310,7 +308,7 @@ fn empty_world(
   patience: Duration = 1h,
   buffer: Capacity = 1024,
 ) -> World {
-  World { hub: Hub(Settings { buffer, keep, patience }), rng, network }
+  World { server: Driver(Settings { buffer, keep, patience }), rng, network }
 }
 
 // Has one upload, which starts once the boards have had time to ask. Half of the files are an exact

@@ -1,6 +1,6 @@
 // These tests run the real main on a simulated network and clock.
 import server/scenarios { checkpoint, send_sigterm, udp_connect_to, wait, write_bytes }
-import ./helpers { sample_file }
+import ./helpers { is_lost, sample_file }
 import ./packet { Packet, Request }
 import ./problem { Problem }
 
@@ -182,17 +182,12 @@ test "a laptop that repeats its request in the silence is answered" {
 type LossyUpload {
   file_size: Size = 5000,
   block_size: packet.BlockSize? = none,
-  lost_blocks: List<u16> = [],
-  lost_acks: List<u16> = [],
+  lost_blocks: List<Int> = [],
+  lost_acks: List<Int> = [],
   wait: Duration = 5s,
 }
 
 fn now() -> Duration { Duration.from_ms(checkpoint().at) }
-
-fn is_lost(edit losses: List<u16>, number: u16) -> Bool {
-  _ = losses.remove(losses.find(number) else return false)
-  true
-}
 
 // This laptop ignores a repeated acknowledgment, as RFC 1123 asks. It sends its block again once it
 // has heard nothing for its `wait`.
@@ -272,7 +267,7 @@ test "a lost last acknowledgment costs curl a second each time, and its board no
       },
       () => {
         wait(1s)
-        LossyUpload { lost_acks: List.filled(losses, u16(10)), wait: 73s }.run()
+        LossyUpload { lost_acks: List.filled(losses, 10), wait: 73s }.run()
         expect now() - start < 1s * (losses + 1)
       },
     )
@@ -359,7 +354,7 @@ test "a laptop hears that its upload is complete, though it has to ask twice" {
 }
 
 test "a laptop that waits for 73 s, as curl does, hears that its upload is complete" {
-  lossy = LossyUpload { lost_acks: List.filled(each(3, 5), u16(10)), wait: 73s }
+  lossy = LossyUpload { lost_acks: List.filled(each(3, 5), 10), wait: 73s }
   with_flags(each(["--buffer", "1024"], ["--keep", "10s"]), () => { _ = time_to_relay(lossy) })
 }
 

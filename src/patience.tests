@@ -2,11 +2,11 @@
 // answer them or keep asking. The options count as block 0.
 import net
 import random
-import ./helpers { at, sample_file }
-import ./hub { Hub, Transfer }
+import ./driver { Driver }
+import ./helpers { at, is_lost, sample_file, sender }
 import ./packet { BlockSize, Options, Packet, Request }
 import ./relay { Settings }
-import ./transfer { Outcome }
+import ./transfer { Outcome, Step }
 
 const round_trip = 100us
 const fell_behind = Outcome.failed(:fell_behind)
@@ -32,11 +32,6 @@ type Board {
   ended_at: Duration = 0s,
 }
 
-fn is_lost(edit losses: List<Int>, block: Int) -> Bool {
-  _ = losses.remove(losses.find(block) else return false)
-  true
-}
-
 // Returns the answer, and when it reaches the server.
 fn Board.hear(edit self, sent: Packet, now: Duration, edit rng: random.Rng) -> (Packet, Duration)? {
   block = if sent is :block(number, _) { Int(number) } else { 0 }
@@ -54,32 +49,30 @@ fn Board.hear(edit self, sent: Packet, now: Duration, edit rng: random.Rng) -> (
   (:ack(u16(block)), now + if @slow_blocks.has(block) { @slowness } else { usual })
 }
 
-data Answer { transfer: Transfer, packet: Packet, due: Duration }
+data Answer { port: Size, packet: Packet, due: Duration }
 
 type Run {
   file: List<u8>,
   boards: List<Board>,
-  hub: Hub,
+  server: Driver,
   unasked: List<Size>,
   rng: random.Rng,
   upload_block_size: BlockSize = 512,
-  asked: Map<net.Peer, Size> = Map(),       // the latest request from each port
-  transfers: List<(Transfer, Size?)> = [],  // each with the board whose request started it
+  asked: Map<net.Peer, Size> = Map(),  // the latest request from each port
+  board_at: List<Size?> = [],          // for each of the server's ports, the board that it serves
   answers: List<Answer> = [],
   is_uploaded: Bool = false,
   now: Duration = 0s,
 }
-
-fn peer(host: Int, port: Int) -> net.Peer { net.fake_sender([10, 0, 0, u8(host)], u16(port)) }
 
 // Sends the boards' requests that are due.
 fn Run.ask(edit self) {
   for index in @unasked {
     board = @boards[index]
     if board.asks_at > @now { continue }
-    from = peer(board.host else index + 1, board.port)
+    from = sender(board.host else index + 1, board.port)
     request = Request { name: "k", options: Options { block_size: board.block_size } }
-    expect @hub.request(from, :read_request(request), at(@now)) is none
+    expect @server.hub.request(from, :read_request(request), at(@now)) is none
     @asked[from] = index
   }
 
@@ -98,47 +91,36 @@ fn Run.laptop_hears(edit self, sent: Packet) -> (Packet, Duration)? {
   (:block(u16(done + 1), copy @file[start..].first_items(@upload_block_size)), @now + round_trip)
 }
 
-// Does what a transfer's task would, and returns when it's next due, or none if it has ended.
-fn Run.serve(edit self, transfer: Transfer, board: Size?) -> MonotonicTime? {
-  loop {
-    match @hub.next_step(transfer, at(@now)) {
-      :wait(until) => return until
-      :send(sent) => {
-        answer = if board is some(index) {
-          @boards[index].hear(sent, @now, edit @rng)
-        } else {
-          @laptop_hears(sent)
-        }
+// Acts on a transfer's step, and returns when its next one is due.
+fn Run.follow(edit self, port: Size, step: Step) -> Duration {
+  match step {
+    :wait(until) => return until - at(0s)
+    :send(sent) => {
+      answer = if @board_at[port] is some(index) {
+        @boards[index].hear(sent, @now, edit @rng)
+      } else {
+        @laptop_hears(sent)
+      }
 
-        if answer is some((reply, due)) { @answers.push(Answer { transfer, packet: reply, due }) }
-      }
-      :end(outcome) => {
-        edit ended = @boards[board else panic("the upload ended before its boards")]
-        ended.outcome = outcome
-        ended.ended_at = @now
-        @hub.close(transfer)
-        return none
-      }
+      if answer is some((reply, due)) { @answers.push(Answer { port, packet: reply, due }) }
+    }
+    :end(outcome) => {
+      edit ended = @boards[@board_at[port] else panic("the upload ended before its boards")]
+      ended.outcome = outcome
+      ended.ended_at = @now
     }
   }
+
+  @now
 }
 
 // Goes on to the next request, answer or timer.
 fn Run.advance(edit self) {
   @ask()
-  while @hub.next_transfer() is some(transfer) {
-    @transfers.push((transfer, @asked.get(transfer.peer)))
-  }
+  for transfer in @server.start_transfers() { @board_at.push(@asked.get(transfer.peer)) }
 
   var next = 24h
-  for (transfer, board) in replace(edit @transfers, []) {
-    if @serve(transfer, board) is some(until) {
-      next = min(next, until - at(0s))
-      @transfers.push((transfer, board))
-    } else {
-      next = @now  // A board that leaves wakes the laptop.
-    }
-  }
+  for (port, step) in @server.step_each(@now) { next = min(next, @follow(port, step)) }
 
   for answer in @answers { next = min(next, answer.due) }
 
@@ -147,7 +129,7 @@ fn Run.advance(edit self) {
   @now = next
   for answer in replace(edit @answers, []) {
     if answer.due <= @now {
-      @hub.hear(answer.transfer, answer.packet, at(@now))
+      @server.hear(answer.port, answer.packet, @now)
     } else {
       @answers.push(answer)
     }
@@ -166,14 +148,14 @@ fn upload_to(
   var run = Run {
     file: sample_file(file_size),
     boards,
-    hub: Hub(settings),
+    server: Driver(settings),
     unasked,
     rng: random.new(u64(seed)),
   }
 
   run.ask()
   request = Request { name: "k", options: Options { block_size: upload_block_size } }
-  expect run.hub.request(peer(0, 2000), :write_request(request), at(0s)) is none
+  expect run.server.hub.request(sender(0, 2000), :write_request(request), at(0s)) is none
   while run.boards.any(board => board.outcome is none and board.hangs_at is none) {
     expect run.now < 1h
     run.advance()

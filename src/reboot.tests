@@ -2,50 +2,40 @@
 // waiting from those same ports.
 import net { Peer }
 import random
-import ./helpers { at, sample_file }
-import ./hub { Hub, Transfer }
+import ./driver { Driver }
+import ./helpers { at, sample_file, sender }
 import ./packet { BlockSize, Options, Packet, Request }
 import ./relay { Settings }
 
 const tick = 100ms
 
 type Bench {
-  hub: Hub = Hub(Settings { buffer: 8192, keep: 5m, patience: 3s }),
-  transfers: List<Transfer> = [],  // the board's
+  server: Driver = Driver(Settings { buffer: 8192, keep: 5m, patience: 3s }),
   now: Duration = 0s,
 }
 
-fn port(count: Int) -> Peer { net.fake_sender([10, 0, 0, 1], u16(2070 + count)) }
+fn port(count: Int) -> Peer { sender(1, 2070 + count) }
 
 fn Bench.ask(edit self, peer: Peer, request: Request) {
-  expect @hub.request(peer, :read_request(request), at(@now)) is none
-  while @hub.next_transfer() is some(transfer) { @transfers.push(transfer) }
+  expect @server.hub.request(peer, :read_request(request), at(@now)) is none
+  _ = @server.start_transfers()
 }
 
 fn Bench.upload(edit self, name: Str, file: [u8]) {
   request = Request { name, options: Options { block_size: 4096 } }
-  expect @hub.request(net.fake_sender([10, 0, 0, 100], 1), :write_request(request), at(@now))
-    is none
-  laptop = @hub.next_transfer() else panic("the upload didn't start")
-  @hub.hear(laptop, :block(1, copy file), at(@now))
-  while @hub.next_transfer() is some(transfer) { @transfers.push(transfer) }
+  expect @server.hub.request(sender(100), :write_request(request), at(@now)) is none
+  laptop = @server.hub.next_transfer() else panic("the upload didn't start")
+  @server.hub.hear(laptop, :block(1, copy file), at(@now))
+  _ = @server.start_transfers()
 }
 
-// Lets a tick pass, and returns what was sent to one port. The board isn't listening on any other.
-fn Bench.listen(edit self, peer: Peer) -> (Transfer, Packet)? {
-  var heard: (Transfer, Packet)? = none
-  for transfer in replace(edit @transfers, []) {
-    match @hub.next_step(transfer, at(@now)) {
-      :send(sent) => if transfer.peer == peer { heard = (transfer, sent) }
-      :wait(_) => {}
-      :end(outcome) => {
-        expect outcome is not :failed(_)
-        @hub.close(transfer)
-        continue
-      }
-    }
-
-    @transfers.push(transfer)
+// Lets a tick pass, and returns what was sent to one of the board's ports, with the port that it
+// came from. The board isn't listening on any other.
+fn Bench.listen(edit self, peer: Peer) -> (Size, Packet)? {
+  var heard: (Size, Packet)? = none
+  for (from, step) in @server.step_each(@now) {
+    expect step is not :end(:failed(_))
+    if step is :send(sent) and @server.transfers[from].peer == peer { heard = (from, sent) }
   }
 
   @now += tick
@@ -57,10 +47,10 @@ fn Bench.read(edit self, peer: Peer, deadline: Duration) -> List<u8>? {
   var file = List<u8>(), block_size = 512, has_heard = false
   while has_heard or @now < deadline {
     expect @now < deadline + 1m
-    (transfer, sent) = @listen(peer) else continue
+    (from, sent) = @listen(peer) else continue
     has_heard = true
     if sent is :agreed(options) { block_size = options.block_size else 512 }
-    @hub.hear(transfer, :ack(if sent is :block(number, _) { number } else { 0 }), at(@now))
+    @server.hear(from, :ack(if sent is :block(number, _) { number } else { 0 }), @now)
     :block(_, bytes) = sent else continue
     file.extend(bytes)
     if bytes.size < block_size { return file }
