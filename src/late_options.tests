@@ -2,48 +2,19 @@
 // time. Any packet may be lost or repeated, and blocks come in any order. Acknowledgments may be
 // late, but don't overtake each other.
 import random
+import ./fake_curl { Curl }
 import ./grant
 import ./helpers { at, sample_file }
 import ./packet { BlockSize, Options, Packet }
 import ./upload { Upload }
 import ./window { Window }
 
-type Curl {
-  file: List<u8>,
-  block_size: BlockSize = 512,
-  number: u16 = 0,
-  bytes_sent: Size = 0,
-  latest: List<u8> = [],
-  has_succeeded: Bool = false,
-}
-
-// Returns the block that it sends in answer.
-fn Curl.hear(edit self, received: Packet) -> Packet? {
-  match received {
-    :agreed(options) => {
-      @block_size = options.block_size else 512
-      @number = 1
-    }
-    :ack(number) if number == @number => @number += 1
-    else => return :block(@number, @latest)
-  }
-
-  if @number > 1 and @latest.size < @block_size {
-    @has_succeeded = true
-    return none
-  }
-
-  @latest = copy @file[@bytes_sent..].first_items(@block_size)
-  @bytes_sent += @latest.size
-  :block(@number, @latest)
-}
-
 // Returns none if curl doesn't succeed, and otherwise what the server has stored.
 fn try_upload(edit rng: random.Rng, file: [u8], block_size: BlockSize) -> Window? {
   var window = Window(1 << 20)
   var upload =
     Upload(grant.for_laptop(Options { block_size, file_size: file.size }, window.capacity))
-  var curl = Curl { file: copy file }, now = at(0s)
+  var curl = Curl(file), now = at(0s)
   var options = List<Packet>(), acks = Deque<Packet>(), blocks = List<Packet>()
   for _ in 0..200 {
     var heard: Packet? = none

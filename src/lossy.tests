@@ -4,6 +4,7 @@ import addr { Addr }
 import net { Peer }
 import random
 import ./driver { Driver }
+import ./fake_curl { Curl }
 import ./helpers { at, sample_file, sender }
 import ./hub { UploadId }
 import ./packet { BlockSize, Options, Packet, Request }
@@ -35,8 +36,7 @@ type Client {
   block_size: BlockSize,
   latest: Packet,  // what it sends again if it hears nothing
   timer: Timer = steady_timer,
-  is_curl: Bool = false,  // whether it uploads as curl 7.88 does, and not as the RFCs ask
-  has_skipped_a_block: Bool = false,
+  curl: Curl? = none,  // This is none if it does as the RFCs ask.
   timer_started_at: Duration? = none,
   server_port: Int? = none,
   heard_at: Duration? = none,
@@ -144,9 +144,11 @@ fn World.client_sends(edit self, index: Size) {
 
 // curl sends only to the port that it heard first, but it listens to any until it exits.
 fn Client.listens_to(self, port: Int) -> Bool {
-  if @is_curl { return @state is :running }
+  if @curl is not none { return @state is :running }
   (@server_port else port) == port and @state is :running | :finished
 }
+
+fn Client.has_skipped_a_block(self) -> Bool { @curl?.has_skipped_a_block == true }
 
 // A board acknowledges duplicates too, which is what a server mustn't answer.
 fn World.client_hears(edit self, index: Size, port: Int, received: Packet) {
@@ -168,20 +170,16 @@ fn World.client_hears(edit self, index: Size, port: Int, received: Packet) {
       if client.state is :running { client.state = :refused }
       return
     }
-    :agreed(_) | :ack(_) if client.file is some(file) => {
-      number = if received is :ack(acknowledged) { Int(acknowledged) } else { 0 }
-
-      // curl starts its numbers again whenever it hears the options, but reads on in its file.
-      if client.is_curl and received is :agreed(_) and client.blocks_done > 0 {
-        client.blocks_done = 0
-        client.has_skipped_a_block = true
-      }
-
-      if number != client.blocks_done {
-        if client.is_curl { @client_sends(index) }
+    :agreed(_) | :ack(_) if edit client.curl is some(curl) => {
+      if curl.hear(received) is some(block) { client.latest = block }
+      if curl.has_succeeded {
+        client.state = :finished
         return
       }
-
+    }
+    :agreed(_) | :ack(_) if client.file is some(file) => {
+      number = if received is :ack(acknowledged) { Int(acknowledged) } else { 0 }
+      if number != client.blocks_done { return }
       if number > 0 and client.latest is :block(_, bytes) and bytes.size < size {
         client.state = :finished
         return
@@ -245,7 +243,7 @@ fn World.follow(edit self, port: Size, step: Step) {
         silent = @clients[client]
         expect silent.state is not :running
           or silent.server_port != port
-          or silent.has_skipped_a_block
+          or silent.has_skipped_a_block()
       }
 
       if outcome is :failed(problem) { @post(client, port, is_to_server: false, problem.packet()) }
@@ -256,14 +254,14 @@ fn World.follow(edit self, port: Size, step: Step) {
 fn World.advance(edit self) {
   for index in 0..@clients.size {
     due = if @clients[index].timer_started_at is some(started_at) {
-      started_at + if @clients[index].is_curl { 73s } else { @clients[index].timer.wait }
+      started_at + if @clients[index].curl is not none { 73s } else { @clients[index].timer.wait }
     } else {
       @clients[index].starts_at
     }
 
     if @clients[index].state is :running and @now >= due {
       // After an occasional loss, it's the server that gets curl going again.
-      if @clients[index].is_curl and @network is :occasional {
+      if @clients[index].curl is not none and @network is :occasional {
         expect @clients[index].timer_started_at is none
       }
 
@@ -341,25 +339,33 @@ test "occasional losses never end the upload of a laptop that's still there" (
   for board in world.clients[1..] { expect board.received == world.file() }
 }
 
+type Source = file | pipe
+
+// Has the laptop upload with curl, which always asks for a block size and announces a size.
+fn World.use_curl(edit self, source: Source) {
+  file = @file()
+  edit client = @clients[laptop]
+  options = Options {
+    block_size: client.block_size,
+    file_size: if source is :pipe { 0 } else { file.size },
+  }
+
+  client.curl = Curl(file)
+  client.latest = :write_request(Request { name: client.name, options })
+}
+
 test "occasional losses never end curl's upload, or make it skip a block" (
   seed: u32,
   is_piped: Bool,
 ) {
   var world = new_world(seed, :occasional)
-  options = Options {
-    block_size: world.clients[laptop].block_size,
-    file_size: if is_piped { 0 } else { world.file().size },
-  }
-
-  world.clients[laptop].is_curl = true
-  world.clients[laptop].latest = :write_request(Request { name: "kernel", options })
+  world.use_curl(if is_piped { :pipe } else { :file })
   world.run_until(30m)
 
   expect world.clients.all(client => client.state is :finished)
   for board in world.clients[1..] { expect board.received == world.file() }
 }
 
-type Source = file | pipe
 type CurlBlocks = small | usual | large
 
 table CurlBlocks.size(self) -> BlockSize {
@@ -375,15 +381,9 @@ fn curl_world(seed: u32, network: Network, source: Source, blocks: CurlBlocks) -
   unit = if world.rng.below(2) == 0 { 512 } else { blocks.size() }
   fewest = if world.rng.below(2) == 0 { 0 } else { 8 * max(blocks.size(), 512) / unit + 1 }
   file = sample_file(max(0, unit * (fewest + world.rng.below(6)) + world.rng.below(3) - 1))
-  options = Options {
-    block_size: blocks.size(),
-    file_size: if source is :pipe { 0 } else { file.size },
-  }
-
   _ = world.add_client(0, "kernel", 5s, blocks.size(), file)
   _ = world.add_board(1, "kernel", 0s)
-  world.clients[laptop].is_curl = true
-  world.clients[laptop].latest = :write_request(Request { name: "kernel", options })
+  world.use_curl(source)
   world
 }
 
@@ -394,7 +394,7 @@ test "whatever the network does to curl's packets, a board that finishes has its
   world.run_until(1m)
 
   // Only a file with a block size of its own is told any options, and its size shows the gap.
-  if world.clients[laptop].has_skipped_a_block { expect source is :file and blocks is not :usual }
+  if world.clients[laptop].has_skipped_a_block() { expect source is :file and blocks is not :usual }
 
   board = world.clients[1]
   if board.state is :finished { expect board.received == world.file() }

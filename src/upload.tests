@@ -1,3 +1,4 @@
+import ./fake_curl { Curl }
 import ./helpers { at, sample_file }
 
 // Returns an upload with blocks of 8 bytes, which has stored its first one.
@@ -176,38 +177,27 @@ test "the options are repeated to a laptop that announces no size" {
   }
 }
 
-// curl 7.88 sends its latest block again for any acknowledgment that it doesn't take.
-fn curl_takes(acknowledged: u16, latest: u16) -> Bool {
-  acknowledged == latest or (latest == 0 and acknowledged == 65_535)
-}
-
 // Plays curl until it exits, with blocks of 8 bytes, as if it had sent `skipped` of them already.
 // Packets are counted from 0 in both directions, and those in `lost` don't arrive. Returns how long
 // it took, which is a minute if curl was left to its own timer.
 fn time_curl(skipped: Size, file: [u8], lost: [Int]) -> Duration {
   agreed = Options { block_size: 8, file_size: file.size }
   var upload = Upload { block_size: 8, blocks_done: skipped, agreed }
-  var window = Window(1024), now = at(0s), packets = 0, blocks_sent = 0
+  var window = Window(1024), now = at(0s), packets = 0
+  var curl = Curl.partway(blocks_done: skipped, block_size: 8, rest: file)
   while now < at(1m) {
     upload.resume(window)
     match upload.next_step(now) {
-      :send(:ack(number)) => {
+      :send(:ack(acknowledged)) => {
         packets += 1
         if lost.has(packets - 1) { continue }
-        if curl_takes(number, block_number(skipped + blocks_sent)) {
-          // It only looks for its file's end when the next block would be numbered 2 or more.
-          if blocks_sent * 8 > file.size and block_number(skipped + blocks_sent + 1) > 1 {
-            expect window.is_complete and window.block_at(0, 1024) == file
-            return now - at(0s)
-          }
-
-          blocks_sent += 1
+        :block(number, bytes) = curl.hear(:ack(acknowledged)) else {
+          expect curl.has_succeeded and window.is_complete and window.block_at(0, 1024) == file
+          return now - at(0s)
         }
 
         packets += 1
-        if lost.has(packets - 1) { continue }
-        bytes = file[min((blocks_sent - 1) * 8, file.size)..].first_items(8)
-        upload.receive_block(edit window, block_number(skipped + blocks_sent), bytes)
+        if not lost.has(packets - 1) { upload.receive_block(edit window, number, bytes) }
       }
       :wait(until) => now = until
       else => break
