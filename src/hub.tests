@@ -1,11 +1,9 @@
 import random
-import ./helpers { at }
+import ./helpers { at, sender }
 import ./packet { Options }
 import ./window
 
 fn new_hub() -> Hub { Hub(Settings { buffer: 1024, keep: 5m, patience: 3s }) }
-
-fn client(host: u8, port: u16 = 2000) -> Peer { net.fake_sender([10, 0, 0, host], port) }
 
 // Sends a board's request, and returns its transfer if one starts.
 fn Hub.ask(edit self, board: Peer, name: Str) -> Transfer? {
@@ -19,26 +17,32 @@ fn Hub.announce(edit self, laptop: Peer, name: Str) -> Transfer? {
 }
 
 // Starts an upload and sends its first block, which is also its last if it's short.
-fn Hub.upload(edit self, name: Str, contents: Str, laptop: Peer = client(100)) -> Transfer {
+fn Hub.upload(edit self, name: Str, contents: Str, laptop: Peer = sender(100)) -> Transfer {
   transfer = @announce(laptop, name) else panic("the upload didn't start")
   expect @next_step(transfer, at(0s)) == :send(:ack(0))
   @hear(transfer, :block(1, copy contents.bytes), at(0s))
   transfer
 }
 
-// Reads a file of one block to its end.
+// Reads a file to its end, all of which has arrived.
 fn Hub.read(edit self, started: Transfer?) -> Text {
   transfer = started else panic("the board is still waiting")
-  :send(:block(1, bytes)) = @next_step(transfer, at(0s)) else panic("no block was sent")
-  @hear(transfer, :ack(1), at(0s))
+  var file = "", blocks = 0
+  while @next_step(transfer, at(0s)) is :send(:block(number, bytes)) {
+    expect number == blocks + 1 and file.size == 512 * blocks
+    blocks += 1
+    file.add(bytes.utf8_lossy())
+    @hear(transfer, :ack(number), at(0s))
+  }
+
   expect @next_step(transfer, at(0s)) == :end(:finished)
   @close(transfer)
-  bytes.utf8_lossy()
+  file
 }
 
 test "requests are held until an upload with their name arrives" {
   var hub = new_hub()
-  for host in 1..=2 { expect hub.ask(client(u8(host)), "kernel") is none }
+  for host in 1..=2 { expect hub.ask(sender(host), "kernel") is none }
 
   _ = hub.upload("config", "c")
   expect hub.next_transfer() is none
@@ -52,7 +56,7 @@ test "requests are held until an upload with their name arrives" {
 test "an upload waits for a board" {
   var hub = new_hub()
   _ = hub.upload("kernel", "k")
-  expect hub.read(hub.ask(client(1), "kernel")) == "k"
+  expect hub.read(hub.ask(sender(1), "kernel")) == "k"
 }
 
 test "an upload that's addressed to a board comes first, and no other board gets it" {
@@ -61,48 +65,48 @@ test "an upload that's addressed to a board comes first, and no other board gets
     _ = hub.upload(name, name)
   }
 
-  expect hub.read(hub.ask(client(1), "kernel")) == "kernel@10.0.0.1"
-  expect hub.read(hub.ask(client(2), "/kernel")) == "kernel"
-  expect hub.ask(client(3), "kernel@10.0.0.1") is none
+  expect hub.read(hub.ask(sender(1), "kernel")) == "kernel@10.0.0.1"
+  expect hub.read(hub.ask(sender(2), "/kernel")) == "kernel"
+  expect hub.ask(sender(3), "kernel@10.0.0.1") is none
 }
 
 test "an addressed upload leaves other boards waiting" {
   var hub = new_hub()
-  for host in 1..=3 { expect hub.ask(client(u8(host)), "kernel") is none }
+  for host in 1..=3 { expect hub.ask(sender(host), "kernel") is none }
 
   _ = hub.upload("kernel@10.0.0.2", "k")
-  expect hub.next_transfer()?.peer == client(2)
+  expect hub.next_transfer()?.peer == sender(2)
   expect hub.next_transfer() is none
 }
 
 test "a repeated request starts only one transfer" {
   var hub = new_hub()
-  for _ in 0..3 { expect hub.ask(client(1), "kernel") is none }
+  for _ in 0..3 { expect hub.ask(sender(1), "kernel") is none }
 
-  laptop = hub.announce(client(100), "kernel") else panic("the upload didn't start")
-  expect hub.announce(client(100), "kernel") is none
+  laptop = hub.announce(sender(100), "kernel") else panic("the upload didn't start")
+  expect hub.announce(sender(100), "kernel") is none
   hub.hear(laptop, :block(1, ['k']), at(0s))
   board = hub.next_transfer()
-  expect hub.ask(client(1), "kernel") is none
+  expect hub.ask(sender(1), "kernel") is none
   expect hub.read(board) == "k"
 }
 
 test "a board isn't joined to an upload that hasn't sent a block" {
   var hub = new_hub()
-  _ = hub.announce(client(100), "kernel")
-  expect hub.ask(client(1), "kernel") is none
+  _ = hub.announce(sender(100), "kernel")
+  expect hub.ask(sender(1), "kernel") is none
 }
 
 test "a request for another file takes the place of the last one from that port" {
   var hub = new_hub()
-  expect hub.ask(client(1), "kernel") is none
-  expect hub.ask(client(1), "config") is none
+  expect hub.ask(sender(1), "kernel") is none
+  expect hub.ask(sender(1), "config") is none
   _ = hub.upload("kernel", "k")
   expect hub.next_transfer() is none
 
   _ = hub.upload("config", "c")
   abandoned = hub.next_transfer() else panic("the board is still waiting")
-  current = hub.ask(client(1), "kernel")
+  current = hub.ask(sender(1), "kernel")
   expect hub.next_step(abandoned, at(0s)) == :end(:moved_on)
   hub.close(abandoned)
   expect hub.read(current) == "k"
@@ -121,7 +125,7 @@ test "a board that's reset partway, and asks again from its port, hears only the
   _ = hub.upload("kernel", "k".repeat(500))
   options = Options { block_size }
   request = Packet.read_request(Request { name: "kernel", options })
-  expect hub.request(client(1), request, at(0s)) is none
+  expect hub.request(sender(1), request, at(0s)) is none
   interrupted = hub.next_transfer() else panic("the board is still waiting")
   for number in 0..answers {
     expect hub.next_step(interrupted, at(0s)) is :send(_)
@@ -132,7 +136,7 @@ test "a board that's reset partway, and asks again from its port, hears only the
     if hub.next_step(interrupted, at(1s * second)) is :end(_) { hub.close(interrupted) }
   }
 
-  expect hub.request(client(1), request, at(downtime)) is none
+  expect hub.request(sender(1), request, at(downtime)) is none
   expect hub.next_step(interrupted, at(downtime + 1s)) is :end(:moved_on)
   restarted = hub.next_transfer() else panic("the request was lost")
   hub.close(interrupted)
@@ -142,13 +146,13 @@ test "a board that's reset partway, and asks again from its port, hears only the
 test "a repeated request doesn't restart a board that hasn't answered yet, or has just answered" {
   var hub = new_hub()
   _ = hub.upload("kernel", "k".repeat(512))
-  board = hub.ask(client(1), "kernel") else panic("the board is still waiting")
+  board = hub.ask(sender(1), "kernel") else panic("the board is still waiting")
   repeat = Packet.read_request(Request { name: "kernel" })
   expect hub.next_step(board, at(0s)) is :send(:block(1, _))
-  expect hub.request(client(1), repeat, at(5s)) is none
+  expect hub.request(sender(1), repeat, at(5s)) is none
   for heard_at in [5s, 7s] {
     hub.hear(board, :ack(1), at(heard_at))
-    expect hub.request(client(1), repeat, at(heard_at + 1999ms)) is none
+    expect hub.request(sender(1), repeat, at(heard_at + 1999ms)) is none
   }
 
   expect hub.next_transfer() is none and hub.next_step(board, at(9s)) is :wait(_)
@@ -158,9 +162,9 @@ test "a request that follows its transfer's end is a new one, even before that's
   var hub = new_hub()
   hub.set_list("again k")
   _ = hub.upload("k", "k")
-  ended = hub.send_first_block(client(1))
+  ended = hub.send_first_block(sender(1))
   hub.hear(ended, each<Packet>(:ack(1), :error(0, "stop")), at(0s))
-  next = hub.ask(client(1), "k")
+  next = hub.ask(sender(1), "k")
   hub.close(ended)
   expect hub.read(next) == "k"
 }
@@ -187,14 +191,14 @@ test "a board that finishes mutes only its earlier transfers of that upload that
   var hub = new_hub()
   for name in ["k", "j"] { _ = hub.upload(name, name) }
 
-  left = hub.send_first_block(client(1, 1))
-  answered = hub.send_first_block(client(1, 2))
+  left = hub.send_first_block(sender(1, 1))
+  answered = hub.send_first_block(sender(1, 2))
   hub.hear(answered, :ack(0), at(0s))
-  repeated = hub.send_first_block(client(1, 3))
-  other_file = hub.send_first_block(client(1, 4), "j")
-  other_board = hub.send_first_block(client(2, 1))
-  finished = hub.send_first_block(client(1, 5))
-  later = hub.send_first_block(client(1, 6))
+  repeated = hub.send_first_block(sender(1, 3))
+  other_file = hub.send_first_block(sender(1, 4), "j")
+  other_board = hub.send_first_block(sender(2, 1))
+  finished = hub.send_first_block(sender(1, 5))
+  later = hub.send_first_block(sender(1, 6))
   expect hub.ask(repeated.peer, "k") is none
   hub.hear(finished, :ack(1), at(0s))
 
@@ -207,8 +211,8 @@ test "a board that finishes mutes only its earlier transfers of that upload that
 test "a muted transfer goes on as usual once it's answered, or its request is repeated" {
   var hub = new_hub()
   hub.upload_whole("k", "k".repeat(700))
-  muted = hub.send_first_block(client(1, 1))
-  _ = hub.read_whole(hub.ask(client(1, 2), "k"))
+  muted = hub.send_first_block(sender(1, 1))
+  _ = hub.read(hub.ask(sender(1, 2), "k"))
   expect hub.next_step(muted, at(5s)) == :wait(at(10s))
   if each(true, false) {
     hub.hear(muted, :ack(1), at(5s))
@@ -222,7 +226,7 @@ test "a muted transfer goes on as usual once it's answered, or its request is re
 test "a board is told when its upload fails" {
   var hub = new_hub()
   laptop = hub.upload("kernel", "k".repeat(512))
-  board = hub.ask(client(1), "kernel") else panic("the board is still waiting")
+  board = hub.ask(sender(1), "kernel") else panic("the board is still waiting")
   hub.hear(laptop, :error(0, "oops"), at(0s))
   expect hub.next_step(laptop, at(0s)) == :end(:gave_up("oops"))
   hub.close(laptop)
@@ -232,9 +236,9 @@ test "a board is told when its upload fails" {
 test "a board that has had an upload waits for the next, while other boards may still have it" {
   var hub = new_hub()
   _ = hub.upload("kernel", "old")
-  expect hub.read(hub.ask(client(1), "kernel")) == "old"
-  expect hub.ask(client(1, port: 2001), "kernel") is none
-  expect hub.read(hub.ask(client(2), "kernel")) == "old"
+  expect hub.read(hub.ask(sender(1), "kernel")) == "old"
+  expect hub.ask(sender(1, port: 2001), "kernel") is none
+  expect hub.read(hub.ask(sender(2), "kernel")) == "old"
 
   _ = hub.upload("kernel", "new")
   expect hub.read(hub.next_transfer()) == "new"
@@ -243,40 +247,40 @@ test "a board that has had an upload waits for the next, while other boards may 
 test "a board that gave up may ask again" {
   var hub = new_hub()
   _ = hub.upload("kernel", "k")
-  probe = hub.ask(client(1), "kernel") else panic("the board is still waiting")
+  probe = hub.ask(sender(1), "kernel") else panic("the board is still waiting")
   _ = hub.next_step(probe, at(0s))
   hub.hear(probe, :error(0, "I only wanted the size"), at(0s))
   hub.close(probe)
-  expect hub.read(hub.ask(client(1), "kernel")) == "k"
+  expect hub.read(hub.ask(sender(1), "kernel")) == "k"
 }
 
 test "a newer upload replaces an older one, except for a board that has started on it" {
   var hub = new_hub()
   _ = hub.upload("kernel", "old")
-  early = hub.ask(client(1), "kernel")
-  newer = hub.upload("kernel", "new", laptop: client(101))
-  expect hub.read(hub.ask(client(2), "kernel")) == "new"
+  early = hub.ask(sender(1), "kernel")
+  newer = hub.upload("kernel", "new", laptop: sender(101))
+  expect hub.read(hub.ask(sender(2), "kernel")) == "new"
   expect hub.read(early) == "old"
 
   hub.close(newer)
-  expect hub.ask(client(3), "kernel") is none
+  expect hub.ask(sender(3), "kernel") is none
 }
 
 test "a laptop whose upload is replaced is told, unless it's using that port for the new one" {
   var hub = new_hub()
-  older = hub.upload("kernel", "k".repeat(512), laptop: client(100))
+  older = hub.upload("kernel", "k".repeat(512), laptop: sender(100))
   expect hub.next_step(older, at(0s)) == :send(:ack(1))
-  laptop = client(100, port: each(2000, 2001))
+  laptop = sender(100, port: each(2000, 2001))
   _ = hub.upload("kernel", "new", laptop)
   expect hub.next_step(older, at(0s))
-    == :end(if laptop == client(100) { :moved_on } else { :failed(:replaced) })
+    == :end(if laptop == sender(100) { :moved_on } else { :failed(:replaced) })
 }
 
 test "a late copy of the laptop's request doesn't replace its upload" {
   var hub = new_hub()
   _ = hub.upload("kernel", "k")
-  _ = hub.announce(client(100), "kernel")
-  expect hub.read(hub.ask(client(1), "kernel")) == "k"
+  _ = hub.announce(sender(100), "kernel")
+  expect hub.read(hub.ask(sender(1), "kernel")) == "k"
 }
 
 test "a laptop that sends the same request again from its port can upload in default blocks" {
@@ -284,20 +288,20 @@ test "a laptop that sends the same request again from its port can upload in def
   options = Options { block_size: 100, file_size: 4200 }
   for (word, answer, size) in [("old", Packet.agreed(options), 100), ("new", :ack(0), 512)] {
     request = Request { name: "kernel", options }
-    expect hub.request(client(100), :write_request(request), at(0s)) is none
+    expect hub.request(sender(100), :write_request(request), at(0s)) is none
     laptop = hub.next_transfer() else panic("the upload didn't start")
     expect hub.next_step(laptop, at(0s)) == :send(answer)
     expect hub.send_file(laptop, word.repeat(1400), block_size: size) is :send(:ack(_))
   }
 
-  expect hub.read_whole(hub.ask(client(1), "kernel")) == "new".repeat(1400)
+  expect hub.read(hub.ask(sender(1), "kernel")) == "new".repeat(1400)
 }
 
 test "a late copy of the laptop's request can't capture its next upload under the wrong name" {
   var hub = new_hub()
   _ = hub.upload("kernel", "k")
-  stale = hub.announce(client(100), "kernel") else panic("the upload didn't start")
-  _ = hub.announce(client(100), "config")
+  stale = hub.announce(sender(100), "kernel") else panic("the upload didn't start")
+  _ = hub.announce(sender(100), "config")
   expect hub.next_step(stale, at(0s)) == :end(:moved_on)
 }
 
@@ -306,16 +310,16 @@ test "a board that comes after the beginning is gone waits for the next upload" 
   laptop = hub.upload("kernel", "k".repeat(512))
   expect hub.next_step(laptop, at(0s)) == :send(:ack(1))
   hub.hear(laptop, :block(2, copy "k".repeat(512).bytes), at(0s))
-  early = hub.ask(client(1), "kernel") else panic("the board is still waiting")
+  early = hub.ask(sender(1), "kernel") else panic("the board is still waiting")
   for number in 1..=2 {
     _ = hub.next_step(early, at(0s))
     hub.hear(early, :ack(u16(number)), at(0s))
   }
 
   expect hub.next_step(laptop, at(0s)) == :send(:ack(2))
-  expect hub.ask(client(2), "kernel") is none
+  expect hub.ask(sender(2), "kernel") is none
 
-  _ = hub.upload("kernel", "new", laptop: client(101))
+  _ = hub.upload("kernel", "new", laptop: sender(101))
   expect hub.read(hub.next_transfer()) == "new"
 }
 
@@ -328,25 +332,25 @@ fn Hub.started(edit self) -> List<Transfer> {
 }
 
 fn has_ports(transfers: [Transfer], host: u8, ports: [u16]) -> Bool {
-  Set.of(transfers.map(transfer => transfer.peer)) == Set.of(ports.map(port => client(host, port)))
+  Set.of(transfers.map(transfer => transfer.peer)) == Set.of(ports.map(port => sender(host, port)))
 }
 
 test "a board that was left asking from new ports doesn't lock out another" {
   var hub = new_hub()
   _ = hub.upload("other", "o")
-  for port in 1..=600 { expect hub.ask(client(1, u16(port)), "k") is none }
+  for port in 1..=600 { expect hub.ask(sender(1, port), "k") is none }
 
   _ = hub.upload("k", "k")
   transfers = hub.started()
-  expect hub.read(hub.ask(client(2), "other")) == "o"
+  expect hub.read(hub.ask(sender(2), "other")) == "o"
   expect has_ports(transfers, 1, [593, 594, 595, 596, 597, 598, 599, 600])
 }
 
 test "a ninth request for a name pushes out the one that has been silent longest" {
   var hub = new_hub()
-  for port in [1, 2, 3, 4, 5, 6, 7, 8, 1] { expect hub.ask(client(1, u16(port)), "k") is none }
+  for port in [1, 2, 3, 4, 5, 6, 7, 8, 1] { expect hub.ask(sender(1, port), "k") is none }
 
-  expect hub.ask(client(1, 9), "/k") is none
+  expect hub.ask(sender(1, 9), "/k") is none
   _ = hub.upload("k", "k")
   transfers = hub.started()
   expect has_ports(transfers, 1, [1, 3, 4, 5, 6, 7, 8, 9])
@@ -356,9 +360,9 @@ test "a ninth request for a name pushes out the one that has been silent longest
 test "each address may wait for each name from eight ports" {
   var hub = new_hub()
   for port in 1..=8 {
-    expect hub.ask(client(1, u16(port)), "k") is none
-    expect hub.ask(client(1, u16(8 + port)), "dtb") is none
-    expect hub.ask(client(2, u16(port)), "k") is none
+    expect hub.ask(sender(1, port), "k") is none
+    expect hub.ask(sender(1, 8 + port), "dtb") is none
+    expect hub.ask(sender(2, port), "k") is none
   }
 
   for (name, count) in [("k", 16), ("dtb", 8)] {
@@ -379,7 +383,7 @@ test "an upload answers just the eight ports of each address that asked for it l
     asker = Asker { host: u8(1 + rng.below(2)), port: u16(rng.below(24)), name }
     request = Request { name: "/".repeat(rng.below(2)) + name }
     now += 1s * rng.below(2)
-    expect hub.request(client(asker.host, asker.port), :read_request(request), now) is none
+    expect hub.request(sender(asker.host, asker.port), :read_request(request), now) is none
 
     held.retain(other => (other.host, other.port) != (asker.host, asker.port))
     held.push(asker)
@@ -389,30 +393,30 @@ test "an upload answers just the eight ports of each address that asked for it l
 
   for name in ["k", "dtb"] {
     _ = hub.upload(name, name)
-    expected = held.filter(asker => asker.name == name).map(asker => client(asker.host, asker.port))
+    expected = held.filter(asker => asker.name == name).map(asker => sender(asker.host, asker.port))
     expect Set.of(hub.started().map(transfer => transfer.peer)) == Set.of(expected)
   }
 }
 
 test "a board that fills the server with requests pushes out only its own oldest" {
   var hub = new_hub()
-  expect hub.ask(client(1), "kernel") is none
+  expect hub.ask(sender(1), "kernel") is none
   for port in 1..=600 {
     request = Request { name: "file-{port}" }
-    expect hub.request(client(2, u16(port)), :read_request(request), at(1s * port)) is none
+    expect hub.request(sender(2, port), :read_request(request), at(1s * port)) is none
   }
 
-  expect hub.waiting.size == max_boards and hub.waiting.has(client(1))
-  expect not hub.waiting.has(client(2, 89)) and hub.waiting.has(client(2, 90))
+  expect hub.waiting.size == max_boards and hub.waiting.has(sender(1))
+  expect not hub.waiting.has(sender(2, 89)) and hub.waiting.has(sender(2, 90))
 }
 
 test "on a full server, a ninth request pushes out only one of its own eight" {
   var hub = new_hub()
-  for port in 1..=504 { expect hub.ask(client(1, u16(port)), "file-{port}") is none }
+  for port in 1..=504 { expect hub.ask(sender(1, port), "file-{port}") is none }
 
-  for port in 1..=9 { expect hub.ask(client(2, u16(port)), "k") is none }
+  for port in 1..=9 { expect hub.ask(sender(2, port), "k") is none }
 
-  expect hub.waiting.size == max_boards and hub.waiting.has(client(1, 1))
+  expect hub.waiting.size == max_boards and hub.waiting.has(sender(1, 1))
   _ = hub.upload("k", "k")
   expect has_ports(hub.started(), 2, [2, 3, 4, 5, 6, 7, 8, 9])
 }
@@ -420,9 +424,9 @@ test "on a full server, a ninth request pushes out only one of its own eight" {
 test "a ninth request leaves a transfer that's under way alone" {
   var hub = new_hub()
   _ = hub.upload("k", "old")
-  readers = List.filled_by(9, port => hub.ask(client(1, u16(port)), "k"))
+  readers = List.filled_by(9, port => hub.ask(sender(1, port), "k"))
   expect hub.read(readers[8]) == "old"
-  for port in 10..=19 { expect hub.ask(client(1, u16(port)), "k") is none }
+  for port in 10..=19 { expect hub.ask(sender(1, port), "k") is none }
 
   for reader in readers[..8] { expect hub.read(reader) == "old" }
 }
@@ -430,23 +434,23 @@ test "a ninth request leaves a transfer that's under way alone" {
 test "a board is refused only when every place is taken by one that's reading" {
   var hub = new_hub()
   _ = hub.upload("kernel", "k")
-  readers = List.filled_by(max_boards, port => hub.ask(client(1, u16(port)), "kernel"))
-  expect hub.request(client(2), :read_request(Request { name: "kernel" }), at(0s)) == :busy
+  readers = List.filled_by(max_boards, port => hub.ask(sender(1, port), "kernel"))
+  expect hub.request(sender(2), :read_request(Request { name: "kernel" }), at(0s)) == :busy
 
   expect hub.read(readers[0]) == "k"
-  expect hub.read(hub.ask(client(2), "kernel")) == "k"
+  expect hub.read(hub.ask(sender(2), "kernel")) == "k"
 }
 
 test "when uploads are at their limit, only one that has been delivered makes way" {
   var hub = new_hub()
   uploads = List.filled_by(max_uploads, i => hub.upload("file-{i}", "x"))
-  expect hub.request(client(100), :write_request(Request { name: "more" }), at(0s)) == :busy
+  expect hub.request(sender(100), :write_request(Request { name: "more" }), at(0s)) == :busy
 
-  expect hub.read(hub.ask(client(1), "file-7")) == "x"
+  expect hub.read(hub.ask(sender(1), "file-7")) == "x"
   _ = hub.upload("more", "y")
   expect hub.next_step(uploads[7], at(0s)) == :end(:finished)
-  expect hub.read(hub.ask(client(1), "file-0")) == "x"
-  expect hub.read(hub.ask(client(1), "more")) == "y"
+  expect hub.read(hub.ask(sender(1), "file-0")) == "x"
+  expect hub.read(hub.ask(sender(1), "more")) == "y"
 }
 
 // Sends a file's blocks until the hub stops asking for them, and returns its last step.
@@ -470,7 +474,7 @@ fn Hub.send_file(
 
 // Uploads a list, and returns the reason if it's refused.
 fn Hub.send_list(edit self, file: Str, name: Str = "boot.list") -> Problem? {
-  laptop = @announce(client(99), name) else panic("the upload didn't start")
+  laptop = @announce(sender(99), name) else panic("the upload didn't start")
   expect @next_step(laptop, at(0s)) == :send(:ack(0))
   step = @send_file(laptop, file)
   if step == :send(:ack(u16(file.size / 512 + 1))) { return none }
@@ -487,9 +491,9 @@ fn padded(line: Str, size: Size) -> Text { "{line}\n".pad_end(size, '#') }
 
 test "no board is sent a list" {
   var hub = new_hub()
-  expect hub.ask(client(1), "boot.list") is none
+  expect hub.ask(sender(1), "boot.list") is none
   hub.set_list("# none", each("boot.list", "/boot.list@10.0.0.1"))
-  expect hub.next_transfer() is none and hub.ask(client(1, port: 2001), "boot.list") is none
+  expect hub.next_transfer() is none and hub.ask(sender(1, port: 2001), "boot.list") is none
 }
 
 test "a list is taken or refused by its size, and never waits for room" {
@@ -546,7 +550,7 @@ test "a list keeps no upload out, and isn't pushed out by them" {
   for index in 0..max_uploads { _ = hub.upload("file-{index}", "x") }
 
   expect hub.lists.for_all == boot_list.parse("once file-0")
-  expect hub.read(hub.ask(client(1), "file-0")) == "x"
+  expect hub.read(hub.ask(sender(1), "file-0")) == "x"
 }
 
 fn Hub.is_refused(edit self, board: Peer, name: Str) -> Bool {
@@ -565,33 +569,33 @@ fn Hub.refused(edit self) -> List<Refusal> {
 
 test "a board's own list applies at once to its waiting requests, and to no other board's" {
   var hub = new_hub()
-  for (board, name) in [(client(1), "x"), (client(2), "x"), (client(1, port: 2001), "k")] {
+  for (board, name) in [(sender(1), "x"), (sender(2), "x"), (sender(1, port: 2001), "k")] {
     expect hub.ask(board, name) is none
   }
 
   hub.set_list("once k", "boot.list@10.0.0.1")
-  expect hub.refused() == [Refusal { peer: client(1), name: "x" }] and hub.started().is_empty()
-  for (name, board) in [("x", client(2)), ("k", client(1, port: 2001))] {
+  expect hub.refused() == [Refusal { peer: sender(1), name: "x" }] and hub.started().is_empty()
+  for (name, board) in [("x", sender(2)), ("k", sender(1, port: 2001))] {
     _ = hub.upload(name, name)
     [transfer] = hub.started()[..] else panic("just one board should start")
     expect transfer.peer == board and hub.read(transfer) == name
   }
 
-  expect hub.is_refused(client(1, port: 2002), "x")
+  expect hub.is_refused(sender(1, port: 2002), "x")
 }
 
 test "lists aren't merged, and one with no names removes the earlier one" {
   var hub = new_hub()
   hub.set_list("once k")
   hub.set_list("once dtb", "boot.list@10.0.0.1")
-  expect hub.is_refused(client(1, 1), "k") and hub.ask(client(1, 2), "dtb") is none
+  expect hub.is_refused(sender(1, 1), "k") and hub.ask(sender(1, 2), "dtb") is none
 
   hub.set_list("", "boot.list@10.0.0.1")
-  expect hub.refused() == [Refusal { peer: client(1, 2), name: "dtb" }]
-  expect hub.ask(client(1, 3), "k") is none
+  expect hub.refused() == [Refusal { peer: sender(1, 2), name: "dtb" }]
+  expect hub.ask(sender(1, 3), "k") is none
 
   hub.set_list("# none")
-  expect hub.ask(client(1, 4), "dtb") is none and hub.refused().is_empty()
+  expect hub.ask(sender(1, 4), "dtb") is none and hub.refused().is_empty()
 }
 
 test "a name that's left out is refused by a full server too, and pushes out nothing" {
@@ -601,73 +605,59 @@ test "a name that's left out is refused by a full server too, and pushes out not
   _ = hub.upload("x", "x")
   name = each("k", "x")
   for port in 0..max_boards {
-    board = if name == "k" { client(u8(port / 8 + 1), u16(port)) } else { client(1, u16(port)) }
+    board = if name == "k" { sender(port / 8 + 1, port) } else { sender(1, port) }
     _ = hub.ask(board, name)
   }
 
-  expect hub.is_refused(client(200), "x")
+  expect hub.is_refused(sender(200), "x")
   expect hub.waiting.size + hub.reading.size == max_boards
 }
 
 test "a request for a name that's left out still ends its port's earlier one" {
   var hub = new_hub()
   hub.set_list("once k")
-  expect hub.ask(client(1), "k") is none and hub.is_refused(client(1), "x")
+  expect hub.ask(sender(1), "k") is none and hub.is_refused(sender(1), "x")
   _ = hub.upload("k", "k")
   expect hub.next_transfer() is none
 
-  abandoned = hub.ask(client(1), "k") else panic("the board is still waiting")
-  expect hub.is_refused(client(1), "x") and hub.next_step(abandoned, at(0s)) == :end(:moved_on)
+  abandoned = hub.ask(sender(1), "k") else panic("the board is still waiting")
+  expect hub.is_refused(sender(1), "x") and hub.next_step(abandoned, at(0s)) == :end(:moved_on)
 }
 
 test "a refusal that hasn't gone yet isn't sent to a port that has asked for something else" {
   var hub = new_hub()
-  expect hub.ask(client(1), "x") is none
+  expect hub.ask(sender(1), "x") is none
   hub.set_list("once k")
-  expect hub.ask(client(1), "k") is none and hub.refused().is_empty()
+  expect hub.ask(sender(1), "k") is none and hub.refused().is_empty()
 }
 
 test "a board that was reset partway goes by the new list" {
   var hub = new_hub()
   _ = hub.upload("k", "k".repeat(512))
-  board = hub.ask(client(1), "k") else panic("the board is still waiting")
+  board = hub.ask(sender(1), "k") else panic("the board is still waiting")
   _ = hub.next_step(board, at(0s))
   hub.hear(board, :ack(1), at(0s))
   hub.set_list("once j")
-  expect hub.request(client(1), :read_request(Request { name: "k" }), at(2s)) == :not_listed("k")
+  expect hub.request(sender(1), :read_request(Request { name: "k" }), at(2s)) == :not_listed("k")
   expect hub.next_step(board, at(2s)) == :end(:moved_on)
 }
 
 test "a transfer goes on when its name is left out, even if the board repeats its request" {
   var hub = new_hub()
   laptop = hub.upload("k", "k".repeat(512))
-  board = hub.ask(client(1), "k") else panic("the board is still waiting")
+  board = hub.ask(sender(1), "k") else panic("the board is still waiting")
   expect hub.next_step(board, at(0s)) == :send(:block(1, copy "k".repeat(512).bytes))
   hub.hear(board, :ack(1), at(0s))
   hub.set_list("once j")
-  expect hub.ask(client(1), "k") is none and hub.refused().is_empty()
+  expect hub.ask(sender(1), "k") is none and hub.refused().is_empty()
 
   expect hub.next_step(laptop, at(0s)) == :send(:ack(1))
   hub.hear(laptop, :block(2, ['!']), at(0s))
   expect hub.next_step(board, at(0s)) == :send(:block(2, ['!']))
 }
 
-// Reads a file of any number of blocks, all of which have arrived.
-fn Hub.read_whole(edit self, started: Transfer?) -> Text {
-  transfer = started else panic("the board is still waiting")
-  var file = ""
-  while @next_step(transfer, at(0s)) is :send(:block(number, bytes)) {
-    file.add(bytes.utf8_lossy())
-    @hear(transfer, :ack(number), at(0s))
-  }
-
-  expect @next_step(transfer, at(0s)) == :end(:finished)
-  @close(transfer)
-  file
-}
-
 fn Hub.upload_whole(edit self, name: Str, file: Str) {
-  laptop = @announce(client(100), name) else panic("the upload didn't start")
+  laptop = @announce(sender(100), name) else panic("the upload didn't start")
   expect @send_file(laptop, file) == :send(:ack(u16(file.size / 512 + 1)))
 }
 
@@ -677,8 +667,8 @@ test "a board may read an `again` upload any number of times, and its own comes 
   hub.upload_whole("c", "b".repeat(600))
   hub.upload_whole("c@10.0.0.1", "a".repeat(700))
   for port in 1..=3 {
-    expect hub.read_whole(hub.ask(client(1, u16(port)), "c")) == "a".repeat(700)
-    expect hub.read_whole(hub.ask(client(2, u16(port)), "c")) == "b".repeat(600)
+    expect hub.read(hub.ask(sender(1, port), "c")) == "a".repeat(700)
+    expect hub.read(hub.ask(sender(2, port), "c")) == "b".repeat(600)
   }
 }
 
@@ -687,36 +677,36 @@ test "a read counts as having had the upload, whichever word the list had then" 
   file = "c".repeat(700)
   hub.set_list("once c")
   hub.upload_whole("c", file)
-  expect hub.read_whole(hub.ask(client(1), "c")) == file
-  expect hub.ask(client(1, port: 2001), "c") is none
+  expect hub.read(hub.ask(sender(1), "c")) == file
+  expect hub.ask(sender(1, port: 2001), "c") is none
 
   hub.set_list("again c")
-  expect hub.read_whole(hub.next_transfer()) == file
-  expect hub.read_whole(hub.ask(client(2), "c")) == file
+  expect hub.read(hub.next_transfer()) == file
+  expect hub.read(hub.ask(sender(2), "c")) == file
 
   hub.set_list(each("once c", ""))
-  expect hub.ask(client(2, port: 2001), "c") is none
+  expect hub.ask(sender(2, port: 2001), "c") is none
 }
 
 test "an `again` upload can't be read once it has been kept for long enough" {
   var hub = Hub(Settings { buffer: 1024, keep: 10s, patience: 3s })
   hub.set_list("again c")
   laptop = hub.upload("c", "c")
-  expect hub.read(hub.ask(client(1), "c")) == "c"
+  expect hub.read(hub.ask(sender(1), "c")) == "c"
   while hub.next_step(laptop, at(10s)) is :send(_) {}
 
-  expect hub.ask(client(1), "c") is none
+  expect hub.ask(sender(1), "c") is none
 }
 
 test "an upload that may be read again is the last to make way, but keeps no other out" {
   var hub = new_hub()
   hub.set_list("again c")
   _ = hub.upload("c", "c")
-  expect hub.read(hub.ask(client(1), "c")) == "c"
+  expect hub.read(hub.ask(sender(1), "c")) == "c"
   for _ in 0..300 { _ = hub.upload("k", "k") }
 
-  expect hub.read(hub.ask(client(1), "c")) == "c"
+  expect hub.read(hub.ask(sender(1), "c")) == "c"
   for index in 1..max_uploads { _ = hub.upload("file-{index}", "x") }
 
-  expect hub.ask(client(1), "c") is none
+  expect hub.ask(sender(1), "c") is none
 }
