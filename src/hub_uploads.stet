@@ -73,10 +73,15 @@ fn Hub.add_upload(edit self, peer: Peer, request: Request, now: MonotonicTime) -
     wake_laptop(spent)
   }
 
+  prove @keeps_downloads(old self, changed: none)
+  prove @keeps_files(old self, changed: none)
   upload = UploadId(@new_id())
+  prove not (old @uploads).has(upload)
   may_be_a_copy = @uploads.any((_, held) => held.laptop == peer and held.request == request)
   relay = Relay(@settings, request.options, now, may_be_a_copy)
   @uploads[upload] = HeldUpload { laptop: peer, request, target: target.parse(request.name), relay }
+  prove @keeps_downloads(old self, changed: none)
+  prove @keeps_files(old self, changed: none)
   prove @opens_nothing(old self) and @keeps_verdicts(old self, judged: none)
   prove if (old self).has_joined_all() { @has_joined_all() }
   @start(Transfer { peer, name: request.name, upload, direction: :upload })

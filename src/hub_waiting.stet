@@ -200,6 +200,7 @@ fn Hub.try_to_join(edit self, peer: Peer) {
   @reading[peer] = Reader { request, upload, download, turn: waiter.turn }
   @start(Transfer { peer, name: request.name, upload, direction: :download(download) })
   wake_laptop(upload)  // The board may be in the others' way already.
+  prove @has_just_joined(old self, peer) by { unfold @has_just_joined(old self, peer) 1 }
 }
 
 fn Hub.choose(self, name: Str, board: Addr) -> UploadId? {
