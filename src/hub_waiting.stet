@@ -194,12 +194,23 @@ fn Hub.try_to_join(edit self, peer: Peer) {
   waiter = @waiting.get(peer) else panic("only a waiting board is joined")
   request = waiter.request
   upload = @choose(request.name, address_of(peer)) else return
+  prove @uploads[upload].target.board is not none or every _, held in @uploads {
+    held.target.board is none or not held.is_open_to(request.name, address_of(peer), @lists)
+  }
+
   download = DownloadId(@new_id())
   @uploads[upload].relay.join(download, address_of(peer), request.options)
   @waiting.swap_remove(peer)
   @reading[peer] = Reader { request, upload, download, turn: waiter.turn }
   @start(Transfer { peer, name: request.name, upload, direction: :download(download) })
   wake_laptop(upload)  // The board may be in the others' way already.
+  prove @reading[peer].request.name == request.name and @reading[peer].upload == upload
+  prove @download(upload, download) is some(joined)
+    and joined.address == address_of(peer)
+    and joined.blocks_done == 0
+    and joined.phase is :offering(_) | :ready
+  prove @unstarted.last()
+    == Transfer { peer, name: request.name, upload, direction: :download(download) }
   prove @has_just_joined(old self, peer) by { unfold @has_just_joined(old self, peer) 1 }
 }
 
