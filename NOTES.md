@@ -89,7 +89,8 @@ Rules 1, 4, 6, 7, 10 and 11 have only the exceptions that README.md gives as lim
 - Only a repeat of the file's last block, with the same bytes, is always answered at once. That's
   for at least four minutes, even if the upload has been replaced, and its buffer is held that long.
 - Any request from the laptop's port stops the repeats of its last acknowledgment, even one that's
-  refused or is sent to the transfer's port, but not one that's ignored as malformed.
+  refused or is sent to the transfer's port, but not one that's ignored as malformed. If that
+  acknowledgment and both repeats are lost, curl 7.88 asks again after 73 s.
 - A laptop that announces a size, as curl does, is told the options only if they change its block
   size, and only once. Otherwise it's asked with a plain acknowledgment, so if it missed the
   options, it sends blocks of 512 bytes. Its first block shows which size it's using. It's granted
